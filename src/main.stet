@@ -1,0 +1,41 @@
+// packets --listen HOST:PORT [--data DIR]
+//
+// Assembles loan packets from scanner runs. README.md describes the protocol. BRANCH_TOKENS and
+// ANALYST_TOKENS say who may sign in.
+import cli
+import net
+import system
+import tasks
+import server/listener
+import server/saved_state
+import server/saved_state_disk
+import ./access { Accounts }
+import ./state { database }
+import ./talk
+
+data Options is cli.Cli {
+  listen: net.Address,  // where clients connect
+  data: cli.File?,      // the folder that holds the packets (data by default)
+}
+
+fn serve(address: net.Address, accounts: Accounts) {
+  has_listened = listener.serve(
+    address.host,
+    address.port,
+    talk.options,
+    port => Console.line("listening on {address.line_with_port(port)}"),
+    connection => talk.handle_connection(edit connection, accounts),
+    talk.send_goodbye,
+  )
+  if not has_listened { tasks.quit(1) }
+}
+
+fn main() {
+  system.private_file_modes()  // so that this machine's other users can't read the paperwork
+  options = cli.read<Options>("packets")
+  accounts = access.read_accounts()
+  folder: Path = options.data?.path() else "data"
+  with saved_state.Store = saved_state_disk.open_in(database, folder) {
+    database.upkeep().run(() => serve(options.listen, accounts))
+  }
+}

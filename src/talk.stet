@@ -1,0 +1,86 @@
+// Handles one connection. A write gets its reply only once it's safely on disk.
+import error
+import net
+import server/listener
+import server/rules
+import ./access { Accounts, Caller }
+import ./commands
+import ./names { Name }
+import ./protocol
+import ./rejection { Rejection }
+import ./state { database, PacketKey }
+
+const max_login_size = 512
+const max_line_size = 64 << 10
+
+pub const options: listener.Options = listener.Options {
+  idle_timeout: 10m,  // Long enough to clear a paper jam.
+  request_read_timeout: 60s,
+  shutdown_timeout: 4s,
+}
+
+pub fn handle_connection(edit connection: listener.Connection, accounts: Accounts) {
+  caller = sign_in(edit connection, accounts) else return
+  loop {
+    connection.mark_idle()  // A shutdown doesn't wait for a connection that is between requests.
+    line = connection.read_line(max_line_size)
+    respond(edit connection, caller, line) catch e {
+      match e {
+        // What follows may not be a command either, so it mustn't be run as one.
+        Rejection(reason) if reason is :syntax | :denied =>
+          return connection.send("ERR {reason.name}\n")
+        Rejection(reason) => connection.send("ERR {reason.name}\n")
+        error.Error(failure) => {
+          Log.line("the store failed: {failure}")
+          return connection.send("ERR down\n")
+        }
+        listener.EndReason(reason) => fail reason
+      }
+    }
+  }
+}
+
+pub fn send_goodbye(socket: net.Conn, reason: listener.EndReason) {
+  match reason {
+    :full => _ = Net.write(socket, "ERR busy\n")
+    :too_long => _ = Net.write(socket, "ERR syntax\n")
+    :draining | :idle | :stopped(_) | :closed | :aborted => {}
+  }
+}
+
+// Answers the connection's first line, and returns none if that didn't sign anyone in.
+fn sign_in(edit connection: listener.Connection, accounts: Accounts) -> Caller? {
+  line = connection.read_line(max_login_size)
+  token = protocol.parse_login(line) else {
+    connection.send("ERR denied\n")
+    return none
+  }
+
+  match accounts.sign_in(connection.socket, token) {
+    :valid(caller) => {
+      connection.send("OK\n")
+      return caller
+    }
+    :invalid => connection.send("ERR denied\n")
+    :try_later => connection.send("ERR busy\n")
+  }
+
+  none
+}
+
+fn respond(edit connection: listener.Connection, caller: Caller, line: [u8]) {
+  reply = match protocol.parse(line) {
+    :command(packet, command) => {
+      key = own_packet(caller, packet)
+      database.change(rules.no_caller(), (state, _) => commands.run(edit state, key, command))
+    }
+  }
+
+  connection.send("{reply}\n")
+}
+
+// A request never names a branch, so a branch can only reach its own packets.
+fn own_packet(caller: Caller, name: Name) -> PacketKey {
+  :branch(branch) = caller else fail Rejection.denied
+  PacketKey { branch, name }
+}
