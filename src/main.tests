@@ -1,4 +1,6 @@
 // These tests run the real main on a simulated network, disk and clock.
+import crc
+import tasks
 import server/scenarios { close, power_loss, start, write_bytes }
 
 with scenarios
@@ -32,6 +34,27 @@ fn expect_last_reply(connection: Str, request: Str, expected: Str) {
   expect reply.bytes().utf8_lossy() == "{expected}\n"
   expect reply.is_closed()
   close(connection)
+}
+
+fn checksum(image: Str) -> Text { Int(crc.crc32(0, image)).hex(8) }
+
+// These two take a page as "packet run position".
+fn announce(connection: Str, page: Str, label: Str, image: Str) -> Text {
+  send(connection, "PAGE {page} {label} {image.size} {checksum(image)}")
+}
+
+fn send_piece(connection: Str, page: Str, offset: Int, piece: Str) -> Text {
+  request = "PIECE {page} {offset} {piece.size} {checksum(piece)}\n{piece}"
+  write_bytes(connection, request, 10s).bytes().utf8_lossy().trim_end()
+}
+
+// Starts the server, with the packet `loan` open and its branch signed in as "north".
+fn with_packet(required: Str, scenario: fn()) {
+  with_server(() => {
+    sign_in("north")
+    expect send("north", "OPEN loan {required}") == "OK"
+    scenario()
+  })
 }
 
 // ## Signing in and opening a packet
@@ -75,5 +98,83 @@ test "a malformed line closes the connection, and the lines after it aren't run"
 
     sign_in("north")
     expect send("north", "OPEN loan app:2") == "OK"
+  })
+}
+
+// ## Pages and pieces
+
+const first_piece: Text = "a".repeat(4096)
+const last_piece = "the end\n"
+const long_image: Text = first_piece + last_piece
+
+test "a run that's cut off in the middle of a piece resumes after the last whole one" {
+  with_packet("app:1", () => {
+    expect announce("north", "loan f 1", "app:1", long_image) == "OK 0"
+    expect send_piece("north", "loan f 1", 0, first_piece) == "OK 4096"
+    expect send("north", "PIECE loan f 1 4096 8 {checksum(last_piece)}\nthe") == ""
+    close("north")
+
+    sign_in("north")
+    expect send("north", "RUN loan f") == "OK 1\n1 app:1 4096 4104"
+    expect announce("north", "loan f 1", "app:1", long_image) == "OK 4096"
+    expect send_piece("north", "loan f 1", 4096, last_piece) == "OK 4104"
+  })
+}
+
+test "a piece that's damaged, misplaced or the wrong size is refused, and the page carries on" {
+  with_packet("app:1", () => {
+    expect announce("north", "other f 1", "app:1", long_image) == "ERR missing"
+    expect send_piece("north", "loan f 1", 0, first_piece) == "ERR missing"
+    expect announce("north", "loan f 1", "app:1", long_image) == "OK 0"
+    expect send_piece("north", "loan f 1", 0, "a".repeat(4095)) == "ERR size"
+    expect send_piece("north", "loan f 1", 4096, last_piece) == "ERR offset"
+    expect send_piece("north", "loan f 1", 0, first_piece) == "OK 4096"
+    expect send_piece("north", "loan f 1", 0, first_piece) == "ERR offset"
+    expect send("north", "PIECE loan f 1 4096 8 {checksum(last_piece)}\nthe End") == "ERR checksum"
+    expect send_piece("north", "loan f 1", 4096, "{last_piece}!") == "ERR size"
+    expect send_piece("north", "loan f 1", 4096, last_piece) == "OK 4104"
+    expect send_piece("north", "loan f 1", 4104, "!") == "ERR size"
+  })
+}
+
+test "pieces of two images never make up one page" {
+  with_packet("app:1", () => {
+    expect announce("north", "loan f 1", "app:1", long_image) == "OK 0"
+    expect send_piece("north", "loan f 1", 0, "b".repeat(4096)) == "OK 4096"
+    expect send_piece("north", "loan f 1", 4096, last_piece) == "ERR restart"
+    expect send_piece("north", "loan f 1", 0, first_piece) == "OK 4096"
+
+    expect announce("north", "loan f 1", "unlabeled", long_image) == "OK 4096"
+    expect announce("north", "loan f 1", "blank", "another") == "OK 0"
+    expect send_piece("north", "loan f 1", 0, "another") == "OK 7"
+    expect send("north", "RUN loan f") == "OK 1\n1 blank 7 7"
+  })
+}
+
+test "a piece that two connections send at once is counted once" {
+  with_packet("app:1", () => {
+    for i in 0..2 { sign_in("north", "scanner-{i}") }
+    expect announce("north", "loan f 1", "app:1", long_image) == "OK 0"
+    replies = simulate(only: [], () => {
+      tasks.map_index(2, i => send_piece("scanner-{i}", "loan f 1", 0, first_piece))
+    })
+
+    expect replies.sorted() == ["ERR offset", "OK 4096"]
+  })
+}
+
+test "whatever fails, a confirmed piece is kept" {
+  with_packet("app:1", () => {
+    expect announce("north", "loan f 1", "app:1", long_image) == "OK 0"
+    reply = simulate(() => send_piece("north", "loan f 1", 0, first_piece))
+
+    sign_in("north", "again")
+    progress = announce("again", "loan f 1", "app:1", long_image)
+    if progress != "OK 4096" {
+      expect progress == "OK 0" and reply != "OK 4096"
+      expect send_piece("again", "loan f 1", 0, first_piece) == "OK 4096"
+    }
+
+    expect send_piece("again", "loan f 1", 4096, last_piece) == "OK 4104"
   })
 }

@@ -1,12 +1,19 @@
 // Parses a line into a request. README.md lists the commands.
 import ./forms { Checklist, PageNumber, Requirement }
 import ./names { Name }
+import ./pages { Label, Position }
 import ./rejection { Rejection }
+import ./uploads { Header, PageSize, PieceHeader, PieceSize }
 
 // Every request of a branch is about one of its own packets.
-pub type Request = command(packet: Name, command: Command)
+pub type Request =
+  | command(packet: Name, command: Command)
+  | piece(packet: Name, run: Name, position: Position, piece: PieceHeader)  // Its bytes follow.
+  | query(packet: Name, query: Query)
 
-pub type Command = open(Checklist)
+pub type Command = open(Checklist) | page(run: Name, position: Position, header: Header)
+
+pub type Query = run(Name)
 
 pub fn parse(line: [u8]) -> Request {
   text = line.utf8() else fail Rejection.syntax
@@ -14,6 +21,25 @@ pub fn parse(line: [u8]) -> Request {
   [verb, packet, ..] = words[..] else fail Rejection.syntax
   match (verb, words[2..]) {
     ("OPEN", required) => :command(parse_name(packet), :open(parse_checklist(required)))
+    ("PAGE", [run, position, label, size, checksum]) => {
+      header = Header {
+        label: parse_label(label),
+        size: PageSize.of(parse_number(size)) else fail Rejection.syntax,
+        checksum: parse_checksum(checksum),
+      }
+
+      :command(parse_name(packet), :page(parse_name(run), parse_position(position), header))
+    }
+    ("PIECE", [run, position, offset, size, checksum]) => {
+      piece = PieceHeader {
+        offset: Size.of(parse_number(offset)) else fail Rejection.syntax,
+        size: PieceSize.of(parse_number(size)) else fail Rejection.syntax,
+        checksum: parse_checksum(checksum),
+      }
+
+      :piece(parse_name(packet), parse_name(run), parse_position(position), piece)
+    }
+    ("RUN", [run]) => :query(parse_name(packet), :run(parse_name(run)))
     else => fail Rejection.syntax
   }
 }
@@ -28,6 +54,26 @@ fn parse_checklist(words: [Str]) -> Checklist {
   })
 
   Checklist.of(required) else fail Rejection.syntax
+}
+
+fn parse_label(word: Str) -> Label {
+  match word {
+    "unlabeled" => :unlabeled
+    "blank" => :blank
+    "separator" => :separator
+    else => {
+      (form, number) = parse_form_and_number(word)
+      :printed(form, number)
+    }
+  }
+}
+
+fn parse_checksum(word: Str) -> u32 {
+  u32.of(word.parse_digits(16) else fail Rejection.syntax) else fail Rejection.syntax
+}
+
+fn parse_position(word: Str) -> Position {
+  Position.of(parse_number(word)) else fail Rejection.syntax
 }
 
 fn parse_form_and_number(word: Str) -> (Name, PageNumber) {

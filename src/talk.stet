@@ -3,12 +3,15 @@ import error
 import net
 import server/listener
 import server/rules
+import server/store
 import ./access { Accounts, Caller }
 import ./commands
 import ./names { Name }
 import ./protocol
+import ./queries
 import ./rejection { Rejection }
-import ./state { database, PacketKey }
+import ./state { database, PacketKey, PageKey }
+import ./uploads
 
 const max_login_size = 512
 const max_line_size = 64 << 10
@@ -17,6 +20,7 @@ pub const options: listener.Options = listener.Options {
   idle_timeout: 10m,  // Long enough to clear a paper jam.
   request_read_timeout: 60s,
   shutdown_timeout: 4s,
+  memory_per_connection: 2 * uploads.max_piece_size,
 }
 
 pub fn handle_connection(edit connection: listener.Connection, accounts: Accounts) {
@@ -73,6 +77,17 @@ fn respond(edit connection: listener.Connection, caller: Caller, line: [u8]) {
     :command(packet, command) => {
       key = own_packet(caller, packet)
       database.change(rules.no_caller(), (state, _) => commands.run(edit state, key, command))
+    }
+    :piece(packet, run, position, piece) => {
+      page: PageKey = (own_packet(caller, packet), run, position)
+      bytes = connection.read_exact(piece.size)
+      database.change(rules.no_caller(), (state, _) => {
+        commands.add_piece(edit state, page, piece, bytes)
+      })
+    }
+    :query(packet, query) => {
+      key = own_packet(caller, packet)
+      store.read_state(database.state(), state => queries.run(state, key, query))
     }
   }
 

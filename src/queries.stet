@@ -1,0 +1,19 @@
+// What a branch can ask about a packet.
+import ./protocol { Query }
+import ./state { PacketKey, State }
+
+// Returns the reply.
+pub fn run(state: State, key: PacketKey, query: Query) -> Text {
+  _ = state.packet(key)
+  match query {
+    :run(name) => listing(state.uploads_of(key, name).map(((position, upload)) => {
+      "{position} {upload.header.label.word()} {upload.received} {upload.header.size}"
+    }))
+  }
+}
+
+fn listing(lines: [Text]) -> Text {
+  var reply = "OK {lines.size}"
+  for line in lines { reply.add("\n{line}") }
+  reply
+}
