@@ -22,3 +22,21 @@ pub fn Label.word(self) -> Text {
     :separator => "separator"
   }
 }
+
+// A page that has arrived whole. Its run and position say where its image is stored.
+pub data Page { run: Name, position: Position, label: Label }
+
+// What's known of one sheet of paper.
+pub type Sides =
+  | both(front: Page, back: Page)
+  | single(front: Page)  // Its back has nothing on it.
+  | lone_front(Page)     // Nothing says which back is its own.
+  | lone_back(Page)
+
+// The sides that were scanned, front first.
+pub fn Sides.pages(self) -> List<Page> {
+  match self {
+    :both(front, back) => [front, back]
+    :single(page) | :lone_front(page) | :lone_back(page) => [page]
+  }
+}

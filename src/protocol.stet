@@ -56,7 +56,7 @@ fn parse_checklist(words: [Str]) -> Checklist {
   Checklist.of(required) else fail Rejection.syntax
 }
 
-fn parse_label(word: Str) -> Label {
+pub fn parse_label(word: Str) -> Label {
   match word {
     "unlabeled" => :unlabeled
     "blank" => :blank

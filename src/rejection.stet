@@ -7,4 +7,5 @@ pub type Rejection =
   | checksum  // The piece was damaged on its way.
   | offset    // The piece doesn't start where the page has got to.
   | size      // The piece goes past the end of its page, or is too small and isn't the last.
+  | odd       // A duplex run has a front without a back.
   | full      // The packet is at one of its limits.

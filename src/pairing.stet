@@ -1,0 +1,108 @@
+// Turns scanner runs into sheets.
+import ./pages { Label, Page, Sides }
+import ./rejection { Rejection }
+
+// Pairs a run that has each sheet's front and then its back.
+pub fn pair_duplex(run: [Page]) -> List<Sides> {
+  claim fails == (run.size % 2 == 1)
+  claim if succeeds {
+    2 * result.size == run.size
+      and every at, sides in result { sides == :both(run[2 * at], run[2 * at + 1]) }
+  }
+
+  if run.size % 2 == 1 { fail Rejection.odd }
+  List.filled_by(run.size / 2, at => Sides.both(run[2 * at], run[2 * at + 1]))
+}
+
+// The labels leave no doubt that these are one sheet: they're an odd page and the next page of one
+// form, and no other page in either run could be taken for them.
+spec fn is_certain(front: Page, back: Page, fronts: [Page], backs: [Page]) -> Bool {
+  front.label is :printed(form, number)
+    and back.label is :printed(back_form, back_number)
+    and back_form == form
+    and number % 2 == 1
+    and back_number == number + 1
+    and fronts.count(page => page.label == front.label) == 1
+    and backs.count(page => page.label == back.label) == 1
+}
+
+spec fn has_no_guess(sheets: [Sides], fronts: [Page], backs: [Page]) -> Bool {
+  every sides in sheets {
+    if sides is :both(front, back) { is_certain(front, back, fronts, backs) }
+  }
+}
+
+// Pairs a run of fronts with a run of the flipped stack, which has the last sheet's back first.
+pub fn pair_flipped(fronts: [Page], flipped: [Page]) -> List<Sides> {
+  // **No guesswork.** Runs that disagree in length are never paired by position.
+  claim if fronts.size != flipped.size { has_no_guess(result, fronts, flipped.reversed()) }
+
+  backs = flipped.reversed()
+  if runs_agree(fronts, backs) {
+    List.filled_by(fronts.size, at => Sides.both(fronts[at], backs[at]))
+  } else {
+    pair_by_labels(fronts, backs)
+  }
+}
+
+// Runs of one length can still be out of step, if each of them missed a different sheet.
+fn runs_agree(fronts: [Page], backs: [Page]) -> Bool {
+  claim if result { fronts.size == backs.size }
+
+  if fronts.size != backs.size { return false }
+  for at, front in fronts {
+    if find_back(front, fronts, backs) is some(back_at) and back_at != at { return false }
+  }
+
+  true
+}
+
+// Returns the index of this front's back, if the labels leave no doubt.
+fn find_back(front: Page, fronts: [Page], backs: [Page]) -> Size? {
+  claim if result is some(at) {
+    at < backs.size and is_certain(front, backs[at], fronts, backs)
+  }
+
+  :printed(form, number) = front.label else return none
+  if number % 2 == 0 { return none }
+  wanted = Label.printed(form, number + 1)
+  at = try backs.find_where(page => page.label == wanted)
+  is_unique = fronts.count(page => page.label == front.label) == 1
+    and backs.count(page => page.label == wanted) == 1
+  if is_unique { at } else { none }
+}
+
+fn pair_by_labels(fronts: [Page], backs: [Page]) -> List<Sides> {
+  claim has_no_guess(result, fronts, backs)
+
+  var sheets = List<Sides>(), next_front = 0, next_back = 0
+  for at, front in fronts {
+    back_at = find_back(front, fronts, backs) else continue
+    if back_at < next_back { continue }  // The stack was shuffled between the runs.
+    sheets.append(leave_unpaired(fronts[next_front..at], backs[next_back..back_at]))
+    sheets.push(:both(front, backs[back_at]))
+    next_front = at + 1
+    next_back = back_at + 1
+  }
+
+  sheets + leave_unpaired(fronts[next_front..], backs[next_back..])
+}
+
+// Handles a stretch of both runs that the labels say nothing about. If it has an empty back for
+// each front, it doesn't matter which is whose.
+fn leave_unpaired(fronts: [Page], backs: [Page]) -> List<Sides> {
+  claim every sides in result { sides is not :both(_, _) }
+
+  if has_only_empty_backs(fronts, backs) { return fronts.map(page => Sides.single(page)) }
+  fronts.map(page => Sides.lone_front(page)) + backs.map(page => Sides.lone_back(page))
+}
+
+fn has_only_empty_backs(fronts: [Page], backs: [Page]) -> Bool {
+  if fronts.size != backs.size { return false }
+  for at, back in backs {
+    is_empty = back.label is :blank or (back.label is :separator and fronts[at].label is :separator)
+    if not is_empty { return false }
+  }
+
+  true
+}

@@ -1,0 +1,81 @@
+import ./forms { PageNumber }
+import ./pages { Position }
+import ./samples { notation, run_of }
+
+fn paired(fronts: Str, flipped: Str) -> Text {
+  pair_flipped(run_of("f", fronts), run_of("b", flipped)).map(notation).join(" ")
+}
+
+test "a duplex run needs a back for every front" {
+  expect pair_duplex(run_of("d", "a:1 a:2 a:3 blank")).map(notation) == ["a:1/a:2", "a:3/blank"]
+  expect pair_duplex(run_of("d", "a:1 a:2 a:3")) fails :odd
+}
+
+test "runs that agree are paired by position, with the backs reversed" {
+  expect paired("a:1 separator unlabeled", "unlabeled blank a:2")
+    == "a:1/a:2 separator/blank unlabeled/unlabeled"
+}
+
+test "when a run is short, the labels find the sheet that it missed" {
+  expect paired("a:1 a:3 a:5", "a:6 a:2") == "a:1/a:2 a:3/? a:5/a:6"
+  expect paired("a:1 a:5", "a:6 a:4 a:2") == "a:1/a:2 ?/a:4 a:5/a:6"
+}
+
+test "runs of one length aren't paired by position if the labels show that they're out of step" {
+  expect paired("a:1 a:5 a:7", "a:6 a:4 a:2") == "a:1/a:2 ?/a:4 a:5/a:6 a:7/?"
+}
+
+test "when a run is short, pages without labels or with repeated labels stay unpaired" {
+  expect paired("unlabeled unlabeled", "unlabeled") == "unlabeled/? unlabeled/? ?/unlabeled"
+  expect paired("a:1 a:1", "a:2") == "a:1/? a:1/? ?/a:2"
+  expect paired("a:1", "a:2 a:2") == "a:1/? ?/a:2 ?/a:2"
+  expect paired("a:2 a:4", "a:3") == "a:2/? a:4/? ?/a:3"
+  expect paired("a:1 a:3", "b:2") == "a:1/? a:3/? ?/b:2"
+  expect paired("a:1 a:2", "blank") == "a:1/? a:2/? ?/blank"
+}
+
+test "a stretch that has an empty back for each front isn't spoiled by a miss elsewhere" {
+  expect paired("a:1 a:3 separator b:1 b:3", "b:2 separator blank a:2")
+    == "a:1/a:2 a:3 separator b:1/b:2 b:3/?"
+}
+
+test "backs that weren't reversed aren't paired by position" {
+  expect paired("a:1 a:3", "a:2 a:4") == "?/a:4 a:1/a:2 a:3/?"
+}
+
+type Printing = two_pages | one_page | handwritten | separator
+type Miss = neither | front | back | both
+data Paper { printing: Printing, miss: Miss }
+
+// Both sides of a sheet get that sheet's position, so the test knows which belong together.
+test "whatever the runs miss, no content is lost, and uneven runs never mix two sheets" (
+  stack: List<Paper>,
+) {
+  var fronts = List<Page>(), backs = List<Page>(), printed = 0
+  for at, paper in stack.first_items(400) {
+    next = Label.printed("a", PageNumber(printed + 1))
+    (front, back): (Label, Label) = match paper.printing {
+      :two_pages => (next, :printed("a", PageNumber(printed + 2)))
+      :one_page => (next, :blank)
+      :handwritten => (:unlabeled, :unlabeled)
+      :separator => (:separator, :blank)
+    }
+
+    printed += [front, back].count(label => label is :printed(_, _))
+    position = Position(at + 1)
+    if paper.miss is :neither | :back { fronts.push(Page { run: "f", position, label: front }) }
+    if paper.miss is :neither | :front { backs.push(Page { run: "b", position, label: back }) }
+  }
+
+  sheets = pair_flipped(fronts, backs.reversed())
+  kept = sheets.flat_map(sides => sides.pages())
+  expect kept.filter(page => page.run == "f") == fronts
+  expect kept.filter(page => page.run == "b" and page.label is not :blank)
+    == backs.filter(page => page.label is not :blank)
+
+  for sides in sheets {
+    if fronts.size != backs.size and sides is :both(front, back) {
+      expect front.position == back.position
+    }
+  }
+}
