@@ -1,6 +1,8 @@
 // What a branch can do to a packet. Each command edits a draft of the State, which is discarded if
 // the command is rejected.
-import ./protocol { Command }
+import ./pages { Sides }
+import ./pairing
+import ./protocol { Command, Scan }
 import ./state { PacketKey, PageKey, State }
 import ./uploads { PieceHeader }
 
@@ -15,6 +17,24 @@ pub fn run(edit state: State, key: PacketKey, command: Command) -> Text {
       page: PageKey = (key, run, position)
       state.announce_page(page, header)
       "OK {state.upload(page).received}"
+    }
+    :fit(place, scan) => {
+      _ = state.packet(key)
+      scanned = sheets_from(edit state, key, scan)
+      numbers = state.fit(key, place, scanned)
+      (["OK"] + numbers.map(number => "{number}")).join(" ")
+    }
+  }
+}
+
+fn sheets_from(edit state: State, key: PacketKey, scan: Scan) -> List<Sides> {
+  match scan {
+    :nothing => []
+    :duplex(run) => pairing.pair_duplex(state.finish_run(key, run.name, run.page_count))
+    :flipped(fronts, backs) => {
+      front_pages = state.finish_run(key, fronts.name, fronts.page_count)
+      back_pages = state.finish_run(key, backs.name, backs.page_count)
+      pairing.pair_flipped(front_pages, back_pages)
     }
   }
 }

@@ -178,3 +178,88 @@ test "whatever fails, a confirmed piece is kept" {
     expect send_piece("again", "loan f 1", 4096, last_piece) == "OK 4104"
   })
 }
+
+// ## Fitting runs into the stack
+
+// Uploads a run to `loan`. Each page's image is its run and position, such as "f-1".
+fn scan(run: Str, labels: Str) {
+  for at, label in labels.words().list() {
+    page = "loan {run} {at + 1}"
+    image = "{run}-{at + 1}"
+    expect announce("north", page, label, image) == "OK 0"
+    expect send_piece("north", page, 0, image) == "OK {image.size}"
+  }
+}
+
+test "a flipped stack and a duplex batch are fitted, and a rescan replaces one sheet" {
+  with_packet("app:4 w2:1", () => {
+    scan("f", "app:1 app:3")
+    scan("b", "app:4 app:2")
+    expect send("north", "FIT loan end FLIPPED f:2 b:2") == "OK 1 2"
+    scan("d", "separator blank w2:1 blank")
+    expect send("north", "FIT loan end DUPLEX d:4") == "OK 3 4"
+    scan("r", "app:3 app:4")
+    expect send("north", "FIT loan replace:2 DUPLEX r:2") == "OK 5"
+    expect send("north", "FIT loan replace:4 NOTHING") == "OK"
+    expect send("north", "SHEETS loan") == "OK 3\n1 app:1/app:2\n5 app:3/app:4\n3 separator/blank"
+  })
+}
+
+test "a run is fitted only when all of its pages are whole, and a refused fit uses nothing up" {
+  with_packet("app:4", () => {
+    scan("f", "app:1")
+    expect announce("north", "loan b 2", "app:2", "image") == "OK 0"
+    expect send("north", "FIT loan end FLIPPED f:1 b:2") == "ERR count"
+    expect send_piece("north", "loan b 2", 0, "image") == "OK 5"
+    for runs in ["f:1 b:1", "f:1 b:2", "f:2 b:2", "f:1 none:1"] {
+      expect send("north", "FIT loan end FLIPPED {runs}") == "ERR count"
+    }
+
+    expect announce("north", "loan b 1", "app:4", "image") == "OK 0"
+    expect send("north", "FIT loan end FLIPPED f:1 b:2") == "ERR count"
+    expect send_piece("north", "loan b 1", 0, "image") == "OK 5"
+    expect send("north", "FIT loan end FLIPPED f:1 b:1") == "ERR count"
+    expect send("north", "FIT loan end FLIPPED f:1 f:1") == "ERR fitted"
+    expect send("north", "FIT loan end DUPLEX f:1") == "ERR odd"
+    expect send("north", "FIT loan after:1 FLIPPED f:1 b:2") == "ERR stale"
+    expect send("north", "FIT loan end FLIPPED f:1 b:2") == "OK 1 2"
+    expect send("north", "SHEETS loan") == "OK 2\n1 app:1/app:2\n2 ?/app:4"
+  })
+}
+
+test "a fitted run can't be changed, extended or fitted again" {
+  with_packet("app:2", () => {
+    scan("d", "app:1 app:2")
+    expect send("north", "FIT loan end DUPLEX d:2") == "OK 1"
+    expect send("north", "FIT loan end DUPLEX d:2") == "ERR fitted"
+    expect announce("north", "loan d 2", "app:2", "another") == "ERR fitted"
+    expect announce("north", "loan d 3", "app:3", "another") == "ERR fitted"
+    expect send_piece("north", "loan d 2", 3, "more") == "ERR size"
+  })
+}
+
+test "when two rescans of one sheet race, only one is fitted" {
+  with_packet("app:2", () => {
+    for run in ["d", "r0", "r1"] { scan(run, "app:1 app:2") }
+    expect send("north", "FIT loan end DUPLEX d:2") == "OK 1"
+    for i in 0..2 { sign_in("north", "desk-{i}") }
+    replies = simulate(only: [], () => {
+      tasks.map_index(2, i => send("desk-{i}", "FIT loan replace:1 DUPLEX r{i}:2"))
+    })
+
+    expect replies.sorted() == ["ERR stale", "OK 2"]
+    expect send("north", "SHEETS loan") == "OK 1\n2 app:1/app:2"
+  })
+}
+
+test "whatever fails, a fit that's sent again happens exactly once" {
+  with_packet("app:2", () => {
+    scan("d", "app:1 app:2")
+    first = simulate(() => send("north", "FIT loan end DUPLEX d:2"))
+
+    sign_in("north", "again")
+    second = send("again", "FIT loan end DUPLEX d:2")
+    expect second == "ERR fitted" or (second == "OK 1" and first != "OK 1")
+    expect send("again", "SHEETS loan") == "OK 1\n1 app:1/app:2"
+  })
+}

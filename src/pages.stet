@@ -40,3 +40,13 @@ pub fn Sides.pages(self) -> List<Page> {
     :single(page) | :lone_front(page) | :lone_back(page) => [page]
   }
 }
+
+// The sheet as the protocol writes it.
+pub fn Sides.word(self) -> Text {
+  match self {
+    :both(front, back) => "{front.label.word()}/{back.label.word()}"
+    :single(front) => front.label.word()
+    :lone_front(front) => "{front.label.word()}/?"
+    :lone_back(back) => "?/{back.label.word()}"
+  }
+}

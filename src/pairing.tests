@@ -1,13 +1,14 @@
 import ./forms { PageNumber }
 import ./pages { Position }
-import ./samples { notation, run_of }
+import ./samples { run_of }
 
 fn paired(fronts: Str, flipped: Str) -> Text {
-  pair_flipped(run_of("f", fronts), run_of("b", flipped)).map(notation).join(" ")
+  pair_flipped(run_of("f", fronts), run_of("b", flipped)).map(sides => sides.word()).join(" ")
 }
 
 test "a duplex run needs a back for every front" {
-  expect pair_duplex(run_of("d", "a:1 a:2 a:3 blank")).map(notation) == ["a:1/a:2", "a:3/blank"]
+  expect pair_duplex(run_of("d", "a:1 a:2 a:3 blank")).map(sides => sides.word())
+    == ["a:1/a:2", "a:3/blank"]
   expect pair_duplex(run_of("d", "a:1 a:2 a:3")) fails :odd
 }
 

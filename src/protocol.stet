@@ -3,6 +3,7 @@ import ./forms { Checklist, PageNumber, Requirement }
 import ./names { Name }
 import ./pages { Label, Position }
 import ./rejection { Rejection }
+import ./stacks { Place }
 import ./uploads { Header, PageSize, PieceHeader, PieceSize }
 
 // Every request of a branch is about one of its own packets.
@@ -11,9 +12,17 @@ pub type Request =
   | piece(packet: Name, run: Name, position: Position, piece: PieceHeader)  // Its bytes follow.
   | query(packet: Name, query: Query)
 
-pub type Command = open(Checklist) | page(run: Name, position: Position, header: Header)
+pub type Command =
+  | open(Checklist)
+  | page(run: Name, position: Position, header: Header)
+  | fit(place: Place, scan: Scan)
 
-pub type Query = run(Name)
+pub data CountedRun { name: Name, page_count: Position }
+
+// The runs that new sheets come from. With `nothing`, sheets are only taken out.
+pub type Scan = nothing | duplex(CountedRun) | flipped(fronts: CountedRun, backs: CountedRun)
+
+pub type Query = run(Name) | sheets
 
 pub fn parse(line: [u8]) -> Request {
   text = line.utf8() else fail Rejection.syntax
@@ -39,6 +48,9 @@ pub fn parse(line: [u8]) -> Request {
 
       :piece(parse_name(packet), parse_name(run), parse_position(position), piece)
     }
+    ("FIT", [place, ..]) =>
+      :command(parse_name(packet), :fit(parse_place(place), parse_scan(words[3..])))
+    ("SHEETS", []) => :query(parse_name(packet), :sheets)
     ("RUN", [run]) => :query(parse_name(packet), :run(parse_name(run)))
     else => fail Rejection.syntax
   }
@@ -54,6 +66,30 @@ fn parse_checklist(words: [Str]) -> Checklist {
   })
 
   Checklist.of(required) else fail Rejection.syntax
+}
+
+fn parse_place(word: Str) -> Place {
+  match word.cut(':') {
+    ("end", none) => :end
+    ("before", some(number)) => :before(parse_number(number))
+    ("after", some(number)) => :after(parse_number(number))
+    ("replace", some(numbers)) => :replace(numbers.split(',').list().map(n => parse_number(n)))
+    else => fail Rejection.syntax
+  }
+}
+
+fn parse_scan(words: [Str]) -> Scan {
+  match words {
+    ["NOTHING"] => :nothing
+    ["DUPLEX", run] => :duplex(parse_counted_run(run))
+    ["FLIPPED", fronts, backs] => :flipped(parse_counted_run(fronts), parse_counted_run(backs))
+    else => fail Rejection.syntax
+  }
+}
+
+fn parse_counted_run(word: Str) -> CountedRun {
+  (name, some(count)) = word.cut(':') else fail Rejection.syntax
+  CountedRun { name: parse_name(name), page_count: parse_position(count) }
 }
 
 pub fn parse_label(word: Str) -> Label {

@@ -4,11 +4,12 @@ import ./state { PacketKey, State }
 
 // Returns the reply.
 pub fn run(state: State, key: PacketKey, query: Query) -> Text {
-  _ = state.packet(key)
+  packet = state.packet(key)
   match query {
     :run(name) => listing(state.uploads_of(key, name).map(((position, upload)) => {
       "{position} {upload.header.label.word()} {upload.received} {upload.header.size}"
     }))
+    :sheets => listing(packet.stack.sheets.map(sheet => "{sheet.number} {sheet.sides.word()}"))
   }
 }
 

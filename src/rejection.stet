@@ -7,5 +7,9 @@ pub type Rejection =
   | checksum  // The piece was damaged on its way.
   | offset    // The piece doesn't start where the page has got to.
   | size      // The piece goes past the end of its page, or is too small and isn't the last.
+  | count     // The server doesn't have exactly that many pages of the run, all of them whole.
+  | fitted    // The run has been fitted already.
   | odd       // A duplex run has a front without a back.
+  | stale     // A named sheet isn't in the packet, perhaps because it has been replaced.
+  | apart     // The sheets to replace aren't next to each other and in order.
   | full      // The packet is at one of its limits.

@@ -1,8 +1,9 @@
-// A short notation for tests. A run is its pages' labels, such as "app:1 app:3 separator". A sheet
-// is "front/back", with "?" for a side that isn't known, or just "front" if its back is empty.
+// A short notation for tests. A run is its pages' labels, such as "app:1 app:3 separator", and a
+// sheet is written as `Sides.word` writes it.
 import ./names { Name }
 import ./pages { Page, Position, Sides }
 import ./protocol
+import ./stacks { Stack }
 
 pub fn run_of(run: Name, labels: Str) -> List<Page> {
   var found = List<Page>()
@@ -14,11 +15,18 @@ pub fn run_of(run: Name, labels: Str) -> List<Page> {
   found
 }
 
-pub fn notation(sides: Sides) -> Text {
-  match sides {
-    :both(front, back) => "{front.label.word()}/{back.label.word()}"
-    :single(front) => front.label.word()
-    :lone_front(front) => "{front.label.word()}/?"
-    :lone_back(back) => "?/{back.label.word()}"
-  }
+pub fn sheets_of(text: Str) -> List<Sides> {
+  text.words().map(word => match word.cut('/') {
+    (front, none) => Sides.single(run_of("f", front)[0])
+    (front, some("?")) => :lone_front(run_of("f", front)[0])
+    ("?", some(back)) => :lone_back(run_of("b", back)[0])
+    (front, some(back)) => :both(run_of("f", front)[0], run_of("b", back)[0])
+  })
+}
+
+// Its sheets are numbered from 1.
+pub fn stack_of(text: Str) -> Stack {
+  var stack = Stack.new()
+  _ = stack.fit(:end, sheets_of(text)) catch _ { panic("a test has too many sheets") }
+  stack
 }

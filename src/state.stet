@@ -3,8 +3,9 @@ import server/saved_state
 import server/store
 import ./forms { Checklist }
 import ./names { Name }
-import ./pages { Position }
+import ./pages { Page, Position, Sides }
 import ./rejection { Rejection }
+import ./stacks { Place, Stack }
 import ./uploads { Header, PieceHeader, Progress, Upload }
 
 const max_uploads_per_packet = 20_000
@@ -21,7 +22,7 @@ type PieceKey = (PacketKey, Name, Position, Int)
 
 fn piece_key(page: PageKey, offset: Int) -> PieceKey { (page.0, page.1, page.2, offset) }
 
-pub data Packet { required: Checklist }
+pub data Packet { required: Checklist, stack: Stack = Stack.new() }
 
 data Piece { bytes: List<u8> }
 
@@ -38,7 +39,14 @@ pub const database = saved_state.Database<State>.new()
 
 pub State is saved_state.Stored {
   // This runs after every change, and nothing is saved if a rule is broken.
-  fn rules(_before: State, _after: State, edit _tx: saved_state.Tx) {}
+  fn rules(before: State, after: State, edit tx: saved_state.Tx) {
+    pages_are_fixed = after.uploads.all_old_rows(before.uploads, upload => not upload.is_fitted)
+      and after.pieces.all_changes(before.pieces, ((packet, run, position, _), _, _) => {
+        not (before.uploads.get((packet, run, position))?.is_fitted else false)
+      })
+
+    tx.guard_rule("a page that has been fitted never changes", pages_are_fixed)
+  }
 }
 
 // ## Packets
@@ -55,6 +63,14 @@ pub fn State.open_packet(edit self, key: PacketKey, required: Checklist) {
   }
 }
 
+// Returns the numbers of the new sheets.
+pub fn State.fit(edit self, key: PacketKey, place: Place, scanned: [Sides]) -> List<Int> {
+  var packet = @packet(key)
+  numbers = packet.stack.fit(place, scanned)
+  @packets.put(key, packet)
+  numbers
+}
+
 // ## Pages
 
 pub fn State.upload(self, key: PageKey) -> Upload { @uploads.get(key) else fail Rejection.missing }
@@ -65,8 +81,9 @@ pub fn State.uploads_of(self, packet: PacketKey, run: Name) -> List<(Position, U
 
 // Starts or resumes a page.
 pub fn State.announce_page(edit self, key: PageKey, header: Header) {
-  (packet, _, _) = key
+  (packet, run, _) = key
   _ = @packet(packet)
+  if @uploads.get((packet, run, 1)) is some(first) and first.is_fitted { fail Rejection.fitted }
   if not @uploads.has(key) {
     if @uploads.count_under(packet) >= max_uploads_per_packet { fail Rejection.full }
     return @uploads.insert(key, Upload(header))
@@ -87,6 +104,23 @@ pub fn State.add_piece(edit self, key: PageKey, piece: PieceHeader, bytes: [u8])
 
   @uploads.put(key, upload)
   progress
+}
+
+// Closes a run and returns its pages. The scanner's own count is what shows that the run's last
+// pages weren't lost.
+pub fn State.finish_run(edit self, packet: PacketKey, run: Name, count: Position) -> List<Page> {
+  found = @uploads_of(packet, run)
+  if found.size != count or found[count - 1].0 != count { fail Rejection.count }
+
+  var finished = List<Page>()
+  for (position, upload) in found {
+    var fitted = upload
+    fitted.mark_fitted()
+    @uploads.put((packet, run, position), fitted)
+    finished.push(Page { run, position, label: upload.header.label })
+  }
+
+  finished
 }
 
 fn State.discard_pieces(edit self, page: PageKey) {

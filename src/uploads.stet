@@ -21,6 +21,7 @@ pub type Upload {
   pub readonly header: Header,
   pub readonly received: Size = 0,
   received_checksum: u32 = 0,
+  pub readonly is_fitted: Bool = false,  // The page has gone into the stack, and is now fixed.
 }
   claim @received <= @header.size
   // A complete page has the checksum that was announced for it.
@@ -31,6 +32,12 @@ pub Upload is store.Row
 pub fn Upload.new(header: Header) -> Upload { Upload { header } }
 
 pub fn Upload.is_complete(self) -> Bool { @received == @header.size }
+
+pub fn Upload.mark_fitted(edit self) {
+  if @is_fitted { fail Rejection.fitted }
+  if not @is_complete() { fail Rejection.count }
+  @is_fitted = true
+}
 
 // What happens to the pieces that had already arrived.
 pub type Progress = kept | restarted

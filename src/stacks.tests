@@ -1,0 +1,36 @@
+import ./samples { sheets_of, stack_of }
+
+fn after_fit(place: Place, scanned: Str) -> Text {
+  var stack = stack_of("a:1 a:2 a:3")
+  _ = stack.fit(place, sheets_of(scanned))
+  stack.sheets.map(sheet => "{sheet.number}={sheet.sides.word()}").join(" ")
+}
+
+test "new sheets go where they're told to, and get new numbers" {
+  expect after_fit(:end, "b:1") == "1=a:1 2=a:2 3=a:3 4=b:1"
+  expect after_fit(:before(1), "b:1") == "4=b:1 1=a:1 2=a:2 3=a:3"
+  expect after_fit(:after(1), "b:1 b:2") == "1=a:1 4=b:1 5=b:2 2=a:2 3=a:3"
+  expect after_fit(:replace([2]), "b:1 b:2") == "1=a:1 4=b:1 5=b:2 3=a:3"
+  expect after_fit(:replace([2, 3]), "b:1") == "1=a:1 4=b:1"
+  expect after_fit(:replace([1]), "") == "2=a:2 3=a:3"
+}
+
+test "the named sheets have to exist and be next to each other, in order" {
+  expect after_fit(:after(4), "b:1") fails :stale
+  expect after_fit(:replace([3, 4]), "b:1") fails :stale
+  (first, second) = each((1, 3), (2, 1), (2, 2), (3, 3))
+  expect after_fit(:replace([first, second]), "b:1") fails :apart
+}
+
+test "a replaced sheet's number isn't used again" {
+  var stack = stack_of("a:1 a:2")
+  expect stack.fit(:replace([2]), []) == []
+  expect stack.fit(:end, sheets_of("a:2")) == [3]
+  expect stack.fit(:replace([2]), []) fails :stale
+}
+
+test "a full stack takes replacements but no more sheets" {
+  var stack = stack_of("blank ".repeat(max_sheets))
+  expect stack.fit(:end, sheets_of("a:1")) fails :full
+  expect stack.fit(:replace([1]), sheets_of("a:1")) == [max_sheets + 1]
+}
