@@ -263,3 +263,18 @@ test "whatever fails, a fit that's sent again happens exactly once" {
     expect send("again", "SHEETS loan") == "OK 1\n1 app:1/app:2"
   })
 }
+
+// ## Rescans
+
+test "the branch is asked for the one sheet whose back was missed" {
+  with_packet("app:6", () => {
+    scan("f", "app:1 app:3 app:5")
+    scan("b", "app:6 app:2")
+    expect send("north", "FIT loan end FLIPPED f:3 b:2") == "OK 1 2 3"
+    expect send("north", "RESCANS loan") == "OK 1\nreplace:2 unpaired app:4-4"
+
+    scan("r", "app:3 app:4")
+    expect send("north", "FIT loan replace:2 DUPLEX r:2") == "OK 4"
+    expect send("north", "RESCANS loan") == "OK 0"
+  })
+}

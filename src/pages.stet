@@ -50,3 +50,11 @@ pub fn Sides.word(self) -> Text {
     :lone_back(back) => "?/{back.label.word()}"
   }
 }
+
+pub fn Sides.is_separator(self) -> Bool { @pages().any(page => page.label is :separator) }
+
+// The form and page number of each side that has them.
+pub fn Sides.printed(self) -> List<(Name, PageNumber)> {
+  @pages()
+    .filter_map(page => if page.label is :printed(form, number) { (form, number) } else { none })
+}

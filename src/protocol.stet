@@ -22,7 +22,7 @@ pub data CountedRun { name: Name, page_count: Position }
 // The runs that new sheets come from. With `nothing`, sheets are only taken out.
 pub type Scan = nothing | duplex(CountedRun) | flipped(fronts: CountedRun, backs: CountedRun)
 
-pub type Query = run(Name) | sheets
+pub type Query = run(Name) | sheets | rescans
 
 pub fn parse(line: [u8]) -> Request {
   text = line.utf8() else fail Rejection.syntax
@@ -51,6 +51,7 @@ pub fn parse(line: [u8]) -> Request {
     ("FIT", [place, ..]) =>
       :command(parse_name(packet), :fit(parse_place(place), parse_scan(words[3..])))
     ("SHEETS", []) => :query(parse_name(packet), :sheets)
+    ("RESCANS", []) => :query(parse_name(packet), :rescans)
     ("RUN", [run]) => :query(parse_name(packet), :run(parse_name(run)))
     else => fail Rejection.syntax
   }
@@ -59,7 +60,7 @@ pub fn parse(line: [u8]) -> Request {
 // Returns the token in a connection's first line.
 pub fn parse_login(line: [u8]) -> Str? { (try line.utf8()).strip_prefix("LOGIN ") }
 
-fn parse_checklist(words: [Str]) -> Checklist {
+pub fn parse_checklist(words: [Str]) -> Checklist {
   required = words.map(word => {
     (form, page_count) = parse_form_and_number(word)
     Requirement { form, page_count }

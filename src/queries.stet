@@ -1,5 +1,6 @@
 // What a branch can ask about a packet.
 import ./protocol { Query }
+import ./rescans
 import ./state { PacketKey, State }
 
 // Returns the reply.
@@ -10,6 +11,8 @@ pub fn run(state: State, key: PacketKey, query: Query) -> Text {
       "{position} {upload.header.label.word()} {upload.received} {upload.header.size}"
     }))
     :sheets => listing(packet.stack.sheets.map(sheet => "{sheet.number} {sheet.sides.word()}"))
+    :rescans =>
+      listing(rescans.needed(packet.required, packet.stack.sheets).map(rescan => rescan.line()))
   }
 }
 

@@ -1,5 +1,6 @@
 // A short notation for tests. A run is its pages' labels, such as "app:1 app:3 separator", and a
 // sheet is written as `Sides.word` writes it.
+import ./forms { Checklist }
 import ./names { Name }
 import ./pages { Page, Position, Sides }
 import ./protocol
@@ -29,4 +30,9 @@ pub fn stack_of(text: Str) -> Stack {
   var stack = Stack.new()
   _ = stack.fit(:end, sheets_of(text)) catch _ { panic("a test has too many sheets") }
   stack
+}
+
+// As in "app:4 w2:1".
+pub fn checklist_of(text: Str) -> Checklist {
+  protocol.parse_checklist(text.words().list()) catch _ { panic("a test has a bad checklist") }
 }

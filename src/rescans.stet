@@ -1,0 +1,218 @@
+// Works out which sheets the branch has to scan again. Faulty sheets are marked first, and each
+// stretch of them then becomes one rescan. What's missing elsewhere becomes an insertion.
+import ./forms { PageNumber, Requirement }
+import ./names { Name }
+import ./pages { Label, Sides }
+import ./stacks { Place, Sheet }
+
+// A stretch with several faults is reported as the one that comes first here.
+pub type Fault =
+  | unpaired    // The runs disagreed, and the labels don't say which sides belong together.
+  | stuck       // The front and the back are from different sheets.
+  | unexpected  // The page number is past the end of its form.
+  | duplicate   // The page is on another sheet too.
+  | missing     // Pages belong here that weren't scanned.
+  | separator   // One form follows another with no separator.
+
+pub data PageRange { form: Name, first: Int, last: Int }
+
+// `missing` lists the pages that weren't seen at all, and that this rescan should bring.
+pub data Rescan { place: Place, fault: Fault, missing: List<PageRange> = [] }
+
+// The rescan as the protocol writes it.
+pub fn Rescan.line(self) -> Text {
+  ranges = @missing.map(range => " {range.form}:{range.first}-{range.last}")
+  "{@place.word()} {@fault.name}{ranges.join("")}"
+}
+
+// Insertions come first, since each is placed by a sheet that a later rescan may replace.
+pub fn needed(required: [Requirement], sheets: [Sheet]) -> List<Rescan> {
+  var faults = sheets.map(sheet => own_fault(required, sheet.sides))
+  mark_duplicates(required, sheets, edit faults)
+  gaps = find_gaps(required, sheets)
+  for gap in gaps { mark_around(gap, sheets, edit faults) }
+  separators = find_missing_separators(sheets, edit faults)
+
+  insertions = gaps.filter_map(gap => insertion_for(gap, sheets, faults))
+  separators + insertions + replacements(sheets, faults, gaps)
+}
+
+// ## Faulty sheets
+
+fn own_fault(required: [Requirement], sides: Sides) -> Fault? {
+  match sides {
+    :lone_front(_) | :lone_back(_) => return :unpaired
+    :both(front, back) => if not could_be_one_sheet(front.label, back.label) { return :stuck }
+    :single(_) => {}
+  }
+
+  is_past_end = sides.printed().any(((form, number)) => {
+    required.any(wanted => wanted.form == form and number > wanted.page_count)
+  })
+
+  if is_past_end { :unexpected } else { none }
+}
+
+// When sheets stick together, the scanner sees the front of the first and the back of the last.
+fn could_be_one_sheet(front: Label, back: Label) -> Bool {
+  match (front, back) {
+    (:printed(form, number), :printed(back_form, back_number)) =>
+      form == back_form and (back_number - number).abs() == 1  // It may have been upside down.
+    (:separator, other) | (other, :separator) => other is :separator | :blank
+    else => true
+  }
+}
+
+// Every copy is marked, because any of them may be the one whose label was misread.
+fn mark_duplicates(required: [Requirement], sheets: [Sheet], edit faults: [Fault?]) {
+  var holders = Map<(Name, PageNumber), List<Size>>()
+  for at, sheet in sheets {
+    if faults[at] is not none { continue }
+    for page in sheet.sides.printed() { holders.get_or_insert(page, []).push(at) }
+  }
+
+  for (form, _), copies in holders {
+    if copies.size > 1 and required.any(wanted => wanted.form == form) {
+      for at in copies { faults[at] = :duplicate }
+    }
+  }
+}
+
+// Whether a sheet has no page number and isn't a separator, so that it could belong to any form.
+fn is_anonymous(sides: Sides) -> Bool { sides.printed().is_empty() and not sides.is_separator() }
+
+// ## Missing pages
+
+// Pages that are on no sheet, with the indexes of the sheets that have the pages on either side.
+data Gap { pages: PageRange, previous: Size?, next: Size? }
+
+fn find_gaps(required: [Requirement], sheets: [Sheet]) -> List<Gap> {
+  var holder = Map<(Name, Int), Size>()
+  for at, sheet in sheets {
+    for (form, number) in sheet.sides.printed() { holder[(form, number)] = at }
+  }
+
+  var gaps = List<Gap>()
+  for wanted in required {
+    form = wanted.form
+    var first = 1, previous: Size? = none
+    for number in 1..=wanted.page_count {
+      at = holder.get((form, number)) else continue
+      if first < number {
+        gaps.push(Gap { pages: PageRange { form, first, last: number - 1 }, previous, next: at })
+      }
+
+      first = number + 1
+      previous = at
+    }
+
+    if first <= wanted.page_count {
+      pages = PageRange { form, first, last: wanted.page_count }
+      gaps.push(Gap { pages, previous, next: none })
+    }
+  }
+
+  gaps
+}
+
+// A side that borders on a gap and has no page number may really be one of the missing pages, or
+// be from a sheet that stuck to them. So its sheet is rescanned along with them.
+fn mark_around(gap: Gap, sheets: [Sheet], edit faults: [Fault?]) {
+  if gap.previous is some(previous) {
+    sides = sheets[previous].sides
+    if sides.printed().size == 1 and sides.pages()[0].label is :printed(_, _) {
+      mark(edit faults, previous, :missing)
+    }
+
+    for at in previous + 1..sheets.size {
+      if not is_anonymous(sheets[at].sides) { break }
+      mark(edit faults, at, :missing)
+    }
+  }
+
+  if gap.next is some(next) {
+    if sheets[next].sides.pages()[0].label is not :printed(_, _) {
+      mark(edit faults, next, :missing)
+    }
+
+    for at in reverse 0..next {
+      if not is_anonymous(sheets[at].sides) { break }
+      mark(edit faults, at, :missing)
+    }
+  }
+}
+
+// A sheet keeps the first fault that was found in it.
+fn mark(edit faults: [Fault?], at: Size, fault: Fault) { faults[at] = faults[at] else fault }
+
+// Returns the index of a faulty sheet beside the gap, whose rescan will fill it.
+fn faulty_neighbor(gap: Gap, faults: [Fault?]) -> Int? {
+  var neighbors = List<Int>()
+  if gap.previous is some(at) { neighbors.extend([at, at + 1]) }
+  if gap.next is some(at) { neighbors.extend([at, at - 1]) }
+  neighbors.first_where(at => 0 <= at < faults.size and faults[at] is not none)
+}
+
+fn insertion_for(gap: Gap, sheets: [Sheet], faults: [Fault?]) -> Rescan? {
+  if faulty_neighbor(gap, faults) is not none { return none }
+  place: Place = match (gap.previous, gap.next) {
+    (some(at), _) => :after(sheets[at].number)
+    (none, some(at)) => :before(sheets[at].number)
+    // A form that wasn't seen at all could be among any sheets that went wrong, so it waits for
+    // them.
+    (none, none) if faults.any(fault => fault is some(:unpaired | :stuck)) => return none
+    (none, none) => :end
+  }
+
+  Rescan { place, fault: :missing, missing: [gap.pages] }
+}
+
+// ## Missing separators
+
+// Returns the insertions. If there are anonymous sheets between two forms, nothing says which form
+// they belong to, so they're marked instead.
+fn find_missing_separators(sheets: [Sheet], edit faults: [Fault?]) -> List<Rescan> {
+  var insertions = List<Rescan>(), latest: (Name, Size)? = none
+  for at, sheet in sheets {
+    // A faulty sheet's rescan may bring the separator with it.
+    if sheet.sides.is_separator() or faults[at] is not none {
+      latest = none
+      continue
+    }
+
+    (form, _) = sheet.sides.printed().first() else continue
+    if latest is some((latest_form, latest_at)) and latest_form != form {
+      if latest_at + 1 == at {
+        insertions.push(Rescan { place: :before(sheet.number), fault: :separator })
+      }
+
+      for between in latest_at + 1..at { mark(edit faults, between, :separator) }
+    }
+
+    latest = (form, at)
+  }
+
+  insertions
+}
+
+// ## Replacements
+
+fn replacements(sheets: [Sheet], faults: [Fault?], gaps: [Gap]) -> List<Rescan> {
+  var missing_at = List.filled(sheets.size, List<PageRange>())
+  for gap in gaps {
+    if faulty_neighbor(gap, faults) is some(at) { missing_at[at].push(gap.pages) }
+  }
+
+  var found = List<Rescan>(), from = 0
+  for stretch in faults.chunks_by(fault => fault is none) {
+    to = from + stretch.size
+    if stretch.filter_map(fault => fault).min_by(fault => Int(fault)) is some(fault) {
+      place = Place.replace(sheets[from..to].map(sheet => sheet.number))
+      found.push(Rescan { place, fault, missing: missing_at[from..to].flat_map(ranges => ranges) })
+    }
+
+    from = to
+  }
+
+  found
+}

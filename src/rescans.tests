@@ -1,0 +1,55 @@
+import ./samples { checklist_of, stack_of }
+
+fn asked(required: Str, stack: Str) -> Text {
+  needed(checklist_of(required), stack_of(stack).sheets).map(rescan => rescan.line()).join("; ")
+}
+
+test "nothing is asked of a whole packet, even if it's shuffled or has extras" {
+  expect asked("a:3 b:1", "a:1/a:2 a:3/blank separator/separator b:1") == ""
+  expect asked("a:4", "separator a:4/a:3 unlabeled blank a:1/a:2 separator") == ""
+  expect asked("a:2", "a:1 separator c:7 c:7 separator unlabeled separator a:2") == ""
+}
+
+test "sheets that stuck together are found by their two sides" {
+  expect asked("a:8", "a:1/a:2 a:3/a:6 a:7/a:8") == "replace:2 stuck a:4-5"
+  expect asked("a:2 b:2", "a:1/a:2 separator/b:2") == "replace:2 stuck b:1-1"
+  expect asked("a:2 b:2", "a:1/b:2") == "replace:1 stuck a:2-2 b:1-1"
+  expect asked("a:1", "a:1 separator/unlabeled") == "replace:2 stuck"
+}
+
+test "a stretch of unpaired sides is one rescan" {
+  expect asked("a:6", "a:1/a:2 a:3/? a:5/a:6") == "replace:2 unpaired a:4-4"
+  expect asked("a:3", "a:1/a:2 separator/? ?/blank ?/blank") == "replace:2,3,4 unpaired a:3-3"
+  expect asked("a:2", "unlabeled/? a:1/a:2 ?/blank") == "replace:1 unpaired; replace:3 unpaired"
+}
+
+test "whole sheets that were left out are inserted, and their neighbors aren't rescanned" {
+  expect asked("a:10", "a:3/a:4 a:7/a:8")
+    == "before:1 missing a:1-2; after:1 missing a:5-6; after:2 missing a:9-10"
+  expect asked("a:2 b:3", "a:1/a:2") == "end missing b:1-3"
+  expect asked("a:1", "") == "end missing a:1-1"
+}
+
+test "a side without a page number is rescanned if it borders on missing pages" {
+  expect asked("a:5", "a:1/a:2 a:3/blank") == "replace:2 missing a:4-5"
+  expect asked("a:4", "a:1 a:2 a:4") == "replace:2 missing a:3-3"
+  expect asked("a:2", "unlabeled/a:2") == "replace:1 missing a:1-1"
+  expect asked("a:6", "a:1/a:2 unlabeled/unlabeled a:5/a:6") == "replace:2 missing a:3-4"
+  expect asked("a:2", "unlabeled separator unlabeled a:2") == "replace:3 missing a:1-1"
+}
+
+test "a form that wasn't seen is asked for once the sheets that could hide it are sorted out" {
+  expect asked("a:2 b:1", "a:1/a:2 separator ?/blank") == "replace:3 unpaired"
+}
+
+test "every copy of a repeated page is asked for, and so is a page past its form's end" {
+  expect asked("a:4", "a:1/a:2 a:3/a:4 a:3/a:4") == "replace:2,3 duplicate"
+  expect asked("a:3", "a:3 a:2 a:3") == "replace:1 duplicate a:1-1; replace:3 duplicate"
+  expect asked("a:2", "a:1 a:2 a:3") == "replace:3 unexpected"
+}
+
+test "two forms need a separator between them" {
+  expect asked("a:1 b:1", "a:1 b:1") == "before:2 separator"
+  expect asked("a:1 b:1", "a:1 unlabeled b:1") == "replace:2 separator"
+  expect asked("a:2 b:4", "a:1/a:2 b:3/b:4") == "before:2 separator; before:2 missing b:1-2"
+}
