@@ -19,11 +19,12 @@ pub fn run(edit state: State, key: PacketKey, command: Command) -> Text {
       "OK {state.upload(page).received}"
     }
     :fit(place, scan) => {
-      _ = state.packet(key)
+      _ = state.unreleased_packet(key)
       scanned = sheets_from(edit state, key, scan)
       numbers = state.fit(key, place, scanned)
       (["OK"] + numbers.map(number => "{number}")).join(" ")
     }
+    :release => "OK {state.release_packet(key)}"
   }
 }
 

@@ -278,3 +278,37 @@ test "the branch is asked for the one sheet whose back was missed" {
     expect send("north", "RESCANS loan") == "OK 0"
   })
 }
+
+// ## Releases
+
+test "a packet isn't released until its rescans are in, and can't change afterward" {
+  with_packet("app:2", () => {
+    expect send("north", "RELEASE loan") == "ERR incomplete"
+    scan("f", "app:1 unlabeled")
+    scan("b", "app:2")
+    expect send("north", "FIT loan end FLIPPED f:2 b:1") == "OK 1 2"
+    expect send("north", "RELEASE loan") == "ERR incomplete"
+
+    scan("r", "unlabeled blank")
+    expect send("north", "FIT loan replace:2 DUPLEX r:2") == "OK 3"
+    for _ in 0..2 { expect send("north", "RELEASE loan") == "OK 1" }
+    expect send("north", "FIT loan replace:3 NOTHING") == "ERR released"
+    expect announce("north", "loan late 1", "app:1", "image") == "ERR released"
+  })
+}
+
+test "when a release races with taking a sheet out, only one of them happens" {
+  with_packet("app:2", () => {
+    scan("d", "app:1 app:2")
+    expect send("north", "FIT loan end DUPLEX d:2") == "OK 1"
+    sign_in("north", "desk")
+    replies = simulate(
+      only: [],
+      () => tasks.all(
+        () => send("north", "RELEASE loan"),
+        () => send("desk", "FIT loan replace:1 NOTHING"),
+      ),
+    )
+    expect replies is ("OK 1", "ERR released") | ("ERR incomplete", "OK")
+  })
+}

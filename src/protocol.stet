@@ -16,6 +16,7 @@ pub type Command =
   | open(Checklist)
   | page(run: Name, position: Position, header: Header)
   | fit(place: Place, scan: Scan)
+  | release
 
 pub data CountedRun { name: Name, page_count: Position }
 
@@ -50,6 +51,7 @@ pub fn parse(line: [u8]) -> Request {
     }
     ("FIT", [place, ..]) =>
       :command(parse_name(packet), :fit(parse_place(place), parse_scan(words[3..])))
+    ("RELEASE", []) => :command(parse_name(packet), :release)
     ("SHEETS", []) => :query(parse_name(packet), :sheets)
     ("RESCANS", []) => :query(parse_name(packet), :rescans)
     ("RUN", [run]) => :query(parse_name(packet), :run(parse_name(run)))

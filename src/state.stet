@@ -1,10 +1,12 @@
 // The stored data, and the rules that every change to it has to follow.
 import server/saved_state
 import server/store
+import ./documents { Document }
 import ./forms { Checklist }
 import ./names { Name }
 import ./pages { Page, Position, Sides }
 import ./rejection { Rejection }
+import ./rescans
 import ./stacks { Place, Stack }
 import ./uploads { Header, PieceHeader, Progress, Upload }
 
@@ -22,7 +24,9 @@ type PieceKey = (PacketKey, Name, Position, Int)
 
 fn piece_key(page: PageKey, offset: Int) -> PieceKey { (page.0, page.1, page.2, offset) }
 
-pub data Packet { required: Checklist, stack: Stack = Stack.new() }
+pub data Packet { required: Checklist, stack: Stack = Stack.new(), release_number: Int? = none }
+
+pub data Release { packet: PacketKey, documents: List<Document> }
 
 data Piece { bytes: List<u8> }
 
@@ -31,6 +35,7 @@ pub type State {
   packets: store.Table<PacketKey, Packet, store.OnDisk> = store.Table(),
   uploads: store.Table<PageKey, Upload, store.OnDisk> = store.Table(),
   pieces: store.Table<PieceKey, Piece, store.OnDisk> = store.Table(),
+  releases: store.Table<Int, Release, store.OnDisk> = store.Table(),  // Numbered from 1.
 }
 
 pub State is store.Tables
@@ -46,6 +51,10 @@ pub State is saved_state.Stored {
       })
 
     tx.guard_rule("a page that has been fitted never changes", pages_are_fixed)
+
+    releases_are_fixed = after.releases.all_old_rows(before.releases, _ => false)
+      and after.packets.all_old_rows(before.packets, packet => packet.release_number is none)
+    tx.guard_rule("a released packet never changes", releases_are_fixed)
   }
 }
 
@@ -53,6 +62,12 @@ pub State is saved_state.Stored {
 
 pub fn State.packet(self, key: PacketKey) -> Packet {
   @packets.get(key) else fail Rejection.missing
+}
+
+pub fn State.unreleased_packet(self, key: PacketKey) -> Packet {
+  packet = @packet(key)
+  if packet.release_number is not none { fail Rejection.released }
+  packet
 }
 
 // Opening a packet again with the same checklist does nothing, so a client can safely retry.
@@ -65,10 +80,27 @@ pub fn State.open_packet(edit self, key: PacketKey, required: Checklist) {
 
 // Returns the numbers of the new sheets.
 pub fn State.fit(edit self, key: PacketKey, place: Place, scanned: [Sides]) -> List<Int> {
-  var packet = @packet(key)
+  var packet = @unreleased_packet(key)
   numbers = packet.stack.fit(place, scanned)
   @packets.put(key, packet)
   numbers
+}
+
+// ## Releases
+
+// Returns the release's number, which is the same if the packet had been released already.
+pub fn State.release_packet(edit self, key: PacketKey) -> Int {
+  packet = @packet(key)
+  if packet.release_number is some(number) { return number }
+  if not rescans.needed(packet.required, packet.stack.sheets).is_empty() {
+    fail Rejection.incomplete
+  }
+
+  number = @releases.size() + 1
+  assembled = documents.assemble(packet.required, packet.stack.sheets)
+  @releases.insert(number, Release { packet: key, documents: assembled })
+  @packets.put(key, Packet { ..packet, release_number: number })
+  number
 }
 
 // ## Pages
@@ -82,7 +114,7 @@ pub fn State.uploads_of(self, packet: PacketKey, run: Name) -> List<(Position, U
 // Starts or resumes a page.
 pub fn State.announce_page(edit self, key: PageKey, header: Header) {
   (packet, run, _) = key
-  _ = @packet(packet)
+  _ = @unreleased_packet(packet)
   if @uploads.get((packet, run, 1)) is some(first) and first.is_fitted { fail Rejection.fitted }
   if not @uploads.has(key) {
     if @uploads.count_under(packet) >= max_uploads_per_packet { fail Rejection.full }

@@ -1,0 +1,38 @@
+// These tests break each rule in `State.rules` on purpose, which the commands never do.
+import crc
+
+const loan = PacketKey { branch: "north", name: "loan" }
+const page: PageKey = (loan, "f", 1)
+
+// Returns whether the rules allow this edit, starting from a released packet of one page.
+fn is_allowed(make_edit: fn(edit State) fails Rejection) -> Bool {
+  var before = State {}
+  before.open_packet(loan, [forms.Requirement { form: "app", page_count: 1 }])
+  checksum = crc.crc32(0, "image")
+  before.announce_page(page, Header { label: :printed("app", 1), size: 5, checksum })
+  _ = before.add_piece(page, PieceHeader { offset: 0, size: 5, checksum }, "image")
+  _ = before.fit(loan, :end, [:single(before.finish_run(loan, "f", 1)[0])])
+  _ = before.release_packet(loan)
+
+  var after = copy before, tx = saved_state.fake_tx("", Moment.epoch())
+  make_edit(edit after)
+  saved_state.run_rules(before, after, edit tx)
+  tx.broken_rule is none
+}
+
+test "other packets can still be added" {
+  expect is_allowed(state => {
+    state.open_packet(PacketKey { ..loan, name: "other" }, state.packet(loan).required)
+  })
+}
+
+test "a fitted page's image can't be changed" {
+  expect not is_allowed(state => state.discard_pieces(page))
+  expect not is_allowed(state => state.pieces.put(piece_key(page, 0), Piece { bytes: [1] }))
+  expect not is_allowed(state => state.uploads.remove(page))
+}
+
+test "a released packet can't be changed" {
+  expect not is_allowed(state => state.packets.remove(loan))
+  expect not is_allowed(state => state.releases.put(1, Release { packet: loan, documents: [] }))
+}
