@@ -312,3 +312,69 @@ test "when a release races with taking a sheet out, only one of them happens" {
     expect replies is ("OK 1", "ERR released") | ("ERR incomplete", "OK")
   })
 }
+
+// ## Analysts
+
+test "an analyst gets a released packet's pages in order, byte for byte, after a power failure" {
+  with_packet("app:2", () => {
+    expect announce("north", "loan long 1", "app:1", long_image) == "OK 0"
+    expect send_piece("north", "loan long 1", 0, first_piece) == "OK 4096"
+    expect send_piece("north", "loan long 1", 4096, last_piece) == "OK 4104"
+    scan("b", "app:2")
+    scan("d", "unlabeled blank separator blank")
+    expect send("north", "FIT loan end DUPLEX d:4") == "OK 1 2"
+    expect send("north", "FIT loan end FLIPPED long:1 b:1") == "OK 3"
+    expect send("north", "RELEASE loan") == "OK 1"
+
+    power_loss()
+    start([])
+    sign_in("ann")
+    expect send("ann", "RELEASES 0") == "OK 1\n1 north loan"
+    expect send("ann", "RELEASES 1") == "OK 0"
+    expect send("ann", "MANIFEST 1").lines() == [
+      "OK 3",
+      "1 1 app app:1 4104 {checksum(long_image)}",
+      "1 2 app app:2 3 {checksum("b-1")}",
+      "2 1 * unlabeled 3 {checksum("d-1")}",
+    ]
+    expect write_bytes("ann", "FETCH 1 1 1\n", 10s).bytes().utf8_lossy()
+      == "OK 4104 {checksum(long_image)}\n{long_image}"
+    expect send("ann", "FETCH 1 2 1") == "OK 3 {checksum("d-1")}\nd-1"
+    for page in ["1 0 1", "1 1 0", "1 1 3", "1 3 1", "2 1 1"] {
+      expect send("ann", "FETCH {page}") == "ERR missing"
+    }
+  })
+}
+
+test "analysts see only released packets, and other branches see none" {
+  with_packet("app:2", () => {
+    scan("d", "app:1 app:2")
+    expect send("north", "FIT loan end DUPLEX d:2") == "OK 1"
+    branch_requests = [
+      "RUN loan d",
+      "SHEETS loan",
+      "RESCANS loan",
+      "RELEASE loan",
+      "FIT loan replace:1 NOTHING",
+      "PAGE loan e 1 blank 1 0",
+      "PIECE loan d 1 0 1 0\n",
+    ]
+    for request in branch_requests {
+      sign_in("ann")
+      expect_last_reply("ann", request, "ERR denied")
+    }
+
+    sign_in("ann")
+    expect send("ann", "RELEASES 0") == "OK 0"
+    for request in ["MANIFEST 1", "FETCH 1 1 1"] { expect send("ann", request) == "ERR missing" }
+
+    expect send("north", "RELEASE loan") == "OK 1"
+    for request in ["RELEASES 0", "MANIFEST 1", "FETCH 1 1 1"] {
+      sign_in("south")
+      expect_last_reply("south", request, "ERR denied")
+    }
+
+    sign_in("south")
+    for request in branch_requests { expect send("south", request) == "ERR missing" }
+  })
+}

@@ -1,4 +1,4 @@
-// Parses a line into a request. README.md lists the commands.
+// Parses a line into a request, and writes listings. README.md lists the commands.
 import ./forms { Checklist, PageNumber, Requirement }
 import ./names { Name }
 import ./pages { Label, Position }
@@ -6,11 +6,13 @@ import ./rejection { Rejection }
 import ./stacks { Place }
 import ./uploads { Header, PageSize, PieceHeader, PieceSize }
 
-// Every request of a branch is about one of its own packets.
+// The requests that name a packet are a branch's, and the others are an analyst's.
 pub type Request =
   | command(packet: Name, command: Command)
   | piece(packet: Name, run: Name, position: Position, piece: PieceHeader)  // Its bytes follow.
   | query(packet: Name, query: Query)
+  | lookup(Lookup)
+  | fetch(release: Int, document: Size, page: Size)
 
 pub type Command =
   | open(Checklist)
@@ -25,12 +27,24 @@ pub type Scan = nothing | duplex(CountedRun) | flipped(fronts: CountedRun, backs
 
 pub type Query = run(Name) | sheets | rescans
 
+pub type Lookup = releases(after: Int) | manifest(release: Int)
+
 pub fn parse(line: [u8]) -> Request {
   text = line.utf8() else fail Rejection.syntax
   words = text.words().list()
-  [verb, packet, ..] = words[..] else fail Rejection.syntax
-  match (verb, words[2..]) {
-    ("OPEN", required) => :command(parse_name(packet), :open(parse_checklist(required)))
+  match words[..] {
+    ["RELEASES", after] => :lookup(:releases(parse_number(after)))
+    ["MANIFEST", release] => :lookup(:manifest(parse_number(release)))
+    ["FETCH", release, document, page] =>
+      :fetch(parse_number(release), parse_size(document), parse_size(page))
+    [verb, packet, ..] => parse_branch_request(verb, parse_name(packet), words[2..])
+    else => fail Rejection.syntax
+  }
+}
+
+fn parse_branch_request(verb: Str, packet: Name, arguments: [Str]) -> Request {
+  match (verb, arguments) {
+    ("OPEN", required) => :command(packet, :open(parse_checklist(required)))
     ("PAGE", [run, position, label, size, checksum]) => {
       header = Header {
         label: parse_label(label),
@@ -38,29 +52,35 @@ pub fn parse(line: [u8]) -> Request {
         checksum: parse_checksum(checksum),
       }
 
-      :command(parse_name(packet), :page(parse_name(run), parse_position(position), header))
+      :command(packet, :page(parse_name(run), parse_position(position), header))
     }
     ("PIECE", [run, position, offset, size, checksum]) => {
       piece = PieceHeader {
-        offset: Size.of(parse_number(offset)) else fail Rejection.syntax,
+        offset: parse_size(offset),
         size: PieceSize.of(parse_number(size)) else fail Rejection.syntax,
         checksum: parse_checksum(checksum),
       }
 
-      :piece(parse_name(packet), parse_name(run), parse_position(position), piece)
+      :piece(packet, parse_name(run), parse_position(position), piece)
     }
-    ("FIT", [place, ..]) =>
-      :command(parse_name(packet), :fit(parse_place(place), parse_scan(words[3..])))
-    ("RELEASE", []) => :command(parse_name(packet), :release)
-    ("SHEETS", []) => :query(parse_name(packet), :sheets)
-    ("RESCANS", []) => :query(parse_name(packet), :rescans)
-    ("RUN", [run]) => :query(parse_name(packet), :run(parse_name(run)))
+    ("FIT", [place, ..]) => :command(packet, :fit(parse_place(place), parse_scan(arguments[1..])))
+    ("RELEASE", []) => :command(packet, :release)
+    ("SHEETS", []) => :query(packet, :sheets)
+    ("RESCANS", []) => :query(packet, :rescans)
+    ("RUN", [run]) => :query(packet, :run(parse_name(run)))
     else => fail Rejection.syntax
   }
 }
 
 // Returns the token in a connection's first line.
 pub fn parse_login(line: [u8]) -> Str? { (try line.utf8()).strip_prefix("LOGIN ") }
+
+// A reply of several lines, which begins with their count.
+pub fn listing(lines: [Text]) -> Text {
+  var reply = "OK {lines.size}"
+  for line in lines { reply.add("\n{line}") }
+  reply
+}
 
 pub fn parse_checklist(words: [Str]) -> Checklist {
   required = words.map(word => {
@@ -120,5 +140,6 @@ fn parse_form_and_number(word: Str) -> (Name, PageNumber) {
   (parse_name(form), PageNumber.of(parse_number(digits)) else fail Rejection.syntax)
 }
 
+fn parse_size(word: Str) -> Size { Size.of(parse_number(word)) else fail Rejection.syntax }
 fn parse_name(word: Str) -> Name { Name.of(word) else fail Rejection.syntax }
 fn parse_number(word: Str) -> Int { word.parse_digits(10) else fail Rejection.syntax }

@@ -1,5 +1,5 @@
 // What a branch can ask about a packet.
-import ./protocol { Query }
+import ./protocol { listing, Query }
 import ./rescans
 import ./state { PacketKey, State }
 
@@ -14,10 +14,4 @@ pub fn run(state: State, key: PacketKey, query: Query) -> Text {
     :rescans =>
       listing(rescans.needed(packet.required, packet.stack.sheets).map(rescan => rescan.line()))
   }
-}
-
-fn listing(lines: [Text]) -> Text {
-  var reply = "OK {lines.size}"
-  for line in lines { reply.add("\n{line}") }
-  reply
 }

@@ -3,7 +3,7 @@ pub type Rejection =
   | syntax      // The line isn't a command, or one of its arguments is malformed or out of range.
   | denied      // The caller hasn't signed in, or may not use this command.
   | exists      // The packet was opened with other requirements.
-  | missing     // There's no such packet or page.
+  | missing     // There's no such packet, page or release.
   | checksum    // The piece was damaged on its way.
   | offset      // The piece doesn't start where the page has got to.
   | size        // The piece goes past the end of its page, or is too small and isn't the last.

@@ -88,6 +88,14 @@ pub fn State.fit(edit self, key: PacketKey, place: Place, scanned: [Sides]) -> L
 
 // ## Releases
 
+pub fn State.release(self, number: Int) -> Release {
+  @releases.get(number) else fail Rejection.missing
+}
+
+pub fn State.releases_after(self, number: Int, limit: Size) -> List<(Int, PacketKey)> {
+  @releases.all().after(number).limit(limit).map(row => (row.key(), row.value().packet))
+}
+
 // Returns the release's number, which is the same if the packet had been released already.
 pub fn State.release_packet(edit self, key: PacketKey) -> Int {
   packet = @packet(key)
@@ -153,6 +161,11 @@ pub fn State.finish_run(edit self, packet: PacketKey, run: Name, count: Position
   }
 
   finished
+}
+
+// The offset has to be where one of the page's pieces starts.
+pub fn State.piece_at(self, page: PageKey, offset: Int) -> List<u8> {
+  @pieces.get(piece_key(page, offset))?.bytes else panic("a page's pieces leave no gaps")
 }
 
 fn State.discard_pieces(edit self, page: PageKey) {

@@ -5,6 +5,7 @@ import server/listener
 import server/rules
 import server/store
 import ./access { Accounts, Caller }
+import ./archive
 import ./commands
 import ./names { Name }
 import ./protocol
@@ -89,9 +90,40 @@ fn respond(edit connection: listener.Connection, caller: Caller, line: [u8]) {
       key = own_packet(caller, packet)
       store.read_state(database.state(), state => queries.run(state, key, query))
     }
+    :lookup(lookup) => {
+      check_analyst(caller)
+      store.read_state(database.state(), state => archive.look_up(state, lookup))
+    }
+    :fetch(release, document, page) => {
+      check_analyst(caller)
+      return send_image(edit connection, release, document, page)
+    }
   }
 
   connection.send("{reply}\n")
+}
+
+// Sends one piece at a time, so that a large page takes little memory.
+fn send_image(edit connection: listener.Connection, release: Int, document: Size, page: Size) {
+  (key, header) =
+    store.read_state(database.state(), state => archive.find_page(state, release, document, page))
+  connection.send("OK {header.image_words()}\n")
+
+  var offset = 0
+  while offset < header.size {
+    bytes = store.read_state(database.state(), state => state.piece_at(key, offset)) catch e {
+      // An ERR line here would be taken for part of the image.
+      Log.line("can't read a released page: {e}")
+      fail listener.EndReason.aborted
+    }
+
+    connection.send(bytes)
+    offset += bytes.size
+  }
+}
+
+fn check_analyst(caller: Caller) {
+  if caller is not :analyst { fail Rejection.denied }
 }
 
 // A request never names a branch, so a branch can only reach its own packets.

@@ -15,6 +15,9 @@ pub type PieceSize = Int where 1 <= it <= max_piece_size
 // What the scanner announces before it sends a page. The checksum is the whole image's CRC-32.
 pub data Header { label: Label, size: PageSize, checksum: u32 }
 
+// The size and the checksum, as the protocol writes them.
+pub fn Header.image_words(self) -> Text { "{@size} {Int(@checksum).hex(8)}" }
+
 pub data PieceHeader { offset: Size, size: PieceSize, checksum: u32 }
 
 pub type Upload {
