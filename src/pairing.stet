@@ -45,16 +45,24 @@ pub fn pair_flipped(fronts: [Page], flipped: [Page]) -> List<Sides> {
   }
 }
 
-// Runs of one length can still be out of step, if each of them missed a different sheet.
+// Runs of one length can still be out of step, if each of them missed a different sheet. That shows
+// when a front's next page is among the backs, but isn't the one opposite it.
 fn runs_agree(fronts: [Page], backs: [Page]) -> Bool {
   claim if result { fronts.size == backs.size }
 
   if fronts.size != backs.size { return false }
   for at, front in fronts {
-    if find_back(front, fronts, backs) is some(back_at) and back_at != at { return false }
+    if not follows(backs[at], front) and backs.any(back => follows(back, front)) { return false }
   }
 
   true
+}
+
+fn follows(back: Page, front: Page) -> Bool {
+  front.label is :printed(form, number)
+    and back.label is :printed(back_form, back_number)
+    and back_number == number + 1
+    and back_form == form
 }
 
 // Returns the index of this front's back, if the labels leave no doubt.

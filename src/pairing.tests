@@ -24,6 +24,8 @@ test "when a run is short, the labels find the sheet that it missed" {
 
 test "runs of one length aren't paired by position if the labels show that they're out of step" {
   expect paired("a:1 a:5 a:7", "a:6 a:4 a:2") == "a:1/a:2 ?/a:4 a:5/a:6 a:7/?"
+  expect paired("a:2 a:4", "a:3 blank") == "a:2/? a:4/? ?/blank ?/a:3"
+  expect paired("a:1 a:1", "blank a:2") == "a:1/? a:1/? ?/a:2 ?/blank"
 }
 
 test "when a run is short, pages without labels or with repeated labels stay unpaired" {

@@ -2,7 +2,7 @@
 // stretch of them then becomes one rescan. What's missing elsewhere becomes an insertion.
 import ./forms { PageNumber, Requirement }
 import ./names { Name }
-import ./pages { Label, Sides }
+import ./pages { Label, Page, Sides }
 import ./stacks { Place, Sheet }
 
 // A stretch with several faults is reported as the one that comes first here.
@@ -115,15 +115,13 @@ fn find_gaps(required: [Requirement], sheets: [Sheet]) -> List<Gap> {
   gaps
 }
 
-// A side that borders on a gap and has no page number may really be one of the missing pages, or
-// be from a sheet that stuck to them. So its sheet is rescanned along with them.
+// A gap should have the page before it on a back, and the page after it on a front. Any other side
+// that borders on it may really be one of the missing pages, or be from a sheet that stuck to them,
+// so its sheet is rescanned too.
 fn mark_around(gap: Gap, sheets: [Sheet], edit faults: [Fault?]) {
   if gap.previous is some(previous) {
-    sides = sheets[previous].sides
-    if sides.printed().size == 1 and sides.pages()[0].label is :printed(_, _) {
-      mark(edit faults, previous, :missing)
-    }
-
+    is_clean = sheets[previous].sides is :both(_, back) and has_number(back, gap.pages.first - 1)
+    if not is_clean { mark(edit faults, previous, :missing) }
     for at in previous + 1..sheets.size {
       if not is_anonymous(sheets[at].sides) { break }
       mark(edit faults, at, :missing)
@@ -131,16 +129,16 @@ fn mark_around(gap: Gap, sheets: [Sheet], edit faults: [Fault?]) {
   }
 
   if gap.next is some(next) {
-    if sheets[next].sides.pages()[0].label is not :printed(_, _) {
-      mark(edit faults, next, :missing)
-    }
-
+    is_clean = has_number(sheets[next].sides.pages()[0], gap.pages.last + 1)
+    if not is_clean { mark(edit faults, next, :missing) }
     for at in reverse 0..next {
       if not is_anonymous(sheets[at].sides) { break }
       mark(edit faults, at, :missing)
     }
   }
 }
+
+fn has_number(page: Page, number: Int) -> Bool { page.label is :printed(_, its) and its == number }
 
 // A sheet keeps the first fault that was found in it.
 fn mark(edit faults: [Fault?], at: Size, fault: Fault) { faults[at] = faults[at] else fault }

@@ -30,7 +30,8 @@ test "whole sheets that were left out are inserted, and their neighbors aren't r
   expect asked("a:1", "") == "end missing a:1-1"
 }
 
-test "a side without a page number is rescanned if it borders on missing pages" {
+test "a side that could have stuck to missing pages, or be one of them, is rescanned" {
+  expect asked("a:4", "a:1 a:4/a:3") == "replace:1,2 missing a:2-2"
   expect asked("a:5", "a:1/a:2 a:3/blank") == "replace:2 missing a:4-5"
   expect asked("a:4", "a:1 a:2 a:4") == "replace:2 missing a:3-3"
   expect asked("a:2", "unlabeled/a:2") == "replace:1 missing a:1-1"
