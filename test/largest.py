@@ -1,0 +1,146 @@
+#!/usr/bin/env python3
+"""Runs the largest page and the largest packet through the built server, on real sockets."""
+import contextlib
+import os
+import random
+import socket
+import subprocess
+import time
+import zlib
+from concurrent.futures import ThreadPoolExecutor
+
+PORT = int(os.environ["PORT"])
+PIECE_SIZE = 256 << 10
+
+
+def start_server():
+    server = subprocess.Popen(
+        [os.environ["PROGRAM"], "--listen", f"127.0.0.1:{PORT}"],
+        env=dict(
+            os.environ,
+            BRANCH_TOKENS="north:token-of-north-0123456789",
+            ANALYST_TOKENS="ann:token-of-ann-0123456789",
+        ),
+        stdout=subprocess.PIPE,
+    )
+    assert server.stdout.readline().startswith(b"listening")
+    return server
+
+
+@contextlib.contextmanager
+def timed(what):
+    began = time.monotonic()
+    yield
+    print(f"{time.monotonic() - began:6.2f} s  {what}", flush=True)
+
+
+class Client:
+    def __init__(self, account):
+        self.socket = socket.create_connection(("127.0.0.1", PORT), timeout=120)
+        self.replies = self.socket.makefile("rb")
+        assert self.send(f"LOGIN token-of-{account}-0123456789") == []
+
+    def send(self, line, body=b""):
+        """Returns the words after OK."""
+        self.socket.sendall(line.encode() + b"\n" + body)
+        reply = self.replies.readline().decode().split()
+        assert reply[:1] == ["OK"], (line[:80], reply)
+        return reply[1:]
+
+    def listing(self, line):
+        [count] = self.send(line)
+        return [self.replies.readline().decode().split() for _ in range(int(count))]
+
+    def upload(self, page, label, image, piece_size=PIECE_SIZE, stop_at=None):
+        """Returns the offset that the page resumed from."""
+        resumed = int(self.send(f"PAGE {page} {label} {len(image)} {zlib.crc32(image):x}")[0])
+        for at in range(resumed, stop_at or len(image), piece_size):
+            piece = image[at : at + piece_size]
+            self.send(f"PIECE {page} {at} {len(piece)} {zlib.crc32(piece):x}", piece)
+        return resumed
+
+    def fetch(self, release, document, page):
+        size, checksum = self.send(f"FETCH {release} {document} {page}")
+        image = self.replies.read(int(size))
+        assert zlib.crc32(image) == int(checksum, 16)
+        return image
+
+
+def upload_run(run, labels, connections=32):
+    """Each page's image is its label."""
+
+    def upload_share(first):
+        client = Client("north")
+        for at in range(first, len(labels), connections):
+            client.upload(f"thick {run} {at + 1}", labels[at], labels[at].encode())
+
+    with ThreadPoolExecutor(connections) as pool:
+        list(pool.map(upload_share, range(connections)))
+
+
+def check_largest_packet():
+    forms = [f"{number:064}" for number in range(100)]
+    labels = [f"{form}:{page}" for form in forms for page in range(1, 79)]
+    fronts, backs = [], []
+    for at in range(0, len(labels), 78):
+        fronts += ["separator"] + labels[at : at + 78 : 2]
+        backs += ["blank"] + labels[at + 1 : at + 78 : 2]
+    backs.remove(f"{forms[50]}:40")
+
+    branch = Client("north")
+    branch.send("OPEN thick " + " ".join(f"{form}:78" for form in forms))
+    with timed("upload 7,999 pages"):
+        upload_run("f", fronts)
+        upload_run("b", backs[::-1])
+    with timed("list a run"):
+        assert len(branch.listing("RUN thick f")) == 4000
+    with timed("fit 4,000 sheets"):
+        assert len(branch.send("FIT thick end FLIPPED f:4000 b:3999")) == 4000
+    with timed("list the sheets and the rescans"):
+        assert len(branch.listing("SHEETS thick")) == 4000
+        assert branch.listing("RESCANS thick") == [["replace:2021", "unpaired", f"{forms[50]}:40-40"]]
+    with timed("rescan one sheet"):
+        upload_run("r", [f"{forms[50]}:39", f"{forms[50]}:40"], connections=1)
+        branch.send("FIT thick replace:2021 DUPLEX r:2")
+    with timed("release"):
+        [release] = branch.send("RELEASE thick")
+
+    analyst = Client("ann")
+    with timed("list the manifest"):
+        manifest = analyst.listing(f"MANIFEST {release}")
+        assert [line[3] for line in manifest] == labels
+    with timed("fetch every 20th page"):
+        for document, page, _, label, _, _ in manifest[::20]:
+            assert analyst.fetch(release, document, page) == label.encode()
+
+
+server = start_server()
+try:
+    image = random.Random(1).randbytes(32 << 20)
+    branch = Client("north")
+    branch.send("OPEN heavy deed:1")
+    with timed("upload half of a 32 MiB page, and kill the server"):
+        branch.upload("heavy d 1", "deed:1", image, stop_at=16 << 20)
+        server.kill()
+        server.wait()
+
+    server = start_server()
+    branch = Client("north")
+    with timed("resume, release and fetch it"):
+        assert branch.upload("heavy d 1", "deed:1", image) == 16 << 20
+        branch.upload("heavy d 2", "blank", b"nothing")
+        branch.send("FIT heavy end DUPLEX d:2")
+        [release] = branch.send("RELEASE heavy")
+        assert Client("ann").fetch(release, 1, 1) == image
+
+    branch.send("OPEN refed deed:1")
+    with timed("upload a 32 MiB page in the smallest pieces"):
+        branch.upload("refed d 1", "deed:1", image, piece_size=4096)
+    with timed("start that page again"):
+        assert branch.upload("refed d 1", "deed:1", b"another image") == 0
+
+    check_largest_packet()
+    server.terminate()
+    assert server.wait(20) == 0
+finally:
+    server.kill()
