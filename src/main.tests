@@ -1,7 +1,7 @@
 // These tests run the real main on a simulated network, disk and clock.
 import crc
 import tasks
-import server/scenarios { close, power_loss, start, write_bytes }
+import server/scenarios { checkpoint, close, power_loss, send_sigterm, start, write_bytes }
 
 with scenarios
 
@@ -376,5 +376,21 @@ test "analysts see only released packets, and other branches see none" {
 
     sign_in("south")
     for request in branch_requests { expect send("south", request) == "ERR missing" }
+  })
+}
+
+// ## Starting up
+
+test "the server won't start with a token in two roles, or a branch name that it couldn't list" {
+  with_server(() => {
+    send_sigterm()
+    since = checkpoint()
+    start([
+      each(
+        "BRANCH_TOKENS=north:token-of-ann-0123456789",
+        "BRANCH_TOKENS=North Side:token-of-north-0123456789",
+      ),
+    ])
+    expect since.exit_codes() == [2]
   })
 }

@@ -1,4 +1,4 @@
-// These tests break each rule in `State.rules` on purpose, which the commands never do.
+// The tests of `State.rules` break each rule on purpose, which the commands never do.
 import crc
 
 const loan = PacketKey { branch: "north", name: "loan" }
@@ -35,4 +35,16 @@ test "a fitted page's image can't be changed" {
 test "a released packet can't be changed" {
   expect not is_allowed(state => state.packets.remove(loan))
   expect not is_allowed(state => state.releases.put(1, Release { packet: loan, documents: [] }))
+}
+
+test "a packet at its limit of uploads can still resume a page, but not start one" {
+  var state = State {}
+  state.open_packet(loan, [forms.Requirement { form: "app", page_count: 1 }])
+  header = Header { label: :blank, size: 1, checksum: 0 }
+  for count in 0..max_uploads_per_packet {
+    state.announce_page((loan, Name("run-{count / 100}"), Position(count % 100 + 1)), header)
+  }
+
+  state.announce_page((loan, "run-0", 1), header)
+  expect state.announce_page((loan, "another", 1), header) fails :full
 }
