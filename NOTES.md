@@ -16,3 +16,22 @@
 5. A piece that the server confirmed is never lost, and analysts get exactly the bytes that I scanned.
 6. A released packet never changes.
 7. No other branch can see or change my packets, and analysts see them only once they're released.
+
+## Other rules that a user would notice
+- Runs of one length are treated as disagreeing if a front's next page is among the backs but isn't
+  opposite it.
+- When the runs disagree, a stretch that has an empty back for each front needs no rescan. Its fronts
+  are kept, and none of them is given a back.
+- A sheet that was scanned upside down, or out of order, needs no rescan. A required document is
+  released in the order of its page numbers, even if a separator landed inside it.
+- A sheet can't have two forms on it, or a separator on one side and content on the other. That
+  always counts as stuck.
+- An unlabeled page stays with the other side of its sheet, or else with the sheet before it.
+- Blank pages and separators aren't released.
+- Documents that aren't required are released after the others, as they were scanned. They aren't
+  checked for missing or repeated pages.
+- A required form that wasn't seen at all is asked for only once no sheet is stuck or unpaired.
+- A branch may replace any sheet, such as a blurred one, even if it wasn't asked to.
+- A run can be fitted only once. One that's never fitted is left out, and doesn't hold up a release.
+- A packet's required forms can't be changed. If they're wrong, open another packet.
+- Every analyst can read every branch's released packets.

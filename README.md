@@ -1,3 +1,127 @@
 # Scanned loan packet assembly
 
-A TCP server that assembles loan paperwork from scanner runs. SPEC.md has the brief.
+A TCP server that assembles loan paperwork from interrupted scanner runs. It pairs fronts with reversed backs, splits documents at separator sheets, tells the branch which sheets to rescan, and releases the ordered packet to the bank's analysts.
+
+## Running it
+
+    stet build
+    BRANCH_TOKENS=north:north-demo-token-1234 ANALYST_TOKENS=ann:ann-demo-token-123456 \
+      tmp/main --listen 127.0.0.1:7070 --data data
+
+Each variable is a comma-separated list of `name:token`. Make real tokens from 16 random bytes. The server doesn't encrypt, so put a TLS tunnel in front of it if branches reach it over a network.
+
+## An example
+Connect to port 7070, as with `nc`, and send the lines marked `>`. Each image here is one line of text, with its newline. The back of the second sheet gets missed.
+
+    > LOGIN north-demo-token-1234
+    OK
+    > OPEN loan app:3
+    OK
+    > PAGE loan fronts 1 app:1 4 f817a89f
+    OK 0
+    > PIECE loan fronts 1 0 4 f817a89f
+    > one
+    OK 4
+    > PAGE loan fronts 2 app:3 6 ff46c5d8
+    OK 0
+    > PIECE loan fronts 2 0 6 ff46c5d8
+    > three
+    OK 6
+    > PAGE loan backs 1 app:2 4 96170874
+    OK 0
+    > PIECE loan backs 1 0 4 96170874
+    > two
+    OK 4
+    > FIT loan end FLIPPED fronts:2 backs:1
+    OK 1 2
+    > SHEETS loan
+    OK 2
+    1 app:1/app:2
+    2 app:3/?
+    > RESCANS loan
+    OK 1
+    replace:2 unpaired
+    > RELEASE loan
+    ERR incomplete
+    > PAGE loan again 1 app:3 6 ff46c5d8
+    OK 0
+    > PIECE loan again 1 0 6 ff46c5d8
+    > three
+    OK 6
+    > PAGE loan again 2 blank 6 e32eaeaf
+    OK 0
+    > PIECE loan again 2 0 6 e32eaeaf
+    > white
+    OK 6
+    > FIT loan replace:2 DUPLEX again:2
+    OK 3
+    > RELEASE loan
+    OK 1
+
+Then, on another connection:
+
+    > LOGIN ann-demo-token-123456
+    OK
+    > MANIFEST 1
+    OK 3
+    1 1 app app:1 4 f817a89f
+    1 2 app app:2 4 96170874
+    1 3 app app:3 6 ff46c5d8
+    > FETCH 1 1 2
+    OK 4 96170874
+    two
+
+## The protocol
+A request is one line of words, and the first has to be `LOGIN token`. The reply is `OK …` or `ERR word`, and a listing is `OK n` followed by n lines. Names are 1 to 64 of `a-z`, `0-9`, `-`, `_` and `.`. A checksum is a CRC-32 (as in zlib) in hex.
+
+| A branch sends | To |
+|-|-|
+| `OPEN packet form:pages …` | Start a packet, with its required forms in the order of release. |
+| `PAGE packet run position label size checksum` | Announce a page, and learn how many of its bytes have arrived. Positions count from 1 in scanning order. Another image at the same position starts the page again. |
+| `PIECE packet run position offset size checksum`, then the bytes | Send the page's next piece, and learn the new total. |
+| `RUN packet run` | List `position label received size`, to see where to resume. |
+| `FIT packet place scan` | Put finished runs into the stack, and get the new sheets' numbers. |
+| `SHEETS packet` | List `number front/back`. `?` is an unknown side, and a front by itself has an empty back. |
+| `RESCANS packet` | List `place fault form:first-last …`, where the ranges are pages that weren't seen. |
+| `RELEASE packet` | Release the packet, if there's nothing to rescan, and get the release's number. |
+
+- A **label** is `form:number`, `unlabeled` (content without both of those), `blank` or `separator`.
+- A **place** is `end`, `before:N`, `after:N` or `replace:N,M,…`. Sheets to replace have to be next to each other, and may give way to any number of new ones.
+- A **scan** is `FLIPPED fronts:count backs:count`, `DUPLEX run:count` (each front and then its back) or `NOTHING`, which only takes sheets out. Each count is the scanner's own count of that run's pages.
+
+| An analyst sends | To |
+|-|-|
+| `RELEASES after` | List `release branch packet` for up to 100 releases after that number. Start from 0. |
+| `MANIFEST release` | List `document page form label size checksum`, in order. The form is `*` if there's none. |
+| `FETCH release document page` | Get `OK size checksum`, and then the image. |
+
+### Working through a rescan list
+Go from the top. For each line, scan the sheets that it names and the pages that it lists, and `FIT` them at the line's place. Scan each piece of paper only once, and leave out spare copies. Begin with a separator if the place is `end`. Then ask again, since one fault can hide another.
+
+| Fault | Meaning |
+|-|-|
+| `unpaired` | The runs disagreed, and the labels don't say which sides belong together. |
+| `stuck` | The front and the back are from different sheets. |
+| `unexpected` | The page number is past the end of its form. |
+| `duplicate` | A required page is on more than one sheet. |
+| `missing` | Required pages belong here. |
+| `separator` | One form follows another, so a separator has to be added here. |
+
+### Errors and limits
+src/rejection.stet explains most errors, and those change nothing. `restart` means that a page's pieces didn't add up to its checksum, so it has to be sent again from 0. `busy` means try later. After `down` or no reply, a write may or may not have happened, and it's safe to send again: it then succeeds, or gets `offset`, `fitted` or `stale` if it had been saved. The connection closes after `syntax`, `denied`, `busy` and `down`, or ten minutes of silence.
+
+A piece has at most 256 KiB, and at least 4 KiB unless it's a page's last. A page has at most 32 MiB, and a run 4,000 pages. A packet may require 100 forms of 1,000 pages, but holds at most 4,000 sheets (an unpaired side counts as one) and 20,000 uploaded pages.
+
+## How sure it is
+**Proved,** of the functions in pairing.stet, stacks.stet and uploads.stet:
+- When the runs differ in length, a front and a back are paired only if they're an odd page and the next page of one form, and no other page in their runs has their labels. That such pairs are found, and that no content is lost, is only tested.
+- A fit keeps every sheet that it doesn't name, unchanged and in order. It removes as many sheets as it names, and adds exactly the scanned ones. Where it puts them is only tested.
+- A piece is counted only if it has the right checksum and starts where its page has got to.
+
+**Checked on every release,** by a check in documents.stet that's proved to be exact: each required document has each of its pages exactly once, and no other document has any of them. That a whole packet passes, and the order of its pages, are only tested.
+
+**Checked on every write,** which isn't saved otherwise: a fitted page's image and a released packet never change.
+
+**Only tested:** the rescan list (by examples, and by a model branch with an unreliable scanner), who may do what, that each command calls the right function, and that confirmed writes survive races, crashes and power failures. test/largest.py runs the largest page and packet through the built server.
+
+The server never looks at an image, so all of this is about the labels. Nothing can show that an unlabeled sheet was missed by both runs, or that two runs of one length each missed a different unlabeled sheet.
