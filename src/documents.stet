@@ -57,7 +57,6 @@ fn has_copies(pages: [Page], wanted: Requirement, expected: Int) -> Bool {
 
   var counts = List.filled(wanted.page_count, 0)
   for at, page in pages {
-    invariant counts.size == wanted.page_count
     invariant every number in 1..=wanted.page_count {
       counts[number - 1] == copies(pages[..at], wanted.form, number)
     }
