@@ -279,6 +279,31 @@ test "the branch is asked for the one sheet whose back was missed" {
   })
 }
 
+test "a pay stub isn't lost when each run misses a sheet, with a separator between the two" {
+  with_packet("a:2", () => {
+    scan("f", "separator unlabeled separator a:1 a:2")
+    scan("b", "blank separator blank blank separator")
+    expect send("north", "FIT loan end FLIPPED f:5 b:5") == "OK 1 2 3 4 5 6 7 8 9 10"
+    expect send("north", "RESCANS loan") == "OK 1\nreplace:1,2,3,4,5,6,7,8,9,10 unpaired"
+
+    scan(
+      "r",
+      "separator separator unlabeled blank unlabeled blank separator separator a:1 blank a:2 blank",
+    )
+    expect send("north", "FIT loan replace:1,2,3,4,5,6,7,8,9,10 DUPLEX r:12")
+      == "OK 11 12 13 14 15 16"
+    expect send("north", "RELEASE loan") == "OK 1"
+    sign_in("ann")
+    expect send("ann", "MANIFEST 1").lines() == [
+      "OK 4",
+      "1 1 a a:1 3 {checksum("r-9")}",
+      "1 2 a a:2 4 {checksum("r-11")}",
+      "2 1 * unlabeled 3 {checksum("r-3")}",
+      "2 2 * unlabeled 3 {checksum("r-5")}",
+    ]
+  })
+}
+
 // ## Releases
 
 test "a packet isn't released until its rescans are in, and can't change afterward" {

@@ -23,6 +23,9 @@ pub fn Label.word(self) -> Text {
   }
 }
 
+// Whether there's something on the page for an analyst to read.
+pub fn Label.is_content(self) -> Bool { self is :printed(_, _) | :unlabeled }
+
 // A page that has arrived whole. Its run and position say where its image is stored.
 pub data Page { run: Name, position: Position, label: Label }
 

@@ -46,7 +46,8 @@ pub fn pair_flipped(fronts: [Page], flipped: [Page]) -> List<Sides> {
 }
 
 // Runs of one length can still be out of step, if each of them missed a different sheet. That shows
-// when a front's next page is among the backs, but isn't the one opposite it.
+// when a front's next page is among the backs, but isn't the one opposite it, or when a
+// separator's two sides have come apart.
 fn runs_agree(fronts: [Page], backs: [Page]) -> Bool {
   claim if result { fronts.size == backs.size }
 
@@ -55,7 +56,34 @@ fn runs_agree(fronts: [Page], backs: [Page]) -> Bool {
     if not follows(backs[at], front) and backs.any(back => follows(back, front)) { return false }
   }
 
-  true
+  not has_split_separator(fronts, backs)
+}
+
+// Each run has a separator with none opposite it. That's also how one-sided separators look when
+// some are upside down, so one of them has to be opposite content. A separator that only one run
+// shows is left to be reported as stuck.
+fn has_split_separator(fronts: [Page], backs: [Page]) -> Bool {
+  require fronts.size == backs.size
+
+  behind = opposite_separators(fronts, backs)
+  ahead = opposite_separators(backs, fronts)
+  not behind.is_empty()
+    and not ahead.is_empty()
+    and (behind + ahead).any(label => label.is_content())
+}
+
+// Returns what the other run has opposite this run's separators, where that isn't a separator too.
+fn opposite_separators(run: [Page], other: [Page]) -> List<Label> {
+  require run.size == other.size
+
+  var found = List<Label>()
+  for at, page in run {
+    if page.label is :separator and other[at].label is not :separator {
+      found.push(other[at].label)
+    }
+  }
+
+  found
 }
 
 fn follows(back: Page, front: Page) -> Bool {

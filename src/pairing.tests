@@ -28,6 +28,24 @@ test "runs of one length aren't paired by position if the labels show that they'
   expect paired("a:1 a:1", "blank a:2") == "a:1/? a:1/? ?/a:2 ?/blank"
 }
 
+test "runs of one length aren't paired by position if a separator's two sides have come apart" {
+  expect paired("unlabeled separator a:1", "separator blank blank")
+    == "unlabeled/? separator/? a:1/? ?/blank ?/blank ?/separator"
+  expect paired("a:1 separator unlabeled", "blank blank separator")
+    == "a:1/? separator/? unlabeled/? ?/separator ?/blank ?/blank"
+  expect paired("separator blank", "separator unlabeled")
+    == "separator/? blank/? ?/unlabeled ?/separator"
+}
+
+test "a separator that's upside down or stuck to a sheet doesn't put the runs out of step" {
+  expect paired("separator a:1 blank", "separator blank blank")
+    == "separator/blank a:1/blank blank/separator"
+  expect paired("separator a:1 b:1", "blank separator separator")
+    == "separator/separator a:1/separator b:1/blank"
+  expect paired("separator a:1 separator", "unlabeled blank blank")
+    == "separator/blank a:1/blank separator/unlabeled"
+}
+
 test "when a run is short, pages without labels or with repeated labels stay unpaired" {
   expect paired("unlabeled unlabeled", "unlabeled") == "unlabeled/? unlabeled/? ?/unlabeled"
   expect paired("a:1 a:1", "a:2") == "a:1/? a:1/? ?/a:2"
