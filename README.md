@@ -96,7 +96,7 @@ A request is one line of words, and the first has to be `LOGIN token`. The reply
 | `FETCH release document page` | Get `OK size checksum`, and then the image. |
 
 ### Working through a rescan list
-Go from the top. For each line, scan the sheets that it names and the pages that it lists, and `FIT` them at the line's place. Scan each piece of paper only once, and leave out spare copies. Begin with a separator if the place is `end`. Then ask again, since one fault can hide another.
+Go from the top. For each line, scan the sheets that it names and the pages that it lists, and `FIT` them at the line's place. A sheet such as `?/blank` is the paper that lies between its neighbors. Scan each piece of paper only once, and leave out spare copies. Begin with a separator if the place is `end`. Then ask again, since one fault can hide another.
 
 | Fault | Meaning |
 |-|-|

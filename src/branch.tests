@@ -8,8 +8,22 @@ import ./pairing
 import ./rescans { Rescan }
 import ./stacks { Stack }
 
-type Printing = two_pages | one_page | handwritten | separator
-type Feed = once | missed | twice
+type Printing =
+  | two_pages
+  | one_page
+  | annotated  // One page, with a note on its back.
+  | handwritten
+  | pay_stub
+  | separator
+  | two_sided_separator
+
+fn Printing.is_separator(self) -> Bool { self is :separator | :two_sided_separator }
+
+table Feed | copies: Int {
+  once     | 1
+  missed   | 0
+  twice    | 2
+}
 
 // Sheets that stick together are one whose back is missed, and then one whose front is.
 data Mishap { front: Feed, back: Feed }
@@ -26,8 +40,11 @@ fn print_application(plans: [Plan]) -> Application {
     (front, back): (Label, Label) = match plan.printing {
       :two_pages => (next, :printed(form, PageNumber(printed + 2)))
       :one_page => (next, :blank)
+      :annotated => (next, :unlabeled)
       :handwritten => (:unlabeled, :unlabeled)
+      :pay_stub => (:unlabeled, :blank)
       :separator => (:separator, :blank)
+      :two_sided_separator => (:separator, :separator)
     }
 
     position = Position(at + 1)
@@ -38,7 +55,7 @@ fn print_application(plans: [Plan]) -> Application {
     })
 
     printed += [front, back].count(label => label is :printed(_, _))
-    if printed > 0 and (plan.printing is :separator or at == plans.size - 1) {
+    if printed > 0 and (plan.printing.is_separator() or at == plans.size - 1) {
       application.required.push(Requirement { form, page_count: PageNumber(printed) })
       printed = 0
     }
@@ -47,13 +64,15 @@ fn print_application(plans: [Plan]) -> Application {
   application
 }
 
-fn fed(page: Page, feed: Feed?) -> List<Page> {
-  match feed else :once {
-    :once => [page]
-    :missed => []
-    :twice => [page, page]
-  }
+fn clean(printings: [Printing]) -> List<Plan> {
+  printings.map(printing => Plan { printing, mishap: none })
 }
+
+fn misfed(printing: Printing, front: Feed, back: Feed) -> Plan {
+  Plan { printing, mishap: Mishap { front, back } }
+}
+
+fn fed(page: Page, feed: Feed?) -> List<Page> { List.filled(feed?.copies else 1, page) }
 
 fn first_scan(papers: [Paper]) -> Stack {
   fronts = papers.flat_map(paper => fed(paper.front, paper.mishap?.front))
@@ -78,14 +97,19 @@ fn is_wanted(page: Page, rescan: Rescan, named: [Page]) -> Bool {
 }
 
 // Works through one list as README.md says to: each rescan has the named sheets and the missing
-// pages, and no sheet of paper is scanned twice.
+// pages, and no sheet of paper is scanned twice. A named blank is a sheet to look for only if that
+// sheet's front was never seen.
 fn carry_out(list: [Rescan], papers: [Paper], edit stack: Stack) {
   var waiting = copy papers
   for rescan in list {
     named = named_pages(rescan, stack)
-    wanted = waiting.filter(
-      paper => is_wanted(paper.front, rescan, named) or is_wanted(paper.back, rescan, named)
-    )
+    seen = stack.sheets.flat_map(sheet => sheet.sides.pages())
+    wanted = waiting.filter(paper => {
+      is_wanted(paper.front, rescan, named)
+        or is_wanted(paper.back, rescan, named)
+        or (named.has(paper.back) and not seen.has(paper.front))
+    })
+
     waiting.retain(paper => not wanted.has(paper))
 
     var scanned = wanted.map(paper => Sides.both(paper.front, paper.back))
@@ -97,33 +121,148 @@ fn carry_out(list: [Rescan], papers: [Paper], edit stack: Stack) {
   }
 }
 
-fn printed_pages(pages: [Page]) -> List<Page> { pages.filter(page => page.label is :printed(_, _)) }
-
-test "doing what the lists ask releases every printed page once, in order" (plans: List<Plan>) {
-  Application { required, papers } = print_application(plans.first_items(60))
+fn released_after_rescans(application: Application, lists: Int = 3) -> List<List<Page>> {
+  Application { required, papers } = application
   var stack = first_scan(papers)
-  for _ in 0..3 {
+  for _ in 0..lists {
     carry_out(rescans.needed(required, stack.sheets), papers, edit stack)
   }
 
   expect rescans.needed(required, stack.sheets) == []
-  released = documents.assemble(required, stack.sheets).flat_map(document => document.pages)
-  expect printed_pages(released)
-    == printed_pages(papers.flat_map(paper => [paper.front, paper.back]))
+  documents.assemble(required, stack.sheets).map(document => document.pages)
+}
+
+fn pages_on(papers: [Paper]) -> List<Page> { papers.flat_map(paper => [paper.front, paper.back]) }
+
+fn printed_pages(pages: [Page]) -> List<Page> { pages.filter(page => page.label is :printed(_, _)) }
+
+// What an analyst should get: all that's between each two separators, with the forms first.
+fn documents_on(papers: [Paper]) -> List<List<Page>> {
+  papers
+    .split_where(paper => paper.front.label is :separator)
+    .map(between => pages_on(between).filter(page => page.label is not :blank))
+    .filter(pages => not pages.is_empty())
+    .sorted_by(pages => printed_pages(pages).is_empty())
+}
+
+// A note that was paired with the wrong front brings its own sheet into that front's rescan. The
+// sheet is then in the stack twice, which takes one more list.
+fn expect_printed_pages_in_order(plans: [Plan]) {
+  application = print_application(plans)
+  lists = 3 + plans.count(plan => plan.printing is :annotated)
+  released = released_after_rescans(application, lists).flat_map(pages => pages)
+  expect printed_pages(released) == printed_pages(pages_on(application.papers))
+}
+
+test "doing what the lists ask releases every printed page once, in order" (plans: List<Plan>) {
+  expect_printed_pages_in_order(plans.first_items(60))
+}
+
+test "rescans that each show up another duplicate come to an end" {
+  expect_printed_pages_in_order([
+    misfed(:handwritten, :once, :missed),
+    misfed(:annotated, :twice, :missed),
+    misfed(:annotated, :once, :twice),
+    Plan { printing: :separator, mishap: none },
+    misfed(:annotated, :missed, :twice),
+    misfed(:handwritten, :twice, :once),
+    misfed(:annotated, :once, :twice),
+  ])
+}
+
+// How many more fronts than backs the mishap gives.
+fn Mishap.drift(self) -> Int { @front.copies - @back.copies }
+
+// Drops the mishaps that could leave the runs looking as if they were in step. Those are one that
+// hits both runs alike, and one that offsets another with no landmark between the two. A landmark
+// is a sheet that fed properly, and whose sides can be told to belong together.
+fn without_offsetting_mishaps(plans: [Plan]) -> List<Plan> {
+  are_separators_landmarks = plans.all(plan => {
+    not plan.printing.is_separator()
+      or (plan.printing is :two_sided_separator and plan.mishap is none)
+  })
+
+  var kept = List<Plan>(), direction = 0
+  for plan in plans {
+    drift = plan.mishap?.drift() else 0
+    if drift != 0 and drift.sign() != -direction {
+      kept.push(plan)
+      direction = drift.sign()
+    } else {
+      kept.push(Plan { ..plan, mishap: none })
+      if plan.printing is :two_pages
+          or (plan.printing.is_separator() and are_separators_landmarks) {
+        direction = 0
+      }
+    }
+  }
+
+  kept
+}
+
+test "after misfeeds that put the runs out of step, every page is released once, in its document" (
+  plans: List<Plan>,
+) {
+  application = print_application(without_offsetting_mishaps(plans.first_items(60)))
+  expect released_after_rescans(application) == documents_on(application.papers)
+}
+
+// Generated misfeeds seldom leave the runs with one length, so this builds such runs.
+test "nothing is lost or doubled when each run has one misfeed, with a landmark between them" (
+  before: List<Printing>,
+  after: List<Printing>,
+) {
+  feed = each(Feed.missed, :twice)
+  (first, second) = each((feed, Feed.once), (Feed.once, feed))
+  printing = each(Printing.pay_stub, :handwritten, :one_page)
+  landmark = each(Printing.two_pages, :two_sided_separator)
+  between = before.first_items(6) + [landmark] + after.first_items(6)
+  plans = [misfed(printing, first, second)]
+    + clean(between.filter(other => other is not :separator))
+    + [misfed(printing, second, first)]
+
+  application = print_application(plans)
+  expect released_after_rescans(application) == documents_on(application.papers)
+}
+
+type Accident = stuck_to_the_next | left_out | fed_twice
+
+// An accident that hits both runs alike shows only by the printed pages that it hides or repeats.
+test "nothing is lost or doubled when both runs hide or repeat a page of a form that was seen" (
+  before: List<Printing>,
+  next: Printing,
+  after: List<Printing>,
+) {
+  (printing, accident) = (each(Printing.all), each(Accident.all))
+  middle: List<Plan> = match accident {
+    :stuck_to_the_next => [misfed(printing, :once, :missed), misfed(next, :missed, :once)]
+    :left_out => [misfed(printing, :missed, :missed)]
+    :fed_twice => [misfed(printing, :twice, :twice)]
+  }
+
+  plans = clean(before.first_items(6)) + middle + clean(after.first_items(6))
+  application = print_application(plans)
+  on_paper = printed_pages(pages_on(application.papers))
+  scanned =
+    printed_pages(first_scan(application.papers).sheets.flat_map(sheet => sheet.sides.pages()))
+  is_every_form_seen = application.required.all(wanted => {
+    scanned.any(page => page.label is :printed(form, _) and form == wanted.form)
+  })
+
+  if scanned != on_paper and is_every_form_seen {
+    expect released_after_rescans(application) == documents_on(application.papers)
+  }
 }
 
 test "a clean scan is released at once, with nothing left out but blanks and separators" (
   printings: List<Printing>,
 ) {
-  plans = printings.first_items(60).map(printing => Plan { printing, mishap: none })
-  Application { required, papers } = print_application(plans)
+  Application { required, papers } = print_application(clean(printings.first_items(60)))
   stack = first_scan(papers)
   expect rescans.needed(required, stack.sheets) == []
 
   released = documents.assemble(required, stack.sheets).flat_map(document => document.pages)
-  content = papers
-    .flat_map(paper => [paper.front, paper.back])
-    .filter(page => page.label is not :blank | :separator)
+  content = pages_on(papers).filter(page => page.label is not :blank | :separator)
   expect released.sorted_by(page => page.position) == content
 }
 
