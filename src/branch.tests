@@ -225,6 +225,13 @@ test "nothing is lost or doubled when each run has one misfeed, with a landmark 
   expect released_after_rescans(application) == documents_on(application.papers)
 }
 
+test "nothing is doubled when one run repeats a side of a two-page sheet, and the other a note" {
+  (first, second) = each((Feed.once, Feed.twice), (Feed.twice, Feed.once))
+  application =
+    print_application([misfed(:two_pages, first, second), misfed(:handwritten, second, first)])
+  expect released_after_rescans(application) == documents_on(application.papers)
+}
+
 type Accident = stuck_to_the_next | left_out | fed_twice
 
 // An accident that hits both runs alike shows only by the printed pages that it hides or repeats.

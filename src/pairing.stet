@@ -45,15 +45,19 @@ pub fn pair_flipped(fronts: [Page], flipped: [Page]) -> List<Sides> {
   }
 }
 
-// Runs of one length can still be out of step, if each of them missed a different sheet. That shows
-// when a front's next page is among the backs, but isn't the one opposite it, or when a
-// separator's two sides have come apart.
+// Runs of one length can still be out of step, if each of them missed or repeated a different
+// sheet. That shows when a front and its next page are both there but aren't opposite each other,
+// or when a separator's two sides have come apart.
 fn runs_agree(fronts: [Page], backs: [Page]) -> Bool {
   claim if result { fronts.size == backs.size }
 
   if fronts.size != backs.size { return false }
   for at, front in fronts {
-    if not follows(backs[at], front) and backs.any(back => follows(back, front)) { return false }
+    back = backs[at]
+    if follows(back, front) { continue }
+    if backs.any(other => follows(other, front)) or fronts.any(other => follows(back, other)) {
+      return false
+    }
   }
 
   not has_split_separator(fronts, backs)

@@ -26,6 +26,7 @@ test "runs of one length aren't paired by position if the labels show that they'
   expect paired("a:1 a:5 a:7", "a:6 a:4 a:2") == "a:1/a:2 ?/a:4 a:5/a:6 a:7/?"
   expect paired("a:2 a:4", "a:3 blank") == "a:2/? a:4/? ?/blank ?/a:3"
   expect paired("a:1 a:1", "blank a:2") == "a:1/? a:1/? ?/a:2 ?/blank"
+  expect paired("a:1 unlabeled", "a:2 a:2") == "a:1/? unlabeled/? ?/a:2 ?/a:2"
 }
 
 test "runs of one length aren't paired by position if a separator's two sides have come apart" {
