@@ -26,16 +26,105 @@ spec fn is_certain(front: Page, back: Page, fronts: [Page], backs: [Page]) -> Bo
     and backs.count(page => page.label == back.label) == 1
 }
 
+// A front gets a back only if the labels leave no doubt. It's said to have an empty back only if
+// the same goes for its whole stretch, from one certain sheet to the next.
 spec fn has_no_guess(sheets: [Sides], fronts: [Page], backs: [Page]) -> Bool {
-  every sides in sheets {
+  (every sides in sheets {
     if sides is :both(front, back) { is_certain(front, back, fronts, backs) }
+  }) and has_no_mixed_stretch(sheets)
+}
+
+spec fn has_no_mixed_stretch(sheets: [Sides]) -> Bool {
+  every at in 1..sheets.size {
+    sheets[at - 1] is :both(_, _)
+      or sheets[at] is :both(_, _)
+      or (sheets[at - 1] is :single(_)) == (sheets[at] is :single(_))
+  }
+}
+
+spec fn has_front(sides: Sides, page: Page) -> Bool {
+  match sides {
+    :both(front, _) | :single(front) | :lone_front(front) => front == page
+    :lone_back(_) => false
+  }
+}
+
+// A front that's said to have an empty back uses up a back that really was empty.
+spec fn has_back(sides: Sides, page: Page) -> Bool {
+  match sides {
+    :both(_, back) | :lone_back(back) => back == page
+    :single(front) => is_empty_back(front, page)
+    :lone_front(_) => false
+  }
+}
+
+spec fn is_empty_back(front: Page, back: Page) -> Bool {
+  back.label is :blank or (back.label is :separator and front.label is :separator)
+}
+
+// The sheets have each of the run's pages once, in its order, and no others.
+spec fn keeps_fronts(sheets: [Sides], fronts: [Page]) -> Bool {
+  holders = sheets.filter(sides => sides is not :lone_back(_))
+  holders.size == fronts.size and every at, front in fronts { has_front(holders[at], front) }
+}
+
+spec fn keeps_backs(sheets: [Sides], backs: [Page]) -> Bool {
+  holders = sheets.filter(sides => sides is not :lone_front(_))
+  holders.size == backs.size and every at, back in backs { has_back(holders[at], back) }
+}
+
+spec fn is_next_page(back: Page, front: Page) -> Bool {
+  front.label is :printed(form, number)
+    and back.label is :printed(back_form, back_number)
+    and back_form == form
+    and back_number == number + 1
+}
+
+// The runs have one length, and their labels don't show that they're out of step.
+spec fn are_in_step(fronts: [Page], backs: [Page]) -> Bool {
+  fronts.size == backs.size
+    and every at, front in fronts {
+      is_next_page(backs[at], front)
+        or not (backs.any(back => is_next_page(back, front))
+          or fronts.any(other => is_next_page(backs[at], other)))
+    }
+    and not is_separator_split(fronts, backs)
+}
+
+spec fn is_separator_split(fronts: [Page], backs: [Page]) -> Bool {
+  has_loose_separator(fronts, backs)
+    and has_loose_separator(backs, fronts)
+    and (has_separator_on_content(fronts, backs) or has_separator_on_content(backs, fronts))
+}
+
+spec fn has_loose_separator(run: [Page], other: [Page]) -> Bool {
+  any at in 0..min(run.size, other.size) {
+    run[at].label is :separator and other[at].label is not :separator
+  }
+}
+
+spec fn has_separator_on_content(run: [Page], other: [Page]) -> Bool {
+  any at in 0..min(run.size, other.size) {
+    run[at].label is :separator and other[at].label is :printed(_, _) | :unlabeled
   }
 }
 
 // Pairs a run of fronts with a run of the flipped stack, which has the last sheet's back first.
 pub fn pair_flipped(fronts: [Page], flipped: [Page]) -> List<Sides> {
+  spec in_order = flipped.reversed()
+
   // **No guesswork.** Runs that disagree in length are never paired by position.
-  claim if fronts.size != flipped.size { has_no_guess(result, fronts, flipped.reversed()) }
+  claim if fronts.size != flipped.size { has_no_guess(result, fronts, in_order) }
+
+  // Nor are runs that are out of step, and all others are.
+  claim if are_in_step(fronts, in_order) {
+    every sides in result { sides is :both(_, _) }
+  } else {
+    has_no_guess(result, fronts, in_order)
+  }
+
+  // **No side is lost,** repeated or moved.
+  claim keeps_fronts(result, fronts) and keeps_backs(result, in_order)
 
   backs = flipped.reversed()
   if runs_agree(fronts, backs) {
@@ -49,7 +138,7 @@ pub fn pair_flipped(fronts: [Page], flipped: [Page]) -> List<Sides> {
 // sheet. That shows when a front and its next page are both there but aren't opposite each other,
 // or when a separator's two sides have come apart.
 fn runs_agree(fronts: [Page], backs: [Page]) -> Bool {
-  claim if result { fronts.size == backs.size }
+  claim result == are_in_step(fronts, backs)
 
   if fronts.size != backs.size { return false }
   for at, front in fronts {
@@ -68,6 +157,7 @@ fn runs_agree(fronts: [Page], backs: [Page]) -> Bool {
 // shows is left to be reported as stuck.
 fn has_split_separator(fronts: [Page], backs: [Page]) -> Bool {
   require fronts.size == backs.size
+  claim result == is_separator_split(fronts, backs)
 
   behind = opposite_separators(fronts, backs)
   ahead = opposite_separators(backs, fronts)
@@ -79,6 +169,9 @@ fn has_split_separator(fronts: [Page], backs: [Page]) -> Bool {
 // Returns what the other run has opposite this run's separators, where that isn't a separator too.
 fn opposite_separators(run: [Page], other: [Page]) -> List<Label> {
   require run.size == other.size
+  claim (result.size > 0) == has_loose_separator(run, other)
+  claim result.any(label => label is :printed(_, _) | :unlabeled)
+    == has_separator_on_content(run, other)
 
   var found = List<Label>()
   for at, page in run {
@@ -114,9 +207,15 @@ fn find_back(front: Page, fronts: [Page], backs: [Page]) -> Size? {
 
 fn pair_by_labels(fronts: [Page], backs: [Page]) -> List<Sides> {
   claim has_no_guess(result, fronts, backs)
+  claim keeps_fronts(result, fronts) and keeps_backs(result, backs)
 
   var sheets = List<Sides>(), next_front = 0, next_back = 0
   for at, front in fronts {
+    invariant next_front <= at and next_back <= backs.size
+    invariant keeps_fronts(sheets, fronts[..next_front]) and keeps_backs(sheets, backs[..next_back])
+    invariant has_no_guess(sheets, fronts, backs)
+    invariant sheets.last() is none | some(:both(_, _))
+
     back_at = find_back(front, fronts, backs) else continue
     if back_at < next_back { continue }  // The stack was shuffled between the runs.
     sheets.append(leave_unpaired(fronts[next_front..at], backs[next_back..back_at]))
@@ -131,7 +230,9 @@ fn pair_by_labels(fronts: [Page], backs: [Page]) -> List<Sides> {
 // Handles a stretch of both runs that the labels say nothing about. If it has an empty back for
 // each front, it doesn't matter which is whose.
 fn leave_unpaired(fronts: [Page], backs: [Page]) -> List<Sides> {
-  claim every sides in result { sides is not :both(_, _) }
+  claim result.all(sides => sides is :single(_))
+    or result.all(sides => sides is :lone_front(_) | :lone_back(_))
+  claim keeps_fronts(result, fronts) and keeps_backs(result, backs)
 
   if has_only_empty_backs(fronts, backs) { return fronts.map(page => Sides.single(page)) }
   fronts.map(page => Sides.lone_front(page)) + backs.map(page => Sides.lone_back(page))
