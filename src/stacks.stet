@@ -26,6 +26,26 @@ spec fn replaced(place: Place) -> [Int] {
   if place is :replace(numbers) { numbers } else { [] }
 }
 
+// How many sheets come before the place, or none if its sheet isn't there.
+spec fn start_of(place: Place, sheets: [Sheet]) -> Int? {
+  match place {
+    :end => sheets.size
+    :before(number) => try sheets.find_where(sheet => sheet.number == number)
+    :after(number) => (try sheets.find_where(sheet => sheet.number == number)) + 1
+    :replace(numbers) => {
+      first = try numbers.first()
+      try sheets.find_where(sheet => sheet.number == first)
+    }
+  }
+}
+
+// The place is in the stack, and the sheets that it replaces are next to each other and in order.
+spec fn is_in(place: Place, sheets: [Sheet]) -> Bool {
+  start_of(place, sheets) is some(start)
+    and start + replaced(place).size <= sheets.size
+    and sheets[start..start + replaced(place).size].map(sheet => sheet.number) == replaced(place)
+}
+
 pub type Stack { pub readonly sheets: List<Sheet> = [], last_number: Int = 0 }
   claim every sheet in @sheets { sheet.number <= @last_number }
 
@@ -50,6 +70,25 @@ pub fn Stack.fit(edit self, place: Place, scanned: [Sides]) -> List<Int> {
     @sheets.filter(sheet => sheet.number > last_old).map(sheet => sheet.sides) == scanned
   }
 
+  // **In the right place.** They go just where the place says, with the numbers that are returned.
+  claim if succeeds {
+    start_of(place, old @sheets) is some(start)
+      and @sheets[..start] == (old @sheets)[..start]
+      and @sheets[start..start + scanned.size].map(sheet => sheet.sides) == scanned
+      and @sheets[start..start + scanned.size].map(sheet => sheet.number) == result
+      and @sheets[start + scanned.size..] == (old @sheets)[start + replaced(place).size..]
+  }
+
+  // No number is used twice.
+  claim if succeeds {
+    @last_number == last_old + result.size
+      and every at, number in result { number == last_old + 1 + at }
+  }
+
+  // A fit is refused only if its place isn't there or it would overfill the stack.
+  claim succeeds
+    == (is_in(place, old @sheets)
+      and old @sheets.size - replaced(place).size + scanned.size <= max_sheets)
   claim if fails { identical(self, old self) }
 
   (from, to) = span(@sheets, place)
@@ -98,6 +137,8 @@ proof fn splice_keeps_the_rest(
 
 // Returns the range of indexes that gives way to the new sheets, which is empty for an insertion.
 fn span(sheets: [Sheet], place: Place) -> (Size, Size) {
+  claim succeeds == is_in(place, sheets)
+  claim if succeeds { start_of(place, sheets) == result.0 }
   claim if succeeds {
     result.0 <= result.1 <= sheets.size
       and sheets[result.0..result.1].map(sheet => sheet.number) == replaced(place)
