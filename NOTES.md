@@ -15,7 +15,8 @@
 4. I'm asked to rescan only where something is wrong, and doing what I'm asked completes the packet.
 5. A piece that the server confirmed is never lost, and analysts get exactly the bytes that I scanned.
 6. A released packet never changes.
-7. No other branch can see or change my packets, and analysts see them only once they're released.
+7. No other branch can see or change my packets, or tell from a reply that they exist. Analysts see
+   them only once they're released.
 
 ## Other rules that a user would notice
 - Runs of one length are treated as disagreeing if a front's next page is among the backs but isn't

@@ -56,12 +56,15 @@ Connect to port 7070, as with `nc`, and send the lines marked `>`. Each image he
     > FIT loan replace:2 DUPLEX again:2
     OK 3
     > RELEASE loan
-    OK 1
+    OK
 
 Then, on another connection:
 
     > LOGIN ann-demo-token-123456
     OK
+    > RELEASES 0
+    OK 1
+    1 north loan
     > MANIFEST 1
     OK 3
     1 1 app app:1 4 f817a89f
@@ -83,7 +86,7 @@ A request is one line of words, and the first has to be `LOGIN token`. The reply
 | `FIT packet place scan` | Put finished runs into the stack, and get the new sheets' numbers. |
 | `SHEETS packet` | List `number front/back`. `?` is an unknown side, and a front by itself has an empty back. |
 | `RESCANS packet` | List `place fault form:first-last …`, where the ranges are pages that weren't seen. |
-| `RELEASE packet` | Release the packet, if there's nothing to rescan, and get the release's number. |
+| `RELEASE packet` | Release the packet, if there's nothing to rescan. Only analysts see the release's number, since it counts every branch's releases. |
 
 - A **label** is `form:number`, `unlabeled` (content without both of those), `blank` or `separator`.
 - A **place** is `end`, `before:N`, `after:N` or `replace:N,M,…`. Sheets to replace have to be next to each other, and may give way to any number of new ones.

@@ -24,7 +24,10 @@ pub fn run(edit state: State, key: PacketKey, command: Command) -> Text {
       numbers = state.fit(key, place, scanned)
       (["OK"] + numbers.map(number => "{number}")).join(" ")
     }
-    :release => "OK {state.release_packet(key)}"
+    :release => {
+      state.release_packet(key)
+      "OK"
+    }
   }
 }
 

@@ -292,7 +292,7 @@ test "a pay stub isn't lost when each run misses a sheet, with a separator betwe
     )
     expect send("north", "FIT loan replace:1,2,3,4,5,6,7,8,9,10 DUPLEX r:12")
       == "OK 11 12 13 14 15 16"
-    expect send("north", "RELEASE loan") == "OK 1"
+    expect send("north", "RELEASE loan") == "OK"
     sign_in("ann")
     expect send("ann", "MANIFEST 1").lines() == [
       "OK 4",
@@ -316,7 +316,7 @@ test "a packet isn't released until its rescans are in, and can't change afterwa
 
     scan("r", "unlabeled blank")
     expect send("north", "FIT loan replace:2 DUPLEX r:2") == "OK 3"
-    for _ in 0..2 { expect send("north", "RELEASE loan") == "OK 1" }
+    for _ in 0..2 { expect send("north", "RELEASE loan") == "OK" }
     expect send("north", "FIT loan replace:3 NOTHING") == "ERR released"
     expect announce("north", "loan late 1", "app:1", "image") == "ERR released"
   })
@@ -334,7 +334,7 @@ test "when a release races with taking a sheet out, only one of them happens" {
         () => send("desk", "FIT loan replace:1 NOTHING"),
       ),
     )
-    expect replies is ("OK 1", "ERR released") | ("ERR incomplete", "OK")
+    expect replies is ("OK", "ERR released") | ("ERR incomplete", "OK")
   })
 }
 
@@ -349,7 +349,7 @@ test "an analyst gets a released packet's pages in order, byte for byte, after a
     scan("d", "unlabeled blank separator blank")
     expect send("north", "FIT loan end DUPLEX d:4") == "OK 1 2"
     expect send("north", "FIT loan end FLIPPED long:1 b:1") == "OK 3"
-    expect send("north", "RELEASE loan") == "OK 1"
+    expect send("north", "RELEASE loan") == "OK"
 
     power_loss()
     start([])
@@ -393,7 +393,7 @@ test "analysts see only released packets, and other branches see none" {
     expect send("ann", "RELEASES 0") == "OK 0"
     for request in ["MANIFEST 1", "FETCH 1 1 1"] { expect send("ann", request) == "ERR missing" }
 
-    expect send("north", "RELEASE loan") == "OK 1"
+    expect send("north", "RELEASE loan") == "OK"
     for request in ["RELEASES 0", "MANIFEST 1", "FETCH 1 1 1"] {
       sign_in("south")
       expect_last_reply("south", request, "ERR denied")
@@ -401,6 +401,80 @@ test "analysts see only released packets, and other branches see none" {
 
     sign_in("south")
     for request in branch_requests { expect send("south", request) == "ERR missing" }
+  })
+}
+
+// ## Privacy
+
+type Step = open | announce | send_image | fit | take_out | release | list_run | sheets | rescans
+type Branch = north | south
+
+// Both branches use the same names for everything, but send different images.
+fn take_step(branch: Branch, step: Step) -> Text {
+  name = branch.name
+  match step {
+    :open => send(name, "OPEN loan app:2")
+    :announce => [1, 2].map(page => announce(name, "loan d {page}", "app:{page}", name)).join(", ")
+    :send_image => [1, 2].map(page => send_piece(name, "loan d {page}", 0, name)).join(", ")
+    :fit => send(name, "FIT loan end DUPLEX d:2")
+    :take_out => send(name, "FIT loan replace:1 NOTHING")
+    :release => send(name, "RELEASE loan")
+    :list_run => send(name, "RUN loan d")
+    :sheets => send(name, "SHEETS loan")
+    :rescans => send(name, "RESCANS loan")
+  }
+}
+
+const steps_to_release: List<Step> = [:open, :announce, :send_image, :fit, :release]
+
+fn replies_to_south(steps: [(Branch, Step)]) -> List<Text> {
+  var replies = List<Text>()
+  with_server(() => {
+    for branch in Branch.all { sign_in(branch.name) }
+    for (branch, step) in steps {
+      reply = take_step(branch, step)
+      if branch is :south { replies.push(reply) }
+    }
+  })
+
+  replies
+}
+
+fn expect_no_sign_of_north(steps: [(Branch, Step)]) {
+  expect replies_to_south(steps)
+    == replies_to_south(steps.filter(((branch, _)) => branch is :south))
+}
+
+test "a branch gets the same replies however far another has got with its own packet" {
+  north = steps_to_release.first_items(each(1..=5)).map(step => (Branch.north, step))
+  south = steps_to_release.flat_map(step => [step, :list_run, :sheets, :rescans])
+  expect_no_sign_of_north(north + south.map(step => (Branch.south, step)))
+}
+
+test "a branch gets the same replies whatever another does between its requests" (
+  steps: List<(Branch, Step)>,
+) {
+  opening = steps_to_release.first_items(steps.size % 5)
+    .flat_map(step => [(Branch.north, step), (Branch.south, step)])
+  expect_no_sign_of_north(opening + steps.first_items(20))
+}
+
+test "when two branches release at once, an analyst gets each one's own pages" {
+  with_server(() => {
+    for account in ["north", "south", "ann"] { sign_in(account) }
+    for branch in Branch.all {
+      for step in steps_to_release.first_items(4) { _ = take_step(branch, step) }
+    }
+
+    replies = simulate(only: [], () => tasks.map(Branch.all, branch => take_step(branch, :release)))
+    expect replies == ["OK", "OK"]
+
+    listed = send("ann", "RELEASES 0")
+    expect listed is "OK 2\n1 north loan\n2 south loan" | "OK 2\n1 south loan\n2 north loan"
+    for name in ["north", "south"] {
+      number = if listed.contains("1 {name}") { 1 } else { 2 }
+      expect send("ann", "FETCH {number} 1 2") == "OK 5 {checksum(name)}\n{name}"
+    }
   })
 }
 

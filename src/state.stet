@@ -96,10 +96,11 @@ pub fn State.releases_after(self, number: Int, limit: Size) -> List<(Int, Packet
   @releases.all().after(number).limit(limit).map(row => (row.key(), row.value().packet))
 }
 
-// Returns the release's number, which is the same if the packet had been released already.
-pub fn State.release_packet(edit self, key: PacketKey) -> Int {
+// Releasing a packet again does nothing, so a client can safely retry. The release's number counts
+// every branch's releases, so it's only for analysts to know.
+pub fn State.release_packet(edit self, key: PacketKey) {
   packet = @packet(key)
-  if packet.release_number is some(number) { return number }
+  if packet.release_number is not none { return }
   if not rescans.needed(packet.required, packet.stack.sheets).is_empty() {
     fail Rejection.incomplete
   }
@@ -108,7 +109,6 @@ pub fn State.release_packet(edit self, key: PacketKey) -> Int {
   assembled = documents.assemble(packet.required, packet.stack.sheets)
   @releases.insert(number, Release { packet: key, documents: assembled })
   @packets.put(key, Packet { ..packet, release_number: number })
-  number
 }
 
 // ## Pages

@@ -12,7 +12,7 @@ fn is_allowed(make_edit: fn(edit State) fails Rejection) -> Bool {
   before.announce_page(page, Header { label: :printed("app", 1), size: 5, checksum })
   _ = before.add_piece(page, PieceHeader { offset: 0, size: 5, checksum }, "image")
   _ = before.fit(loan, :end, [:single(before.finish_run(loan, "f", 1)[0])])
-  _ = before.release_packet(loan)
+  before.release_packet(loan)
 
   var after = copy before, tx = saved_state.fake_tx("", Moment.epoch())
   make_edit(edit after)

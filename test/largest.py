@@ -59,6 +59,10 @@ class Client:
             self.send(f"PIECE {page} {at} {len(piece)} {zlib.crc32(piece):x}", piece)
         return resumed
 
+    def find_release(self, packet):
+        [release] = [number for number, _, name in self.listing("RELEASES 0") if name == packet]
+        return release
+
     def fetch(self, release, document, page):
         size, checksum = self.send(f"FETCH {release} {document} {page}")
         image = self.replies.read(int(size))
@@ -103,9 +107,10 @@ def check_largest_packet():
         upload_run("r", [f"{forms[50]}:39", f"{forms[50]}:40"], connections=1)
         branch.send("FIT thick replace:2021 DUPLEX r:2")
     with timed("release"):
-        [release] = branch.send("RELEASE thick")
+        assert branch.send("RELEASE thick") == []
 
     analyst = Client("ann")
+    release = analyst.find_release("thick")
     with timed("list the manifest"):
         manifest = analyst.listing(f"MANIFEST {release}")
         assert [line[3] for line in manifest] == labels
@@ -130,8 +135,9 @@ try:
         assert branch.upload("heavy d 1", "deed:1", image) == 16 << 20
         branch.upload("heavy d 2", "blank", b"nothing")
         branch.send("FIT heavy end DUPLEX d:2")
-        [release] = branch.send("RELEASE heavy")
-        assert Client("ann").fetch(release, 1, 1) == image
+        assert branch.send("RELEASE heavy") == []
+        analyst = Client("ann")
+        assert analyst.fetch(analyst.find_release("heavy"), 1, 1) == image
 
     branch.send("OPEN refed deed:1")
     with timed("upload a 32 MiB page in the smallest pieces"):
