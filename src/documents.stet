@@ -38,7 +38,7 @@ pub fn assemble(required: [Requirement], sheets: [Sheet]) -> List<Document> {
   documents
 }
 
-fn has_every_page_once(required: [Requirement], documents: [Document]) -> Bool {
+pub fn has_every_page_once(required: [Requirement], documents: [Document]) -> Bool {
   claim result == is_whole(required, documents)
 
   if documents.size < required.size { return false }

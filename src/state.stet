@@ -54,7 +54,27 @@ pub State is saved_state.Stored {
 
     releases_are_fixed = after.releases.all_old_rows(before.releases, _ => false)
       and after.packets.all_old_rows(before.packets, packet => packet.release_number is none)
-    tx.guard_rule("a released packet never changes", releases_are_fixed)
+    kept_releases_are_fixed = tx.keeps_rule("a released packet never changes", releases_are_fixed)
+    proved require kept_releases_are_fixed
+
+    checklists_are_fixed = after.packets.all_changes(before.packets, (_, was, now) => {
+      was is none or was?.required == now?.required
+    })
+
+    kept_checklists_are_fixed =
+      tx.keeps_rule("a packet's required forms never change", checklists_are_fixed)
+    proved require kept_checklists_are_fixed
+
+    releases_are_whole = after.releases.all_changes(before.releases, (number, _, now) => {
+      now is some(release)
+        and after.packets.get(release.packet) is some(packet)
+        and packet.release_number == number
+        and documents.has_every_page_once(packet.required, release.documents)
+    })
+
+    kept_releases_are_whole =
+      tx.keeps_rule("a release has each required page exactly once", releases_are_whole)
+    proved require kept_releases_are_whole
   }
 }
 

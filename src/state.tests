@@ -1,5 +1,6 @@
 // The tests of `State.rules` break each rule on purpose, which the commands never do.
 import crc
+import ./samples
 
 const loan = PacketKey { branch: "north", name: "loan" }
 const page: PageKey = (loan, "f", 1)
@@ -35,6 +36,37 @@ test "a fitted page's image can't be changed" {
 test "a released packet can't be changed" {
   expect not is_allowed(state => state.packets.remove(loan))
   expect not is_allowed(state => state.releases.put(1, Release { packet: loan, documents: [] }))
+}
+
+const second = PacketKey { ..loan, name: "second" }
+
+// Saves a release of another packet, with one document that has these pages.
+fn forge_release(edit state: State, labels: Str) {
+  state.packets.insert(second, Packet {
+    required: samples.checklist_of("app:2"),
+    release_number: 2,
+  })
+
+  document = Document { form: "app", pages: samples.run_of("f", labels) }
+  state.releases.insert(2, Release { packet: second, documents: [document] })
+}
+
+test "a release can be saved only if it's whole, and its packet is closed" {
+  expect is_allowed(state => forge_release(edit state, "app:1 app:2"))
+  for labels in ["app:1", "app:1 app:2 app:2"] {
+    expect not is_allowed(state => forge_release(edit state, labels))
+  }
+
+  expect not is_allowed(state => state.releases.insert(2, state.release(1)))
+}
+
+test "an open packet's required forms can't be changed" {
+  var before = State {}, tx = saved_state.fake_tx("", Moment.epoch())
+  before.open_packet(loan, samples.checklist_of("app:2"))
+  var after = copy before
+  after.packets.put(loan, Packet { required: samples.checklist_of("app:1") })
+  saved_state.run_rules(before, after, edit tx)
+  expect tx.broken_rule is not none
 }
 
 test "a packet at its limit of uploads can still resume a page, but not start one" {
