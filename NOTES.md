@@ -4,6 +4,10 @@
 - **What isn't guesswork?** When the runs disagree, a front and a back are paired only if they are
   an odd page and the next page of one form, and neither label appears twice in its run. So a long
   single-sided stretch that's short of one back is rescanned whole. Is that too strict?
+- **Should a fault bring in the unlabeled sheets around it?** In runs of one length, a stuck sheet
+  looks just like two separate misses, and a form that wasn't seen might belong with any unlabeled
+  document. Only what's plainly wrong is asked for, so an unlabeled page can go astray (README.md,
+  "What can go unnoticed"). Asking for more would be safer, but not "exactly the sheets to rescan".
 - **Can a packet need two copies of one form,** as for two borrowers? Here each copy needs a name of
   its own, such as `w2-ann` and `w2-bo`, or the second counts as a duplicate.
 - **How long is paperwork kept?** The spec doesn't say, so nothing can be deleted.

@@ -116,15 +116,31 @@ src/rejection.stet explains most errors, and those change nothing. `restart` mea
 A piece has at most 256 KiB, and at least 4 KiB unless it's a page's last. A page has at most 32 MiB, and a run 4,000 pages. A packet may require 100 forms of 1,000 pages, but holds at most 4,000 sheets (an unpaired side counts as one) and 20,000 uploaded pages.
 
 ## How sure it is
-**Proved,** of the functions in pairing.stet, stacks.stet and uploads.stet:
-- When the runs differ in length, a front and a back are paired only if they're an odd page and the next page of one form, and no other page in their runs has their labels. That such pairs are found, and that no content is lost, is only tested.
-- A fit keeps every sheet that it doesn't name, unchanged and in order. It removes as many sheets as it names, and adds exactly the scanned ones. Where it puts them is only tested.
-- A piece is counted only if it has the right checksum and starts where its page has got to.
+**Proved of pairing** (pairing.stet):
+- When the runs differ in length, or their labels show that they're out of step, a front gets a back only if they're an odd page and the next page of one form, and no other page in their runs has their labels. It's said to have an empty back only if each front of its stretch has one. All other runs are paired by position.
+- Each front and each back is kept once, in order, apart from those empty backs.
+- That the certain pairs are found, and not just left for a rescan, is only tested.
 
-**Checked on every release,** by a check in documents.stet that's proved to be exact: each required document has each of its pages exactly once, and no other document has any of them. That a whole packet passes, and the order of its pages, are only tested.
+**Proved of a fit** (stacks.stet): it keeps every sheet that it doesn't name, unchanged and in order, and puts exactly the scanned sheets at the named place, under new numbers. The stack refuses it only if that place isn't there or there's no room, and is then unchanged.
 
-**Checked on every write,** which isn't saved otherwise: a fitted page's image and a released packet never change.
+**Proved of a piece** (uploads.stet): it's counted only if it has the right checksum and starts where its page has got to.
 
-**Only tested:** the rescan list (by examples, and by a model branch with an unreliable scanner), who may do what, that each command calls the right function, and that confirmed writes survive races, crashes and power failures. test/largest.py runs the largest page and packet through the built server.
+**Proved of all that's saved,** for every command (state.stet), and checked on every write too. This takes the store's own code on trust.
+- A released packet never changes, and nor do any packet's required forms.
+- In a saved release, each required document has each of its pages exactly once, and no other document has any of them. This holds because each release is checked first, by a check that's proved to be exact.
 
-The server never looks at an image, so all of this is about the labels. Nothing can show that an unlabeled sheet was missed by both runs, or that two runs of one length each missed a different unlabeled sheet.
+**Checked on every write,** which isn't saved otherwise: a fitted page's image never changes.
+
+**Only tested:**
+- That a whole packet is accepted, and the order of its pages.
+- The rescan list, by examples and by a model branch with an unreliable scanner. Printed pages come out once and in order after any misfeeds. Unlabeled pages do too, each in its own document, after misfeeds other than those below.
+- Who may do what, and that a branch gets the same replies whatever another branch does. How long a reply takes isn't compared.
+- That each command calls the right function, that analysts get the bytes that were sent, and that confirmed writes survive races, crashes and power failures. test/largest.py runs the largest page and packet through the built server.
+
+### What can go unnoticed
+The server never looks at an image, so all of this is about the labels. An unlabeled page can still be lost, doubled or filed in another document, if the misfeeds look like a clean scan or like a smaller fault:
+- Both runs missed, repeated or stuck at the same sheet, and that hid or repeated no printed page.
+- Two misfeeds cancel out, and no sheet with two printed pages fed properly between them. A separator will do instead, if all the separators have two sides and fed properly.
+- No page of a form was seen. It's then asked for at the `end`, and any of its unlabeled sheets that were seen stay behind as another document, unless the branch takes them out and scans them with the form.
+
+A `DUPLEX` scan can't get out of step, so it's the safer way to scan unlabeled sheets.
