@@ -28,10 +28,25 @@ spec fn is_whole(required: [Requirement], documents: [Document]) -> Bool {
   }
 }
 
+pub spec fn is_in_order(pages: [Page]) -> Bool {
+  every later, page in pages {
+    every earlier in 0..later {
+      if pages[earlier].label is :printed(_, before) and page.label is :printed(_, number) {
+        before <= number
+      }
+    }
+  }
+}
+
 // Returns the required documents in the checklist's order, and then any others in the stack's.
 pub fn assemble(required: [Requirement], sheets: [Sheet]) -> List<Document> {
   // **Whole packets.** This is the only source of a release's documents.
   claim if succeeds { is_whole(required, result) }
+  claim if succeeds {
+    every at, wanted in required {
+      result[at].form == wanted.form and is_in_order(result[at].pages)
+    }
+  }
 
   documents = arrange(required, split_at_separators(sheets))
   if not has_every_page_once(required, documents) { fail Rejection.incomplete }
@@ -71,6 +86,7 @@ fn has_copies(pages: [Page], wanted: Requirement, expected: Int) -> Bool {
 
 // A page, and the page number that it sorts by.
 data RankedPage { rank: Int, page: Page }
+  where page.label is not :printed(_, _) or (page.label is :printed(_, number) and rank == number)
 
 // What's between two separators, without its blank pages.
 data Section { form: Name?, pages: List<RankedPage> }
@@ -103,14 +119,24 @@ fn section_of(sheets: [Sheet]) -> Section {
   section
 }
 
+fn in_order(ranked: [RankedPage]) -> List<Page> {
+  claim is_in_order(result)
+
+  ranked.sorted_by(each => each.rank).map(each => each.page)
+}
+
 // A required form's sections are joined, in case a separator landed inside it.
 fn arrange(required: [Requirement], sections: [Section]) -> List<Document> {
+  claim required.size <= result.size
+  claim every at, wanted in required {
+    result[at].form == wanted.form and is_in_order(result[at].pages)
+  }
+
   var documents = List<Document>()
   for wanted in required {
     ranked =
       sections.filter(section => section.form == wanted.form).flat_map(section => section.pages)
-    pages = ranked.sorted_by(each => each.rank).map(each => each.page)
-    documents.push(Document { form: wanted.form, pages })
+    documents.push(Document { form: wanted.form, pages: in_order(ranked) })
   }
 
   for section in sections {
