@@ -1,19 +1,19 @@
 // Splits a stack into documents, and decides whether they make a packet that may be released.
-import ./forms { Requirement }
+import ./forms { PageNumber, Requirement }
 import ./names { Name }
 import ./pages { Label, Page, Sides }
 import ./rejection { Rejection }
 import ./stacks { Sheet }
+import ./wholeness {
+  are_distinct, copies_in, copies_on, form_on, is_page, is_tidy, is_unmixed, is_whole_stack,
+  separates,
+}
 
 // `form` is none if no page has a form name.
 pub data Document { form: Name?, pages: List<Page> }
 
 spec fn copies(pages: [Page], form: Str, number: Int) -> Int {
-  pages.count(
-    page => page.label is :printed(its_form, its_number)
-      and its_form == form
-      and its_number == number
-  )
+  pages.count(page => is_page(page, form, number))
 }
 
 // The first documents are the required ones. Each has every one of its pages exactly once, and no
@@ -47,6 +47,9 @@ pub fn assemble(required: [Requirement], sheets: [Sheet]) -> List<Document> {
       result[at].form == wanted.form and is_in_order(result[at].pages)
     }
   }
+
+  // A stack that has each required page once, with separators between its forms, is accepted.
+  claim if are_distinct(required) and is_whole_stack(required, sheets) { succeeds }
 
   documents = arrange(required, split_at_separators(sheets))
   if not has_every_page_once(required, documents) { fail Rejection.incomplete }
@@ -91,57 +94,235 @@ data RankedPage { rank: Int, page: Page }
 // What's between two separators, without its blank pages.
 data Section { form: Name?, pages: List<RankedPage> }
 
+spec fn ranked_copies(pages: [RankedPage], form: Str, number: Int) -> Int {
+  pages.count(each => is_page(each.page, form, number))
+}
+
+spec fn copies_across(sections: [Section], form: Str, number: Int) -> Int {
+  sections.sum(section => ranked_copies(section.pages, form, number))
+}
+
+// All of the section's printed pages are from its own form.
+spec fn is_one_form(section: Section) -> Bool {
+  every each in section.pages {
+    if each.page.label is :printed(form, _) { section.form == form }
+  }
+}
+
+spec fn share_a_form(sheets: [Sheet]) -> Bool {
+  every sheet in sheets {
+    is_unmixed(sheet.sides) and every other in sheets {
+      if form_on(sheet.sides) is some(one) and form_on(other.sides) is some(another) {
+        one == another
+      }
+    }
+  }
+}
+
 fn split_at_separators(sheets: [Sheet]) -> List<Section> {
-  sheets
-    .split_where(sheet => sheet.sides.is_separator())
-    .map(between => section_of(between))
-    .filter(section => not section.pages.is_empty())
+  spec tidy = is_tidy(sheets)
+  claim if tidy {
+    every section in result { is_one_form(section) }
+  }
+
+  claim if tidy {
+    every form: Name {
+      every number: Int {
+        copies_across(result, form, number) == copies_in(sheets, form, number)
+      }
+    }
+  }
+
+  var sections = List<Section>(), from = 0
+  for at, sheet in sheets {
+    invariant from <= at and every between in from..at { not separates(sheets[between].sides) }
+    invariant if tidy {
+      every section in sections { is_one_form(section) }
+    }
+
+    invariant if tidy {
+      every form: Name {
+        every number: Int {
+          copies_across(sections, form, number) == copies_in(sheets[..from], form, number)
+        }
+      }
+    }
+
+    if sheet.sides.is_separator() {
+      prove if tidy { share_a_form(sheets[from..at]) }
+      prove sheets[..at + 1] == sheets[..from] + sheets[from..at] + [sheet]
+      sections.push(section_of(sheets[from..at]))
+      from = at + 1
+    }
+  }
+
+  prove if tidy { share_a_form(sheets[from..]) }
+  prove sheets == sheets[..from] + sheets[from..]
+  sections.push(section_of(sheets[from..]))
+  without_empty(sections)
+}
+
+fn without_empty(sections: [Section]) -> List<Section> {
+  claim every section in result { sections.has(section) }
+  claim every form: Name {
+    every number: Int {
+      copies_across(result, form, number) == copies_across(sections, form, number)
+    }
+  }
+
+  sections.filter(section => not section.pages.is_empty())
 }
 
 // A page that has no number goes with the other side of its sheet, or else with the sheet before.
 fn section_of(sheets: [Sheet]) -> Section {
+  claim if share_a_form(sheets) { is_one_form(result) }
+  claim every form: Name {
+    every number: Int {
+      ranked_copies(result.pages, form, number) == copies_in(sheets, form, number)
+    }
+  }
+
   var section = Section { form: none, pages: [] }, sheet_rank = 0
-  for sheet in sheets {
-    if sheet.sides.printed().max_by(((_, number)) => number) is some((form, number)) {
+  for at, sheet in sheets {
+    invariant if share_a_form(sheets) { is_one_form(section) }
+    invariant if share_a_form(sheets) and section.form is some(form) {
+      any other in sheets { form_on(other.sides) == form[..] }
+    }
+
+    invariant every form: Name {
+      every number: Int {
+        ranked_copies(section.pages, form, number) == copies_in(sheets[..at], form, number)
+      }
+    }
+
+    if last_printed(sheet.sides) is some((form, number)) {
       section.form = section.form else form
       sheet_rank = number
     }
 
-    for page in sheet.sides.pages() {
-      match page.label {
-        :printed(_, number) => section.pages.push(RankedPage { rank: number, page })
-        :unlabeled => section.pages.push(RankedPage { rank: sheet_rank, page })
-        :blank | :separator => {}
-      }
-    }
+    section.pages.append(ranked_pages(sheet.sides, sheet_rank))
   }
 
   section
 }
 
+fn last_printed(sides: Sides) -> (Name, PageNumber)? {
+  claim (result is none) == (form_on(sides) is none)
+  claim if is_unmixed(sides) and result is some((form, _)) { form_on(sides) == form[..] }
+
+  sides.printed().max_by(((_, number)) => number)
+}
+
+// Returns the sides that have content.
+fn ranked_pages(sides: Sides, sheet_rank: Int) -> List<RankedPage> {
+  claim every form: Name {
+    every number: Int {
+      ranked_copies(result, form, number) == copies_on(sides, form, number)
+    }
+  }
+
+  claim if is_unmixed(sides) {
+    every each in result {
+      if each.page.label is :printed(form, _) { form_on(sides) == form[..] }
+    }
+  }
+
+  match sides {
+    :both(front, back) => ranked_page(front, sheet_rank) + ranked_page(back, sheet_rank)
+    :single(page) | :lone_front(page) | :lone_back(page) => ranked_page(page, sheet_rank)
+  }
+}
+
+fn ranked_page(page: Page, sheet_rank: Int) -> List<RankedPage> {
+  match page.label {
+    :printed(_, number) => [RankedPage { rank: number, page }]
+    :unlabeled => [RankedPage { rank: sheet_rank, page }]
+    :blank | :separator => []
+  }
+}
+
+// A required form's sections are joined, in case a separator landed inside it.
+fn joined(sections: [Section], wanted: Name) -> List<Page> {
+  spec are_unmixed = every section in sections { is_one_form(section) }
+  claim is_in_order(result)
+  claim if are_unmixed {
+    every form: Name {
+      every number: Int {
+        copies(result, form, number)
+          == if form == wanted { copies_across(sections, form, number) } else { 0 }
+      }
+    }
+  }
+
+  var ranked = List<RankedPage>()
+  for at, section in sections {
+    invariant if are_unmixed {
+      every form: Name {
+        every number: Int {
+          ranked_copies(ranked, form, number)
+            == if form == wanted { copies_across(sections[..at], form, number) } else { 0 }
+        }
+      }
+    }
+
+    prove if are_unmixed {
+      every form: Name {
+        every number: Int {
+          section.form == form or ranked_copies(section.pages, form, number) == 0
+        }
+      }
+    }
+
+    if section.form == wanted { ranked.extend(section.pages) }
+  }
+
+  in_order(ranked)
+}
+
 fn in_order(ranked: [RankedPage]) -> List<Page> {
   claim is_in_order(result)
+  claim every form: Name {
+    every number: Int {
+      copies(result, form, number) == ranked_copies(ranked, form, number)
+    }
+  }
 
   ranked.sorted_by(each => each.rank).map(each => each.page)
 }
 
-// A required form's sections are joined, in case a separator landed inside it.
 fn arrange(required: [Requirement], sections: [Section]) -> List<Document> {
+  spec is_ready = are_distinct(required)
+    and (every section in sections { is_one_form(section) })
+    and every wanted in required {
+      every number in 1..=wanted.page_count { copies_across(sections, wanted.form, number) == 1 }
+    }
+
   claim required.size <= result.size
   claim every at, wanted in required {
     result[at].form == wanted.form and is_in_order(result[at].pages)
   }
 
-  var documents = List<Document>()
-  for wanted in required {
-    ranked =
-      sections.filter(section => section.form == wanted.form).flat_map(section => section.pages)
-    documents.push(Document { form: wanted.form, pages: in_order(ranked) })
-  }
+  claim if is_ready { is_whole(required, result) }
 
+  var documents =
+    required.map(wanted => Document { form: wanted.form, pages: joined(sections, wanted.form) })
   for section in sections {
+    invariant required.size <= documents.size
+    invariant every at, wanted in required {
+      documents[at].form == wanted.form and is_in_order(documents[at].pages)
+    }
+
+    invariant if is_ready { is_whole(required, documents) }
+
     if required.any(wanted => section.form == wanted.form) { continue }
-    documents.push(Document { form: section.form, pages: section.pages.map(each => each.page) })
+    pages = section.pages.map(each => each.page)
+    prove if is_ready {
+      every wanted in required {
+        every number in 1..=wanted.page_count { copies(pages, wanted.form, number) == 0 }
+      }
+    }
+
+    documents.push(Document { form: section.form, pages })
   }
 
   documents

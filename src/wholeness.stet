@@ -1,0 +1,76 @@
+// What it means for a stack to be a whole packet. Only claims use this: rescans.stet proves that a
+// stack with nothing to rescan is whole, and documents.stet that a whole one is accepted.
+import ./forms { Requirement }
+import ./pages { Page, Sides }
+import ./stacks { Sheet }
+
+pub spec fn is_page(page: Page, form: Str, number: Int) -> Bool {
+  page.label is :printed(its_form, its_number) and its_form == form and its_number == number
+}
+
+pub spec fn copies_on(sides: Sides, form: Str, number: Int) -> Int {
+  claim result >= 0
+
+  match sides {
+    :both(front, back) => Int(is_page(front, form, number)) + Int(is_page(back, form, number))
+    :single(page) | :lone_front(page) | :lone_back(page) => Int(is_page(page, form, number))
+  }
+}
+
+pub spec fn copies_in(sheets: [Sheet], form: Str, number: Int) -> Int {
+  sheets.sum(sheet => copies_on(sheet.sides, form, number))
+}
+
+spec fn form_of(page: Page) -> Str? {
+  if page.label is :printed(form, _) { form } else { none }
+}
+
+// The front's form, or else the back's.
+pub spec fn form_on(sides: Sides) -> Str? {
+  match sides {
+    :both(front, back) => form_of(front) else form_of(back)
+    :single(page) | :lone_front(page) | :lone_back(page) => form_of(page)
+  }
+}
+
+pub spec fn separates(sides: Sides) -> Bool {
+  match sides {
+    :both(front, back) => front.label is :separator or back.label is :separator
+    :single(page) | :lone_front(page) | :lone_back(page) => page.label is :separator
+  }
+}
+
+// The sheet doesn't have two forms on it, or a form and a separator.
+pub spec fn is_unmixed(sides: Sides) -> Bool {
+  (not separates(sides) or form_on(sides) is none)
+    and if sides is :both(_, back) and form_of(back) is some(form) { form_on(sides) == form }
+}
+
+// There's a separator between any two sheets of different forms.
+pub spec fn is_separated(sheets: [Sheet]) -> Bool {
+  every later in 0..sheets.size {
+    every earlier in 0..later {
+      if form_on(sheets[earlier].sides) is some(one)
+          and form_on(sheets[later].sides) is some(other)
+          and one != other {
+        any between in earlier..later { separates(sheets[between].sides) }
+      }
+    }
+  }
+}
+
+pub spec fn is_tidy(sheets: [Sheet]) -> Bool {
+  is_separated(sheets) and every sheet in sheets { is_unmixed(sheet.sides) }
+}
+
+pub spec fn is_whole_stack(required: [Requirement], sheets: [Sheet]) -> Bool {
+  is_tidy(sheets) and every wanted in required {
+    every number in 1..=wanted.page_count { copies_in(sheets, wanted.form, number) == 1 }
+  }
+}
+
+pub spec fn are_distinct(required: [Requirement]) -> Bool {
+  every later in 0..required.size {
+    every earlier in 0..later { required[earlier].form != required[later].form }
+  }
+}
