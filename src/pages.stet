@@ -1,6 +1,7 @@
 // What the scanner says about each side of a sheet.
 import ./forms { PageNumber }
 import ./names { Name }
+import ./wholeness
 
 pub const max_run_pages = 4_000
 
@@ -58,6 +59,15 @@ pub fn Sides.is_separator(self) -> Bool { @pages().any(page => page.label is :se
 
 // The form and page number of each side that has them.
 pub fn Sides.printed(self) -> List<(Name, PageNumber)> {
+  claim every page: (Name, PageNumber) {
+    result.count_of(page) == wholeness.copies_on(self, page.0, page.1)
+  }
+
+  claim match result.first() {
+    some((form, _)) => wholeness.form_on(self) == form[..]
+    none => wholeness.form_on(self) is none
+  }
+
   @pages()
     .filter_map(page => if page.label is :printed(form, number) { (form, number) } else { none })
 }

@@ -4,6 +4,9 @@ import ./forms { PageNumber, Requirement }
 import ./names { Name }
 import ./pages { Label, Page, Sides }
 import ./stacks { Place, Sheet }
+import ./wholeness {
+  copies_in, copies_on, form_on, is_separated, is_unmixed, is_whole_stack, separates,
+}
 
 // A stretch with several faults is reported as the one that comes first here.
 pub type Fault =
@@ -27,19 +30,38 @@ pub fn Rescan.line(self) -> Text {
 
 // Insertions come first, since each is placed by a sheet that a later rescan may replace.
 pub fn needed(required: [Requirement], sheets: [Sheet]) -> List<Rescan> {
+  // **An empty list can be trusted.** The stack is then whole, and no side is left unpaired.
+  claim if result.is_empty() { is_whole_stack(required, sheets) }
+  claim if result.is_empty() {
+    every sheet in sheets { sheet.sides is :both(_, _) | :single(_) }
+  }
+
   var faults = sheets.map(sheet => own_fault(required, sheet.sides))
   mark_duplicates(required, sheets, edit faults)
+  spec has_no_fault = is_clear(faults)
   gaps = find_gaps(required, sheets)
-  for gap in gaps { mark_around(gap, sheets, edit faults) }
+  for gap in gaps {
+    invariant faults.size == sheets.size and (has_no_fault or not is_clear(faults))
+
+    mark_around(gap, sheets, edit faults)
+  }
+
   separators = find_missing_separators(sheets, edit faults)
 
   insertions = gaps.filter_map(gap => insertion_for(gap, sheets, faults))
+  prove if is_clear(faults) and gaps.size > 0 { insertion_for(gaps[0], sheets, faults) is not none }
   separators + insertions + replacements(sheets, faults, gaps)
 }
 
 // ## Faulty sheets
 
+spec fn is_clear(faults: [Fault?]) -> Bool {
+  every fault in faults { fault is none }
+}
+
 fn own_fault(required: [Requirement], sides: Sides) -> Fault? {
+  claim if result is none { is_unmixed(sides) and sides is :both(_, _) | :single(_) }
+
   match sides {
     :lone_front(_) | :lone_back(_) => return :unpaired
     :both(front, back) => if not could_be_one_sheet(front.label, back.label) { return :stuck }
@@ -65,17 +87,62 @@ fn could_be_one_sheet(front: Label, back: Label) -> Bool {
 
 // Every copy is marked, because any of them may be the one whose label was misread.
 fn mark_duplicates(required: [Requirement], sheets: [Sheet], edit faults: [Fault?]) {
-  var holders = Map<(Name, PageNumber), List<Size>>()
-  for at, sheet in sheets {
-    if faults[at] is not none { continue }
-    for page in sheet.sides.printed() { holders.get_or_insert(page, []).push(at) }
-  }
-
-  for (form, _), copies in holders {
-    if copies.size > 1 and required.any(wanted => wanted.form == form) {
-      for at in copies { faults[at] = :duplicate }
+  claim if is_clear(faults) {
+    is_clear(old faults) and every wanted in required {
+      every number: PageNumber { copies_in(sheets, wanted.form, number) <= 1 }
     }
   }
+
+  holders = sound_holders(sheets, faults)
+  for (form, _), copies in holders {
+    invariant is_clear(old faults) or not is_clear(faults)
+    invariant if is_clear(faults) {
+      every page, others in holders {
+        _rest.has(page) or others.size <= 1 or not required.any(wanted => wanted.form == page.0)
+      }
+    }
+
+    if copies.size > 1 and required.any(wanted => wanted.form == form) {
+      for done, at in copies {
+        invariant done == 0 or not is_clear(faults)
+
+        mark(edit faults, at, :duplicate)
+      }
+    }
+  }
+}
+
+// Returns the indexes of the sheets that have each page, leaving out the faulty ones.
+fn sound_holders(sheets: [Sheet], faults: [Fault?]) -> Map<(Name, PageNumber), List<Size>> {
+  claim if is_clear(faults) {
+    every page: (Name, PageNumber) {
+      (result.get(page)?.size else 0) == copies_in(sheets, page.0, page.1)
+    }
+  }
+
+  var holders = Map<(Name, PageNumber), List<Size>>()
+  for at, sheet in sheets {
+    invariant if is_clear(faults) {
+      every page: (Name, PageNumber) {
+        (holders.get(page)?.size else 0) == copies_in(sheets[..at], page.0, page.1)
+      }
+    }
+
+    if faults[at] is not none { continue }
+    printed = sheet.sides.printed()
+    for done, page in printed {
+      invariant if is_clear(faults) {
+        every other: (Name, PageNumber) {
+          (holders.get(other)?.size else 0)
+            == copies_in(sheets[..at], other.0, other.1) + printed[..done].count_of(other)
+        }
+      }
+
+      holders.get_or_insert(page, []).push(at)
+    }
+  }
+
+  holders
 }
 
 // Whether a sheet has no page number and isn't a separator, so that it could belong to any form.
@@ -87,16 +154,41 @@ fn is_anonymous(sides: Sides) -> Bool { sides.printed().is_empty() and not sides
 data Gap { pages: PageRange, previous: Size?, next: Size? }
 
 fn find_gaps(required: [Requirement], sheets: [Sheet]) -> List<Gap> {
+  claim if result.is_empty() {
+    every wanted in required {
+      every number in 1..=wanted.page_count { copies_in(sheets, wanted.form, number) >= 1 }
+    }
+  }
+
   var holder = Map<(Name, Int), Size>()
   for at, sheet in sheets {
-    for (form, number) in sheet.sides.printed() { holder[(form, number)] = at }
+    invariant every page, _ in holder { copies_in(sheets, page.0, page.1) >= 1 }
+
+    for (form, number) in sheet.sides.printed() {
+      invariant every page, _ in holder { copies_in(sheets, page.0, page.1) >= 1 }
+
+      prove copies_on(sheet.sides, form, number) >= 1
+      holder[(form, number)] = at
+    }
   }
 
   var gaps = List<Gap>()
-  for wanted in required {
+  for done, wanted in required {
+    invariant if gaps.is_empty() {
+      every earlier in required[..done] {
+        every number in 1..=earlier.page_count { copies_in(sheets, earlier.form, number) >= 1 }
+      }
+    }
+
+    spec known = gaps.size
     form = wanted.form
     var first = 1, previous: Size? = none
-    for number in 1..=wanted.page_count {
+    for number in 1..wanted.page_count + 1 {
+      invariant known <= gaps.size and first <= number
+      invariant if gaps.is_empty() {
+        every earlier in 1..first { copies_in(sheets, form, earlier) >= 1 }
+      }
+
       at = holder.get((form, number)) else continue
       if first < number {
         gaps.push(Gap { pages: PageRange { form, first, last: number - 1 }, previous, next: at })
@@ -119,6 +211,8 @@ fn find_gaps(required: [Requirement], sheets: [Sheet]) -> List<Gap> {
 // that borders on it may really be one of the missing pages, or be from a sheet that stuck to them,
 // so its sheet is rescanned too.
 fn mark_around(gap: Gap, sheets: [Sheet], edit faults: [Fault?]) {
+  claim is_clear(old faults) or not is_clear(faults)
+
   if gap.previous is some(previous) {
     is_clean = sheets[previous].sides is :both(_, back) and has_number(back, gap.pages.first - 1)
     if not is_clean { mark(edit faults, previous, :missing) }
@@ -141,7 +235,12 @@ fn mark_around(gap: Gap, sheets: [Sheet], edit faults: [Fault?]) {
 fn has_number(page: Page, number: Int) -> Bool { page.label is :printed(_, its) and its == number }
 
 // A sheet keeps the first fault that was found in it.
-fn mark(edit faults: [Fault?], at: Size, fault: Fault) { faults[at] = faults[at] else fault }
+fn mark(edit faults: [Fault?], at: Size, fault: Fault) {
+  claim not is_clear(faults)
+
+  faults[at] = faults[at] else fault
+  prove faults[at] is not none
+}
 
 // Returns the index of a faulty sheet beside the gap, whose rescan will fill it.
 fn faulty_neighbor(gap: Gap, faults: [Fault?]) -> Int? {
@@ -152,6 +251,8 @@ fn faulty_neighbor(gap: Gap, faults: [Fault?]) -> Int? {
 }
 
 fn insertion_for(gap: Gap, sheets: [Sheet], faults: [Fault?]) -> Rescan? {
+  claim if is_clear(faults) { result is not none }
+
   if faulty_neighbor(gap, faults) is not none { return none }
   place: Place = match (gap.previous, gap.next) {
     (some(at), _) => :after(sheets[at].number)
@@ -170,8 +271,23 @@ fn insertion_for(gap: Gap, sheets: [Sheet], faults: [Fault?]) -> Rescan? {
 // Returns the insertions. If there are anonymous sheets between two forms, nothing says which form
 // they belong to, so they're marked instead.
 fn find_missing_separators(sheets: [Sheet], edit faults: [Fault?]) -> List<Rescan> {
+  spec are_unmixed = every sheet in sheets { is_unmixed(sheet.sides) }
+  claim is_clear(old faults) or not is_clear(faults)
+  claim if are_unmixed and is_clear(faults) and result.is_empty() { is_separated(sheets) }
+
   var insertions = List<Rescan>(), latest: (Name, Size)? = none
   for at, sheet in sheets {
+    invariant is_clear(old faults) or not is_clear(faults)
+    invariant if latest is some((_, latest_at)) { latest_at < at }
+    invariant if are_unmixed and is_clear(faults) and insertions.is_empty() {
+      is_separated(sheets[..at]) and every earlier in 0..at {
+        if form_on(sheets[earlier].sides) is some(form) {
+          (latest is some((latest_form, _)) and latest_form == form)
+            or any between in earlier..at { separates(sheets[between].sides) }
+        }
+      }
+    }
+
     // A faulty sheet's rescan may bring the separator with it.
     if sheet.sides.is_separator() or faults[at] is not none {
       latest = none
@@ -184,7 +300,12 @@ fn find_missing_separators(sheets: [Sheet], edit faults: [Fault?]) -> List<Resca
         insertions.push(Rescan { place: :before(sheet.number), fault: :separator })
       }
 
-      for between in latest_at + 1..at { mark(edit faults, between, :separator) }
+      for between in latest_at + 1..at {
+        invariant is_clear(old faults) or not is_clear(faults)
+        invariant between == latest_at + 1 or not is_clear(faults)
+
+        mark(edit faults, between, :separator)
+      }
     }
 
     latest = (form, at)
@@ -196,13 +317,20 @@ fn find_missing_separators(sheets: [Sheet], edit faults: [Fault?]) -> List<Resca
 // ## Replacements
 
 fn replacements(sheets: [Sheet], faults: [Fault?], gaps: [Gap]) -> List<Rescan> {
+  claim if result.is_empty() { is_clear(faults) }
+
   var missing_at = List.filled(sheets.size, List<PageRange>())
   for gap in gaps {
     if faulty_neighbor(gap, faults) is some(at) { missing_at[at].push(gap.pages) }
   }
 
   var found = List<Rescan>(), from = 0
-  for stretch in faults.chunks_by(fault => fault is none) {
+  stretches = faults.chunks_by(fault => fault is none)
+  for done, stretch in stretches {
+    invariant if found.is_empty() {
+      every earlier in stretches[..done] { is_clear(earlier) }
+    }
+
     to = from + stretch.size
     if stretch.filter_map(fault => fault).min_by(fault => Int(fault)) is some(fault) {
       place = Place.replace(sheets[from..to].map(sheet => sheet.number))

@@ -9,6 +9,7 @@ import ./rejection { Rejection }
 import ./rescans
 import ./stacks { Place, Stack }
 import ./uploads { Header, PieceHeader, Progress, Upload }
+import ./wholeness
 
 const max_uploads_per_packet = 20_000
 
@@ -119,6 +120,15 @@ pub fn State.releases_after(self, number: Int, limit: Size) -> List<(Int, Packet
 // Releasing a packet again does nothing, so a client can safely retry. The release's number counts
 // every branch's releases, so it's only for analysts to know.
 pub fn State.release_packet(edit self, key: PacketKey) {
+  // **An empty rescan list is all that it takes.**
+  claim if (old @packets).row(key) is some(packet) and packet.release_number is none {
+    succeeds == rescans.needed(packet.required, packet.stack.sheets).is_empty()
+  }
+
+  claim if succeeds {
+    @packets.row(key) is some(packet) and packet.release_number is not none
+  }
+
   packet = @packet(key)
   if packet.release_number is not none { return }
   if not rescans.needed(packet.required, packet.stack.sheets).is_empty() {
@@ -126,6 +136,7 @@ pub fn State.release_packet(edit self, key: PacketKey) {
   }
 
   number = @releases.size() + 1
+  proof wholeness.checklist_is_distinct(packet.required)
   assembled = documents.assemble(packet.required, packet.stack.sheets)
   @releases.insert(number, Release { packet: key, documents: assembled })
   @packets.put(key, Packet { ..packet, release_number: number })

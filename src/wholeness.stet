@@ -1,6 +1,6 @@
 // What it means for a stack to be a whole packet. Only claims use this: rescans.stet proves that a
 // stack with nothing to rescan is whole, and documents.stet that a whole one is accepted.
-import ./forms { Requirement }
+import ./forms { Checklist, Requirement }
 import ./pages { Page, Sides }
 import ./stacks { Sheet }
 
@@ -74,3 +74,5 @@ pub spec fn are_distinct(required: [Requirement]) -> Bool {
     every earlier in 0..later { required[earlier].form != required[later].form }
   }
 }
+
+pub proof fn checklist_is_distinct(required: Checklist) { claim are_distinct(required) }
