@@ -8,6 +8,8 @@ import ./uploads { PieceHeader }
 
 // Returns the reply.
 pub fn run(edit state: State, key: PacketKey, command: Command) -> Text {
+  claim state.differs_only_in(old state, key)
+
   match command {
     :open(required) => {
       state.open_packet(key, required)
@@ -44,6 +46,8 @@ fn sheets_from(edit state: State, key: PacketKey, scan: Scan) -> List<Sides> {
 }
 
 pub fn add_piece(edit state: State, page: PageKey, piece: PieceHeader, bytes: [u8]) -> Text {
+  claim state.differs_only_in(old state, page.0)
+
   match state.add_piece(page, piece, bytes) {
     :kept => "OK {state.upload(page).received}"
     :restarted => "ERR restart"  // This isn't a Rejection, because the restart has to be saved.

@@ -1,4 +1,6 @@
 // The stored data, and the rules that every change to it has to follow.
+part privacy
+
 import server/saved_state
 import server/store
 import ./documents { Document }
@@ -180,11 +182,15 @@ pub fn State.add_piece(edit self, key: PageKey, piece: PieceHeader, bytes: [u8])
 // Closes a run and returns its pages. The scanner's own count is what shows that the run's last
 // pages weren't lost.
 pub fn State.finish_run(edit self, packet: PacketKey, run: Name, count: Position) -> List<Page> {
+  claim @differs_only_in(old self, packet)
+
   found = @uploads_of(packet, run)
   if found.size != count or found[count - 1].0 != count { fail Rejection.count }
 
   var finished = List<Page>()
   for (position, upload) in found {
+    invariant @differs_only_in(old self, packet)
+
     var fitted = upload
     fitted.mark_fitted()
     @uploads.put((packet, run, position), fitted)
@@ -200,5 +206,11 @@ pub fn State.piece_at(self, page: PageKey, offset: Int) -> List<u8> {
 }
 
 fn State.discard_pieces(edit self, page: PageKey) {
-  for key in @pieces.all().under(page).keys() { @pieces.remove(key) }
+  claim @differs_only_in(old self, page.0)
+
+  for key in @pieces.all().under(page).keys() {
+    invariant @differs_only_in(old self, page.0)
+
+    @pieces.remove(key)
+  }
 }
