@@ -1,3 +1,5 @@
+import ./pages { Position }
+import ./rescans
 import ./samples { checklist_of, stack_of }
 
 fn released(required: Str, stack: Str) -> Text {
@@ -24,4 +26,54 @@ test "a page that's missing, repeated or in another document stops the release" 
   stack =
     each("", "a:1", "a:1 a:1", "a:1 a:2 a:2", "a:1 a:2 separator a:1", "a:1 a:2 separator c:1 a:1")
   expect released("a:2", stack) fails :incomplete
+}
+
+type Paper = next_page | next_two_pages | upside_down | unlabeled | annotated | blank | separator
+data Filed { paper: Paper, is_in_first_form: Bool, order: u8 }
+
+// Each form gets its sheets in any order, and separators may land anywhere.
+test "a whole packet needs no rescan, and each page with content is released exactly once" (
+  filed: List<Filed>,
+) {
+  var required = List<Requirement>(), scanned = List<Sides>()
+  for form in [Name("a"), Name("b")] {
+    var printed = 0, shuffled = List<(u8, Text)>()
+    for sheet in filed.first_items(60).filter(sheet => sheet.is_in_first_form == (form == "a")) {
+      (next, after_next) = ("{form}:{printed + 1}", "{form}:{printed + 2}")
+      word: Text = match sheet.paper {
+        :next_page => next
+        :next_two_pages => "{next}/{after_next}"
+        :upside_down => "{after_next}/{next}"
+        :annotated => "{next}/unlabeled"
+        :unlabeled | :blank | :separator => sheet.paper.name
+      }
+
+      printed += word.count(":")
+      shuffled.push((sheet.order, word))
+    }
+
+    if printed > 0 {
+      required.push(Requirement { form, page_count: PageNumber(printed) })
+    }
+
+    for (_, word) in shuffled.sorted() + [(0, "separator")] {
+      scanned.push(at_position(samples.sheets_of(word)[0], Position(scanned.size + 1)))
+    }
+  }
+
+  var stack = stacks.Stack.new()
+  _ = stack.fit(:end, scanned)
+  expect rescans.needed(required, stack.sheets) == []
+
+  pages = assemble(required, stack.sheets).flat_map(document => document.pages)
+  content =
+    scanned.flat_map(sides => sides.pages()).filter(page => page.label is not :blank | :separator)
+  expect pages.sorted_by(page => (page.position, page.run == "b")) == content
+}
+
+fn at_position(sides: Sides, position: Position) -> Sides {
+  match sides {
+    :both(front, back) => :both(Page { ..front, position }, Page { ..back, position })
+    else => :single(Page { ..sides.pages()[0], position })
+  }
 }
