@@ -131,6 +131,14 @@ pub fn State.release_packet(edit self, key: PacketKey) {
     @packets.row(key) is some(packet) and packet.release_number is not none
   }
 
+  // What's saved is what was assembled from this packet's own sheets.
+  claim if succeeds and (old @packets).row(key) is some(packet) and packet.release_number is none {
+    @packets.row(key)?.release_number is some(number)
+      and @releases.row(number) is some(release)
+      and release.packet == key
+      and release.documents == documents.assemble(packet.required, packet.stack.sheets)
+  }
+
   packet = @packet(key)
   if packet.release_number is not none { return }
   if not rescans.needed(packet.required, packet.stack.sheets).is_empty() {

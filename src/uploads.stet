@@ -64,6 +64,16 @@ pub fn Upload.add(edit self, piece: PieceHeader, bytes: [u8]) -> Progress {
     crc.crc32(0, bytes) == piece.checksum and piece.offset == old @received
   }
 
+  // Any such piece is accepted if it's a fair size, and a refused one changes nothing.
+  spec left = old @header.size - old @received
+  claim if crc.crc32(0, bytes) == piece.checksum
+      and piece.offset == old @received
+      and min(min_piece_size, left) <= bytes.size <= left {
+    succeeds
+  }
+
+  claim if fails { identical(self, old self) }
+
   claim if succeeds {
     @received == if result is :kept { old @received + bytes.size } else { 0 }
   }
