@@ -123,18 +123,29 @@ A piece has at most 256 KiB, and at least 4 KiB unless it's a page's last. A pag
 
 **Proved of a fit** (stacks.stet): it keeps every sheet that it doesn't name, unchanged and in order, and puts exactly the scanned sheets at the named place, under new numbers. The stack refuses it only if that place isn't there or there's no room, and is then unchanged.
 
-**Proved of a piece** (uploads.stet): it's counted only if it has the right checksum and starts where its page has got to.
+**Proved of a piece** (uploads.stet): it's counted only if it has the right checksum and starts where its page has got to. Such a piece is never refused if it's a fair size.
 
-**Proved of all that's saved,** for every command (state.stet), and checked on every write too. This takes the store's own code on trust.
+**Proved of a release** (rescans.stet, documents.stet and `release_packet`):
+- An open packet can be released exactly when its rescan list is empty.
+- The list is empty only if the stack has each required page exactly once, no unpaired side, and a separator between any two forms. Assembly accepts every such stack, unless a sheet has two forms on it, or a form and a separator, and the list rules those out too.
+- What's saved is assembled from the packet's own sheets. The required documents come first, in the order that was asked for, each with its printed pages in order.
+
+**Proved of branches** (commands.stet and privacy.stet). That a request is run for the branch that signed in is only tested.
+- A command or a piece changes no other packet, nor its pages or their images.
+- The reply to `OPEN`, `RELEASE`, `SHEETS` or `RESCANS`, even a refusal, depends on no other packet. `ERR busy`, `ERR down` and timing aren't covered.
+
+**Proved of all that's saved,** for every command (state.stet), and checked on every write too.
 - A released packet never changes, and nor do any packet's required forms.
 - In a saved release, each required document has each of its pages exactly once, and no other document has any of them. This holds because each release is checked first, by a check that's proved to be exact.
+
+The proofs are about calls that return, and take the store's own code on trust. They stop short of parsing a request and writing its reply.
 
 **Checked on every write,** which isn't saved otherwise: a fitted page's image never changes.
 
 **Only tested:**
-- That a whole packet is accepted, and the order of its pages.
-- The rescan list, by examples and by a model branch with an unreliable scanner. Printed pages come out once and in order after any misfeeds. Unlabeled pages do too, each in its own document, after misfeeds other than those below.
-- Who may do what, and that a branch gets the same replies whatever another branch does. How long a reply takes isn't compared.
+- That a whole packet's list is empty, and that its unlabeled pages are each released once, in the right place.
+- What a rescan list asks for, by examples and by a model branch with an unreliable scanner. Printed pages come out once and in order after any misfeeds. Unlabeled pages do too, each in its own document, after misfeeds other than those below.
+- Who may do what, and that the replies to `PAGE`, `PIECE`, `RUN` and `FIT` are the same whatever another branch does.
 - That each command calls the right function, that analysts get the bytes that were sent, and that confirmed writes survive races, crashes and power failures. test/largest.py runs the largest page and packet through the built server.
 
 ### What can go unnoticed
