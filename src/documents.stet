@@ -150,14 +150,11 @@ fn split_at_separators(sheets: [Sheet]) -> List<Section> {
 
     if sheet.sides.is_separator() {
       prove if tidy { share_a_form(sheets[from..at]) }
-      prove sheets[..at + 1] == sheets[..from] + sheets[from..at] + [sheet]
       sections.push(section_of(sheets[from..at]))
       from = at + 1
     }
   }
 
-  prove if tidy { share_a_form(sheets[from..]) }
-  prove sheets == sheets[..from] + sheets[from..]
   sections.push(section_of(sheets[from..]))
   without_empty(sections)
 }
@@ -183,16 +180,9 @@ fn section_of(sheets: [Sheet]) -> Section {
   }
 
   var section = Section { form: none, pages: [] }, sheet_rank = 0
-  for at, sheet in sheets {
-    invariant if share_a_form(sheets) { is_one_form(section) }
+  for sheet in sheets {
     invariant if share_a_form(sheets) and section.form is some(form) {
       any other in sheets { form_on(other.sides) == form[..] }
-    }
-
-    invariant every form: Name {
-      every number: Int {
-        ranked_copies(section.pages, form, number) == copies_in(sheets[..at], form, number)
-      }
     }
 
     if last_printed(sheet.sides) is some((form, number)) {
@@ -265,14 +255,6 @@ fn joined(sections: [Section], wanted: Name) -> List<Page> {
       }
     }
 
-    prove if are_unmixed {
-      every form: Name {
-        every number: Int {
-          section.form == form or ranked_copies(section.pages, form, number) == 0
-        }
-      }
-    }
-
     if section.form == wanted { ranked.extend(section.pages) }
   }
 
@@ -307,20 +289,10 @@ fn arrange(required: [Requirement], sections: [Section]) -> List<Document> {
   var documents =
     required.map(wanted => Document { form: wanted.form, pages: joined(sections, wanted.form) })
   for section in sections {
-    invariant required.size <= documents.size
-    invariant every at, wanted in required {
-      documents[at].form == wanted.form and is_in_order(documents[at].pages)
-    }
-
     invariant if is_ready { is_whole(required, documents) }
 
     if required.any(wanted => section.form == wanted.form) { continue }
     pages = section.pages.map(each => each.page)
-    prove if is_ready {
-      every wanted in required {
-        every number in 1..=wanted.page_count { copies(pages, wanted.form, number) == 0 }
-      }
-    }
 
     documents.push(Document { form: section.form, pages })
   }

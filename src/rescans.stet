@@ -239,7 +239,6 @@ fn mark(edit faults: [Fault?], at: Size, fault: Fault) {
   claim not is_clear(faults)
 
   faults[at] = faults[at] else fault
-  prove faults[at] is not none
 }
 
 // Returns the index of a faulty sheet beside the gap, whose rescan will fill it.

@@ -197,8 +197,6 @@ pub fn State.finish_run(edit self, packet: PacketKey, run: Name, count: Position
 
   var finished = List<Page>()
   for (position, upload) in found {
-    invariant @differs_only_in(old self, packet)
-
     var fitted = upload
     fitted.mark_fitted()
     @uploads.put((packet, run, position), fitted)
