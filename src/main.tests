@@ -322,6 +322,18 @@ test "a packet isn't released until its rescans are in, and can't change afterwa
   })
 }
 
+test "a page that was under way at the release can't be finished afterward" {
+  with_packet("app:2", () => {
+    scan("d", "app:1 app:2")
+    expect send("north", "FIT loan end DUPLEX d:2") == "OK 1"
+    expect announce("north", "loan late 1", "unlabeled", "image") == "OK 0"
+    expect send("north", "RELEASE loan") == "OK"
+
+    expect send_piece("north", "loan late 1", 0, "image") == "ERR released"
+    expect send("north", "RUN loan late") == "OK 1\n1 unlabeled 0 5"
+  })
+}
+
 test "when a release races with taking a sheet out, only one of them happens" {
   with_packet("app:2", () => {
     scan("d", "app:1 app:2")
