@@ -9,6 +9,7 @@ import ./uploads { PieceHeader }
 // Returns the reply.
 pub fn run(edit state: State, key: PacketKey, command: Command) -> Text {
   claim state.differs_only_in(old state, key)
+  claim if (old state).is_released(key) { identical(state, old state) }
 
   match command {
     :open(required) => {
@@ -47,6 +48,7 @@ fn sheets_from(edit state: State, key: PacketKey, scan: Scan) -> List<Sides> {
 
 pub fn add_piece(edit state: State, page: PageKey, piece: PieceHeader, bytes: [u8]) -> Text {
   claim state.differs_only_in(old state, page.0)
+  claim if (old state).is_released(page.0) { identical(state, old state) }
 
   match state.add_piece(page, piece, bytes) {
     :kept => "OK {state.upload(page).received}"

@@ -87,6 +87,10 @@ pub fn State.packet(self, key: PacketKey) -> Packet {
   @packets.get(key) else fail Rejection.missing
 }
 
+pub spec fn State.is_released(self, key: PacketKey) -> Bool {
+  @packets.row(key) is some(packet) and packet.release_number is not none
+}
+
 pub fn State.unreleased_packet(self, key: PacketKey) -> Packet {
   packet = @packet(key)
   if packet.release_number is not none { fail Rejection.released }
