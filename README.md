@@ -111,7 +111,7 @@ Go from the top. For each line, scan the sheets that it names and the pages that
 | `separator` | One form follows another, so a separator has to be added here. |
 
 ### Errors and limits
-src/rejection.stet explains most errors, and those change nothing. `restart` means that a page's pieces didn't add up to its checksum, so it has to be sent again from 0. `busy` means try later. After `down` or no reply, a write may or may not have happened, and it's safe to send again: it then succeeds, or gets `offset`, `fitted` or `stale` if it had been saved. The connection closes after `syntax`, `denied`, `busy` and `down`, or ten minutes of silence.
+src/rejection.stet explains most errors, and those change nothing. `restart` means that a page's pieces didn't add up to its checksum, so it has to be sent again from 0. `busy` means try later. After `down` or no reply, a write may or may not have happened, and it's safe to send again: it then succeeds, or gets `offset`, `fitted` or `stale` if it had been saved, or `released` if the packet has been released since. The connection closes after `syntax`, `denied`, `busy` and `down`, or ten minutes of silence.
 
 A piece has at most 256 KiB, and at least 4 KiB unless it's a page's last. A page has at most 32 MiB, and a run 4,000 pages. A packet may require 100 forms of 1,000 pages, but holds at most 4,000 sheets (an unpaired side counts as one) and 20,000 uploaded pages.
 

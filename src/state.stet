@@ -180,6 +180,7 @@ pub fn State.announce_page(edit self, key: PageKey, header: Header) {
 }
 
 pub fn State.add_piece(edit self, key: PageKey, piece: PieceHeader, bytes: [u8]) -> Progress {
+  _ = @unreleased_packet(key.0)
   var upload = @upload(key)
   progress = upload.add(piece, bytes)
   match progress {
