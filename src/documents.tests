@@ -22,6 +22,10 @@ test "a required document is put in order, and unlabeled pages stay with their n
   expect released("a:2 b:1", "a:2 separator b:1 separator a:1") == "a:1 a:2 | b:1"
 }
 
+test "an unlabeled page after a stray separator keeps its place in its form" {
+  expect released("a:4", "a:1/a:2 separator unlabeled a:3/a:4") == "a:1 a:2 unlabeled a:3 a:4"
+}
+
 test "a page that's missing, repeated or in another document stops the release" {
   stack =
     each("", "a:1", "a:1 a:1", "a:1 a:2 a:2", "a:1 a:2 separator a:1", "a:1 a:2 separator c:1 a:1")
