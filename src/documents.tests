@@ -35,6 +35,18 @@ test "a page that's missing, repeated or in another document stops the release" 
 type Paper = next_page | next_two_pages | upside_down | unlabeled | annotated | blank | separator
 data Filed { paper: Paper, is_in_first_form: Bool, order: u8 }
 
+// The sheet, when it follows that many printed pages of its form.
+fn Paper.word(self, form: Str, printed: Int) -> Text {
+  (next, after_next) = ("{form}:{printed + 1}", "{form}:{printed + 2}")
+  match self {
+    :next_page => next
+    :next_two_pages => "{next}/{after_next}"
+    :upside_down => "{after_next}/{next}"
+    :annotated => "{next}/unlabeled"
+    :unlabeled | :blank | :separator => @name
+  }
+}
+
 // Each form gets its sheets in any order, and separators may land anywhere.
 test "a whole packet needs no rescan, and each page with content is released exactly once" (
   filed: List<Filed>,
@@ -43,15 +55,7 @@ test "a whole packet needs no rescan, and each page with content is released exa
   for form in [Name("a"), Name("b")] {
     var printed = 0, shuffled = List<(u8, Text)>()
     for sheet in filed.first_items(60).filter(sheet => sheet.is_in_first_form == (form == "a")) {
-      (next, after_next) = ("{form}:{printed + 1}", "{form}:{printed + 2}")
-      word: Text = match sheet.paper {
-        :next_page => next
-        :next_two_pages => "{next}/{after_next}"
-        :upside_down => "{after_next}/{next}"
-        :annotated => "{next}/unlabeled"
-        :unlabeled | :blank | :separator => sheet.paper.name
-      }
-
+      word = sheet.paper.word(form, printed)
       printed += word.count(":")
       shuffled.push((sheet.order, word))
     }
@@ -73,6 +77,23 @@ test "a whole packet needs no rescan, and each page with content is released exa
   content =
     scanned.flat_map(sides => sides.pages()).filter(page => page.label is not :blank | :separator)
   expect pages.sorted_by(page => (page.position, page.run == "b")) == content
+}
+
+test "sheets that were scanned in order are released in that order, wherever separators land" (
+  papers: List<Paper>,
+) {
+  var scanned = List<Sides>(), printed = 0
+  for paper in papers.first_items(60) + [Paper.next_page] {
+    word = paper.word("a", printed)
+    printed += word.count(":")
+    scanned.push(at_position(samples.sheets_of(word)[0], Position(scanned.size + 1)))
+  }
+
+  var stack = stacks.Stack.new()
+  _ = stack.fit(:end, scanned)
+  for document in assemble(checklist_of("a:{printed}"), stack.sheets) {
+    expect document.pages.map(page => page.position).is_sorted()
+  }
 }
 
 fn at_position(sides: Sides, position: Position) -> Sides {
