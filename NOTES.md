@@ -32,7 +32,8 @@
   released in the order of its page numbers, even if a separator landed inside it.
 - A sheet can't have two forms on it, or a separator on one side and content on the other. That
   always counts as stuck.
-- An unlabeled page stays with the other side of its sheet, or else with the sheet before it.
+- An unlabeled page stays with the other side of its sheet, or else with the sheet before it. Just
+  after a separator, it goes ahead of the lowest page between there and the next separator.
 - Blank pages and separators aren't released.
 - Documents that aren't required are released after the others, as they were scanned. They aren't
   checked for missing or repeated pages.

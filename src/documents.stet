@@ -171,6 +171,7 @@ fn without_empty(sections: [Section]) -> List<Section> {
 }
 
 // A page that has no number goes with the other side of its sheet, or else with the sheet before.
+// Those at the start go just ahead of the section's lowest page, which needn't be its form's first.
 fn section_of(sheets: [Sheet]) -> Section {
   claim if share_a_form(sheets) { is_one_form(result) }
   claim every form: Name {
@@ -179,7 +180,7 @@ fn section_of(sheets: [Sheet]) -> Section {
     }
   }
 
-  var section = Section { form: none, pages: [] }, sheet_rank = 0
+  var section = Section { form: none, pages: [] }, sheet_rank = lowest_number(sheets) else 0
   for sheet in sheets {
     invariant if share_a_form(sheets) and section.form is some(form) {
       any other in sheets { form_on(other.sides) == form[..] }
@@ -194,6 +195,10 @@ fn section_of(sheets: [Sheet]) -> Section {
   }
 
   section
+}
+
+fn lowest_number(sheets: [Sheet]) -> Int? {
+  sheets.flat_map(sheet => sheet.sides.printed()).map(((_, number)) => Int(number)).min()
 }
 
 fn last_printed(sides: Sides) -> (Name, PageNumber)? {
