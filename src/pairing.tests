@@ -65,6 +65,10 @@ test "backs that weren't reversed aren't paired by position" {
   expect paired("a:1 a:3", "a:2 a:4") == "?/a:4 a:1/a:2 a:3/?"
 }
 
+test "a sheet that went from the top to the bottom between the runs is the only one unpaired" {
+  expect paired("a:1 a:3 a:5 a:7", "a:2 a:8 a:6 a:4") == "a:1/? a:3/a:4 a:5/a:6 a:7/a:8 ?/a:2"
+}
+
 type Printing = two_pages | one_page | handwritten | separator
 type Miss = neither | front | back | both
 data Paper { printing: Printing, miss: Miss }
