@@ -69,6 +69,18 @@ test "a sheet that went from the top to the bottom between the runs is the only 
   expect paired("a:1 a:3 a:5 a:7", "a:2 a:8 a:6 a:4") == "a:1/? a:3/a:4 a:5/a:6 a:7/a:8 ?/a:2"
 }
 
+test "no more sheets are left unpaired than were moved between the runs" (moves: List<(u8, u8)>) {
+  sheet_count = 20
+  fronts = run_of("f", List.filled_by(sheet_count, at => "a:{2 * at + 1}").join(" "))
+  var backs = run_of("b", List.filled_by(sheet_count, at => "a:{2 * at + 2}").join(" "))
+  for done, (from, to) in moves.first_items(sheet_count) {
+    moved = backs.remove(Int(from) % sheet_count)
+    backs.insert(Int(to) % sheet_count, moved)
+    sheets = pair_flipped(fronts, backs.reversed())
+    expect sheet_count - sheets.count(sides => sides is :both(_, _)) <= done + 1
+  }
+}
+
 type Printing = two_pages | one_page | handwritten | separator
 type Miss = neither | front | back | both
 data Paper { printing: Printing, miss: Miss }
