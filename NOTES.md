@@ -26,6 +26,8 @@
 - Runs of one length are treated as disagreeing if a front's next page is among the backs but isn't
   opposite it, or the same goes for the page before a back. They are too if each run has a separator
   with none opposite it, and one of those is opposite content.
+- If sheets moved between the two runs, as many as can keep their order are paired by their labels.
+  The others are rescanned.
 - When the runs disagree, a stretch that has an empty back for each front needs no rescan. Its fronts
   are kept, and none of them is given a back.
 - A sheet that was scanned upside down, or out of order, needs no rescan. A required document is

@@ -209,6 +209,9 @@ fn pair_by_labels(fronts: [Page], backs: [Page]) -> List<Sides> {
   claim has_no_guess(result, fronts, backs)
   claim keeps_fronts(result, fronts) and keeps_backs(result, backs)
 
+  // If sheets moved between the runs, not every certain pair can keep its place in both of them.
+  unmoved = longest_rising(fronts.filter_map(front => find_back(front, fronts, backs)))
+
   var sheets = List<Sides>(), next_front = 0, next_back = 0
   for at, front in fronts {
     invariant next_front <= at and next_back <= backs.size
@@ -217,7 +220,8 @@ fn pair_by_labels(fronts: [Page], backs: [Page]) -> List<Sides> {
     invariant sheets.last() is none | some(:both(_, _))
 
     back_at = find_back(front, fronts, backs) else continue
-    if back_at < next_back { continue }  // The stack was shuffled between the runs.
+    if not unmoved.has(back_at) { continue }
+    if back_at < next_back { panic("the unmoved backs are in the order of their fronts") }
     sheets.append(leave_unpaired(fronts[next_front..at], backs[next_back..back_at]))
     sheets.push(:both(front, backs[back_at]))
     next_front = at + 1
@@ -225,6 +229,25 @@ fn pair_by_labels(fronts: [Page], backs: [Page]) -> List<Sides> {
   }
 
   sheets + leave_unpaired(fronts[next_front..], backs[next_back..])
+}
+
+// Leaves out as few numbers as it takes for the rest to rise. In a tie, it keeps the earlier ones.
+fn longest_rising(numbers: [Size]) -> List<Size> {
+  var lengths = List.filled(numbers.size, 1)  // Of the longest rise that starts at each number.
+  for at in reverse 0..numbers.size {
+    for later in at + 1..numbers.size {
+      if numbers[later] > numbers[at] { lengths[at] = max(lengths[at], lengths[later] + 1) }
+    }
+  }
+
+  // Numbers with the same length never rise, so the first that's left is the highest of them.
+  longest = lengths.max() else 0
+  var kept = List<Size>()
+  for at, number in numbers {
+    if lengths[at] == longest - kept.size { kept.push(number) }
+  }
+
+  kept
 }
 
 // Handles a stretch of both runs that the labels say nothing about. If it has an empty back for
