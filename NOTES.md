@@ -8,6 +8,12 @@
   looks just like two separate misses, and a form that wasn't seen might belong with any unlabeled
   document. Only what's plainly wrong is asked for, so an unlabeled page can go astray (README.md,
   "What can go unnoticed"). Asking for more would be safer, but not "exactly the sheets to rescan".
+- **Should a clean scan be trusted when its labels look out of step?** A form that lay face down, or
+  two statements of different lengths under one name, give the labels that two misfeeds would. They
+  are asked for again until they're scanned `DUPLEX`, which bends rule 4. Trusting them could lose
+  an unlabeled page.
+- **Is the limit of 4,000 sheets right for unpaired sides?** Each counts as a sheet, so a single-sided
+  scan of over 2,000 sheets that's short of one back gets `full`, and no rescan list.
 - **Can a packet need two copies of one form,** as for two borrowers? Here each copy needs a name of
   its own, such as `w2-ann` and `w2-bo`, or the second counts as a duplicate.
 - **How long is paperwork kept?** The spec doesn't say, so nothing can be deleted.
@@ -30,8 +36,9 @@
   The others are rescanned.
 - When the runs disagree, a stretch that has an empty back for each front needs no rescan. Its fronts
   are kept, and none of them is given a back.
-- A sheet that was scanned upside down, or out of order, needs no rescan. A required document is
-  released in the order of its page numbers, even if a separator landed inside it.
+- A sheet that was scanned upside down, or out of order, needs no rescan, unless that makes the runs
+  disagree. A required document is released in the order of its page numbers, even if a separator
+  landed inside it.
 - A sheet can't have two forms on it, or a separator on one side and content on the other. That
   always counts as stuck.
 - An unlabeled page stays with the other side of its sheet, or else with the sheet before it. Just

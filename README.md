@@ -99,7 +99,7 @@ A request is one line of words, and the first has to be `LOGIN token`. The reply
 | `FETCH release document page` | Get `OK size checksum`, and then the image. |
 
 ### Working through a rescan list
-Go from the top. For each line, scan the sheets that it names and the pages that it lists, and `FIT` them at the line's place. A sheet such as `?/blank` is the paper that lies between its neighbors. Scan each piece of paper only once, and leave out spare copies. Begin with a separator if the place is `end`. Then ask again, since one fault can hide another.
+Go from the top. For each line, scan the sheets that it names and the pages that it lists, and `FIT` them at the line's place. A sheet such as `?/blank` is the paper that lies between its neighbors. Scan each piece of paper only once, and leave out spare copies. Begin with a separator if the place is `end`. Then ask again, since one fault can hide another. If the same sheets come back `unpaired`, scan them `DUPLEX`: upside-down sheets, or two documents with one form name, can make good runs look out of step.
 
 | Fault | Meaning |
 |-|-|
@@ -123,7 +123,7 @@ A piece has at most 256 KiB, and at least 4 KiB unless it's a page's last. A pag
 
 **Proved of a fit** (stacks.stet): it keeps every sheet that it doesn't name, unchanged and in order, and puts exactly the scanned sheets at the named place, under new numbers. The stack refuses it only if that place isn't there or there's no room, and is then unchanged.
 
-**Proved of a piece** (uploads.stet): it's counted only if it has the right checksum and starts where its page has got to. Such a piece is never refused if it's a fair size.
+**Proved of a piece** (uploads.stet): it's counted only if it has the right checksum and starts where its page has got to. The page never refuses such a piece if it's a fair size.
 
 **Proved of a release** (rescans.stet, documents.stet and `release_packet`):
 - An open packet can be released exactly when its rescan list is empty.
@@ -131,11 +131,11 @@ A piece has at most 256 KiB, and at least 4 KiB unless it's a page's last. A pag
 - What's saved is assembled from the packet's own sheets. The required documents come first, in the order that was asked for, each with its printed pages in order.
 
 **Proved of branches** (commands.stet and privacy.stet). That a request is run for the branch that signed in is only tested.
-- A command or a piece changes no other packet, nor its pages or their images.
+- A command or a piece changes no other packet, nor its pages or their images. Once its own packet is released, it changes nothing at all.
 - The reply to `OPEN`, `RELEASE`, `SHEETS` or `RESCANS`, even a refusal, depends on no other packet. `ERR busy`, `ERR down` and timing aren't covered.
 
 **Proved of all that's saved,** for every command (state.stet), and checked on every write too.
-- A released packet never changes, and nor do any packet's required forms.
+- A released packet's sheets and documents never change, and nor do any packet's required forms.
 - In a saved release, each required document has each of its pages exactly once, and no other document has any of them. This holds because each release is checked first, by a check that's proved to be exact.
 
 The proofs are about calls that return, and take the store's own code on trust. They stop short of parsing a request and writing its reply.
@@ -149,9 +149,9 @@ The proofs are about calls that return, and take the store's own code on trust. 
 - That each command calls the right function, that analysts get the bytes that were sent, and that confirmed writes survive races, crashes and power failures. test/largest.py runs the largest page and packet through the built server.
 
 ### What can go unnoticed
-The server never looks at an image, so all of this is about the labels. An unlabeled page can still be lost, doubled or filed in another document, if the misfeeds look like a clean scan or like a smaller fault:
-- Both runs missed, repeated or stuck at the same sheet, and that hid or repeated no printed page.
-- Two misfeeds cancel out, and no sheet with two printed pages fed properly between them. A separator will do instead, if all the separators have two sides and fed properly.
+The server never looks at an image, so all of this is about the labels. An unlabeled page, or a page of a form that isn't required, can still be lost, doubled or filed in another document, if the misfeeds look like a clean scan or like a smaller fault:
+- Both runs missed, repeated or stuck at the same sheet, and that sheet has no required page. So if several sheets are fed again after a jam, only those with required pages are reported as duplicates.
+- Two misfeeds cancel out, and no sheet with two printed pages fed properly, and the right way up, between them. A separator will do instead, if all the separators have two sides and fed properly.
 - No page of a form was seen. It's then asked for at the `end`, and any of its unlabeled sheets that were seen stay behind as another document, unless the branch takes them out and scans them with the form.
 
-A `DUPLEX` scan can't get out of step, so it's the safer way to scan unlabeled sheets.
+A `DUPLEX` scan can't get out of step, so it's the safer way to scan unlabeled sheets, though it can still miss or repeat one.
