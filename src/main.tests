@@ -2,6 +2,7 @@
 import crc
 import tasks
 import server/scenarios { checkpoint, close, power_loss, send_sigterm, start, write_bytes }
+import ./protocol
 
 with scenarios
 
@@ -302,6 +303,77 @@ test "a pay stub isn't lost when each run misses a sheet, with a separator betwe
       "2 2 * unlabeled 3 {checksum("r-5")}",
     ]
   })
+}
+
+// ## Sheets that are fed again
+
+// Scans the sheets as one DUPLEX run, and fits it. A sheet with one label has a blank back.
+fn fit_duplex(place: Str, run: Str, sheets: Str) -> Text {
+  sides = sheets.words().map(sheet => if sheet.has('/') { "{sheet}" } else { "{sheet}/blank" })
+  scan(run, sides.join(" ").replace("/", " "))
+  send("north", "FIT loan {place} DUPLEX {run}:{2 * sides.size}")
+}
+
+fn expect_rescans(required: Str, sheets: Str, lines: [Text]) {
+  with_packet(required, () => {
+    expect fit_duplex("end", "d", sheets).starts_with("OK")
+    expect send("north", "RESCANS loan") == protocol.listing(lines)
+  })
+}
+
+// A page as its manifest line begins, such as "1 2 app app:2", and its image.
+type Filed = (Text, Text)
+
+// The release has just these pages, and both MANIFEST and FETCH give each one's own image.
+fn expect_release(release: Int, pages: [Filed]) {
+  expect send("ann", "MANIFEST {release}")
+    == protocol.listing(pages.map(((page, image)) => "{page} {image.size} {checksum(image)}"))
+  for (page, image) in pages {
+    numbers = page.words().list()[..2].join(" ")
+    expect write_bytes("ann", "FETCH {release} {numbers}\n", 10s).bytes().utf8_lossy()
+      == "OK {image.size} {checksum(image)}\n{image}"
+  }
+}
+
+test "a pay stub that's fed again after a jam is released once" {
+  with_packet("a:4", () => {
+    refed = "a:3/a:4 separator unlabeled"
+    expect fit_duplex("end", "d", "a:1/a:2 {refed} {refed} unlabeled") == "OK 1 2 3 4 5 6 7 8"
+    expect send("north", "RESCANS loan") == "OK 1\nreplace:2,3,4,5,6,7 duplicate"
+    expect fit_duplex("replace:2,3,4,5,6,7", "r", refed) == "OK 9 10 11"
+    expect send("north", "RELEASE loan") == "OK"
+
+    sign_in("ann")
+    expect_release(1, [
+      ("1 1 a a:1", "d-1"),
+      ("1 2 a a:2", "d-2"),
+      ("1 3 a a:3", "r-1"),
+      ("1 4 a a:4", "r-2"),
+      ("2 1 * unlabeled", "r-5"),
+      ("2 2 * unlabeled", "d-15"),
+    ])
+  })
+}
+
+test "all of a repeated stretch is asked for, and nothing around it" {
+  expect_rescans("a:2", "a:1/a:2 unlabeled a:1/a:2 unlabeled", ["replace:1,2,3,4 duplicate"])
+  expect_rescans("a:2", "unlabeled a:1/a:2 a:1/a:2 unlabeled", ["replace:2,3 duplicate"])
+}
+
+test "repeated stretches that overlap all count" {
+  expect_rescans(
+    "a:4",
+    "unlabeled a:1/a:2 unlabeled unlabeled a:1/a:2 unlabeled unlabeled a:3/a:4",
+    ["replace:1,2,3,4,5,6,7 duplicate"],
+  )
+}
+
+test "a repeat brings in no other sheets if it doesn't follow at once, or has no required page" {
+  expect_rescans("a:4", "a:1/a:2 unlabeled a:3/a:4 a:1/a:2 unlabeled", [
+    "replace:1 duplicate",
+    "replace:4 duplicate",
+  ])
+  expect_rescans("a:2", "a:1/a:2 separator unlabeled unlabeled separator s:1 s:1 s:3", [])
 }
 
 // ## Releases
