@@ -122,8 +122,11 @@ fn carry_out(list: [Rescan], papers: [Paper], edit stack: Stack) {
 }
 
 fn released_after_rescans(application: Application, lists: Int = 3) -> List<List<Page>> {
+  released_from(first_scan(application.papers), application, lists)
+}
+
+fn released_from(take stack: Stack, application: Application, lists: Int) -> List<List<Page>> {
   Application { required, papers } = application
-  var stack = first_scan(papers)
   for _ in 0..lists {
     carry_out(rescans.needed(required, stack.sheets), papers, edit stack)
   }
@@ -136,13 +139,18 @@ fn pages_on(papers: [Paper]) -> List<Page> { papers.flat_map(paper => [paper.fro
 
 fn printed_pages(pages: [Page]) -> List<Page> { pages.filter(page => page.label is :printed(_, _)) }
 
-// What an analyst should get: all that's between each two separators, with the forms first.
-fn documents_on(papers: [Paper]) -> List<List<Page>> {
-  papers
+fn Application.requires_any(self, pages: [Page]) -> Bool {
+  pages.any(page => page.label is :printed(form, _) and @required.any(one => one.form == form))
+}
+
+// What an analyst should get: all that's between each two separators, with the required forms
+// first.
+fn documents_in(application: Application) -> List<List<Page>> {
+  application.papers
     .split_where(paper => paper.front.label is :separator)
     .map(between => pages_on(between).filter(page => page.label is not :blank))
     .filter(pages => not pages.is_empty())
-    .sorted_by(pages => printed_pages(pages).is_empty())
+    .sorted_by(pages => not application.requires_any(pages))
 }
 
 // A note that was paired with the wrong front brings its own sheet into that front's rescan. The
@@ -204,7 +212,7 @@ test "after misfeeds that put the runs out of step, every page is released once,
   plans: List<Plan>,
 ) {
   application = print_application(without_offsetting_mishaps(plans.first_items(60)))
-  expect released_after_rescans(application) == documents_on(application.papers)
+  expect released_after_rescans(application) == documents_in(application)
 }
 
 // Generated misfeeds seldom leave the runs with one length, so this builds such runs.
@@ -222,14 +230,14 @@ test "nothing is lost or doubled when each run has one misfeed, with a landmark 
     + [misfed(printing, second, first)]
 
   application = print_application(plans)
-  expect released_after_rescans(application) == documents_on(application.papers)
+  expect released_after_rescans(application) == documents_in(application)
 }
 
 test "nothing is doubled when one run repeats a side of a two-page sheet, and the other a note" {
   (first, second) = each((Feed.once, Feed.twice), (Feed.twice, Feed.once))
   application =
     print_application([misfed(:two_pages, first, second), misfed(:handwritten, second, first)])
-  expect released_after_rescans(application) == documents_on(application.papers)
+  expect released_after_rescans(application) == documents_in(application)
 }
 
 type Accident = stuck_to_the_next | left_out | fed_twice
@@ -257,7 +265,35 @@ test "nothing is lost or doubled when both runs hide or repeat a page of a form 
   })
 
   if scanned != on_paper and is_every_form_seen {
-    expect released_after_rescans(application) == documents_on(application.papers)
+    expect released_after_rescans(application) == documents_in(application)
+  }
+}
+
+type Jammed = duplex | both_runs | fronts | backs
+
+// Tries every stretch that has a required page. Every second form isn't required.
+test "after a stretch is fed twice in a row, one list gets each page released once, in its document" (
+  printings: List<Printing>,
+) {
+  var application = print_application(clean(printings.first_items(10)))
+  application.required = application.required.chunks(2).map(pair => pair[0])
+  papers = application.papers
+  for to in 1..=papers.size {
+    for from in 0..to {
+      if not application.requires_any(pages_on(papers[from..to])) { continue }
+      for jammed in Jammed.all {
+        refed = papers[..to] + papers[from..]
+        fronts = (if jammed is :backs { papers[..] } else { refed[..] }).map(paper => paper.front)
+        backs = (if jammed is :fronts { papers[..] } else { refed[..] }).map(paper => paper.back)
+        var stack = Stack.new()
+        _ = stack.fit(:end, match jammed {
+          :duplex => pairing.pair_duplex(pages_on(refed))
+          :both_runs | :fronts | :backs => pairing.pair_flipped(fronts, backs.reversed())
+        })
+
+        expect released_from(stack, application, lists: 1) == documents_in(application)
+      }
+    }
   }
 }
 

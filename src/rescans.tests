@@ -54,3 +54,50 @@ test "two forms need a separator between them" {
   expect asked("a:1 b:1", "a:1 unlabeled b:1") == "replace:2 separator"
   expect asked("a:2 b:4", "a:1/a:2 b:3/b:4") == "before:2 separator; before:2 missing b:1-2"
 }
+
+// ## Sheets that are fed again
+
+// Whether the sheet is in a stretch with a required page that's listed twice in a row.
+fn is_in_repeat(at: Int, words: [Str], has_required_page: fn(Str) -> Bool) -> Bool {
+  for from in 0..=at {
+    for length in 1..=(words.size - from) / 2 {
+      stretch = words[from..from + length]
+      if at < from + 2 * length
+          and stretch == words[from + length..from + 2 * length]
+          and stretch.any(word => has_required_page(word)) {
+        return true
+      }
+    }
+  }
+
+  false
+}
+
+// The numbers of the sheets that the list replaces.
+fn named_by(list: [Rescan]) -> List<Int> {
+  list.flat_map(rescan => if rescan.place is :replace(numbers) { copy numbers } else { [] })
+}
+
+// Every stack of up to that many of these sheets.
+fn stacks_from(sheets: [Str], max_size: Int) -> List<Text> {
+  var all: List<Text> = [""]
+  for _ in 0..max_size {
+    all = [Text("")] + all.flat_map(stack => sheets.map(sheet => "{stack} {sheet}"))
+  }
+
+  all
+}
+
+test "the duplicates are the copies of required pages, and the stretches that repeat with one" {
+  form = "a:1/a:2"
+  for stack in stacks_from([form, "unlabeled", "separator"], 8) {
+    words = stack.words().list()
+    expected = List.filled_by(words.size, at => at).filter(at => {
+      (words[at] == form and words.count(word => word == form) > 1)
+        or is_in_repeat(at, words, word => word == form)
+    })
+
+    list = needed(checklist_of("a:2"), stack_of(stack).sheets)
+    expect (stack, named_by(list)) == (stack, expected.map(at => at + 1))
+  }
+}
