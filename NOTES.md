@@ -27,6 +27,8 @@
 6. A released packet never changes.
 7. No other branch can see or change my packets, or tell from a reply that they exist. Analysts see
    them only once they're released.
+8. If I feed a stretch that has a required page twice in a row, with no other misfeed, and do what
+   the list asks, the analyst gets each page once, in its own document.
 
 ## Other rules that a user would notice
 - Runs of one length are treated as disagreeing if a front's next page is among the backs but isn't
@@ -39,13 +41,15 @@
 - A sheet that was scanned upside down, or out of order, needs no rescan, unless that makes the runs
   disagree. A required document is released in the order of its page numbers, even if a separator
   landed inside it.
+- If repeated stretches overlap, all of them count. A sheet in one that's unpaired, stuck or
+  unexpected keeps that fault. A page past the end of its form isn't a required page.
 - A sheet can't have two forms on it, or a separator on one side and content on the other. That
   always counts as stuck.
 - An unlabeled page stays with the other side of its sheet, or else with the sheet before it. Just
   after a separator, it goes ahead of the lowest page between there and the next separator.
 - Blank pages and separators aren't released.
 - Documents that aren't required are released after the others, as they were scanned. They aren't
-  checked for missing or repeated pages.
+  checked for missing pages, and count as repeated only in a stretch with a required page.
 - A required form that wasn't seen at all is asked for only once no sheet is stuck or unpaired.
 - A branch may replace any sheet, such as a blurred one, even if it wasn't asked to.
 - A run can be fitted only once. One that's never fitted is left out, and doesn't hold up a release.

@@ -106,7 +106,7 @@ Go from the top. For each line, scan the sheets that it names and the pages that
 | `unpaired` | The runs disagreed, and the labels don't say which sides belong together. |
 | `stuck` | The front and the back are from different sheets. |
 | `unexpected` | The page number is past the end of its form. |
-| `duplicate` | A required page is on more than one sheet. |
+| `duplicate` | A required page is on more than one sheet. If a stretch with a required page is followed at once by one that `SHEETS` lists with the same labels, as after a jam, every sheet of both is named. |
 | `missing` | Required pages belong here. |
 | `separator` | One form follows another, so a separator has to be added here. |
 
@@ -144,13 +144,15 @@ The proofs are about calls that return, and take the store's own code on trust. 
 
 **Only tested:**
 - That a whole packet's list is empty, and that its unlabeled pages are each released once, in the right place.
-- What a rescan list asks for, by examples and by a model branch with an unreliable scanner. Printed pages come out once and in order after any misfeeds. Unlabeled pages do too, each in its own document, after misfeeds other than those below.
+- What a rescan list asks for, by examples and by a model branch with an unreliable scanner. Printed pages come out once and in order after any misfeeds. Unlabeled pages do too, each in its own document, after misfeeds other than those below. That includes any stretch with a required page that's fed twice in a row.
 - Who may do what, and that the replies to `PAGE`, `PIECE`, `RUN` and `FIT` are the same whatever another branch does.
 - That each command calls the right function, that analysts get the bytes that were sent, and that confirmed writes survive races, crashes and power failures. test/largest.py runs the largest page and packet through the built server.
 
 ### What can go unnoticed
 The server never looks at an image, so all of this is about the labels. An unlabeled page, or a page of a form that isn't required, can still be lost, doubled or filed in another document, if the misfeeds look like a clean scan or like a smaller fault:
-- Both runs missed, repeated or stuck at the same sheet, and that sheet has no required page. So if several sheets are fed again after a jam, only those with required pages are reported as duplicates.
+- Both runs missed or stuck at the same sheet, and that sheet has no required page.
+- Sheets were fed again, and none of them has a required page. A pay stub that's fed twice looks just like two pay stubs.
+- Sheets were fed again, but not straight after their first copies, or not with the same labels in the same order, as when one is turned over, misread or left out, or is listed once as `a:1` and once as `a:1/blank`. Only the sheets with required pages are then reported as duplicates.
 - Two misfeeds cancel out, and no sheet with two printed pages fed properly, and the right way up, between them. A separator will do instead, if all the separators have two sides and fed properly.
 - No page of a form was seen. It's then asked for at the `end`, and any of its unlabeled sheets that were seen stay behind as another document, unless the branch takes them out and scans them with the form.
 

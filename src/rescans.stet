@@ -13,7 +13,7 @@ pub type Fault =
   | unpaired    // The runs disagreed, and the labels don't say which sides belong together.
   | stuck       // The front and the back are from different sheets.
   | unexpected  // The page number is past the end of its form.
-  | duplicate   // The page is on another sheet too.
+  | duplicate   // The page is on another sheet too, or the sheet's stretch was fed twice.
   | missing     // Pages belong here that weren't scanned.
   | separator   // One form follows another with no separator.
 
@@ -38,6 +38,7 @@ pub fn needed(required: [Requirement], sheets: [Sheet]) -> List<Rescan> {
 
   var faults = sheets.map(sheet => own_fault(required, sheet.sides))
   mark_duplicates(required, sheets, edit faults)
+  mark_repeats(required, sheets, edit faults)
   spec has_no_fault = is_clear(faults)
   gaps = find_gaps(required, sheets)
   for gap in gaps {
@@ -143,6 +144,51 @@ fn sound_holders(sheets: [Sheet], faults: [Fault?]) -> Map<(Name, PageNumber), L
   }
 
   holders
+}
+
+// Marks each stretch that has a required page and is followed at once by the same labels, along
+// with that copy. It has to run after `mark_duplicates`, which passes over sheets that are marked.
+fn mark_repeats(required: [Requirement], sheets: [Sheet], edit faults: [Fault?]) {
+  claim is_clear(old faults) or not is_clear(faults)
+
+  // Every copy of a required page is marked by now, so a clean stack has nothing to search from.
+  suspects = List
+    .filled_by(sheets.size, at => at)
+    .filter(at => faults[at] is not none and has_required_page(required, sheets[at].sides))
+  kinds = kinds_of(sheets)
+  for length in 1..=sheets.size / 2 {
+    var searched_to = 0
+    for suspect in suspects {
+      if suspect < searched_to { continue }
+      (from, to) = matching_span(kinds, suspect, length) else continue
+      if to - from >= length {
+        for at in from..to + length { mark(edit faults, at, :duplicate) }
+      }
+
+      searched_to = to
+    }
+  }
+}
+
+fn has_required_page(required: [Requirement], sides: Sides) -> Bool {
+  sides.printed().any(((form, number)) => {
+    required.any(wanted => wanted.form == form and number <= wanted.page_count)
+  })
+}
+
+// Gives one number to all the sheets that `SHEETS` lists alike, so that they're quick to compare.
+fn kinds_of(sheets: [Sheet]) -> List<Size> {
+  var first_with = Map<Text, Size>()
+  List.filled_by(sheets.size, at => first_with.get_or_insert(sheets[at].sides.word(), at))
+}
+
+// Returns the longest range around `at` in which each kind comes again that far ahead.
+fn matching_span(kinds: [Size], at: Size, ahead: Size) -> (Size, Size)? {
+  var from = at, to = at
+  while to + ahead < kinds.size and kinds[to] == kinds[to + ahead] { to += 1 }
+  if to == at { return none }
+  while from > 0 and kinds[from - 1] == kinds[from - 1 + ahead] { from -= 1 }
+  (from, to)
 }
 
 // Whether a sheet has no page number and isn't a separator, so that it could belong to any form.

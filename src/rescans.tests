@@ -57,6 +57,20 @@ test "two forms need a separator between them" {
 
 // ## Sheets that are fed again
 
+test "a repeat keeps its other faults, and the other copies of its pages" {
+  expect asked("a:4", "a:1/a:4 unlabeled a:1/a:4 unlabeled") == "replace:1,2,3,4 stuck a:2-3"
+  expect asked("a:1", "a:1 a:2 separator a:1 a:2 separator") == "replace:1,2,3,4,5,6 unexpected"
+  expect asked("a:1 b:1", "a:1 unlabeled b:1 a:1 unlabeled b:1") == "replace:1,2,3,4,5,6 duplicate"
+  expect asked("a:1", "a:1 a:1 separator a:1") == "replace:1,2 duplicate; replace:4 duplicate"
+}
+
+test "a repeat needs a page within its required form, and the same labels on both sides" {
+  expect asked("a:1", "a:1 a:2 unlabeled a:2 unlabeled")
+    == "replace:2 unexpected; replace:4 unexpected"
+  back = each("unlabeled/unlabeled", "unlabeled/blank", "blank/unlabeled")
+  expect asked("a:1", "a:1 unlabeled a:1 {back}") == "replace:1 duplicate; replace:3 duplicate"
+}
+
 // Whether the sheet is in a stretch with a required page that's listed twice in a row.
 fn is_in_repeat(at: Int, words: [Str], has_required_page: fn(Str) -> Bool) -> Bool {
   for from in 0..=at {
