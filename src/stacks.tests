@@ -1,4 +1,5 @@
-import ./samples { sheets_of, stack_of }
+import ./pairing
+import ./samples { run_of, sheets_of, stack_of }
 
 fn after_fit(place: Place, scanned: Str) -> Text {
   var stack = stack_of("a:1 a:2 a:3")
@@ -33,4 +34,11 @@ test "a full stack takes replacements but no more sheets" {
   var stack = stack_of("blank ".repeat(max_sheets))
   expect stack.fit(:end, sheets_of("a:1")) fails :full
   expect stack.fit(:replace([1]), sheets_of("a:1")) == [max_sheets + 1]
+}
+
+test "a long one-sided scan that's short of one back is fitted" {
+  fronts = run_of("f", "unlabeled ".repeat(2_001))
+  backs = run_of("b", "blank ".repeat(2_000))
+  var stack = Stack.new()
+  expect stack.fit(:end, pairing.pair_flipped(fronts, backs)).size == 4_001
 }

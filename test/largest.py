@@ -1,5 +1,5 @@
 #!/usr/bin/env python3
-"""Runs the largest page and the largest packet through the built server, on real sockets."""
+"""Runs the largest page, packet and rescan through the built server, on real sockets."""
 import contextlib
 import os
 import random
@@ -40,10 +40,13 @@ class Client:
         self.replies = self.socket.makefile("rb")
         assert self.send(f"LOGIN token-of-{account}-0123456789") == []
 
+    def ask(self, line, body=b""):
+        self.socket.sendall(line.encode() + b"\n" + body)
+        return self.replies.readline().decode().split()
+
     def send(self, line, body=b""):
         """Returns the words after OK."""
-        self.socket.sendall(line.encode() + b"\n" + body)
-        reply = self.replies.readline().decode().split()
+        reply = self.ask(line, body)
         assert reply[:1] == ["OK"], (line[:80], reply)
         return reply[1:]
 
@@ -70,13 +73,13 @@ class Client:
         return image
 
 
-def upload_run(run, labels, connections=32):
+def upload_run(packet, run, labels, connections=32):
     """Each page's image is its label."""
 
     def upload_share(first):
         client = Client("north")
         for at in range(first, len(labels), connections):
-            client.upload(f"thick {run} {at + 1}", labels[at], labels[at].encode())
+            client.upload(f"{packet} {run} {at + 1}", labels[at], labels[at].encode())
 
     with ThreadPoolExecutor(connections) as pool:
         list(pool.map(upload_share, range(connections)))
@@ -94,8 +97,8 @@ def check_largest_packet():
     branch = Client("north")
     branch.send("OPEN thick " + " ".join(f"{form}:78" for form in forms))
     with timed("upload 7,999 pages"):
-        upload_run("f", fronts)
-        upload_run("b", backs[::-1])
+        upload_run("thick", "f", fronts)
+        upload_run("thick", "b", backs[::-1])
     with timed("list a run"):
         assert len(branch.listing("RUN thick f")) == 4000
     with timed("fit 4,000 sheets"):
@@ -104,7 +107,7 @@ def check_largest_packet():
         assert len(branch.listing("SHEETS thick")) == 4000
         assert branch.listing("RESCANS thick") == [["replace:2021", "unpaired", f"{forms[50]}:40-40"]]
     with timed("rescan one sheet"):
-        upload_run("r", [f"{forms[50]}:39", f"{forms[50]}:40"], connections=1)
+        upload_run("thick", "r", [f"{forms[50]}:39", f"{forms[50]}:40"], connections=1)
         branch.send("FIT thick replace:2021 DUPLEX r:2")
     with timed("release"):
         assert branch.send("RELEASE thick") == []
@@ -117,6 +120,34 @@ def check_largest_packet():
     with timed("fetch every 20th page"):
         for document, page, _, label, _, _ in manifest[::20]:
             assert analyst.fetch(release, document, page) == label.encode()
+
+
+def check_longest_rescan():
+    fronts = ["a:1"] + ["unlabeled"] * 3999
+    numbers = [str(number) for number in range(1, 12000)]
+    place = "replace:" + ",".join(numbers[:7999])
+
+    branch = Client("north")
+    branch.send("OPEN long a:1")
+    with timed("upload 4,000 one-sided sheets twice, and miss one back"):
+        for run in ["f", "f2"]:
+            upload_run("long", run, fronts)
+        upload_run("long", "b", ["blank"] * 3999)
+        upload_run("long", "b2", ["blank"] * 4000)
+        upload_run("long", "extra", ["unlabeled", "blank"], connections=1)
+    with timed("fit and list 7,999 unpaired sides"):
+        assert branch.send("FIT long end FLIPPED f:4000 b:3999") == numbers[:7999]
+        assert branch.listing("RESCANS long") == [[place, "unpaired"]]
+        assert branch.ask("FIT long end DUPLEX extra:2") == ["ERR", "full"]
+    with timed("replace them all, and release"):
+        assert branch.send(f"FIT long {place} FLIPPED f2:4000 b2:4000") == numbers[7999:]
+        assert branch.send("RELEASE long") == []
+
+    analyst = Client("ann")
+    manifest = analyst.listing(f"MANIFEST {analyst.find_release('long')}")
+    assert [line[:4] for line in manifest] == [
+        ["1", page, "a", label] for page, label in zip(numbers, fronts)
+    ]
 
 
 server = start_server()
@@ -146,6 +177,7 @@ try:
         assert branch.upload("refed d 1", "deed:1", b"another image") == 0
 
     check_largest_packet()
+    check_longest_rescan()
     server.terminate()
     assert server.wait(20) == 0
 finally:
