@@ -37,6 +37,12 @@ pub type Sides =
   | lone_front(Page)     // Nothing says which back is its own.
   | lone_back(Page)
 
+// How much paper this is, in half sheets: one for each front, and one for each back.
+pub spec fn half_sheets(sheets: [Sides]) -> Int {
+  sheets.count(sides => sides is not :lone_back(_))
+    + sheets.count(sides => sides is not :lone_front(_))
+}
+
 // The sides that were scanned, front first.
 pub fn Sides.pages(self) -> List<Page> {
   match self {

@@ -1,5 +1,5 @@
 // Turns scanner runs into sheets.
-import ./pages { Label, Page, Sides }
+import ./pages { half_sheets, Label, Page, Sides }
 import ./rejection { Rejection }
 
 // Pairs a run that has each sheet's front and then its back.
@@ -125,6 +125,9 @@ pub fn pair_flipped(fronts: [Page], flipped: [Page]) -> List<Sides> {
 
   // **No side is lost,** repeated or moved.
   claim keeps_fronts(result, fronts) and keeps_backs(result, in_order)
+
+  // However they're paired, the runs take no more room than their paper, and a missed side less.
+  claim half_sheets(result) == fronts.size + flipped.size
 
   backs = flipped.reversed()
   if runs_agree(fronts, backs) {

@@ -1,6 +1,6 @@
 // A packet's sheets, in the order of the paper stack. Other modules can only change it with `fit`.
 import bytes { Bytes }
-import ./pages { Sides }
+import ./pages { half_sheets, Sides }
 import ./rejection { Rejection }
 
 pub const max_sheets = 4_000
@@ -86,9 +86,12 @@ pub fn Stack.fit(edit self, place: Place, scanned: [Sides]) -> List<Int> {
   }
 
   // A fit is refused only if its place isn't there or it would overfill the stack.
+  spec paper = (old @sheets).map(sheet => sheet.sides)
   claim succeeds
     == (is_in(place, old @sheets)
-      and old @sheets.size - replaced(place).size + scanned.size <= max_sheets)
+      and start_of(place, old @sheets) is some(start)
+      and half_sheets(paper[..start] + scanned + paper[start + replaced(place).size..])
+        <= 2 * max_sheets)
   claim if fails { identical(self, old self) }
 
   (from, to) = span(@sheets, place)
