@@ -12,8 +12,6 @@
   two statements of different lengths under one name, give the labels that two misfeeds would. They
   are asked for again until they're scanned `DUPLEX`, which bends rule 4. Trusting them could lose
   an unlabeled page.
-- **Is the limit of 4,000 sheets right for unpaired sides?** Each counts as a sheet, so a single-sided
-  scan of over 2,000 sheets that's short of one back gets `full`, and no rescan list.
 - **Can a packet need two copies of one form,** as for two borrowers? Here each copy needs a name of
   its own, such as `w2-ann` and `w2-bo`, or the second counts as a duplicate.
 - **How long is paperwork kept?** The spec doesn't say, so nothing can be deleted.
@@ -29,6 +27,7 @@
    them only once they're released.
 8. If I feed a stretch that has a required page twice in a row, with no other misfeed, and do what
    the list asks, the analyst gets each page once, in its own document.
+9. A packet within the limits is never refused as `full` because one side was missed.
 
 ## Other rules that a user would notice
 - Runs of one length are treated as disagreeing if a front's next page is among the backs but isn't
@@ -38,6 +37,7 @@
   The others are rescanned.
 - When the runs disagree, a stretch that has an empty back for each front needs no rescan. Its fronts
   are kept, and none of them is given a back.
+- An unpaired side has a number of its own, so a place can name up to 8,000. `FIT` takes them all.
 - A sheet that was scanned upside down, or out of order, needs no rescan, unless that makes the runs
   disagree. A required document is released in the order of its page numbers, even if a separator
   landed inside it.

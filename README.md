@@ -113,15 +113,15 @@ Go from the top. For each line, scan the sheets that it names and the pages that
 ### Errors and limits
 src/rejection.stet explains most errors, and those change nothing. `restart` means that a page's pieces didn't add up to its checksum, so it has to be sent again from 0. `busy` means try later. After `down` or no reply, a write may or may not have happened, and it's safe to send again: it then succeeds, or gets `offset`, `fitted` or `stale` if it had been saved, or `released` if the packet has been released since. The connection closes after `syntax`, `denied`, `busy` and `down`, or ten minutes of silence.
 
-A piece has at most 256 KiB, and at least 4 KiB unless it's a page's last. A page has at most 32 MiB, and a run 4,000 pages. A packet may require 100 forms of 1,000 pages, but holds at most 4,000 sheets (an unpaired side counts as one) and 20,000 uploaded pages.
+A piece has at most 256 KiB, and at least 4 KiB unless it's a page's last. A page has at most 32 MiB, and a run 4,000 pages. A packet may require 100 forms of 1,000 pages, but holds at most 4,000 sheets (an unpaired side counts as half of one) and 20,000 uploaded pages.
 
 ## How sure it is
 **Proved of pairing** (pairing.stet):
 - When the runs differ in length, or their labels show that they're out of step, a front gets a back only if they're an odd page and the next page of one form, and no other page in their runs has their labels. It's said to have an empty back only if each front of its stretch has one. All other runs are paired by position.
-- Each front and each back is kept once, in order, apart from those empty backs.
+- Each front and each back is kept once, in order, apart from those empty backs. So a flipped scan takes half a sheet of room for each side that was scanned.
 - That the certain pairs are found, and not just left for a rescan, is only tested.
 
-**Proved of a fit** (stacks.stet): it keeps every sheet that it doesn't name, unchanged and in order, and puts exactly the scanned sheets at the named place, under new numbers. The stack refuses it only if that place isn't there or there's no room, and is then unchanged.
+**Proved of a fit** (stacks.stet): it keeps every sheet that it doesn't name, unchanged and in order, and puts exactly the scanned sheets at the named place, under new numbers. The stack refuses it only if that place isn't there or it would be over its limit of sheets, and is then unchanged.
 
 **Proved of a piece** (uploads.stet): it's counted only if it has the right checksum and starts where its page has got to. The page never refuses such a piece if it's a fair size.
 
@@ -146,7 +146,7 @@ The proofs are about calls that return, and take the store's own code on trust. 
 - That a whole packet's list is empty, and that its unlabeled pages are each released once, in the right place.
 - What a rescan list asks for, by examples and by a model branch with an unreliable scanner. Printed pages come out once and in order after any misfeeds. Unlabeled pages do too, each in its own document, after misfeeds other than those below. That includes any stretch with a required page that's fed twice in a row.
 - Who may do what, and that the replies to `PAGE`, `PIECE`, `RUN` and `FIT` are the same whatever another branch does.
-- That each command calls the right function, that analysts get the bytes that were sent, and that confirmed writes survive races, crashes and power failures. test/largest.py runs the largest page and packet through the built server.
+- That each command calls the right function, that analysts get the bytes that were sent, and that confirmed writes survive races, crashes and power failures. test/largest.py runs the largest page, packet and rescan through the built server.
 
 ### What can go unnoticed
 The server never looks at an image, so all of this is about the labels. An unlabeled page, or a page of a form that isn't required, can still be lost, doubled or filed in another document, if the misfeeds look like a clean scan or like a smaller fault:

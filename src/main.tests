@@ -3,6 +3,7 @@ import crc
 import tasks
 import server/scenarios { checkpoint, close, power_loss, send_sigterm, start, write_bytes }
 import ./protocol
+import ./stacks
 
 with scenarios
 
@@ -236,6 +237,16 @@ test "a fitted run can't be changed, extended or fitted again" {
     expect announce("north", "loan d 2", "app:2", "another") == "ERR fitted"
     expect announce("north", "loan d 3", "app:3", "another") == "ERR fitted"
     expect send_piece("north", "loan d 2", 3, "more") == "ERR size"
+  })
+}
+
+test "a FIT with the longest place and the longest names is read to its end" {
+  with_server(() => {
+    sign_in("north")
+    name = "n".repeat(64)
+    expect send("north", "OPEN {name} app:1") == "OK"
+    place = stacks.Place.replace(List.filled_by(2 * stacks.max_sheets, at => 20_000 - at))
+    expect send("north", "FIT {name} {place.word()} FLIPPED {name}:4000 {name}:4000") == "ERR count"
   })
 }
 

@@ -61,6 +61,8 @@ pub fn Sides.word(self) -> Text {
   }
 }
 
+pub fn Sides.is_unpaired(self) -> Bool { self is :lone_front(_) | :lone_back(_) }
+
 pub fn Sides.is_separator(self) -> Bool { @pages().any(page => page.label is :separator) }
 
 // The form and page number of each side that has them.

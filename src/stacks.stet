@@ -95,13 +95,21 @@ pub fn Stack.fit(edit self, place: Place, scanned: [Sides]) -> List<Int> {
   claim if fails { identical(self, old self) }
 
   (from, to) = span(@sheets, place)
-  if @sheets.size - (to - from) + scanned.size > max_sheets { fail Rejection.full }
+  held = @sheets.map(sheet => sheet.sides)
+  if room_after(held[..from] + scanned + held[to..]) < 0 { fail Rejection.full }
 
   added = numbered(scanned, @last_number)
   proof splice_keeps_the_rest(@sheets, from, to, added, replaced(place), last_old)
   @sheets = @sheets[..from] + added + @sheets[to..]
   @last_number += scanned.size
   added.map(sheet => sheet.number)
+}
+
+// How many more half sheets a stack of these could take. An unpaired side is one half.
+fn room_after(sheets: [Sides]) -> Int {
+  claim result == 2 * max_sheets - half_sheets(sheets)
+
+  2 * (max_sheets - sheets.size) + sheets.count(sides => sides.is_unpaired())
 }
 
 fn numbered(scanned: [Sides], last_number: Int) -> List<Sheet> {

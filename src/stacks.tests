@@ -42,3 +42,13 @@ test "a long one-sided scan that's short of one back is fitted" {
   var stack = Stack.new()
   expect stack.fit(:end, pairing.pair_flipped(fronts, backs)).size == 4_001
 }
+
+test "an unpaired side takes half the room of a sheet" {
+  side = each("a:1/?", "?/blank")
+  var stack = stack_of("{side} ".repeat(7_997) + each("a:1", "a:1/a:2"))
+  expect stack.fit(:end, sheets_of("a:1")) fails :full
+  expect stack.fit(:end, sheets_of(side)) == [7_999]
+  expect stack.fit(:end, sheets_of(side)) fails :full
+  expect stack.fit(:replace([1]), sheets_of("a:1")) fails :full
+  expect stack.fit(:replace([1, 2]), sheets_of("a:1")) == [8_000]
+}

@@ -15,6 +15,8 @@ import ./state { database, PacketKey, PageKey }
 import ./uploads
 
 const max_login_size = 512
+
+// The longest place has 8,000 numbers. None has over five digits, since each takes an upload.
 const max_line_size = 64 << 10
 
 pub const options: listener.Options = listener.Options {
