@@ -96,6 +96,8 @@ fn is_wanted(page: Page, rescan: Rescan, named: [Page]) -> Bool {
   })
 }
 
+const spare_separator = Sides.single(Page { run: "s", position: 1, label: :separator })
+
 // Works through one list as README.md says to: each rescan has the named sheets and the missing
 // pages, and no sheet of paper is scanned twice. A named blank is a sheet to look for only if that
 // sheet's front was never seen.
@@ -113,9 +115,7 @@ fn carry_out(list: [Rescan], papers: [Paper], edit stack: Stack) {
     waiting.retain(paper => not wanted.has(paper))
 
     var scanned = wanted.map(paper => Sides.both(paper.front, paper.back))
-    if rescan.fault is :separator or rescan.place is :end {
-      scanned.insert(0, :single(Page { run: "s", position: 1, label: :separator }))
-    }
+    if rescan.fault is :separator or rescan.place is :end { scanned.insert(0, spare_separator) }
 
     _ = stack.fit(rescan.place, scanned)
   }
@@ -295,6 +295,23 @@ test "after a stretch is fed twice in a row, one list gets each page released on
       }
     }
   }
+}
+
+// The papers come after enough separators to make the most sheets that a packet may have.
+fn expect_room_for_rescans(required: [Requirement], papers: [Paper]) {
+  var stack = Stack.new()
+  _ = stack.fit(:end, List.filled(stacks.max_sheets - papers.size, spare_separator))
+  _ = stack.fit(:end, first_scan(papers).sheets.map(sheet => sheet.sides))
+  released = released_from(stack, Application { required, papers }, lists: 1)
+  expect released.flat_map(pages => pages).sorted_by(page => (page.position, page.run == "b"))
+    == pages_on(papers.sorted_by(paper => paper.front.position))
+      .filter(page => page.label.is_content())
+}
+
+test "the thickest packet has room for its rescan when a sheet that's out of order loses its front" {
+  Application { required, papers } =
+    print_application(clean([:two_pages]) + [misfed(:one_page, :missed, :once)])
+  expect_room_for_rescans(required, papers.reversed())
 }
 
 test "a clean scan is released at once, with nothing left out but blanks and separators" (
