@@ -314,6 +314,27 @@ test "the thickest packet has room for its rescan when a sheet that's out of ord
   expect_room_for_rescans(required, papers.reversed())
 }
 
+// Each document's sheets are in any order.
+test "the thickest packet has room for its rescans, whichever one side is missed" (
+  sheets: List<(Printing, u8)>,
+  missed: u8,
+  is_front: Bool,
+) {
+  set_time_limit(120s)
+  drawn = sheets.first_items(8) + [(Printing.two_pages, missed)]
+  Application { required, papers } = print_application(clean(drawn.map(sheet => sheet.0)))
+  var shuffled = papers
+    .chunks_by(paper => paper.front.label is :separator)
+    .flat_map(document => document.sorted_by(paper => drawn[paper.front.position - 1].1))
+  shuffled[Int(missed) % papers.size].mishap = if is_front {
+    Mishap { front: :missed, back: :once }
+  } else {
+    Mishap { front: :once, back: :missed }
+  }
+
+  expect_room_for_rescans(required, shuffled)
+}
+
 test "a clean scan is released at once, with nothing left out but blanks and separators" (
   printings: List<Printing>,
 ) {
