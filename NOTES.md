@@ -38,6 +38,8 @@
 - When the runs disagree, a stretch that has an empty back for each front needs no rescan. Its fronts
   are kept, and none of them is given a back.
 - An unpaired side has a number of its own, so a place can name up to 8,000. `FIT` takes them all.
+- When a packet has only half a sheet of room left, a line that asks for missing pages comes last,
+  unless it names an odd number of unpaired sides.
 - A sheet that was scanned upside down, or out of order, needs no rescan, unless that makes the runs
   disagree. A required document is released in the order of its page numbers, even if a separator
   landed inside it.

@@ -51,7 +51,18 @@ pub fn needed(required: [Requirement], sheets: [Sheet]) -> List<Rescan> {
 
   insertions = gaps.filter_map(gap => insertion_for(gap, sheets, faults))
   prove if is_clear(faults) and gaps.size > 0 { insertion_for(gaps[0], sheets, faults) is not none }
-  separators + insertions + replacements(sheets, faults, gaps)
+  list = separators + insertions + replacements(sheets, faults, gaps)
+  if stacks.spare_halves(sheets) == 1 { defer_new_sheets(list, sheets) } else { list }
+}
+
+// With half a sheet of room, a missed side can only come in where the rest of its sheet goes out,
+// which is a line with an odd number of unpaired sides. So other lines that ask for pages go last.
+fn defer_new_sheets(list: [Rescan], sheets: [Sheet]) -> List<Rescan> {
+  unpaired = Set.of(sheets.filter(sheet => sheet.sides.is_unpaired()).map(sheet => sheet.number))
+  list.sorted_by(rescan => {
+    is_odd = rescan.place is :replace(numbers) and numbers.count(n => unpaired.has(n)) % 2 == 1
+    not is_odd and not rescan.missing.is_empty()
+  })
 }
 
 // ## Faulty sheets

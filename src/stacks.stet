@@ -95,21 +95,21 @@ pub fn Stack.fit(edit self, place: Place, scanned: [Sides]) -> List<Int> {
   claim if fails { identical(self, old self) }
 
   (from, to) = span(@sheets, place)
-  held = @sheets.map(sheet => sheet.sides)
-  if room_after(held[..from] + scanned + held[to..]) < 0 { fail Rejection.full }
-
   added = numbered(scanned, @last_number)
+  spliced = @sheets[..from] + added + @sheets[to..]
+  if spare_halves(spliced) < 0 { fail Rejection.full }
+
   proof splice_keeps_the_rest(@sheets, from, to, added, replaced(place), last_old)
-  @sheets = @sheets[..from] + added + @sheets[to..]
+  @sheets = spliced
   @last_number += scanned.size
   added.map(sheet => sheet.number)
 }
 
 // How many more half sheets a stack of these could take. An unpaired side is one half.
-fn room_after(sheets: [Sides]) -> Int {
-  claim result == 2 * max_sheets - half_sheets(sheets)
+pub fn spare_halves(sheets: [Sheet]) -> Int {
+  claim result == 2 * max_sheets - half_sheets(sheets.map(sheet => sheet.sides))
 
-  2 * (max_sheets - sheets.size) + sheets.count(sides => sides.is_unpaired())
+  2 * (max_sheets - sheets.size) + sheets.count(sheet => sheet.sides.is_unpaired())
 }
 
 fn numbered(scanned: [Sides], last_number: Int) -> List<Sheet> {
