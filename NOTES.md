@@ -28,6 +28,7 @@
 8. If I feed a stretch that has a required page twice in a row, with no other misfeed, and do what
    the list asks, the analyst gets each page once, in its own document.
 9. A packet within the limits is never refused as `full` because one side was missed.
+10. Each `FETCH` gives the image that I scanned for that page, whichever run it came from.
 
 ## Other rules that a user would notice
 - Runs of one length are treated as disagreeing if a front's next page is among the backs but isn't

@@ -183,14 +183,18 @@ test "whatever fails, a confirmed piece is kept" {
 
 // ## Fitting runs into the stack
 
+// Uploads a page to `loan`, at "run position", in the smallest pieces.
+fn upload(place: Str, label: Str, image: Str) {
+  expect announce("north", "loan {place}", label, image) == "OK 0"
+  for offset in 0..image.size by 4096 {
+    piece = image[offset..].first_bytes(4096)
+    expect send_piece("north", "loan {place}", offset, piece) == "OK {offset + piece.size}"
+  }
+}
+
 // Uploads a run to `loan`. Each page's image is its run and position, such as "f-1".
 fn scan(run: Str, labels: Str) {
-  for at, label in labels.words().list() {
-    page = "loan {run} {at + 1}"
-    image = "{run}-{at + 1}"
-    expect announce("north", page, label, image) == "OK 0"
-    expect send_piece("north", page, 0, image) == "OK {image.size}"
-  }
+  for at, label in labels.words().list() { upload("{run} {at + 1}", label, "{run}-{at + 1}") }
 }
 
 test "a flipped stack and a duplex batch are fitted, and a rescan replaces one sheet" {
@@ -463,6 +467,106 @@ test "an analyst gets a released packet's pages in order, byte for byte, after a
     for page in ["1 0 1", "1 1 0", "1 1 3", "1 3 1", "2 1 1"] {
       expect send("ann", "FETCH {page}") == "ERR missing"
     }
+  })
+}
+
+test "after README.md's example, each page has its own image" {
+  with_packet("app:3", () => {
+    upload("fronts 1", "app:1", "one\n")
+    upload("fronts 2", "app:3", "three\n")
+    upload("backs 1", "app:2", "two\n")
+    expect send("north", "FIT loan end FLIPPED fronts:2 backs:1") == "OK 1 2"
+    upload("again 1", "app:3", "three\n")
+    upload("again 2", "blank", "white\n")
+    expect send("north", "FIT loan replace:2 DUPLEX again:2") == "OK 3"
+    expect send("north", "RELEASE loan") == "OK"
+
+    sign_in("ann")
+    expect_release(1, [
+      ("1 1 app app:1", "one\n"),
+      ("1 2 app app:2", "two\n"),
+      ("1 3 app app:3", "three\n"),
+    ])
+  })
+}
+
+type Feed = duplex | flipped
+type PieceCount = Int where 1 <= it <= 3
+data Paper { feed: Feed, rescan: Feed?, pieces: PieceCount }
+type Papers = List<Paper> where it.size <= 3
+
+data Side { label: Text, image: Text }
+
+// Each piece of each image is different, though many have one size.
+fn image_named(name: Str, pieces: PieceCount) -> Text {
+  List.filled_by(pieces - 1, at => "{name} {at}".pad_end(4096)).join("") + name
+}
+
+// Scans the sheets' sides, which are in the order of the paper, and fits them.
+fn fit_sides(place: Str, batch: Str, feed: Feed, sides: [Side]) {
+  sheets = sides.chunks(2)
+  runs: List<List<Side>> = match feed {
+    :duplex => [sides]
+    :flipped => [sheets.map(sheet => sheet[0]), sheets.map(sheet => sheet[1]).reversed()]
+  }
+
+  var request = "FIT loan {place} {feed.name.upper_ascii()}"
+  for number, run in runs {
+    for at, side in run { upload("{batch}-{number} {at + 1}", side.label, side.image) }
+    request.add(" {batch}-{number}:{run.size}")
+  }
+
+  expect send("north", request).starts_with("OK ")
+}
+
+// The required form is scanned last, and released first.
+test "each FETCH gives the image that was last scanned for its page, whichever run that was" (
+  application: Papers,
+  statement: Papers,
+  pay_stubs: Papers,
+) {
+  plain = Paper { feed: :flipped, rescan: none, pieces: 1 }
+  with_packet("a:{2 * application.size + 2}", () => {
+    var sheet_count = 0, expected = List<Filed>()
+    for (document, form, drawn) in [
+      (2, "*", pay_stubs),
+      (3, "s", statement),
+      (1, "a", application),
+    ] {
+      papers = drawn + [plain]
+      var sides = List.filled_by(2 * papers.size, at => Side {
+        label: if form == "*" { "unlabeled" } else { "{form}:{at + 1}" },
+        image: image_named("first {document} {at}", papers[at / 2].pieces),
+      })
+
+      var done = 0
+      for batch in papers.chunks_by(paper => paper.feed) {
+        fit_sides("end", "d{document}-{done}", batch[0].feed, sides[2 * done..][..2 * batch.size])
+        done += batch.size
+      }
+
+      first_number = sheet_count + 1
+      sheet_count += papers.size
+      for at, paper in papers {
+        feed = paper.rescan else continue
+        for side in 2 * at..2 * at + 2 {
+          sides[side].image = image_named("again {document} {side}", paper.pieces)
+        }
+
+        fit_sides("replace:{first_number + at}", "r{document}-{at}", feed, sides[2 * at..][..2])
+        sheet_count += 1
+      }
+
+      sheet_count += 1
+      expect fit_duplex("end", "s{document}", "separator") == "OK {sheet_count}"
+      for at, side in sides {
+        expected.push(("{document} {at + 1} {form} {side.label}", side.image))
+      }
+    }
+
+    expect send("north", "RELEASE loan") == "OK"
+    sign_in("ann")
+    expect_release(1, expected.sorted())
   })
 }
 
