@@ -29,6 +29,7 @@
    the list asks, the analyst gets each page once, in its own document.
 9. A packet within the limits is never refused as `full` because one side was missed.
 10. Each `FETCH` gives the image that I scanned for that page, whichever run it came from.
+11. Every page with content is released once, even if two documents have one form name.
 
 ## Other rules that a user would notice
 - Runs of one length are treated as disagreeing if a front's next page is among the backs but isn't

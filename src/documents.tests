@@ -96,6 +96,67 @@ test "sheets that were scanned in order are released in that order, wherever sep
   }
 }
 
+// Only forms `a` and `b` are required.
+type Form = a | b | s | t
+type Face = printed | printed_again | after_a_gap | unlabeled | blank
+data Bundle { form: Form, sheets: List<(Face, Face)> }
+
+// Separators divide the bundles. The other forms may share a name, and repeat or skip any page.
+test "each bundle is released as a document of its own, or else as part of its required form" (
+  bundles: List<Bundle>,
+) {
+  var scanned = List<Sides>(), others = List<Document>()
+  var forms: List<Document> = [Document { form: "b", pages: [] }, Document { form: "a", pages: [] }]
+  for bundle in bundles.first_items(12) {
+    form = Name(bundle.form.name)
+    required_at = forms.find_where(document => document.form == form)
+    var number = if required_at is some(at) { printed_count(forms[at].pages) } else { 0 }
+    var pages = List<Page>()
+    for (front, back) in bundle.sheets.first_items(4) {
+      for (run, face) in [(Name("f"), front), (Name("b"), back)] {
+        number += match face {
+          :unlabeled | :blank => 0
+          :printed_again if required_at is none and number > 0 => 0
+          :after_a_gap if required_at is none => 2
+          else => 1
+        }
+
+        label: Label = match face {
+          :unlabeled => :unlabeled
+          :blank => :blank
+          else => :printed(form, PageNumber(number))
+        }
+
+        pages.push(Page { run, position: Position(scanned.size + 1), label })
+      }
+
+      scanned.push(:both(pages[pages.size - 2], pages[pages.size - 1]))
+    }
+
+    scanned.push(samples.sheets_of("separator")[0])
+    pages.retain(page => page.label is not :blank)
+    if printed_count(pages) == 0 {
+      if not pages.is_empty() { others.push(Document { form: none, pages }) }
+    } else if required_at is some(at) {
+      forms[at].pages.append(pages)
+    } else {
+      others.push(Document { form, pages })
+    }
+  }
+
+  forms.retain(document => not document.pages.is_empty())
+  required = forms.filter_map(document => Requirement {
+    form: try document.form,
+    page_count: PageNumber(printed_count(document.pages)),
+  })
+
+  var stack = stacks.Stack.new()
+  _ = stack.fit(:end, scanned)
+  expect assemble(required, stack.sheets) == forms + others
+}
+
+fn printed_count(pages: [Page]) -> Int { pages.count(page => page.label is :printed(_, _)) }
+
 fn at_position(sides: Sides, position: Position) -> Sides {
   match sides {
     :both(front, back) => :both(Page { ..front, position }, Page { ..back, position })

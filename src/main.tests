@@ -490,6 +490,23 @@ test "after README.md's example, each page has its own image" {
   })
 }
 
+test "two statements with one form name are both released" {
+  with_packet("a:2", () => {
+    statement = "separator s:1/s:2 s:3/s:4"
+    expect fit_duplex("end", "d", "a:1/a:2 {statement} {statement}") == "OK 1 2 3 4 5 6 7"
+    expect send("north", "RESCANS loan") == "OK 0"
+    expect send("north", "RELEASE loan") == "OK"
+
+    sign_in("ann")
+    expect_release(
+      1,
+      [1, 2].map(page => ("1 {page} a a:{page}", "d-{page}"))
+        + [1, 2, 3, 4].map(page => ("2 {page} s s:{page}", "d-{4 + page}"))
+        + [1, 2, 3, 4].map(page => ("3 {page} s s:{page}", "d-{10 + page}")),
+    )
+  })
+}
+
 type Feed = duplex | flipped
 type PieceCount = Int where 1 <= it <= 3
 data Paper { feed: Feed, rescan: Feed?, pieces: PieceCount }
