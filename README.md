@@ -129,6 +129,7 @@ A piece has at most 256 KiB, and at least 4 KiB unless it's a page's last. A pag
 - An open packet can be released exactly when its rescan list is empty.
 - The list is empty only if the stack has each required page exactly once, no unpaired side, and a separator between any two forms. Assembly accepts every such stack, unless a sheet has two forms on it, or a form and a separator, and the list rules those out too.
 - What's saved is assembled from the packet's own sheets. The required documents come first, in the order that was asked for, each with its printed pages in order.
+- Every page with content is in the release just as often as it's in the stack, whether or not it's labeled or required, and no other page is. Which document it goes in is only tested, unless it's a required page.
 
 **Proved of branches** (commands.stet and privacy.stet). That a request is run for the branch that signed in is only tested.
 - A command or a piece changes no other packet, nor its pages or their images. Once its own packet is released, it changes nothing at all.
@@ -143,10 +144,10 @@ The proofs are about calls that return, and take the store's own code on trust. 
 **Checked on every write,** which isn't saved otherwise: a fitted page's image never changes.
 
 **Only tested:**
-- That a whole packet's list is empty, and that its unlabeled pages are each released once, in the right place.
+- That a whole packet's list is empty, and that its unlabeled pages and the forms that aren't required are released in the right place.
 - What a rescan list asks for, by examples and by a model branch with an unreliable scanner. Printed pages come out once and in order after any misfeeds. Unlabeled pages do too, each in its own document, after misfeeds other than those below. That includes any stretch with a required page that's fed twice in a row.
 - Who may do what, and that the replies to `PAGE`, `PIECE`, `RUN` and `FIT` are the same whatever another branch does.
-- That each command calls the right function, that analysts get the bytes that were sent, and that confirmed writes survive races, crashes and power failures. test/largest.py runs the largest page, packet and rescan through the built server.
+- That each command calls the right function, that each `FETCH` gives the bytes that were scanned for its page, whichever run they came from, and that confirmed writes survive races, crashes and power failures. test/largest.py runs the largest page, packet and rescan through the built server.
 
 ### What can go unnoticed
 The server never looks at an image, so all of this is about the labels. An unlabeled page, or a page of a form that isn't required, can still be lost, doubled or filed in another document, if the misfeeds look like a clean scan or like a smaller fault:

@@ -38,6 +38,24 @@ pub spec fn is_in_order(pages: [Page]) -> Bool {
   }
 }
 
+// How often this very page is in the documents, as against another with its label.
+spec fn times_released(documents: [Document], page: Page) -> Int {
+  documents.sum(document => document.pages.count_of(page))
+}
+
+// The same for the pages with content on sheets that aren't separators.
+spec fn times_scanned(sheets: [Sheet], page: Page) -> Int {
+  sheets.sum(sheet => if separates(sheet.sides) { 0 } else { times_on(sheet.sides, page) })
+}
+
+spec fn times_on(sides: Sides, page: Page) -> Int {
+  if page.label is :blank | :separator { return 0 }
+  match sides {
+    :both(front, back) => Int(front == page) + Int(back == page)
+    :single(side) | :lone_front(side) | :lone_back(side) => Int(side == page)
+  }
+}
+
 // Returns the required documents in the checklist's order, and then any others in the stack's.
 pub fn assemble(required: [Requirement], sheets: [Sheet]) -> List<Document> {
   // **Whole packets.** This is the only source of a release's documents.
@@ -46,6 +64,11 @@ pub fn assemble(required: [Requirement], sheets: [Sheet]) -> List<Document> {
     every at, wanted in required {
       result[at].form == wanted.form and is_in_order(result[at].pages)
     }
+  }
+
+  // **Nothing is lost or doubled,** whether it's required, labeled or neither.
+  claim if succeeds and are_distinct(required) {
+    every page: Page { times_released(result, page) == times_scanned(sheets, page) }
   }
 
   // A stack that has each required page once, with separators between its forms, is accepted.
@@ -102,6 +125,26 @@ spec fn copies_across(sections: [Section], form: Str, number: Int) -> Int {
   sections.sum(section => ranked_copies(section.pages, form, number))
 }
 
+spec fn times_ranked(pages: [RankedPage], page: Page) -> Int {
+  pages.count(each => each.page == page)
+}
+
+spec fn times_across(sections: [Section], page: Page) -> Int {
+  sections.sum(section => times_ranked(section.pages, page))
+}
+
+spec fn times_in_form(sections: [Section], form: Name, page: Page) -> Int {
+  sections.sum(section => if section.form == form { times_ranked(section.pages, page) } else { 0 })
+}
+
+spec fn times_in_forms(sections: [Section], required: [Requirement], page: Page) -> Int {
+  sections.sum(section => if required.any(wanted => section.form == wanted.form) {
+    times_ranked(section.pages, page)
+  } else {
+    0
+  })
+}
+
 // All of the section's printed pages are from its own form.
 spec fn is_one_form(section: Section) -> Bool {
   every each in section.pages {
@@ -133,8 +176,14 @@ fn split_at_separators(sheets: [Sheet]) -> List<Section> {
     }
   }
 
+  claim every page: Page { times_across(result, page) == times_scanned(sheets, page) }
+
   var sections = List<Section>(), from = 0
   for at, sheet in sheets {
+    invariant every page: Page {
+      times_across(sections, page) == times_scanned(sheets[..from], page)
+    }
+
     invariant from <= at and every between in from..at { not separates(sheets[between].sides) }
     invariant if tidy {
       every section in sections { is_one_form(section) }
@@ -161,6 +210,7 @@ fn split_at_separators(sheets: [Sheet]) -> List<Section> {
 
 fn without_empty(sections: [Section]) -> List<Section> {
   claim every section in result { sections.has(section) }
+  claim every page: Page { times_across(result, page) == times_across(sections, page) }
   claim every form: Name {
     every number: Int {
       copies_across(result, form, number) == copies_across(sections, form, number)
@@ -174,6 +224,12 @@ fn without_empty(sections: [Section]) -> List<Section> {
 // Those at the start go just ahead of the section's lowest page, which needn't be its form's first.
 fn section_of(sheets: [Sheet]) -> Section {
   claim if share_a_form(sheets) { is_one_form(result) }
+  claim if every sheet in sheets { not separates(sheet.sides) } {
+    every page: Page {
+      times_ranked(result.pages, page) == times_scanned(sheets, page)
+    }
+  }
+
   claim every form: Name {
     every number: Int {
       ranked_copies(result.pages, form, number) == copies_in(sheets, form, number)
@@ -210,6 +266,7 @@ fn last_printed(sides: Sides) -> (Name, PageNumber)? {
 
 // Returns the sides that have content.
 fn ranked_pages(sides: Sides, sheet_rank: Int) -> List<RankedPage> {
+  claim every page: Page { times_ranked(result, page) == times_on(sides, page) }
   claim every form: Name {
     every number: Int {
       ranked_copies(result, form, number) == copies_on(sides, form, number)
@@ -240,6 +297,10 @@ fn ranked_page(page: Page, sheet_rank: Int) -> List<RankedPage> {
 fn joined(sections: [Section], wanted: Name) -> List<Page> {
   spec are_unmixed = every section in sections { is_one_form(section) }
   claim is_in_order(result)
+  claim every page: Page {
+    result.count_of(page) == times_in_form(sections, wanted, page)
+  }
+
   claim if are_unmixed {
     every form: Name {
       every number: Int {
@@ -251,6 +312,10 @@ fn joined(sections: [Section], wanted: Name) -> List<Page> {
 
   var ranked = List<RankedPage>()
   for at, section in sections {
+    invariant every page: Page {
+      times_ranked(ranked, page) == times_in_form(sections[..at], wanted, page)
+    }
+
     invariant if are_unmixed {
       every form: Name {
         every number: Int {
@@ -268,6 +333,7 @@ fn joined(sections: [Section], wanted: Name) -> List<Page> {
 
 fn in_order(ranked: [RankedPage]) -> List<Page> {
   claim is_in_order(result)
+  claim every page: Page { result.count_of(page) == times_ranked(ranked, page) }
   claim every form: Name {
     every number: Int {
       copies(result, form, number) == ranked_copies(ranked, form, number)
@@ -290,11 +356,28 @@ fn arrange(required: [Requirement], sections: [Section]) -> List<Document> {
   }
 
   claim if is_ready { is_whole(required, result) }
+  claim if are_distinct(required) {
+    every page: Page { times_released(result, page) == times_across(sections, page) }
+  }
 
   var documents =
     required.map(wanted => Document { form: wanted.form, pages: joined(sections, wanted.form) })
-  for section in sections {
+  prove every page: Page {
+    if are_distinct(required) {
+      times_released(documents, page) == times_in_forms(sections, required, page)
+    }
+  } by {
+    forms_share_no_section(required, sections, documents, page)
+  }
+
+  for done, section in sections {
     invariant if is_ready { is_whole(required, documents) }
+    invariant if are_distinct(required) {
+      every page: Page {
+        times_released(documents, page)
+          == times_across(sections[..done], page) + times_in_forms(sections[done..], required, page)
+      }
+    }
 
     if required.any(wanted => section.form == wanted.form) { continue }
     pages = section.pages.map(each => each.page)
@@ -303,4 +386,26 @@ fn arrange(required: [Requirement], sections: [Section]) -> List<Document> {
   }
 
   documents
+}
+
+proof fn forms_share_no_section(
+  required: [Requirement],
+  sections: [Section],
+  documents: [Document],
+  page: Page,
+) {
+  require are_distinct(required) and documents.size == required.size
+  require every at, wanted in required {
+    documents[at].pages.count_of(page) == times_in_form(sections, wanted.form, page)
+  }
+
+  claim times_released(documents, page) == times_in_forms(sections, required, page)
+
+  if required.size > 0 {
+    last = required.size - 1
+    forms_share_no_section(required[..last], sections, documents[..last], page)
+    prove times_in_forms(sections, required, page)
+      == times_in_forms(sections, required[..last], page)
+        + times_in_form(sections, required[last].form, page)
+  }
 }

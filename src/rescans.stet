@@ -5,7 +5,7 @@ import ./names { Name }
 import ./pages { Label, Page, Sides }
 import ./stacks { Place, Sheet }
 import ./wholeness {
-  copies_in, copies_on, form_on, is_separated, is_unmixed, is_whole_stack, separates,
+  copies_in, copies_on, form_on, hides_nothing, is_separated, is_unmixed, is_whole_stack, separates,
 }
 
 // A stretch with several faults is reported as the one that comes first here.
@@ -33,7 +33,9 @@ pub fn needed(required: [Requirement], sheets: [Sheet]) -> List<Rescan> {
   // **An empty list can be trusted.** The stack is then whole, and no side is left unpaired.
   claim if result.is_empty() { is_whole_stack(required, sheets) }
   claim if result.is_empty() {
-    every sheet in sheets { sheet.sides is :both(_, _) | :single(_) }
+    every sheet in sheets {
+      sheet.sides is :both(_, _) | :single(_) and hides_nothing(sheet.sides)
+    }
   }
 
   var faults = sheets.map(sheet => own_fault(required, sheet.sides))
@@ -73,6 +75,7 @@ spec fn is_clear(faults: [Fault?]) -> Bool {
 
 fn own_fault(required: [Requirement], sides: Sides) -> Fault? {
   claim if result is none { is_unmixed(sides) and sides is :both(_, _) | :single(_) }
+  claim if result is none { hides_nothing(sides) }
 
   match sides {
     :lone_front(_) | :lone_back(_) => return :unpaired

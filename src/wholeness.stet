@@ -46,6 +46,13 @@ pub spec fn is_unmixed(sides: Sides) -> Bool {
     and if sides is :both(_, back) and form_of(back) is some(form) { form_on(sides) == form }
 }
 
+// The sheet isn't a separator with content on its other side, which wouldn't be released.
+pub spec fn hides_nothing(sides: Sides) -> Bool {
+  if sides is :both(front, back) and separates(sides) {
+    front.label is :separator | :blank and back.label is :separator | :blank
+  }
+}
+
 // There's a separator between any two sheets of different forms.
 pub spec fn is_separated(sheets: [Sheet]) -> Bool {
   every later in 0..sheets.size {
