@@ -39,6 +39,10 @@ test "a side that could have stuck to missing pages, or be one of them, is resca
   expect asked("a:2", "unlabeled separator unlabeled a:2") == "replace:3 missing a:1-1"
 }
 
+test "the document after one that's missing its last pages isn't asked for" {
+  expect asked("a:4", "a:1/a:2 separator/blank unlabeled/blank") == "after:1 missing a:3-4"
+}
+
 test "a form that wasn't seen is asked for once the sheets that could hide it are sorted out" {
   expect asked("a:2 b:1", "a:1/a:2 separator ?/blank") == "replace:3 unpaired"
 }
@@ -113,5 +117,32 @@ test "the duplicates are the copies of required pages, and the stretches that re
 
     list = needed(checklist_of("a:2"), stack_of(stack).sheets)
     expect (stack, named_by(list)) == (stack, expected.map(at => at + 1))
+  }
+}
+
+// ## Only where something is wrong
+
+// Sheets of the required forms `a:4` and `b:1`, and of one that isn't required.
+const odd_sheets: List<Text> = """
+  a:1/a:2 a:3/a:4 a:4/a:3 a:1/a:4 a:2/blank a:3 unlabeled/a:2 a:5 a:1/? ?/blank
+  b:1/blank s:1/s:2 unlabeled/blank blank separator/unlabeled separator/blank
+  """.words()
+  .map(word => "{word}")
+
+fn drawn_sheets(picks: [u8]) -> List<Text> {
+  picks.map(pick => odd_sheets[Int(pick) % odd_sheets.size])
+}
+
+test "whatever is wrong with one document, the good ones around it aren't asked for" (
+  picks: List<u8>,
+) {
+  good = ["unlabeled blank", "unlabeled/unlabeled t:1 t:3 unlabeled"]
+  (before, after) =
+    each((good[0], "unlabeled c:1/c:2"), ("c:1/c:2 unlabeled", good[1]), (good[1], "c:2 c:1"))
+  bad = drawn_sheets(picks.first_items(6)).filter(word => not word.contains("separator"))
+  stack = stack_of("{before} separator {bad.join(" ")} separator {after}")
+  first = before.words().count() + 2
+  for number in named_by(needed(checklist_of("a:4 b:1 c:2"), stack.sheets)) {
+    expect first <= number < first + bad.size
   }
 }
