@@ -53,6 +53,14 @@ test "every copy of a repeated page is asked for, and so is a page past its form
   expect asked("a:2", "a:1 a:2 a:3") == "replace:3 unexpected"
 }
 
+test "with half a sheet of room, the lines that could add a sheet come last" {
+  stack = "a:1/a:2 a:5/a:6 a:7/a:7 separator b:1/? separator ?/blank ?/blank "
+  expect asked("a:7 b:2", stack + "separator ".repeat(3_992))
+    == "after:1 missing a:3-4; replace:3 stuck; replace:5 unpaired b:2-2; replace:7,8 unpaired"
+  expect asked("a:7 b:2", stack + "separator ".repeat(3_993))
+    == "replace:3 stuck; replace:5 unpaired b:2-2; replace:7,8 unpaired; after:1 missing a:3-4"
+}
+
 test "two forms need a separator between them" {
   expect asked("a:1 b:1", "a:1 b:1") == "before:2 separator"
   expect asked("a:1 b:1", "a:1 unlabeled b:1") == "replace:2 separator"
@@ -73,6 +81,11 @@ test "a repeat needs a page within its required form, and the same labels on bot
     == "replace:2 unexpected; replace:4 unexpected"
   back = each("unlabeled/unlabeled", "unlabeled/blank", "blank/unlabeled")
   expect asked("a:1", "a:1 unlabeled a:1 {back}") == "replace:1 duplicate; replace:3 duplicate"
+}
+
+test "a repeat is found however long it is" {
+  half = "a:1 " + "unlabeled ".repeat(1_999)
+  expect named_by(needed(checklist_of("a:1"), stack_of(half + half).sheets)).size == 4_000
 }
 
 // Whether the sheet is in a stretch with a required page that's listed twice in a row.
@@ -144,5 +157,211 @@ test "whatever is wrong with one document, the good ones around it aren't asked 
   first = before.words().count() + 2
   for number in named_by(needed(checklist_of("a:4 b:1 c:2"), stack.sheets)) {
     expect first <= number < first + bad.size
+  }
+}
+
+// A slow model of which sheets are faulty. It asks of each sheet in turn what's wrong with it, and
+// knows only what `SHEETS` lists. `wanted` has the label of each required page.
+data Model { wanted: List<Text>, words: List<Text> }
+
+fn labels_on(word: Str) -> List<Text> { word.split('/').map(label => "{label}") }
+
+fn form_in(label: Str) -> Str? {
+  if label.has(':') { label.cut(':').0 } else { none }
+}
+
+fn form_of(word: Str) -> Text? {
+  labels_on(word).filter_map(label => form_in(label).map(form => "{form}")).first()
+}
+
+// The label of the page that many later in the same form.
+fn shifted(label: Str, pages: Int) -> Text {
+  (form, some(digits)) = label.cut(':') else return ""
+  "{form}:{(digits.to_int() else panic("a test has a bad label")) + pages}"
+}
+
+// The last sheet that has this page, if it's a required one.
+fn Model.holder(self, label: Str) -> Int? {
+  if not @wanted.has(label) { return none }
+  Int(try @words.find_last_where(word => labels_on(word).has(label)))
+}
+
+fn Model.is_unseen(self, label: Str) -> Bool { @wanted.has(label) and @holder(label) is none }
+
+fn Model.is_of_required_form(self, label: Str) -> Bool {
+  @wanted.any(page => form_in(page) == form_in(label))
+}
+
+fn Model.fault_alone(self, word: Str) -> Fault? {
+  labels = labels_on(word)
+  if labels.has("?") { return :unpaired }
+  if labels.has("separator") and labels.any(label => label != "separator" and label != "blank") {
+    return :stuck
+  }
+
+  if labels[..] is [front, back] and front.has(':') and back.has(':') {
+    if back != shifted(front, 1) and back != shifted(front, -1) { return :stuck }
+  }
+
+  if labels.any(label => @is_of_required_form(label) and not @wanted.has(label)) {
+    return :unexpected
+  }
+
+  none
+}
+
+fn Model.is_duplicate(self, at: Int) -> Bool {
+  sound = @words.filter(word => @fault_alone(word) is none).flat_map(word => labels_on(word))
+  labels_on(@words[at])
+      .any(label => @wanted.has(label) and sound.count(other => other == label) > 1)
+    or is_in_repeat(
+      at,
+      @words.map(word => word[..]),
+      word => labels_on(word).any(label => @wanted.has(label)),
+    )
+}
+
+// The required pages that this sheet is the last to have, and whose neighbor on that side is
+// unseen.
+fn Model.edges(self, at: Int?, side: Int) -> List<Text> {
+  index = at else return []
+  labels_on(@words[index])
+    .filter(label => @holder(label) == index and @is_unseen(shifted(label, side)))
+}
+
+fn has_landmark(word: Str) -> Bool { word.has(':') or word.contains("separator") }
+
+// The nearest sheets on each side that have a page number or are separators.
+fn Model.landmarks_around(self, at: Int) -> (Int?, Int?) {
+  (
+    @words[..at].find_last_where(word => has_landmark(word)).map(found => Int(found)),
+    @words[at + 1..].find_where(word => has_landmark(word)).map(found => at + 1 + found),
+  )
+}
+
+fn Model.may_hide_pages(self, at: Int) -> Bool {
+  if not has_landmark(@words[at]) {
+    (previous, next) = @landmarks_around(at)
+    return not @edges(previous, 1).is_empty() or not @edges(next, -1).is_empty()
+  }
+
+  labels = labels_on(@words[at])
+  @edges(at, 1).any(label => labels[1..] != [label])
+    or @edges(at, -1).any(label => labels[0] != label)
+}
+
+fn Model.page_fault(self, at: Int) -> Fault? {
+  if @fault_alone(@words[at]) is some(fault) { return fault }
+  if @is_duplicate(at) { return :duplicate }
+  if @may_hide_pages(at) { :missing } else { none }
+}
+
+// The sheets are of two forms, and neither they nor any between them has another fault.
+fn Model.needs_separator(self, one: Int, other: Int) -> Bool {
+  form_of(@words[one]) is some(form)
+    and form_of(@words[other]) is some(other_form)
+    and form != other_form
+    and List.filled_by(other + 1 - one, at => @page_fault(one + at)).all(fault => fault is none)
+}
+
+fn Model.fault(self, at: Int) -> Fault? {
+  if @page_fault(at) is some(fault) { return fault }
+  (some(previous), some(next)) = @landmarks_around(at) else return none
+  if not has_landmark(@words[at]) and @needs_separator(previous, next) { :separator } else { none }
+}
+
+// The sheets are numbered in another order than their own, as they are after rescans.
+fn number_at(at: Int) -> Int { 1_000 - at }
+
+// Each line's place and fault, apart from the insertions of missing pages.
+fn Model.lines(self) -> List<(Place, Fault)> {
+  all = List.filled_by(@words.size, at => at)
+  var lines = all
+    .filter(at => at > 0 and @needs_separator(at - 1, at))
+    .map(at => (Place.before(number_at(at)), Fault.separator))
+  faults = all.map(at => @fault(at))
+  for stretch in all.chunks_by(at => faults[at] is none) {
+    first = Fault.all.first_where(fault => stretch.any(at => faults[at] == fault))
+    if first is some(fault) {
+      lines.push((:replace(stretch.map(at => number_at(at))), fault))
+    }
+  }
+
+  lines
+}
+
+// Unseen pages come with a faulty sheet beside their gap, or else go into the gap.
+fn Model.place_for(self, range: PageRange) -> Place {
+  previous = @holder("{range.form}:{range.first - 1}")
+  next = @holder("{range.form}:{range.last + 1}")
+  lines = @lines()
+  for beside in [previous, previous.map(at => at + 1), next, next.map(at => at - 1)] {
+    at = beside else continue
+    for (place, _) in lines {
+      if place is :replace(numbers) and numbers.has(number_at(at)) { return place }
+    }
+  }
+
+  match (previous, next) {
+    (some(at), _) => :after(number_at(at))
+    (none, some(at)) => :before(number_at(at))
+    (none, none) => :end
+  }
+}
+
+fn expect_model_agrees(stack: Str) {
+  model = Model {
+    wanted: ["a:1", "a:2", "a:3", "a:4", "b:1"],
+    words: stack.words().map(word => "{word}"),
+  }
+
+  scanned = samples.sheets_of(stack)
+  sheets = List.filled_by(scanned.size, at => Sheet { number: number_at(at), sides: scanned[at] })
+  list = needed(checklist_of("a:4 b:1"), sheets)
+  lines = list.filter(rescan => rescan.place is :replace(_) or rescan.missing.is_empty())
+  expect (stack, lines.map(rescan => (rescan.place, rescan.fault))) == (stack, model.lines())
+
+  var asked_pages = List<Text>()
+  for rescan in list {
+    for range in rescan.missing {
+      expect (stack, rescan.place) == (stack, model.place_for(range))
+      for number in range.first..=range.last { asked_pages.push("{range.form}:{number}") }
+    }
+  }
+
+  // Each unseen page is asked for once, but a form that wasn't seen at all may have to wait.
+  is_waiting = lines.any(rescan => rescan.fault is :unpaired | :stuck)
+  seen = model.wanted.filter(label => not model.is_unseen(label))
+  unseen = model.wanted.filter(label => {
+    not seen.has(label) and (not is_waiting or seen.any(page => form_in(page) == form_in(label)))
+  })
+
+  expect (stack, asked_pages.sorted()) == (stack, unseen)
+}
+
+test "every short stack is asked for just what's wrong with it" {
+  set_time_limit(120s)
+  for stack in stacks_from(odd_sheets.map(word => word[..]), 4) { expect_model_agrees(stack) }
+}
+
+type Slip = lose(u8) | add(at: u8, sheet: u8) | feed_again(from: u8, count: u8)
+
+test "a packet with a few slips is asked for just what's wrong with it" (slips: List<Slip>) {
+  var words = """
+    unlabeled separator blank unlabeled a:1/a:2 unlabeled unlabeled/blank a:3/a:4 unlabeled blank
+    separator/separator unlabeled b:1 unlabeled separator unlabeled s:1 s:1 unlabeled separator s:3
+    """.words()
+    .map(word => "{word}")
+  for slip in slips.first_items(6) {
+    match slip {
+      :lose(at) => _ = words.remove(Int(at) % words.size)
+      :add(at, sheet) => words.insert(Int(at) % words.size, drawn_sheets([sheet])[0])
+      :feed_again(from, count) => {
+        start = Int(from) % words.size
+        words = words.first_items(start + Int(count) % 8) + words[start..]
+      }
+    }
+
+    expect_model_agrees(words.join(" "))
   }
 }
