@@ -1,20 +1,9 @@
 # Notes
 
 ## Open questions for the owner
-- **What isn't guesswork?** When the runs disagree, a front and a back are paired only if they are
-  an odd page and the next page of one form, and neither label appears twice in its run. So a long
-  single-sided stretch that's short of one back is rescanned whole. Is that too strict?
-- **Should a fault bring in the unlabeled sheets around it?** In runs of one length, a stuck sheet
-  looks just like two separate misses, and a form that wasn't seen might belong with any unlabeled
-  document. Only what's plainly wrong is asked for, so an unlabeled page can go astray (README.md,
-  "What can go unnoticed"). Asking for more would be safer, but not "exactly the sheets to rescan".
-- **Should a clean scan be trusted when its labels look out of step?** A form that lay face down, or
-  two statements of different lengths under one name, give the labels that two misfeeds would. They
-  are asked for again until they're scanned `DUPLEX`, which bends rule 4. Trusting them could lose
-  an unlabeled page.
-- **Can a packet need two copies of one form,** as for two borrowers? Here each copy needs a name of
-  its own, such as `w2-ann` and `w2-bo`, or the second counts as a duplicate.
-- **How long is paperwork kept?** The spec doesn't say, so nothing can be deleted.
+- **Are 20,000 uploads enough for the thickest packets?** That's two scans of 4,000 sheets and half
+  of a third. So if such a packet is rescanned whole and that rescan misses a side too, `PAGE` gets
+  `full` partway through the third scan, and the branch has to open another packet.
 
 ## What must always hold
 1. When my two runs disagree in length, no front gets a back by guesswork.
@@ -32,9 +21,14 @@
 11. Every page with content is released once, even if two documents have one form name.
 
 ## Other rules that a user would notice
+- When the runs disagree, a front and a back are paired only if they're an odd page and the next page
+  of one form, and neither label appears twice in its run. So a long single-sided stretch that's
+  short of one back is rescanned whole.
 - Runs of one length are treated as disagreeing if a front's next page is among the backs but isn't
   opposite it, or the same goes for the page before a back. They are too if each run has a separator
   with none opposite it, and one of those is opposite content.
+- A clean scan whose labels look out of step isn't trusted, which is the one exception to rule 4.
+  Scanning it `DUPLEX` is the way out.
 - If sheets moved between the two runs, as many as can keep their order are paired by their labels.
   The others are rescanned.
 - When the runs disagree, a stretch that has an empty back for each front needs no rescan. Its fronts
@@ -45,6 +39,9 @@
 - A sheet that was scanned upside down, or out of order, needs no rescan, unless that makes the runs
   disagree. A required document is released in the order of its page numbers, even if a separator
   landed inside it.
+- A fault brings in the unlabeled sheets around it only if they border on missing pages, lie between
+  two forms with no separator, or are in a repeated stretch. A separator is never crossed, except by
+  a repeated stretch.
 - If repeated stretches overlap, all of them count. A sheet in one that's unpaired, stuck or
   unexpected keeps that fault. A page past the end of its form isn't a required page.
 - A sheet can't have two forms on it, or a separator on one side and content on the other. That
@@ -53,9 +50,15 @@
   after a separator, it goes ahead of the lowest page between there and the next separator.
 - Blank pages and separators aren't released.
 - Documents that aren't required are released after the others, as they were scanned. They aren't
-  checked for missing pages, and count as repeated only in a stretch with a required page.
+  checked for gaps, since a borrower may hand in only part of one, and they count as repeated only in
+  a stretch with a required page.
+- Each copy of a required form needs a name of its own, such as `w2-ann` and `w2-bo`, or the second
+  counts as a duplicate.
 - A required form that wasn't seen at all is asked for only once no sheet is stuck or unpaired.
 - A branch may replace any sheet, such as a blurred one, even if it wasn't asked to.
 - A run can be fitted only once. One that's never fitted is left out, and doesn't hold up a release.
 - A packet's required forms can't be changed. If they're wrong, open another packet.
 - Every analyst can read every branch's released packets.
+- Paperwork is kept for ever, and nothing can be deleted.
+- A packet and a release are each stored as one row, so fetching all of the largest takes some tens
+  of seconds. That's fast enough.

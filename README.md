@@ -99,7 +99,7 @@ A request is one line of words, and the first has to be `LOGIN token`. The reply
 | `FETCH release document page` | Get `OK size checksum`, and then the image. |
 
 ### Working through a rescan list
-Go from the top. For each line, scan the sheets that it names and the pages that it lists, and `FIT` them at the line's place. A sheet such as `?/blank` is the paper that lies between its neighbors. Scan each piece of paper only once, and leave out spare copies. Begin with a separator if the place is `end`. Then ask again, since one fault can hide another. If the same sheets come back `unpaired`, scan them `DUPLEX`: upside-down sheets, or two documents with one form name, can make good runs look out of step.
+Go from the top. For each line, scan the sheets that it names and the pages that it lists, and `FIT` them at the line's place. A sheet such as `?/blank` is the paper that lies between its neighbors. Scan each piece of paper only once, and leave out spare copies. Begin with a separator if the place is `end`. Then ask again, since one fault can hide another. If the same sheets come back `unpaired`, scan them `DUPLEX`: upside-down sheets, or two documents with one form name, can make good runs look out of step. If a line needs more than one run can hold, fit the first run at its place and the next `after` the last new sheet.
 
 | Fault | Meaning |
 |-|-|
@@ -145,7 +145,8 @@ The proofs are about calls that return, and take the store's own code on trust. 
 
 **Only tested:**
 - That a whole packet's list is empty, and that its unlabeled pages and the forms that aren't required are released in the right place.
-- What a rescan list asks for, by examples and by a model branch with an unreliable scanner. Printed pages come out once and in order after any misfeeds. Unlabeled pages do too, each in its own document, after misfeeds other than those below. That includes any stretch with a required page that's fed twice in a row.
+- What a rescan list asks for, by examples, by a slow model of which sheets are faulty, and by a model branch with an unreliable scanner. Printed pages come out once and in order after any misfeeds. Unlabeled pages do too, each in its own document, after misfeeds other than those below. That includes any stretch with a required page that's fed twice in a row.
+- That a packet of 4,000 sheets has room for its rescans after one side is missed.
 - Who may do what, and that the replies to `PAGE`, `PIECE`, `RUN` and `FIT` are the same whatever another branch does.
 - That each command calls the right function, that each `FETCH` gives the bytes that were scanned for its page, whichever run they came from, and that confirmed writes survive races, crashes and power failures. test/largest.py runs the largest page, packet and rescan through the built server.
 
