@@ -110,7 +110,6 @@ fn mark_duplicates(required: [Requirement], sheets: [Sheet], edit faults: [Fault
 
   holders = sound_holders(sheets, faults)
   for (form, _), copies in holders {
-    invariant is_clear(old faults) or not is_clear(faults)
     invariant if is_clear(faults) {
       every page, others in holders {
         _rest.has(page) or others.size <= 1 or not required.any(wanted => wanted.form == page.0)
@@ -224,27 +223,14 @@ fn find_gaps(required: [Requirement], sheets: [Sheet]) -> List<Gap> {
   for at, sheet in sheets {
     invariant every page, _ in holder { copies_in(sheets, page.0, page.1) >= 1 }
 
-    for (form, number) in sheet.sides.printed() {
-      invariant every page, _ in holder { copies_in(sheets, page.0, page.1) >= 1 }
-
-      prove copies_on(sheet.sides, form, number) >= 1
-      holder[(form, number)] = at
-    }
+    for (form, number) in sheet.sides.printed() { holder[(form, number)] = at }
   }
 
   var gaps = List<Gap>()
-  for done, wanted in required {
-    invariant if gaps.is_empty() {
-      every earlier in required[..done] {
-        every number in 1..=earlier.page_count { copies_in(sheets, earlier.form, number) >= 1 }
-      }
-    }
-
-    spec known = gaps.size
+  for wanted in required {
     form = wanted.form
     var first = 1, previous: Size? = none
     for number in 1..wanted.page_count + 1 {
-      invariant known <= gaps.size and first <= number
       invariant if gaps.is_empty() {
         every earlier in 1..first { copies_in(sheets, form, earlier) >= 1 }
       }
@@ -336,7 +322,6 @@ fn find_missing_separators(sheets: [Sheet], edit faults: [Fault?]) -> List<Resca
 
   var insertions = List<Rescan>(), latest: (Name, Size)? = none
   for at, sheet in sheets {
-    invariant is_clear(old faults) or not is_clear(faults)
     invariant if latest is some((_, latest_at)) { latest_at < at }
     invariant if are_unmixed and is_clear(faults) and insertions.is_empty() {
       is_separated(sheets[..at]) and every earlier in 0..at {
@@ -360,7 +345,6 @@ fn find_missing_separators(sheets: [Sheet], edit faults: [Fault?]) -> List<Resca
       }
 
       for between in latest_at + 1..at {
-        invariant is_clear(old faults) or not is_clear(faults)
         invariant between == latest_at + 1 or not is_clear(faults)
 
         mark(edit faults, between, :separator)
