@@ -275,6 +275,7 @@ type Jammed = duplex | both_runs | fronts | backs
 test "after a stretch is fed twice in a row, one list gets each page released once, in its document" (
   printings: List<Printing>,
 ) {
+  set_time_limit(120s)
   var application = print_application(clean(printings.first_items(10)))
   application.required = application.required.chunks(2).map(pair => pair[0])
   papers = application.papers

@@ -59,6 +59,7 @@ pub fn needed(required: [Requirement], sheets: [Sheet]) -> List<Rescan> {
 
 // With half a sheet of room, a missed side can only come in where the rest of its sheet goes out,
 // which is a line with an odd number of unpaired sides. So other lines that ask for pages go last.
+// Their places stay good, since missing pages are only inserted beside a sheet that has no fault.
 fn defer_new_sheets(list: [Rescan], sheets: [Sheet]) -> List<Rescan> {
   unpaired = Set.of(sheets.filter(sheet => sheet.sides.is_unpaired()).map(sheet => sheet.number))
   list.sorted_by(rescan => {
