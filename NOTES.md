@@ -1,12 +1,14 @@
 # Notes
 
 ## Open questions for the owner
-- **Are 20,000 uploads enough for the thickest packets?** That's two scans of 4,000 sheets and half
-  of a third. So if such a packet is rescanned whole and that rescan misses a side too, `PAGE` gets
-  `full` partway through the third scan, and the branch has to open another packet.
+- **Should a right count outweigh labels that look out of step?** A clean document such as
+  `[a:2] a:1/blank blank/a:2` wouldn't agree as a scan of its own, so a flipped scan of it is asked
+  for again, with or without a miss elsewhere. That follows the rules for pairing, but it's an
+  exception to rule 13, as it already was to rule 4.
 
 ## What must always hold
-1. When my two runs disagree in length, no front gets a back by guesswork.
+1. When my two runs disagree in length, no front gets a back by guesswork. It takes their labels,
+   or a cover whose count both runs match.
 2. A rescan replaces only the sheets that it names. All my other sheets stay, in their order.
 3. A packet is released only when each required document has every page exactly once.
 4. I'm asked to rescan only where something is wrong, and doing what I'm asked completes the packet.
@@ -19,23 +21,36 @@
 9. A packet within the limits is never refused as `full` because one side was missed.
 10. Each `FETCH` gives the image that I scanned for that page, whichever run it came from.
 11. Every page with content is released once, even if two documents have one form name.
+12. A packet is released only when each cover's document has exactly as many sheets as the cover
+    says, and no two covers have one name.
+13. If each document has one right cover, with no plain separators, and an otherwise clean scan
+    misses one side, I'm asked only for that side's document. If it's a cover's side, I'm asked at
+    most for that cover and the documents on either side of it.
 
 ## Other rules that a user would notice
-- When the runs disagree, a front and a back are paired only if they're an odd page and the next page
-  of one form, and neither label appears twice in its run. So a long single-sided stretch that's
-  short of one back is rescanned whole.
+- When the runs disagree, both are cut at each cover label that each has exactly once, and those two
+  sides are paired. If those labels come in different orders in the two runs, there are no cuts.
+- The part after a cut is paired by position if it has exactly that cover's count of fronts and of
+  backs, has no separator or cover label, and would agree as a scan of its own.
+- In any other part, a front and a back are paired only if they're an odd page and the next page of
+  one form, and neither label appears twice in that part of its run. So a long single-sided stretch
+  that's short of one back is rescanned whole.
 - Runs of one length are treated as disagreeing if a front's next page is among the backs but isn't
   opposite it, or the same goes for the page before a back. They are too if each run has a separator
-  with none opposite it, and one of those is opposite content.
-- A clean scan whose labels look out of step isn't trusted, which is the one exception to rule 4.
-  Scanning it `DUPLEX` is the way out.
+  with none opposite it, and one of those is opposite content, or if any cover label isn't opposite
+  the same label.
+- A clean scan whose labels look out of step isn't trusted, which is the one exception to rules 4
+  and 13. Scanning it `DUPLEX` is the way out.
 - If sheets moved between the two runs, as many as can keep their order are paired by their labels.
   The others are rescanned.
 - When the runs disagree, a stretch that has an empty back for each front needs no rescan. Its fronts
-  are kept, and none of them is given a back.
+  are kept, and none of them is given a back. A stretch with a cover label never counts as one.
 - An unpaired side has a number of its own, so a place can name up to 8,000. `FIT` takes them all.
-- When a packet has only half a sheet of room left, a line that asks for missing pages comes last,
-  unless it names an odd number of unpaired sides.
+- When a packet has only half a sheet of room left, a line that asks for missing pages comes after the
+  others, unless it names an odd number of unpaired sides. The covers' lines still come last.
+- A cover is checked only if no other line's place names it, a sheet of its document, or the separator
+  that ends it. One that shares its name is a `duplicate`, even if its count is wrong too, or the
+  other cover isn't checked.
 - A sheet that was scanned upside down, or out of order, needs no rescan, unless that makes the runs
   disagree. A required document is released in the order of its page numbers, even if a separator
   landed inside it.
@@ -48,16 +63,20 @@
   always counts as stuck.
 - An unlabeled page stays with the other side of its sheet, or else with the sheet before it. Just
   after a separator, it goes ahead of the lowest page between there and the next separator.
-- Blank pages and separators aren't released.
+- Blank pages, separators and covers aren't released, so a cover with only blank sheets after it
+  gives no document.
 - Documents that aren't required are released after the others, as they were scanned. They aren't
   checked for gaps, since a borrower may hand in only part of one, and they count as repeated only in
   a stretch with a required page.
 - Each copy of a required form needs a name of its own, such as `w2-ann` and `w2-bo`, or the second
   counts as a duplicate.
-- A required form that wasn't seen at all is asked for only once no sheet is stuck or unpaired.
+- A required form that wasn't seen at all is asked for only once no sheet is stuck or unpaired, and no
+  cover has a line of its own.
 - A branch may replace any sheet, such as a blurred one, even if it wasn't asked to.
 - A run can be fitted only once. One that's never fitted is left out, and doesn't hold up a release.
 - A packet's required forms can't be changed. If they're wrong, open another packet.
+- 20,000 uploads are two and a half scans of the thickest packet. If it needs a third whole scan,
+  `PAGE` gets `full`, and the branch has to open another packet.
 - Every analyst can read every branch's released packets.
 - Paperwork is kept for ever, and nothing can be deleted.
 - A packet and a release are each stored as one row, so fetching all of the largest takes some tens
