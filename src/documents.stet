@@ -49,7 +49,7 @@ spec fn times_scanned(sheets: [Sheet], page: Page) -> Int {
 }
 
 spec fn times_on(sides: Sides, page: Page) -> Int {
-  if page.label is :blank | :separator { return 0 }
+  if page.label is :blank | :separator | :cover(_) { return 0 }
   match sides {
     :both(front, back) => Int(front == page) + Int(back == page)
     :single(side) | :lone_front(side) | :lone_back(side) => Int(side == page)
@@ -289,7 +289,7 @@ fn ranked_page(page: Page, sheet_rank: Int) -> List<RankedPage> {
   match page.label {
     :printed(_, number) => [RankedPage { rank: number, page }]
     :unlabeled => [RankedPage { rank: sheet_rank, page }]
-    :blank | :separator => []
+    :blank | :separator | :cover(_) => []
   }
 }
 

@@ -15,6 +15,10 @@ test "documents are split at separators, with the required ones first and no bla
     == "a:1 | c:2 c:1"
 }
 
+test "a cover splits documents as a separator does, and isn't released" {
+  expect released("a:1", "[x:1] unlabeled [y:1] a:1 [z:1] blank") == "a:1 | unlabeled"
+}
+
 test "a required document is put in order, and unlabeled pages stay with their neighbors" {
   expect released("a:4", "a:4/a:3 unlabeled a:1/a:2") == "a:1 a:2 a:3 a:4 unlabeled"
   expect released("a:2", "unlabeled a:2 a:1/unlabeled") == "unlabeled a:1 unlabeled a:2"

@@ -3,6 +3,7 @@ import crc
 import tasks
 import server/scenarios { checkpoint, close, power_loss, send_sigterm, start, write_bytes }
 import ./protocol
+import ./samples
 import ./stacks
 
 with scenarios
@@ -322,11 +323,19 @@ test "a pay stub isn't lost when each run misses a sheet, with a separator betwe
 
 // ## Sheets that are fed again
 
-// Scans the sheets as one DUPLEX run, and fits it. A sheet with one label has a blank back.
+// The label of each front and then its back. A sheet with one label has a blank back.
+fn labels_of(sheets: Str) -> List<Text> {
+  sheets.words().map(sheet => samples.in_full(sheet)).flat_map(sheet => {
+    (front, back) = sheet.cut('/')
+    [Text(front), Text(back else "blank")]
+  })
+}
+
+// Scans the sheets as one DUPLEX run, and fits it.
 fn fit_duplex(place: Str, run: Str, sheets: Str) -> Text {
-  sides = sheets.words().map(sheet => if sheet.has('/') { "{sheet}" } else { "{sheet}/blank" })
-  scan(run, sides.join(" ").replace("/", " "))
-  send("north", "FIT loan {place} DUPLEX {run}:{2 * sides.size}")
+  labels = labels_of(sheets)
+  scan(run, labels.join(" "))
+  send("north", "FIT loan {place} DUPLEX {run}:{labels.size}")
 }
 
 fn expect_rescans(required: Str, sheets: Str, lines: [Text]) {
@@ -389,6 +398,30 @@ test "a repeat brings in no other sheets if it doesn't follow at once, or has no
     "replace:4 duplicate",
   ])
   expect_rescans("a:2", "a:1/a:2 separator unlabeled unlabeled separator s:1 s:1 s:3", [])
+}
+
+// ## Covers
+
+test "a cover label needs a name and a count, and a form may still be named cover" {
+  with_packet("cover:2", () => {
+    for cover in ["x", ":1", "x:0", "x:4000", "X:1", "x:", "x:1:1", "cover=x:1"] {
+      sign_in("north", "desk")
+      expect_last_reply("desk", "PAGE loan d 1 cover={cover} 1 0", "ERR syntax")
+    }
+
+    expect announce("north", "loan long 1", "cover=x:3999", "image") == "OK 0"
+    expect send("north", "RUN loan long") == "OK 1\n1 cover=x:3999 0 5"
+    expect fit_duplex("end", "d", "[app:1] cover:1/cover:2") == "OK 1 2"
+    expect send("north", "SHEETS loan") == "OK 2\n1 cover=app:1/cover=app:1\n2 cover:1/cover:2"
+    expect send("north", "RESCANS loan") == "OK 0"
+  })
+}
+
+test "a cover label whose other side is different is stuck" {
+  expect_rescans("a:2", "[app:1] a:1/a:2 [x:2] unlabeled unlabeled/cover=y:1 unlabeled", [
+    "replace:5 stuck",
+  ])
+  expect_rescans("a:2", "[app:1] a:1/a:2 cover=x:1/blank unlabeled", ["replace:3 stuck"])
 }
 
 // ## Releases

@@ -8,11 +8,17 @@ pub const max_run_pages = 4_000
 // A page's place in its run, in the order that it went through the scanner.
 pub type Position = Int where 1 <= it <= max_run_pages
 
+pub type SheetCount = Int where 1 <= it <= 3_999
+
+// What a cover sheet says of the document after it.
+pub data Cover { name: Name, count: SheetCount }
+
 pub type Label =
   | printed(form: Name, number: PageNumber)
   | unlabeled  // It has content but no form name and page number, as a pay stub does.
   | blank
   | separator
+  | cover(Cover)
 
 // The label as the protocol writes it.
 pub fn Label.word(self) -> Text {
@@ -21,11 +27,14 @@ pub fn Label.word(self) -> Text {
     :unlabeled => "unlabeled"
     :blank => "blank"
     :separator => "separator"
+    :cover(cover) => "cover={cover.name}:{cover.count}"
   }
 }
 
 // Whether there's something on the page for an analyst to read.
 pub fn Label.is_content(self) -> Bool { self is :printed(_, _) | :unlabeled }
+
+pub fn Label.is_separator(self) -> Bool { self is :separator | :cover(_) }
 
 // A page that has arrived whole. Its run and position say where its image is stored.
 pub data Page { run: Name, position: Position, label: Label }
@@ -63,7 +72,7 @@ pub fn Sides.word(self) -> Text {
 
 pub fn Sides.is_unpaired(self) -> Bool { self is :lone_front(_) | :lone_back(_) }
 
-pub fn Sides.is_separator(self) -> Bool { @pages().any(page => page.label is :separator) }
+pub fn Sides.is_separator(self) -> Bool { @pages().any(page => page.label.is_separator()) }
 
 // The form and page number of each side that has them.
 pub fn Sides.printed(self) -> List<(Name, PageNumber)> {

@@ -1,7 +1,7 @@
 // Parses a line into a request, and writes listings. README.md lists the commands.
 import ./forms { Checklist, PageNumber, Requirement }
 import ./names { Name }
-import ./pages { Label, Position }
+import ./pages { Cover, Label, Position, SheetCount }
 import ./rejection { Rejection }
 import ./stacks { Place }
 import ./uploads { Header, PageSize, PieceHeader, PieceSize }
@@ -116,6 +116,7 @@ fn parse_counted_run(word: Str) -> CountedRun {
 }
 
 pub fn parse_label(word: Str) -> Label {
+  if word.strip_prefix("cover=") is some(cover) { return :cover(parse_cover(cover)) }
   match word {
     "unlabeled" => :unlabeled
     "blank" => :blank
@@ -125,6 +126,12 @@ pub fn parse_label(word: Str) -> Label {
       :printed(form, number)
     }
   }
+}
+
+fn parse_cover(word: Str) -> Cover {
+  (name, some(digits)) = word.cut(':') else fail Rejection.syntax
+  count = SheetCount.of(parse_number(digits)) else fail Rejection.syntax
+  Cover { name: parse_name(name), count }
 }
 
 fn parse_checksum(word: Str) -> u32 {

@@ -81,7 +81,7 @@ fn own_fault(required: [Requirement], sides: Sides) -> Fault? {
   match sides {
     :lone_front(_) | :lone_back(_) => return :unpaired
     :both(front, back) => if not could_be_one_sheet(front.label, back.label) { return :stuck }
-    :single(_) => {}
+    :single(front) => if not could_be_one_sheet(front.label, :blank) { return :stuck }
   }
 
   is_past_end = sides.printed().any(((form, number)) => {
@@ -96,6 +96,7 @@ fn could_be_one_sheet(front: Label, back: Label) -> Bool {
   match (front, back) {
     (:printed(form, number), :printed(back_form, back_number)) =>
       form == back_form and (back_number - number).abs() == 1  // It may have been upside down.
+    (:cover(_), _) | (_, :cover(_)) => front == back
     (:separator, other) | (other, :separator) => other is :separator | :blank
     else => true
   }

@@ -133,6 +133,17 @@ test "the duplicates are the copies of required pages, and the stretches that re
   }
 }
 
+// ## Covers
+
+test "a sheet with a cover label is a separator, and is stuck unless both sides have that label" {
+  expect asked("a:1 b:1", "[x:1] a:1 [y:1] b:1") == ""
+  expect asked("a:4", "a:1/a:2 [x:1] unlabeled") == "after:1 missing a:3-4"
+  other = each("blank", "separator", "unlabeled", "s:1", "cover=x:2", "cover=y:1")
+  for sheet in ["cover=x:1/{other}", "{other}/cover=x:1", "cover=x:1"] {
+    expect asked("a:1", "a:1 {sheet} unlabeled") == "replace:2 stuck"
+  }
+}
+
 // ## Only where something is wrong
 
 // Sheets of the required forms `a:4` and `b:1`, and of one that isn't required.

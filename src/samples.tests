@@ -1,5 +1,5 @@
 // A short notation for tests. A run is its pages' labels, such as "app:1 app:3 separator", and a
-// sheet is written as `Sides.word` writes it.
+// sheet is written as `Sides.word` writes it, or as "[stubs:2]" if it's a cover.
 import ./forms { Checklist }
 import ./names { Name }
 import ./pages { Page, Position, Sides }
@@ -16,8 +16,14 @@ pub fn run_of(run: Name, labels: Str) -> List<Page> {
   found
 }
 
+// The sheet as `Sides.word` writes it.
+pub fn in_full(sheet: Str) -> Text {
+  cover = sheet.strip_prefix("[")?.strip_suffix("]") else return sheet
+  "cover={cover}/cover={cover}"
+}
+
 pub fn sheets_of(text: Str) -> List<Sides> {
-  text.words().map(word => match word.cut('/') {
+  text.words().map(word => match in_full(word).cut('/') {
     (front, none) => Sides.single(run_of("f", front)[0])
     (front, some("?")) => :lone_front(run_of("f", front)[0])
     ("?", some(back)) => :lone_back(run_of("b", back)[0])

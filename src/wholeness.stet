@@ -33,10 +33,12 @@ pub spec fn form_on(sides: Sides) -> Str? {
   }
 }
 
+spec fn divides(page: Page) -> Bool { page.label is :separator | :cover(_) }
+
 pub spec fn separates(sides: Sides) -> Bool {
   match sides {
-    :both(front, back) => front.label is :separator or back.label is :separator
-    :single(page) | :lone_front(page) | :lone_back(page) => page.label is :separator
+    :both(front, back) => divides(front) or divides(back)
+    :single(page) | :lone_front(page) | :lone_back(page) => divides(page)
   }
 }
 
@@ -49,7 +51,7 @@ pub spec fn is_unmixed(sides: Sides) -> Bool {
 // The sheet isn't a separator with content on its other side, which wouldn't be released.
 pub spec fn hides_nothing(sides: Sides) -> Bool {
   if sides is :both(front, back) and separates(sides) {
-    front.label is :separator | :blank and back.label is :separator | :blank
+    (divides(front) or front.label is :blank) and (divides(back) or back.label is :blank)
   }
 }
 
