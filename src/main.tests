@@ -424,6 +424,35 @@ test "a cover label whose other side is different is stuck" {
   expect_rescans("a:2", "[app:1] a:1/a:2 cover=x:1/blank unlabeled", ["replace:3 stuck"])
 }
 
+test "documents with too few or too many sheets hold up the release until they're scanned again" {
+  with_packet("a:2", () => {
+    bank = "unlabeled/unlabeled ".repeat(3)
+    expect fit_duplex("end", "d", "[app:1] a:1/a:2 [stubs:2] unlabeled [bank:2] {bank}")
+      == "OK 1 2 3 4 5 6 7 8"
+    expect send("north", "RESCANS loan") == "OK 2\nreplace:3,4 miscount\nreplace:5,6,7,8 miscount"
+    expect send("north", "RELEASE loan") == "ERR incomplete"
+    expect fit_duplex("replace:3,4", "r", "[stubs:2] unlabeled unlabeled") == "OK 9 10 11"
+    expect send("north", "RELEASE loan") == "ERR incomplete"
+    expect fit_duplex("replace:5,6,7,8", "s", "[bank:3] {bank}") == "OK 12 13 14 15"
+    expect send("north", "RELEASE loan") == "OK"
+  })
+}
+
+test "a miscount comes after the other lines, and a form that wasn't seen waits for it" {
+  expect_rescans("a:4", "[app:2] a:1/a:2 [stubs:2] unlabeled", [
+    "after:2 missing a:3-4",
+    "replace:3,4 miscount",
+  ])
+  expect_rescans("a:2 b:1", "[app:1] a:1/a:2 [w2:1]", ["replace:3 miscount"])
+}
+
+test "covers with one name are each asked for, with their documents" {
+  expect_rescans("a:2", "[app:1] a:1/a:2 " + "[x:2] unlabeled unlabeled ".repeat(2), [
+    "replace:3,4,5 duplicate",
+    "replace:6,7,8 duplicate",
+  ])
+}
+
 // ## Releases
 
 test "a packet isn't released until its rescans are in, and can't change afterward" {

@@ -74,6 +74,12 @@ pub fn Sides.is_unpaired(self) -> Bool { self is :lone_front(_) | :lone_back(_) 
 
 pub fn Sides.is_separator(self) -> Bool { @pages().any(page => page.label.is_separator()) }
 
+// A sheet is a cover only if both of its sides have the same cover label.
+pub fn Sides.cover(self) -> Cover? {
+  :both(front, back) = self else return none
+  if front.label is :cover(cover) and back.label == front.label { cover } else { none }
+}
+
 // The form and page number of each side that has them.
 pub fn Sides.printed(self) -> List<(Name, PageNumber)> {
   claim every page: (Name, PageNumber) {

@@ -1,5 +1,6 @@
 // Works out which sheets the branch has to scan again. Faulty sheets are marked first, and each
-// stretch of them then becomes one rescan. What's missing elsewhere becomes an insertion.
+// stretch of them then becomes one rescan. What's missing elsewhere becomes an insertion. Covers
+// are checked last.
 import ./forms { PageNumber, Requirement }
 import ./names { Name }
 import ./pages { Label, Page, Sides }
@@ -13,9 +14,10 @@ pub type Fault =
   | unpaired    // The runs disagreed, and the labels don't say which sides belong together.
   | stuck       // The front and the back are from different sheets.
   | unexpected  // The page number is past the end of its form.
-  | duplicate   // The page is on another sheet too, or the sheet's stretch was fed twice.
+  | duplicate   // A page or a cover's name is on another sheet too, or a stretch was fed twice.
   | missing     // Pages belong here that weren't scanned.
   | separator   // One form follows another with no separator.
+  | miscount    // A cover's document has more or fewer sheets than it says.
 
 pub data PageRange { form: Name, first: Int, last: Int }
 
@@ -28,7 +30,6 @@ pub fn Rescan.line(self) -> Text {
   "{@place.word()} {@fault.name}{ranges.join("")}"
 }
 
-// Insertions come first, since each is placed by a sheet that a later rescan may replace.
 pub fn needed(required: [Requirement], sheets: [Sheet]) -> List<Rescan> {
   // **An empty list can be trusted.** The stack is then whole, and no side is left unpaired.
   claim if result.is_empty() { is_whole_stack(required, sheets) }
@@ -38,6 +39,16 @@ pub fn needed(required: [Requirement], sheets: [Sheet]) -> List<Rescan> {
     }
   }
 
+  list = page_rescans(required, sheets)
+  for_covers = cover_rescans(sheets, sheets_in_places(list))
+  if for_covers.is_empty() { return list }
+
+  // A form that wasn't seen at all may be in one of those covers' documents, so it waits for them.
+  list.filter(rescan => rescan.place is not :end) + for_covers
+}
+
+// Insertions come first, since each is placed by a sheet that a later rescan may replace.
+fn page_rescans(required: [Requirement], sheets: [Sheet]) -> List<Rescan> {
   var faults = sheets.map(sheet => own_fault(required, sheet.sides))
   mark_duplicates(required, sheets, edit faults)
   mark_repeats(required, sheets, edit faults)
@@ -383,6 +394,46 @@ fn replacements(sheets: [Sheet], faults: [Fault?], gaps: [Gap]) -> List<Rescan> 
     }
 
     from = to
+  }
+
+  found
+}
+
+// ## Covers
+
+// The numbers of the sheets that the lines replace, or go beside.
+fn sheets_in_places(list: [Rescan]) -> Set<Int> {
+  var numbers = Set<Int>()
+  for rescan in list {
+    match rescan.place {
+      :end => {}
+      :before(number) | :after(number) => numbers.add(number)
+      :replace(replaced) => numbers.extend(replaced)
+    }
+  }
+
+  numbers
+}
+
+// A cover waits while another line could still change its document, or where that ends.
+fn cover_rescans(sheets: [Sheet], named: Set<Int>) -> List<Rescan> {
+  var covers_with = Map<Name, Int>()
+  for sheet in sheets {
+    if sheet.sides.cover() is some(cover) { covers_with.increment(cover.name) }
+  }
+
+  var found = List<Rescan>()
+  for at, sheet in sheets {
+    cover = sheet.sides.cover() else continue
+    rest = sheets[at + 1..]
+    size = rest.find_where(later => later.sides.is_separator()) else rest.size
+    if sheets[at..].first_items(size + 2).any(each => named.has(each.number)) { continue }
+
+    is_duplicate = covers_with.get(cover.name) != 1
+    if is_duplicate or size != cover.count {
+      place = Place.replace(sheets[at..=at + size].map(each => each.number))
+      found.push(Rescan { place, fault: if is_duplicate { :duplicate } else { :miscount } })
+    }
   }
 
   found

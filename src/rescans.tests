@@ -144,6 +144,33 @@ test "a sheet with a cover label is a separator, and is stuck unless both sides 
   }
 }
 
+test "a cover's document has its blank sheets too, and ends at any separator" {
+  expect asked("a:1", "[x:3] blank a:1 blank/blank separator unlabeled [y:1] blank") == ""
+  expect asked("a:1", "[x:1] a:1 blank") == "replace:1,2,3 miscount"
+  expect asked("a:2", "[x:2] a:1 separator a:2") == "replace:1,2 miscount"
+  expect asked("a:1", "[x:1] [y:1] a:1") == "replace:1 miscount"
+}
+
+test "a cover waits for any line that names it, its document or the separator that ends that" {
+  expect asked("a:1", "a:1 [x:2] a:1 [x:2] unlabeled") == "replace:1,2,3,4 duplicate"
+  expect asked("a:4", "[x:2] a:3/a:4") == "before:2 missing a:1-2"
+  expect asked("a:1", "[x:3] a:1 s:1") == "before:3 separator"
+  expect asked("a:1", "[x:2] a:1 ?/cover=y:1") == "replace:3 unpaired"
+  expect asked("a:1", "?/blank [x:2] a:1 separator ?/blank")
+    == "replace:1 unpaired; replace:5 unpaired; replace:2,3 miscount"
+}
+
+test "a name is a duplicate if another cover has it, whatever the counts are" {
+  expect asked("a:1", "[x:1] a:1 [x:2] blank") == "replace:1,2 duplicate; replace:3,4 duplicate"
+  expect asked("a:1", "[x:1] a:1 [x:1] ?/blank") == "replace:4 unpaired; replace:1,2 duplicate"
+  expect asked("a:1", "[x:1] a:1 separator cover=x:1/blank") == "replace:4 stuck"
+}
+
+test "the covers' lines come last even with half a sheet of room" {
+  stack = "[x:2] unlabeled separator a:1/a:2 separator ?/blank " + "separator ".repeat(3_994)
+  expect asked("a:4", stack) == "replace:6 unpaired; after:4 missing a:3-4; replace:1,2 miscount"
+}
+
 // ## Only where something is wrong
 
 // Sheets of the required forms `a:4` and `b:1`, and of one that isn't required.
