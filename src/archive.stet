@@ -22,7 +22,7 @@ fn manifest(state: State, number: Int) -> List<Text> {
   release = state.release(number)
   var lines = List<Text>()
   for document_at, document in release.documents {
-    form: Str = document.form else "*"
+    form = document.form_word()
     for page_at, page in document.pages {
       header = state.upload((release.packet, page.run, page.position)).header
       lines.push(

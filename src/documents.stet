@@ -9,8 +9,14 @@ import ./wholeness {
   separates,
 }
 
-// `form` is none if no page has a form name.
-pub data Document { form: Name?, pages: List<Page> }
+// `form` is none if no page has a form name. `cover` is the name on the cover ahead of it, which a
+// required document doesn't keep, since it may be joined from several.
+pub data Document { form: Name?, pages: List<Page>, cover: Name? = none }
+
+// The form as a manifest writes it.
+pub fn Document.form_word(self) -> Text {
+  if @form is some(form) { form } else { "*{@cover else ""}" }
+}
 
 spec fn copies(pages: [Page], form: Str, number: Int) -> Int {
   pages.count(page => is_page(page, form, number))
@@ -115,7 +121,7 @@ data RankedPage { rank: Int, page: Page }
   where page.label is not :printed(_, _) or (page.label is :printed(_, number) and rank == number)
 
 // What's between two separators, without its blank pages.
-data Section { form: Name?, pages: List<RankedPage> }
+data Section { form: Name?, pages: List<RankedPage>, cover: Name? }
 
 spec fn ranked_copies(pages: [RankedPage], form: Str, number: Int) -> Int {
   pages.count(each => is_page(each.page, form, number))
@@ -178,7 +184,7 @@ fn split_at_separators(sheets: [Sheet]) -> List<Section> {
 
   claim every page: Page { times_across(result, page) == times_scanned(sheets, page) }
 
-  var sections = List<Section>(), from = 0
+  var sections = List<Section>(), from = 0, cover: Name? = none
   for at, sheet in sheets {
     invariant every page: Page {
       times_across(sections, page) == times_scanned(sheets[..from], page)
@@ -199,12 +205,13 @@ fn split_at_separators(sheets: [Sheet]) -> List<Section> {
 
     if sheet.sides.is_separator() {
       prove if tidy { share_a_form(sheets[from..at]) }
-      sections.push(section_of(sheets[from..at]))
+      sections.push(section_of(sheets[from..at], cover))
       from = at + 1
+      cover = sheet.sides.cover()?.name
     }
   }
 
-  sections.push(section_of(sheets[from..]))
+  sections.push(section_of(sheets[from..], cover))
   without_empty(sections)
 }
 
@@ -222,7 +229,7 @@ fn without_empty(sections: [Section]) -> List<Section> {
 
 // A page that has no number goes with the other side of its sheet, or else with the sheet before.
 // Those at the start go just ahead of the section's lowest page, which needn't be its form's first.
-fn section_of(sheets: [Sheet]) -> Section {
+fn section_of(sheets: [Sheet], cover: Name?) -> Section {
   claim if share_a_form(sheets) { is_one_form(result) }
   claim if every sheet in sheets { not separates(sheet.sides) } {
     every page: Page {
@@ -236,7 +243,7 @@ fn section_of(sheets: [Sheet]) -> Section {
     }
   }
 
-  var section = Section { form: none, pages: [] }, sheet_rank = lowest_number(sheets) else 0
+  var section = Section { form: none, pages: [], cover }, sheet_rank = lowest_number(sheets) else 0
   for sheet in sheets {
     invariant if share_a_form(sheets) and section.form is some(form) {
       any other in sheets { form_on(other.sides) == form[..] }
@@ -382,7 +389,7 @@ fn arrange(required: [Requirement], sections: [Section]) -> List<Document> {
     if required.any(wanted => section.form == wanted.form) { continue }
     pages = section.pages.map(each => each.page)
 
-    documents.push(Document { form: section.form, pages })
+    documents.push(Document { form: section.form, pages, cover: section.cover })
   }
 
   documents

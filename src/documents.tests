@@ -19,6 +19,17 @@ test "a cover splits documents as a separator does, and isn't released" {
   expect released("a:1", "[x:1] unlabeled [y:1] a:1 [z:1] blank") == "a:1 | unlabeled"
 }
 
+fn form_words(required: Str, stack: Str) -> Text {
+  assemble(checklist_of(required), stack_of(stack).sheets).map(each => each.form_word()).join(" ")
+}
+
+test "a cover names only its own document, and only if that has no printed page" {
+  expect form_words("a:1", "unlabeled [x:1] unlabeled separator unlabeled [y:1] a:1") == "a * *x *"
+  expect form_words("a:1", "[x:2] unlabeled s:1 [y:1] blank [z:1] unlabeled separator a:1")
+    == "a s *z"
+  expect form_words("a:1 b:1", "[a:1] unlabeled [c:1] b:1 [b:1] a:1") == "a b *a"
+}
+
 test "a required document is put in order, and unlabeled pages stay with their neighbors" {
   expect released("a:4", "a:4/a:3 unlabeled a:1/a:2") == "a:1 a:2 a:3 a:4 unlabeled"
   expect released("a:2", "unlabeled a:2 a:1/unlabeled") == "unlabeled a:1 unlabeled a:2"

@@ -417,6 +417,33 @@ test "a cover label needs a name and a count, and a form may still be named cove
   })
 }
 
+test "a cover names its document in the release, even after a restart" {
+  with_packet("a:2", () => {
+    stubs = "[stubs:2] unlabeled unlabeled/unlabeled"
+    expect fit_duplex("end", "d", "[app:1] a:1/a:2 {stubs} separator unlabeled")
+      == "OK 1 2 3 4 5 6 7"
+    expect send("north", "RESCANS loan") == "OK 0"
+    expect send("north", "SHEETS loan").starts_with("OK 7\n1 cover=app:1/cover=app:1\n")
+    expect send("north", "RELEASE loan") == "OK"
+
+    for _ in 0..2 {
+      sign_in("ann")
+      expect_release(1, [
+        ("1 1 a a:1", "d-3"),
+        ("1 2 a a:2", "d-4"),
+        ("2 1 *stubs unlabeled", "d-7"),
+        ("2 2 *stubs unlabeled", "d-9"),
+        ("2 3 *stubs unlabeled", "d-10"),
+        ("3 1 * unlabeled", "d-13"),
+      ])
+
+      power_loss()
+      close("ann")
+      start([])
+    }
+  })
+}
+
 test "a cover label whose other side is different is stuck" {
   expect_rescans("a:2", "[app:1] a:1/a:2 [x:2] unlabeled unlabeled/cover=y:1 unlabeled", [
     "replace:5 stuck",
