@@ -453,14 +453,14 @@ test "a cover label whose other side is different is stuck" {
 
 test "documents with too few or too many sheets hold up the release until they're scanned again" {
   with_packet("a:2", () => {
-    bank = "unlabeled/unlabeled ".repeat(3)
-    expect fit_duplex("end", "d", "[app:1] a:1/a:2 [stubs:2] unlabeled [bank:2] {bank}")
+    three = "unlabeled/unlabeled ".repeat(3)
+    expect fit_duplex("end", "d", "[app:1] a:1/a:2 [stubs:2] unlabeled [bank:2] {three}")
       == "OK 1 2 3 4 5 6 7 8"
     expect send("north", "RESCANS loan") == "OK 2\nreplace:3,4 miscount\nreplace:5,6,7,8 miscount"
     expect send("north", "RELEASE loan") == "ERR incomplete"
     expect fit_duplex("replace:3,4", "r", "[stubs:2] unlabeled unlabeled") == "OK 9 10 11"
     expect send("north", "RELEASE loan") == "ERR incomplete"
-    expect fit_duplex("replace:5,6,7,8", "s", "[bank:3] {bank}") == "OK 12 13 14 15"
+    expect fit_duplex("replace:5,6,7,8", "s", "[bank:3] {three}") == "OK 12 13 14 15"
     expect send("north", "RELEASE loan") == "OK"
   })
 }
@@ -478,6 +478,68 @@ test "covers with one name are each asked for, with their documents" {
     "replace:3,4,5 duplicate",
     "replace:6,7,8 duplicate",
   ])
+}
+
+// Scans the sheets FLIPPED and fits them. The missed sides are given by their sheets, from 1.
+fn fit_flipped(sheets: Str, missed_front: Int? = none, missed_back: Int? = none) -> Text {
+  var fronts = List<Text>(), backs = List<Text>()
+  for at, sides in labels_of(sheets).chunks(2) {
+    if missed_front != at + 1 { fronts.push(sides[0]) }
+    if missed_back != at + 1 { backs.push(sides[1]) }
+  }
+
+  scan("f", fronts.join(" "))
+  scan("b", backs.reversed().join(" "))
+  send("north", "FIT loan end FLIPPED f:{fronts.size} b:{backs.size}")
+}
+
+fn expect_sheets(sheets: Str) {
+  words = sheets.words().list()
+  expect send("north", "SHEETS loan")
+    == protocol.listing(List.filled_by(words.size, at => "{at + 1} {samples.in_full(words[at])}"))
+}
+
+const bank: Text = "[bank:2] unlabeled/unlabeled unlabeled/unlabeled"
+const mortgage: Text = "[app:1] a:1/a:2 [stubs:2] unlabeled unlabeled {bank}"
+
+test "a missed side costs only a rescan of its own document" {
+  with_packet("a:2", () => {
+    expect fit_flipped(mortgage, missed_back: 4) == "OK 1 2 3 4 5 6 7 8 9"
+    expect_sheets("[app:1] a:1/a:2 [stubs:2] unlabeled/? unlabeled/? ?/blank {bank}")
+    expect send("north", "RESCANS loan") == "OK 1\nreplace:4,5,6 unpaired"
+    expect fit_duplex("replace:4,5,6", "r", "unlabeled unlabeled") == "OK 10 11"
+    expect send("north", "RELEASE loan") == "OK"
+
+    sign_in("ann")
+    expect_release(1, [
+      ("1 1 a a:1", "f-2"),
+      ("1 2 a a:2", "b-6"),
+      ("2 1 *stubs unlabeled", "r-1"),
+      ("2 2 *stubs unlabeled", "r-3"),
+      ("3 1 *bank unlabeled", "f-7"),
+      ("3 2 *bank unlabeled", "b-2"),
+      ("3 3 *bank unlabeled", "f-8"),
+      ("3 4 *bank unlabeled", "b-1"),
+    ])
+  })
+}
+
+test "a cover's missed side costs the documents on either side, even if the runs have one length" {
+  (missed_back, line): (Int?, Str) =
+    each((none, "replace:4,5,6,7,8,9,10,11,12 unpaired"), (4, "replace:4,5,6,7,8,9,10,11 unpaired"))
+  with_packet("a:2", () => {
+    expect fit_flipped(mortgage, missed_front: 6, missed_back).starts_with("OK")
+    expect send("north", "RESCANS loan") == "OK 1\n{line}"
+  })
+}
+
+test "a part with a plain separator is paired only by its labels" {
+  with_packet("a:2", () => {
+    paper = "[app:1] a:1/a:2 separator unlabeled/unlabeled [x:1] unlabeled/unlabeled"
+    expect fit_flipped(paper, missed_back: 6) == "OK 1 2 3 4 5 6 7 8"
+    expect_sheets("[app:1] a:1/a:2 separator/? unlabeled/? ?/blank ?/unlabeled [x:1] unlabeled/?")
+    expect send("north", "RESCANS loan") == "OK 2\nreplace:3,4,5,6 unpaired\nreplace:8 unpaired"
+  })
 }
 
 // ## Releases

@@ -34,6 +34,8 @@ pub fn Label.word(self) -> Text {
 // Whether there's something on the page for an analyst to read.
 pub fn Label.is_content(self) -> Bool { self is :printed(_, _) | :unlabeled }
 
+pub fn Label.is_cover(self) -> Bool { self is :cover(_) }
+
 pub fn Label.is_separator(self) -> Bool { self is :separator | :cover(_) }
 
 // A page that has arrived whole. Its run and position say where its image is stored.

@@ -1,5 +1,5 @@
 // Turns scanner runs into sheets.
-import ./pages { half_sheets, Label, Page, Sides }
+import ./pages { Cover, half_sheets, Label, Page, Sides }
 import ./rejection { Rejection }
 
 // Pairs a run that has each sheet's front and then its back.
@@ -131,21 +131,31 @@ pub fn pair_flipped(fronts: [Page], flipped: [Page]) -> List<Sides> {
 
   backs = flipped.reversed()
   if runs_agree(fronts, backs) {
-    List.filled_by(fronts.size, at => Sides.both(fronts[at], backs[at]))
+    pair_by_position(fronts, backs)
   } else {
-    pair_by_labels(fronts, backs)
+    pair_by_covers(fronts, backs)
   }
+}
+
+fn pair_by_position(fronts: [Page], backs: [Page]) -> List<Sides> {
+  require fronts.size == backs.size
+
+  List.filled_by(fronts.size, at => Sides.both(fronts[at], backs[at]))
 }
 
 // Runs of one length can still be out of step, if each of them missed or repeated a different
 // sheet. That shows when a front and its next page are both there but aren't opposite each other,
-// or when a separator's two sides have come apart.
+// or when the two sides of a separator or a cover have come apart.
 fn runs_agree(fronts: [Page], backs: [Page]) -> Bool {
   claim result == are_in_step(fronts, backs)
 
   if fronts.size != backs.size { return false }
   for at, front in fronts {
     back = backs[at]
+    if (front.label.is_cover() or back.label.is_cover()) and front.label != back.label {
+      return false
+    }
+
     if follows(back, front) { continue }
     if backs.any(other => follows(other, front)) or fronts.any(other => follows(back, other)) {
       return false
@@ -193,6 +203,47 @@ fn follows(back: Page, front: Page) -> Bool {
     and back_form == form
 }
 
+// Where each run has its side of one cover.
+data Cut { cover: Cover, front_at: Size, back_at: Size }
+
+// Cuts both runs at their covers, so that a misfeed spoils only the part that it's in.
+fn pair_by_covers(fronts: [Page], backs: [Page]) -> List<Sides> {
+  var sheets = List<Sides>(), next_front = 0, next_back = 0, cover: Cover? = none
+  for cut in find_cuts(fronts, backs) {
+    sheets.append(pair_part(cover, fronts[next_front..cut.front_at], backs[next_back..cut.back_at]))
+    sheets.push(:both(fronts[cut.front_at], backs[cut.back_at]))
+    next_front = cut.front_at + 1
+    next_back = cut.back_at + 1
+    cover = cut.cover
+  }
+
+  sheets + pair_part(cover, fronts[next_front..], backs[next_back..])
+}
+
+// Finds the cover labels that each run has exactly once. If they come in different orders, paper
+// moved between the runs, and there are no cuts.
+fn find_cuts(fronts: [Page], backs: [Page]) -> List<Cut> {
+  var cuts = List<Cut>()
+  for front_at, front in fronts {
+    :cover(cover) = front.label else continue
+    back_at = find_sole_match(front, front.label, fronts, backs) else continue
+    if cuts.last() is some(last) and back_at <= last.back_at { return [] }
+    cuts.push(Cut { cover, front_at, back_at })
+  }
+
+  cuts
+}
+
+// Pairs what lies between two cuts. `cover` is none ahead of the first.
+fn pair_part(cover: Cover?, fronts: [Page], backs: [Page]) -> List<Sides> {
+  is_whole_document = cover is some(ahead)
+    and fronts.size == ahead.count
+    and not fronts.any(page => page.label.is_separator())
+    and not backs.any(page => page.label.is_separator())
+    and runs_agree(fronts, backs)
+  if is_whole_document { pair_by_position(fronts, backs) } else { pair_by_labels(fronts, backs) }
+}
+
 // Returns the index of this front's back, if the labels leave no doubt.
 fn find_back(front: Page, fronts: [Page], backs: [Page]) -> Size? {
   claim if result is some(at) {
@@ -201,7 +252,12 @@ fn find_back(front: Page, fronts: [Page], backs: [Page]) -> Size? {
 
   :printed(form, number) = front.label else return none
   if number % 2 == 0 { return none }
-  wanted = Label.printed(form, number + 1)
+  find_sole_match(front, :printed(form, number + 1), fronts, backs)
+}
+
+// Returns the index of the back with the wanted label, unless that label or the front's is
+// repeated.
+fn find_sole_match(front: Page, wanted: Label, fronts: [Page], backs: [Page]) -> Size? {
   at = try backs.find_where(page => page.label == wanted)
   is_unique = fronts.count(page => page.label == front.label) == 1
     and backs.count(page => page.label == wanted) == 1
@@ -268,7 +324,7 @@ fn has_only_empty_backs(fronts: [Page], backs: [Page]) -> Bool {
   if fronts.size != backs.size { return false }
   for at, back in backs {
     is_empty = back.label is :blank or (back.label is :separator and fronts[at].label is :separator)
-    if not is_empty { return false }
+    if not is_empty or fronts[at].label.is_cover() { return false }
   }
 
   true

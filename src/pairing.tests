@@ -81,6 +81,65 @@ test "no more sheets are left unpaired than were moved between the runs" (moves:
   }
 }
 
+// ## Covers
+
+// Takes the backs in the paper's order. `u` stands for "unlabeled", and "=x:1" for "cover=x:1".
+fn paired_in_order(fronts: Str, backs: Str) -> Text {
+  runs = [fronts.words().list(), backs.words().list().reversed()].map(run => {
+    run.map(word => if word == "u" { "unlabeled" } else { word.replace("=", "cover=") }).join(" ")
+  })
+
+  paired(runs[0], runs[1]).replace("unlabeled", "u").replace("cover=", "=")
+}
+
+test "runs that agree are paired by position, whatever their covers say" {
+  expect paired_in_order("=x:5 u =x:5 u", "=x:5 blank =x:5 u") == "=x:5/=x:5 u/blank =x:5/=x:5 u/u"
+}
+
+test "runs of one length disagree if a cover label isn't opposite the same label" {
+  expect paired_in_order("=x:1 u", "=x:2 u") == "=x:1/? u/? ?/=x:2 ?/u"
+  expect paired_in_order("u u", "=x:1 u") == "u/? u/? ?/=x:1 ?/u"
+  expect paired_in_order("u =x:1 u", "=x:1 u u") == "u/? =x:1/=x:1 u/? ?/u ?/u"
+}
+
+test "a stretch with a cover label never counts as having only empty backs" {
+  expect paired_in_order("=x:1 u", "blank blank") == "=x:1/? u/? ?/blank ?/blank"
+}
+
+test "there's no cut at a label that's repeated, and none at all if the covers changed order" {
+  expect paired_in_order("=x:1 =x:1 u =y:1 u", "=x:1 u =y:1 u")
+    == "=x:1/? =x:1/? u/? ?/=x:1 ?/u =y:1/=y:1 u/u"
+  expect paired_in_order("=x:1 u", "=x:1 =x:1 u") == "=x:1/? u/? ?/=x:1 ?/=x:1 ?/u"
+  expect paired_in_order("=w:1 a:1 =x:1 =y:1", "=w:1 a:2 =y:1 =x:1")
+    == "=w:1/? ?/=w:1 a:1/a:2 =x:1/? =y:1/? ?/=y:1 ?/=x:1"
+}
+
+test "a part is paired by position only if it has its cover's count, no separator, and is in step" {
+  for (fronts, backs, sheets) in [
+    ("u u", "u blank", "u/u u/blank"),
+    ("u", "u", "u/? ?/u"),
+    ("u u u", "u u u", "u/? u/? u/? ?/u ?/u ?/u"),
+    ("u u", "u", "u/? u/? ?/u"),
+    ("u", "u u", "u/? ?/u ?/u"),
+    ("u separator", "u blank", "u/? separator/? ?/u ?/blank"),
+    ("u blank", "u separator", "u/? blank/? ?/u ?/separator"),
+    ("u a:1", "a:2 u", "u/? a:1/a:2 ?/u"),
+    ("u u u", "blank blank blank", "u u u"),
+  ] {
+    expect paired_in_order("u =x:2 {fronts}", "=x:2 {backs}") == "u/? =x:2/=x:2 {sheets}"
+  }
+
+  expect paired_in_order("u =x:2 =y:1 =y:1", "=x:2 =y:1 =y:1")
+    == "u/? =x:2/=x:2 =y:1/? =y:1/? ?/=y:1 ?/=y:1"
+}
+
+test "a label that's repeated only in another part leaves no doubt" {
+  expect paired_in_order("=x:2 s:1 s:3 =y:2 s:1 s:3", "=x:2 s:2 =y:2 s:2 s:4")
+    == "=x:2/=x:2 s:1/s:2 s:3/? =y:2/=y:2 s:1/s:2 s:3/s:4"
+}
+
+// ## Any misses
+
 type Printing = two_pages | one_page | handwritten | separator
 type Miss = neither | front | back | both
 data Paper { printing: Printing, miss: Miss }
