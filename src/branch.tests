@@ -3,7 +3,7 @@
 import ./documents
 import ./forms { PageNumber, Requirement }
 import ./names { Name }
-import ./pages { Label, Page, Position, Sides }
+import ./pages { Cover, Label, Page, Position, SheetCount, Sides }
 import ./pairing
 import ./rescans { Rescan }
 import ./stacks { Stack }
@@ -64,6 +64,27 @@ fn print_application(plans: [Plan]) -> Application {
   application
 }
 
+// Each two-sided separator that has a document after it becomes a cover with the right count.
+fn Application.with_covers(self) -> Application {
+  var papers = copy @papers
+  for at, paper in @papers {
+    rest = @papers[at + 1..]
+    count = rest.find_where(later => later.front.label is :separator) else rest.size
+    if paper.back.label is :separator and count > 0 {
+      label = Label.cover(Cover { name: Name("cover-{at}"), count: SheetCount(count) })
+      papers[at].front.label = label
+      papers[at].back.label = label
+    }
+  }
+
+  Application { required: @required, papers }
+}
+
+fn Application.with_and_without_covers(self) -> List<Application> {
+  covered = @with_covers()
+  if covered == self { [covered] } else { [self, covered] }
+}
+
 fn clean(printings: [Printing]) -> List<Plan> {
   printings.map(printing => Plan { printing, mishap: none })
 }
@@ -96,6 +117,24 @@ fn is_wanted(page: Page, rescan: Rescan, named: [Page]) -> Bool {
   })
 }
 
+// A miscount asks for its cover's whole document. If its sheets run on into the next document, the
+// cover or the separator that was missed between them is scanned too.
+fn is_recounted(paper: Paper, named: [Page], seen: [Page]) -> Bool {
+  :cover(cover) = named[0].label else panic("a miscount begins with its cover")
+  behind_cover = paper.front.position - named[0].position
+  is_missed_separator = paper.front.label.is_separator()
+    and not (seen.has(paper.front) or seen.has(paper.back))
+    and named.any(page => page.position > paper.front.position)
+  behind_cover >= 0 and (behind_cover <= cover.count or is_missed_separator)
+}
+
+// Whether a printed page comes ahead of this sheet in its own document.
+fn follows_its_form(paper: Paper, papers: [Paper]) -> Bool {
+  papers.last_where(other => {
+    other.front.position < paper.front.position and other.front.label is not :unlabeled
+  })?.front.label is some(:printed(_, _))
+}
+
 const spare_separator = Sides.single(Page { run: "s", position: 1, label: :separator })
 
 // Works through one list as README.md says to: each rescan has the named sheets and the missing
@@ -107,7 +146,8 @@ fn carry_out(list: [Rescan], papers: [Paper], edit stack: Stack) {
     named = named_pages(rescan, stack)
     seen = stack.sheets.flat_map(sheet => sheet.sides.pages())
     wanted = waiting.filter(paper => {
-      is_wanted(paper.front, rescan, named)
+      (rescan.fault is :miscount and is_recounted(paper, named, seen))
+        or is_wanted(paper.front, rescan, named)
         or is_wanted(paper.back, rescan, named)
         or (named.has(paper.back) and not seen.has(paper.front))
     })
@@ -115,7 +155,10 @@ fn carry_out(list: [Rescan], papers: [Paper], edit stack: Stack) {
     waiting.retain(paper => not wanted.has(paper))
 
     var scanned = wanted.map(paper => Sides.both(paper.front, paper.back))
-    if rescan.fault is :separator or rescan.place is :end { scanned.insert(0, spare_separator) }
+    if rescan.place is :end { scanned.insert(0, spare_separator) }
+    if rescan.fault is :separator {
+      scanned.insert(wanted.count(paper => follows_its_form(paper, papers)), spare_separator)
+    }
 
     _ = stack.fit(rescan.place, scanned)
   }
@@ -147,7 +190,7 @@ fn Application.requires_any(self, pages: [Page]) -> Bool {
 // first.
 fn documents_in(application: Application) -> List<List<Page>> {
   application.papers
-    .split_where(paper => paper.front.label is :separator)
+    .split_where(paper => paper.front.label.is_separator())
     .map(between => pages_on(between).filter(page => page.label is not :blank))
     .filter(pages => not pages.is_empty())
     .sorted_by(pages => not application.requires_any(pages))
@@ -156,10 +199,11 @@ fn documents_in(application: Application) -> List<List<Page>> {
 // A note that was paired with the wrong front brings its own sheet into that front's rescan. The
 // sheet is then in the stack twice, which takes one more list.
 fn expect_printed_pages_in_order(plans: [Plan]) {
-  application = print_application(plans)
   lists = 3 + plans.count(plan => plan.printing is :annotated)
-  released = released_after_rescans(application, lists).flat_map(pages => pages)
-  expect printed_pages(released) == printed_pages(pages_on(application.papers))
+  for application in print_application(plans).with_and_without_covers() {
+    released = released_after_rescans(application, lists).flat_map(pages => pages)
+    expect printed_pages(released) == printed_pages(pages_on(application.papers))
+  }
 }
 
 test "doing what the lists ask releases every printed page once, in order" (plans: List<Plan>) {
@@ -211,8 +255,10 @@ fn without_offsetting_mishaps(plans: [Plan]) -> List<Plan> {
 test "after misfeeds that put the runs out of step, every page is released once, in its document" (
   plans: List<Plan>,
 ) {
-  application = print_application(without_offsetting_mishaps(plans.first_items(60)))
-  expect released_after_rescans(application) == documents_in(application)
+  printed = print_application(without_offsetting_mishaps(plans.first_items(60)))
+  for application in printed.with_and_without_covers() {
+    expect released_after_rescans(application) == documents_in(application)
+  }
 }
 
 // Generated misfeeds seldom leave the runs with one length, so this builds such runs.
@@ -271,13 +317,18 @@ test "nothing is lost or doubled when both runs hide or repeat a page of a form 
 
 type Jammed = duplex | both_runs | fronts | backs
 
-// Tries every stretch that has a required page. Every second form isn't required.
+// Every second form isn't required.
 test "after a stretch is fed twice in a row, one list gets each page released once, in its document" (
   printings: List<Printing>,
 ) {
   set_time_limit(120s)
   var application = print_application(clean(printings.first_items(10)))
   application.required = application.required.chunks(2).map(pair => pair[0])
+  for variant in application.with_and_without_covers() { expect_jams_are_mended(variant) }
+}
+
+// Tries every stretch that has a required page.
+fn expect_jams_are_mended(application: Application) {
   papers = application.papers
   for to in 1..=papers.size {
     for from in 0..to {
@@ -333,7 +384,9 @@ test "the thickest packet has room for its rescans, whichever one side is missed
     Mishap { front: :once, back: :missed }
   }
 
-  expect_room_for_rescans(required, shuffled)
+  for variant in Application { required, papers: shuffled }.with_and_without_covers() {
+    expect_room_for_rescans(required, variant.papers)
+  }
 }
 
 test "a clean scan is released at once, with nothing left out but blanks and separators" (
@@ -362,4 +415,80 @@ test "a sheet with an odd page and the next is never asked for if it fed properl
       }
     }
   }
+}
+
+// ## A cover ahead of each document
+
+// A required form's cover comes first. Separators are left out of the drawn documents.
+fn covered_application(drawn: [List<Printing>]) -> Application {
+  bodies = drawn.first_items(4).map(body => body.filter(each => not each.is_separator()))
+  printings = ([[Printing.one_page]] + bodies)
+    .filter(body => not body.is_empty())
+    .flat_map(body => [Printing.two_sided_separator] + body.first_items(5))
+  print_application(clean(printings)).with_covers()
+}
+
+// The positions of the paper that a line asks for, or that its place is beside.
+fn positions_asked(rescan: Rescan, stack: Stack, papers: [Paper]) -> List<Position> {
+  numbers: List<Int> = match rescan.place {
+    :end => panic("no form went unseen")
+    :before(number) | :after(number) => [number]
+    :replace(replaced) => replaced
+  }
+
+  named = named_pages(Rescan { ..rescan, place: :replace(numbers) }, stack)
+  pages_on(papers)
+    .filter(page => named.has(page) or is_wanted(page, rescan, named))
+    .map(page => page.position)
+}
+
+test "one missed side costs only its document, or a cover and the documents on either side" (
+  drawn: List<List<Printing>>,
+) {
+  clean_copy = covered_application(drawn)
+  Application { required, papers } = clean_copy
+  for missed in 0..papers.size {
+    // The covers around the missed side, by their positions, which count from 1.
+    ahead = papers[..missed].last_where(paper => paper.front.label.is_cover())?.front.position
+    behind = papers[missed + 1..].first_where(paper => paper.front.label.is_cover())?.front.position
+    for (front, back) in [(Feed.missed, Feed.once), (Feed.once, Feed.missed)] {
+      var application = copy clean_copy
+      application.papers[missed].mishap = Mishap { front, back }
+      stack = first_scan(application.papers)
+      for rescan in rescans.needed(required, stack.sheets) {
+        for position in positions_asked(rescan, stack, papers) {
+          expect (ahead else 0) < position < (behind else papers.size + 1)
+        }
+      }
+
+      expect released_after_rescans(application, lists: 1) == documents_in(application)
+    }
+  }
+}
+
+test "with covers, any one sheet that's left out or fed twice is released once, in its document" (
+  drawn: List<List<Printing>>,
+) {
+  clean_copy = covered_application(drawn)
+  for at in 0..clean_copy.papers.size {
+    for feed in [Feed.missed, Feed.twice] {
+      var application = copy clean_copy
+      application.papers[at].mishap = Mishap { front: feed, back: feed }
+      expect released_after_rescans(application) == documents_in(application)
+    }
+  }
+}
+
+test "a document whose cover was left out is found by the count of the one before it" {
+  left_out = misfed(:two_sided_separator, :missed, :missed)
+  plans = clean([:two_sided_separator, :handwritten]) + [left_out] + clean([:handwritten])
+  application = print_application(plans).with_covers()
+  expect released_after_rescans(application, lists: 1) == documents_in(application)
+}
+
+test "a separator can stand in for a cover that was left out between two forms" {
+  left_out = misfed(:two_sided_separator, :missed, :missed)
+  plans = clean([:two_sided_separator, :annotated, :handwritten]) + [left_out] + clean([:annotated])
+  application = print_application(plans).with_covers()
+  expect released_after_rescans(application, lists: 1) == documents_in(application)
 }
