@@ -1,3 +1,4 @@
+import arrays
 import ./forms { PageNumber }
 import ./pages { Position }
 import ./samples { run_of }
@@ -136,6 +137,34 @@ test "a part is paired by position only if it has its cover's count, no separato
 test "a label that's repeated only in another part leaves no doubt" {
   expect paired_in_order("=x:2 s:1 s:3 =y:2 s:1 s:3", "=x:2 s:2 =y:2 s:2 s:4")
     == "=x:2/=x:2 s:1/s:2 s:3/? =y:2/=y:2 s:1/s:2 s:3/s:4"
+}
+
+type Face = x | y | z | other_x | unlabeled | blank
+
+fn Face.word(self) -> Text {
+  match self {
+    :x | :y | :z => "cover={@name}:1"
+    :other_x => "cover=x:2"
+    :unlabeled | :blank => @name
+  }
+}
+
+test "runs of two lengths are cut at every cover label that each has once, or else at none" (
+  fronts: List<Face>,
+  backs: List<Face>,
+) {
+  // The blank backs make sure that the lengths differ.
+  runs = [
+    fronts.first_items(6).map(face => face.word()),
+    backs.first_items(6).map(face => face.word()) + List.filled(7, Text("blank")),
+  ]
+  sole = arrays.map(runs, run => run.filter(word => {
+    word.starts_with("cover=") and runs.all(each => each.count(other => other == word) == 1)
+  }))
+
+  sheets = pair_flipped(run_of("f", runs[0].join(" ")), run_of("b", runs[1].join(" ")).reversed())
+  expect sheets.filter_map(sides => sides.cover().map(cover => Label.cover(cover).word()))
+    == if sole[0] == sole[1] { sole[0] } else { [] }
 }
 
 // ## Any misses

@@ -204,12 +204,18 @@ data Model { wanted: List<Text>, words: List<Text> }
 
 fn labels_on(word: Str) -> List<Text> { word.split('/').map(label => "{label}") }
 
+fn is_cover_label(label: Str) -> Bool { label.starts_with("cover=") }
+
 fn form_in(label: Str) -> Str? {
-  if label.has(':') { label.cut(':').0 } else { none }
+  if label.has(':') and not is_cover_label(label) { label.cut(':').0 } else { none }
 }
 
 fn form_of(word: Str) -> Text? {
   labels_on(word).filter_map(label => form_in(label).map(form => "{form}")).first()
+}
+
+fn number_in(label: Str) -> Int {
+  label.cut(':').1?.to_int() else panic("a test has a bad label")
 }
 
 // The label of the page that many later in the same form.
@@ -233,6 +239,10 @@ fn Model.is_of_required_form(self, label: Str) -> Bool {
 fn Model.fault_alone(self, word: Str) -> Fault? {
   labels = labels_on(word)
   if labels.has("?") { return :unpaired }
+  if labels.any(label => is_cover_label(label)) {
+    return if cover_on(word) is none { :stuck } else { none }
+  }
+
   if labels.has("separator") and labels.any(label => label != "separator" and label != "blank") {
     return :stuck
   }
@@ -347,17 +357,60 @@ fn Model.place_for(self, range: PageRange) -> Place {
   }
 }
 
+// What follows "cover=", if both sides have it.
+fn cover_on(word: Str) -> Str? {
+  (front, back) = word.cut('/')
+  if back == front { front.strip_prefix("cover=") } else { none }
+}
+
+// Each run of required pages that weren't seen.
+fn Model.gaps(self) -> List<PageRange> {
+  @wanted
+    .chunks_by(label => (@is_unseen(label), form_of(label)))
+    .filter(labels => @is_unseen(labels[0]))
+    .map(labels => {
+      first = number_in(labels[0])
+      PageRange { form: Name(labels[0].cut(':').0), first, last: first + labels.size - 1 }
+    })
+}
+
+fn Model.is_in_a_place(self, at: Int) -> Bool {
+  places = @lines().map(line => line.0) + @gaps().map(gap => @place_for(gap))
+  places.any(place => place.word().cut(':').1?.split(',').has("{number_at(at)}") else false)
+}
+
+fn Model.cover_lines(self) -> List<(Place, Fault)> {
+  all = List.filled_by(@words.size, at => at)
+  separators = all.filter(at => @words[at].contains("separator") or @words[at].contains("cover="))
+  all.filter_map(at => {
+    cover = try cover_on(@words[at])
+    end = separators.first_where(other => other > at) else all.size
+    if all.any(other => at <= other <= end and @is_in_a_place(other)) { return none }
+
+    place = Place.replace(all[at..end].map(other => number_at(other)))
+    name = cover.cut(':').0
+    if all.any(other => other != at and cover_on(@words[other])?.cut(':').0 == name) {
+      return (place, Fault.duplicate)
+    }
+
+    if number_in(cover) == end - at - 1 { none } else { (place, Fault.miscount) }
+  })
+}
+
 fn expect_model_agrees(stack: Str) {
   model = Model {
     wanted: ["a:1", "a:2", "a:3", "a:4", "b:1"],
-    words: stack.words().map(word => "{word}"),
+    words: stack.words().map(word => samples.in_full(word)),
   }
 
   scanned = samples.sheets_of(stack)
   sheets = List.filled_by(scanned.size, at => Sheet { number: number_at(at), sides: scanned[at] })
   list = needed(checklist_of("a:4 b:1"), sheets)
   lines = list.filter(rescan => rescan.place is :replace(_) or rescan.missing.is_empty())
-  expect (stack, lines.map(rescan => (rescan.place, rescan.fault))) == (stack, model.lines())
+  cover_lines = model.cover_lines()
+  expect (stack, lines.map(rescan => (rescan.place, rescan.fault)))
+    == (stack, model.lines() + cover_lines)
+  expect list.last_items(cover_lines.size).all(rescan => rescan.missing.is_empty())
 
   var asked_pages = List<Text>()
   for rescan in list {
@@ -368,7 +421,7 @@ fn expect_model_agrees(stack: Str) {
   }
 
   // Each unseen page is asked for once, but a form that wasn't seen at all may have to wait.
-  is_waiting = lines.any(rescan => rescan.fault is :unpaired | :stuck)
+  is_waiting = lines.any(rescan => rescan.fault is :unpaired | :stuck) or not cover_lines.is_empty()
   seen = model.wanted.filter(label => not model.is_unseen(label))
   unseen = model.wanted.filter(label => {
     not seen.has(label) and (not is_waiting or seen.any(page => form_in(page) == form_in(label)))
@@ -382,18 +435,42 @@ test "every short stack is asked for just what's wrong with it" {
   for stack in stacks_from(odd_sheets.map(word => word[..]), 4) { expect_model_agrees(stack) }
 }
 
+const cover_sheets: List<Text> = ["[x:1]", "[x:2]", "[y:1]", "cover=x:1/blank", "?/cover=y:1"]
+
+test "every short stack with covers is asked for just what's wrong with it" {
+  set_time_limit(120s)
+  others: List<Text> = ["a:1/a:2", "a:3/a:4", "b:1/blank", "blank", "?/blank", "separator/blank"]
+  for stack in stacks_from((cover_sheets + others).map(word => word[..]), 4) {
+    expect_model_agrees(stack)
+  }
+}
+
 type Slip = lose(u8) | add(at: u8, sheet: u8) | feed_again(from: u8, count: u8)
 
 test "a packet with a few slips is asked for just what's wrong with it" (slips: List<Slip>) {
-  var words = """
+  packet = """
     unlabeled separator blank unlabeled a:1/a:2 unlabeled unlabeled/blank a:3/a:4 unlabeled blank
     separator/separator unlabeled b:1 unlabeled separator unlabeled s:1 s:1 unlabeled separator s:3
-    """.words()
-    .map(word => "{word}")
+    """
+  expect_model_agrees_after(slips, packet, odd_sheets)
+}
+
+test "a packet with covers and a few slips is asked for just what's wrong with it" (
+  slips: List<Slip>,
+) {
+  packet = """
+    unlabeled [w:2] blank unlabeled [a:3] a:1/a:2 unlabeled a:3/a:4 [x:2] unlabeled unlabeled
+    separator unlabeled [y:1] b:1 [z:3] s:1 s:1 unlabeled
+    """
+  expect_model_agrees_after(slips, packet, cover_sheets + odd_sheets)
+}
+
+fn expect_model_agrees_after(slips: [Slip], packet: Str, strays: [Text]) {
+  var words = packet.words().map(word => "{word}")
   for slip in slips.first_items(6) {
     match slip {
       :lose(at) => _ = words.remove(Int(at) % words.size)
-      :add(at, sheet) => words.insert(Int(at) % words.size, drawn_sheets([sheet])[0])
+      :add(at, sheet) => words.insert(Int(at) % words.size, strays[Int(sheet) % strays.size])
       :feed_again(from, count) => {
         start = Int(from) % words.size
         words = words.first_items(start + Int(count) % 8) + words[start..]
