@@ -150,6 +150,46 @@ def check_longest_rescan():
     ]
 
 
+def check_most_covers():
+    names = [f"{number:064}" for number in range(2000)]
+    fronts = [label for name in names for label in [f"cover={name}:1", "unlabeled"]]
+    backs = fronts[:2001] + fronts[2002:]
+    fronts[1], backs[1] = "a:1", "blank"
+
+    branch = Client("north")
+    branch.send("OPEN covers a:1")
+    with timed("upload 2,000 covers and their documents, and miss one back"):
+        upload_run("covers", "f", fronts)
+        upload_run("covers", "b", backs[::-1])
+        upload_run("covers", "r", ["unlabeled", "unlabeled"], connections=1)
+    with timed("fit them"):
+        assert len(branch.send("FIT covers end FLIPPED f:4000 b:3999")) == 4000
+    with timed("list the rescans"):
+        assert branch.listing("RESCANS covers") == [["replace:2002", "unpaired"]]
+    with timed("rescan one sheet, and release"):
+        branch.send("FIT covers replace:2002 DUPLEX r:2")
+        assert branch.send("RELEASE covers") == []
+
+    analyst = Client("ann")
+    with timed("list the manifest"):
+        manifest = analyst.listing(f"MANIFEST {analyst.find_release('covers')}")
+        assert [line[2] for line in manifest] == ["a"] + [f"*{name}" for name in names[1:] for _ in "fb"]
+
+
+def check_longest_document():
+    branch = Client("north")
+    branch.send("OPEN counted a:1")
+    with timed("upload a cover that counts 3,999 sheets, and one sheet too few"):
+        upload_run("counted", "f", ["cover=x:3999", "a:1"] + ["unlabeled"] * 3997)
+        upload_run("counted", "b", ["blank"] * 3998 + ["cover=x:3999"])
+        upload_run("counted", "r", ["unlabeled", "blank"], connections=1)
+    with timed("fit them, list the miscount, add the sheet and release"):
+        numbers = branch.send("FIT counted end FLIPPED f:3999 b:3999")
+        assert branch.listing("RESCANS counted") == [["replace:" + ",".join(numbers), "miscount"]]
+        assert branch.send("FIT counted end DUPLEX r:2") == ["4000"]
+        assert branch.send("RELEASE counted") == []
+
+
 server = start_server()
 try:
     image = random.Random(1).randbytes(32 << 20)
@@ -178,6 +218,8 @@ try:
 
     check_largest_packet()
     check_longest_rescan()
+    check_most_covers()
+    check_longest_document()
     server.terminate()
     assert server.wait(20) == 0
 finally:
