@@ -7,6 +7,7 @@ import ./pages { Label, Page, Sides }
 import ./stacks { Place, Sheet }
 import ./wholeness {
   copies_in, copies_on, form_on, hides_nothing, is_separated, is_unmixed, is_whole_stack, separates,
+  covers_named, has_right_covers, is_no_half_cover, is_right_if_cover,
 }
 
 // A stretch with several faults is reported as the one that comes first here.
@@ -39,6 +40,11 @@ pub fn needed(required: [Requirement], sheets: [Sheet]) -> List<Rescan> {
     }
   }
 
+  // Each cover then has its count of sheets, and a name of its own.
+  claim if result.is_empty() {
+    has_right_covers(sheets) and every sheet in sheets { is_no_half_cover(sheet.sides) }
+  }
+
   list = page_rescans(required, sheets)
   for_covers = cover_rescans(sheets, sheets_in_places(list))
   if for_covers.is_empty() { return list }
@@ -49,6 +55,15 @@ pub fn needed(required: [Requirement], sheets: [Sheet]) -> List<Rescan> {
 
 // Insertions come first, since each is placed by a sheet that a later rescan may replace.
 fn page_rescans(required: [Requirement], sheets: [Sheet]) -> List<Rescan> {
+  claim if result.is_empty() { is_whole_stack(required, sheets) }
+  claim if result.is_empty() {
+    every sheet in sheets {
+      sheet.sides is :both(_, _) | :single(_)
+        and hides_nothing(sheet.sides)
+        and is_no_half_cover(sheet.sides)
+    }
+  }
+
   var faults = sheets.map(sheet => own_fault(required, sheet.sides))
   mark_duplicates(required, sheets, edit faults)
   mark_repeats(required, sheets, edit faults)
@@ -87,7 +102,7 @@ spec fn is_clear(faults: [Fault?]) -> Bool {
 
 fn own_fault(required: [Requirement], sides: Sides) -> Fault? {
   claim if result is none { is_unmixed(sides) and sides is :both(_, _) | :single(_) }
-  claim if result is none { hides_nothing(sides) }
+  claim if result is none { hides_nothing(sides) and is_no_half_cover(sides) }
 
   match sides {
     :lone_front(_) | :lone_back(_) => return :unpaired
@@ -417,13 +432,26 @@ fn sheets_in_places(list: [Rescan]) -> Set<Int> {
 
 // A cover waits while another line could still change its document, or where that ends.
 fn cover_rescans(sheets: [Sheet], named: Set<Int>) -> List<Rescan> {
+  claim if named.is_empty() and result.is_empty() { has_right_covers(sheets) }
+  claim if has_right_covers(sheets) { result.is_empty() }
+
   var covers_with = Map<Name, Int>()
-  for sheet in sheets {
+  for at, sheet in sheets {
+    invariant every name: Name {
+      (covers_with.get(name) else 0) == covers_named(name, sheets[..at])
+    }
+
     if sheet.sides.cover() is some(cover) { covers_with.increment(cover.name) }
   }
 
   var found = List<Rescan>()
   for at, sheet in sheets {
+    invariant if named.is_empty() and found.is_empty() {
+      every earlier in 0..at { is_right_if_cover(earlier, sheets) }
+    }
+
+    invariant if has_right_covers(sheets) { found.is_empty() }
+
     cover = sheet.sides.cover() else continue
     rest = sheets[at + 1..]
     size = rest.find_where(later => later.sides.is_separator()) else rest.size

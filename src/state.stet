@@ -135,6 +135,11 @@ pub fn State.release_packet(edit self, key: PacketKey) {
     @packets.row(key) is some(packet) and packet.release_number is not none
   }
 
+  // No packet is released with a miscounted document, or two covers of one name.
+  claim if succeeds and (old @packets).row(key) is some(packet) and packet.release_number is none {
+    wholeness.has_right_covers(packet.stack.sheets)
+  }
+
   // What's saved is what was assembled from this packet's own sheets.
   claim if succeeds and (old @packets).row(key) is some(packet) and packet.release_number is none {
     @packets.row(key)?.release_number is some(number)

@@ -1,7 +1,8 @@
 // What it means for a stack to be a whole packet. Only claims use this: rescans.stet proves that a
 // stack with nothing to rescan is whole, and documents.stet that a whole one is accepted.
 import ./forms { Checklist, Requirement }
-import ./pages { Page, Sides }
+import ./names { Name }
+import ./pages { Cover, Page, Sides }
 import ./stacks { Sheet }
 
 pub spec fn is_page(page: Page, form: Str, number: Int) -> Bool {
@@ -76,6 +77,44 @@ pub spec fn is_whole_stack(required: [Requirement], sheets: [Sheet]) -> Bool {
   is_tidy(sheets) and every wanted in required {
     every number in 1..=wanted.page_count { copies_in(sheets, wanted.form, number) == 1 }
   }
+}
+
+pub spec fn cover_on(sides: Sides) -> Cover? {
+  :both(front, back) = sides else return none
+  match (front.label, back.label) {
+    (:cover(one), :cover(other)) if one == other => one
+    else => none
+  }
+}
+
+// The sheet is a cover if it has a cover label at all, so no count is passed over.
+pub spec fn is_no_half_cover(sides: Sides) -> Bool {
+  cover_on(sides) is not none or match sides {
+    :both(front, back) => front.label is not :cover(_) and back.label is not :cover(_)
+    :single(page) | :lone_front(page) | :lone_back(page) => page.label is not :cover(_)
+  }
+}
+
+// There are just that many sheets from `start` up to the next separator, or to the end.
+pub spec fn has_document_of(count: Int, start: Size, sheets: [Sheet]) -> Bool {
+  end = start + count
+  start <= end <= sheets.size
+    and (every at in start..end { not separates(sheets[at].sides) })
+    and (end == sheets.size or separates(sheets[end].sides))
+}
+
+pub spec fn covers_named(name: Name, sheets: [Sheet]) -> Int {
+  sheets.count(sheet => cover_on(sheet.sides) is some(cover) and cover.name == name)
+}
+
+pub spec fn is_right_if_cover(at: Size, sheets: [Sheet]) -> Bool {
+  if at < sheets.size and cover_on(sheets[at].sides) is some(cover) {
+    has_document_of(cover.count, at + 1, sheets) and covers_named(cover.name, sheets) == 1
+  }
+}
+
+pub spec fn has_right_covers(sheets: [Sheet]) -> Bool {
+  every at in 0..sheets.size { is_right_if_cover(at, sheets) }
 }
 
 pub spec fn are_distinct(required: [Requirement]) -> Bool {
