@@ -1,6 +1,7 @@
 // Turns scanner runs into sheets.
 import ./pages { Cover, half_sheets, Label, Page, Sides }
 import ./rejection { Rejection }
+import ./wholeness
 
 // Pairs a run that has each sheet's front and then its back.
 pub fn pair_duplex(run: [Page]) -> List<Sides> {
@@ -59,7 +60,8 @@ spec fn has_back(sides: Sides, page: Page) -> Bool {
 }
 
 spec fn is_empty_back(front: Page, back: Page) -> Bool {
-  back.label is :blank or (back.label is :separator and front.label is :separator)
+  front.label is not :cover(_)
+    and (back.label is :blank or (back.label is :separator and front.label is :separator))
 }
 
 // The sheets have each of the run's pages once, in its order, and no others.
@@ -89,6 +91,9 @@ spec fn are_in_step(fronts: [Page], backs: [Page]) -> Bool {
           or fronts.any(other => is_next_page(backs[at], other)))
     }
     and not is_separator_split(fronts, backs)
+    and every at, front in fronts {
+      if front.label is :cover(_) or backs[at].label is :cover(_) { front.label == backs[at].label }
+    }
 }
 
 spec fn is_separator_split(fronts: [Page], backs: [Page]) -> Bool {
@@ -109,17 +114,73 @@ spec fn has_separator_on_content(run: [Page], other: [Page]) -> Bool {
   }
 }
 
+spec fn is_cut(sides: Sides) -> Bool { wholeness.cover_on(sides) is not none }
+
+// Both runs have just the cover's count of sides, with no separator, and they're in step.
+spec fn is_counted(cover: Cover?, fronts: [Page], backs: [Page]) -> Bool {
+  cover is some(ahead)
+    and fronts.size == ahead.count
+    and are_in_step(fronts, backs)
+    and (every page in fronts { page.label is not :separator | :cover(_) })
+    and every page in backs { page.label is not :separator | :cover(_) }
+}
+
+spec fn is_sound_part(cover: Cover?, sheets: [Sides], fronts: [Page], backs: [Page]) -> Bool {
+  if is_counted(cover, fronts, backs) {
+    every sides in sheets { sides is :both(_, _) }
+  } else {
+    has_no_guess(sheets, fronts, backs)
+  }
+}
+
+// The covers among the sheets divide them and both runs into parts, and each part is sound.
+spec fn has_sound_parts(sheets: [Sides], fronts: [Page], backs: [Page]) -> Bool {
+  at = sheets.find_last_where(sides => is_cut(sides))
+    else return has_no_guess(sheets, fronts, backs)
+  front_at = sheets[..at].count(sides => sides is not :lone_back(_))
+  back_at = sheets[..at].count(sides => sides is not :lone_front(_))
+  front_at < fronts.size
+    and back_at < backs.size
+    and has_sound_parts(sheets[..at], fronts[..front_at], backs[..back_at])
+    and is_sound_part(
+      wholeness.cover_on(sheets[at]),
+      sheets[at + 1..],
+      fronts[front_at + 1..],
+      backs[back_at + 1..],
+    )
+}
+
+// No other page in either run could be taken for a side of one of the covers.
+spec fn has_sole_covers(sheets: [Sides], fronts: [Page], backs: [Page]) -> Bool {
+  every sides in sheets {
+    if is_cut(sides) and sides is :both(front, _) { is_sole(front.label, fronts, backs) }
+  }
+}
+
+spec fn is_sole(label: Label, fronts: [Page], backs: [Page]) -> Bool {
+  fronts.count(page => page.label == label) == 1 and backs.count(page => page.label == label) == 1
+}
+
 // Pairs a run of fronts with a run of the flipped stack, which has the last sheet's back first.
 pub fn pair_flipped(fronts: [Page], flipped: [Page]) -> List<Sides> {
   spec in_order = flipped.reversed()
 
-  // **No guesswork.** Runs that disagree in length are never paired by position.
-  claim if fronts.size != flipped.size { has_no_guess(result, fronts, in_order) }
+  spec is_sound =
+    has_sole_covers(result, fronts, in_order) and has_sound_parts(result, fronts, in_order)
+
+  // **No guesswork.** Runs that disagree in length are paired by position only where a cover counts
+  // them.
+  claim if fronts.size != flipped.size { is_sound }
 
   // Nor are runs that are out of step, and all others are.
   claim if are_in_step(fronts, in_order) {
     every sides in result { sides is :both(_, _) }
   } else {
+    is_sound
+  }
+
+  // Without covers, that leaves only the labels.
+  claim if not are_in_step(fronts, in_order) and not result.any(sides => is_cut(sides)) {
     has_no_guess(result, fronts, in_order)
   }
 
@@ -208,21 +269,93 @@ data Cut { cover: Cover, front_at: Size, back_at: Size }
 
 // Cuts both runs at their covers, so that a misfeed spoils only the part that it's in.
 fn pair_by_covers(fronts: [Page], backs: [Page]) -> List<Sides> {
+  claim has_sole_covers(result, fronts, backs) and has_sound_parts(result, fronts, backs)
+  claim keeps_fronts(result, fronts) and keeps_backs(result, backs)
+
   var sheets = List<Sides>(), next_front = 0, next_back = 0, cover: Cover? = none
   for cut in find_cuts(fronts, backs) {
-    sheets.append(pair_part(cover, fronts[next_front..cut.front_at], backs[next_back..cut.back_at]))
+    invariant next_front <= fronts.size and next_back <= backs.size
+    invariant keeps_fronts(sheets, fronts[..next_front]) and keeps_backs(sheets, backs[..next_back])
+    invariant has_sole_covers(sheets, fronts, backs)
+    invariant is_ready_for_part(cover, sheets, fronts[..next_front], backs[..next_back])
+
+    part = pair_part(cover, fronts[next_front..cut.front_at], backs[next_back..cut.back_at])
+    proof part_follows(
+      cover,
+      sheets,
+      part,
+      fronts[..cut.front_at],
+      backs[..cut.back_at],
+      next_front,
+      next_back,
+    )
+    sheets.append(part)
     sheets.push(:both(fronts[cut.front_at], backs[cut.back_at]))
     next_front = cut.front_at + 1
     next_back = cut.back_at + 1
     cover = cut.cover
   }
 
-  sheets + pair_part(cover, fronts[next_front..], backs[next_back..])
+  last_part = pair_part(cover, fronts[next_front..], backs[next_back..])
+  proof part_follows(cover, sheets, last_part, fronts, backs, next_front, next_back)
+  sheets + last_part
+}
+
+// The sheets so far are none at all, or else sound parts and then this cover.
+spec fn is_ready_for_part(cover: Cover?, sheets: [Sides], fronts: [Page], backs: [Page]) -> Bool {
+  last = sheets.last() else return cover is none and fronts.size == 0 and backs.size == 0
+  cover is not none
+    and wholeness.cover_on(last) == cover
+    and fronts.size > 0
+    and backs.size > 0
+    and has_sound_parts(
+      sheets[..sheets.size - 1],
+      fronts[..fronts.size - 1],
+      backs[..backs.size - 1],
+    )
+}
+
+proof fn part_follows(
+  cover: Cover?,
+  sheets: [Sides],
+  part: [Sides],
+  fronts: [Page],
+  backs: [Page],
+  front_at: Int,
+  back_at: Int,
+) {
+  require 0 <= front_at <= fronts.size and 0 <= back_at <= backs.size
+  require sheets.count(sides => sides is not :lone_back(_)) == front_at
+  require sheets.count(sides => sides is not :lone_front(_)) == back_at
+  require is_ready_for_part(cover, sheets, fronts[..front_at], backs[..back_at])
+  require is_sound_part(cover, part, fronts[front_at..], backs[back_at..])
+  require not part.any(sides => is_cut(sides))
+  claim has_sound_parts(sheets + part, fronts, backs)
+
+  if sheets.size == 0 {
+    prove sheets + part == part
+  } else {
+    at = sheets.size - 1
+    all = sheets + part
+    prove all.find_last_where(sides => is_cut(sides)) == at
+    prove all[..at] == sheets[..at] and all[at + 1..] == part
+    prove sheets[..at].count(sides => sides is not :lone_back(_)) == front_at - 1
+    prove sheets[..at].count(sides => sides is not :lone_front(_)) == back_at - 1
+    prove has_sound_parts(sheets[..at], fronts[..front_at - 1], backs[..back_at - 1])
+  }
 }
 
 // Finds the cover labels that each run has exactly once. If they come in different orders, paper
 // moved between the runs, and there are no cuts.
 fn find_cuts(fronts: [Page], backs: [Page]) -> List<Cut> {
+  claim every cut in result {
+    cut.front_at < fronts.size
+      and cut.back_at < backs.size
+      and fronts[cut.front_at].label == :cover(cut.cover)
+      and backs[cut.back_at].label == :cover(cut.cover)
+      and is_sole(:cover(cut.cover), fronts, backs)
+  }
+
   var cuts = List<Cut>()
   for front_at, front in fronts {
     :cover(cover) = front.label else continue
@@ -236,6 +369,9 @@ fn find_cuts(fronts: [Page], backs: [Page]) -> List<Cut> {
 
 // Pairs what lies between two cuts. `cover` is none ahead of the first.
 fn pair_part(cover: Cover?, fronts: [Page], backs: [Page]) -> List<Sides> {
+  claim is_sound_part(cover, result, fronts, backs) and not result.any(sides => is_cut(sides))
+  claim keeps_fronts(result, fronts) and keeps_backs(result, backs)
+
   is_whole_document = cover is some(ahead)
     and fronts.size == ahead.count
     and not fronts.any(page => page.label.is_separator())
