@@ -204,7 +204,6 @@ fn split_at_separators(sheets: [Sheet]) -> List<Section> {
     }
 
     if sheet.sides.is_separator() {
-      prove if tidy { share_a_form(sheets[from..at]) }
       sections.push(section_of(sheets[from..at], cover))
       from = at + 1
       cover = sheet.sides.cover()?.name

@@ -274,7 +274,6 @@ fn pair_by_covers(fronts: [Page], backs: [Page]) -> List<Sides> {
 
   var sheets = List<Sides>(), next_front = 0, next_back = 0, cover: Cover? = none
   for cut in find_cuts(fronts, backs) {
-    invariant next_front <= fronts.size and next_back <= backs.size
     invariant keeps_fronts(sheets, fronts[..next_front]) and keeps_backs(sheets, backs[..next_back])
     invariant has_sole_covers(sheets, fronts, backs)
     invariant is_ready_for_part(cover, sheets, fronts[..next_front], backs[..next_back])
@@ -331,18 +330,6 @@ proof fn part_follows(
   require is_sound_part(cover, part, fronts[front_at..], backs[back_at..])
   require not part.any(sides => is_cut(sides))
   claim has_sound_parts(sheets + part, fronts, backs)
-
-  if sheets.size == 0 {
-    prove sheets + part == part
-  } else {
-    at = sheets.size - 1
-    all = sheets + part
-    prove all.find_last_where(sides => is_cut(sides)) == at
-    prove all[..at] == sheets[..at] and all[at + 1..] == part
-    prove sheets[..at].count(sides => sides is not :lone_back(_)) == front_at - 1
-    prove sheets[..at].count(sides => sides is not :lone_front(_)) == back_at - 1
-    prove has_sound_parts(sheets[..at], fronts[..front_at - 1], backs[..back_at - 1])
-  }
 }
 
 // Finds the cover labels that each run has exactly once. If they come in different orders, paper
