@@ -5,6 +5,9 @@
   `[a:2] a:1/blank blank/a:2` wouldn't agree as a scan of its own, so a flipped scan of it is asked
   for again, with or without a miss elsewhere. That follows the rules for pairing, but it's an
   exception to rule 13, as it already was to rule 4.
+- **Should the branch be told to scan more than the cover's document for a `miscount`?** If the next
+  cover was left out, the line names that document's sheets too, and scanning only the first would
+  lose them. The server can't tell, so README.md says to compare the line with the paper first.
 
 ## What must always hold
 1. When my two runs disagree in length, no front gets a back by guesswork. It takes their labels,

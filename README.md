@@ -1,6 +1,6 @@
 # Scanned loan packet assembly
 
-A TCP server that assembles loan paperwork from interrupted scanner runs. It pairs fronts with reversed backs, splits documents at separator sheets, tells the branch which sheets to rescan, and releases the ordered packet to the bank's analysts.
+A TCP server that assembles loan paperwork from interrupted scanner runs. It pairs fronts with reversed backs, splits documents at separator and cover sheets, tells the branch which sheets to rescan, and releases the ordered packet to the bank's analysts.
 
 ## Running it
 
@@ -88,27 +88,56 @@ A request is one line of words, and the first has to be `LOGIN token`. The reply
 | `RESCANS packet` | List `place fault form:first-last …`, where the ranges are pages that weren't seen. |
 | `RELEASE packet` | Release the packet, if there's nothing to rescan. Only analysts see the release's number, since it counts every branch's releases. |
 
-- A **label** is `form:number`, `unlabeled` (content without both of those), `blank` or `separator`.
+- A **label** is `form:number`, `unlabeled` (content without both of those), `blank`, `separator` or `cover=name:count`, with a count from 1 to 3,999.
 - A **place** is `end`, `before:N`, `after:N` or `replace:N,M,…`. Sheets to replace have to be next to each other, and may give way to any number of new ones.
 - A **scan** is `FLIPPED fronts:count backs:count`, `DUPLEX run:count` (each front and then its back) or `NOTHING`, which only takes sheets out. Each count is the scanner's own count of that run's pages.
 
 | An analyst sends | To |
 |-|-|
 | `RELEASES after` | List `release branch packet` for up to 100 releases after that number. Start from 0. |
-| `MANIFEST release` | List `document page form label size checksum`, in order. The form is `*` if there's none. |
+| `MANIFEST release` | List `document page form label size checksum`, in order. If the document has no printed page, the form is `*` and its cover's name, as in `*stubs`, or just `*` if it has no cover. |
 | `FETCH release document page` | Get `OK size checksum`, and then the image. |
 
 ### Working through a rescan list
-Go from the top. For each line, scan the sheets that it names and the pages that it lists, and `FIT` them at the line's place. A sheet such as `?/blank` is the paper that lies between its neighbors. Scan each piece of paper only once, and leave out spare copies. Begin with a separator if the place is `end`. Then ask again, since one fault can hide another. If the same sheets come back `unpaired`, scan them `DUPLEX`: upside-down sheets, or two documents with one form name, can make good runs look out of step. If a line needs more than one run can hold, fit the first run at its place and the next `after` the last new sheet.
+Go from the top. For each line, scan the sheets that it names and the pages that it lists, and `FIT` them at the line's place. A sheet such as `?/blank` is the paper that lies between its neighbors. Scan each piece of paper only once, and leave out spare copies. Begin with a separator or a cover if the place is `end`. Then ask again, since one fault can hide another. If the same sheets come back `unpaired`, scan them `DUPLEX`: upside-down sheets, or two documents with one form name, can make good runs look out of step. If a line needs more than one run can hold, fit the first run at its place and the next `after` the last new sheet.
 
 | Fault | Meaning |
 |-|-|
 | `unpaired` | The runs disagreed, and the labels don't say which sides belong together. |
-| `stuck` | The front and the back are from different sheets. |
+| `stuck` | The front and the back are from different sheets, as they are if a cover label has anything else on its other side. |
 | `unexpected` | The page number is past the end of its form. |
-| `duplicate` | A required page is on more than one sheet. If a stretch with a required page is followed at once by one that `SHEETS` lists with the same labels, as after a jam, every sheet of both is named. |
+| `duplicate` | A required page is on more than one sheet. If a stretch with a required page is followed at once by one that `SHEETS` lists with the same labels, as after a jam, every sheet of both is named. Or two covers have one name, and each gets a line with its document. |
 | `missing` | Required pages belong here. |
 | `separator` | One form follows another, so a separator has to be added here. |
+| `miscount` | A cover's document has more or fewer sheets than the cover says. |
+
+### Covers
+A **cover** is a sheet with the same label on both sides, such as `cover=stubs:2`. Its **document** is the sheets after it, blank ones included, up to the next cover, separator or the end. The count is of those sheets, not of their pages, and leaves out the cover. A cover acts as a separator and isn't released. Its name has nothing to do with the required forms, but has to differ from the packet's other covers' names.
+
+Put one ahead of each document, in place of a separator. A sheet that's left out or fed twice then shows as a `miscount`, and a side that a flipped scan misses costs only its own document. If it's a cover's side, it costs at most that cover and the documents on either side. A packet may mix covers with plain separators, but a miss anywhere in the scan can then also cost the documents on both sides of each plain separator.
+
+Here the back of the first pay stub is missed, and the bank statement needs no rescan:
+
+    > FIT loan end FLIPPED fronts:8 backs:7
+    OK 1 2 3 4 5 6 7 8 9
+    > SHEETS loan
+    OK 9
+    1 cover=app:1/cover=app:1
+    2 app:1/app:2
+    3 cover=stubs:2/cover=stubs:2
+    4 unlabeled/?
+    5 unlabeled/?
+    6 ?/blank
+    7 cover=bank:2/cover=bank:2
+    8 unlabeled/unlabeled
+    9 unlabeled/unlabeled
+    > RESCANS loan
+    OK 1
+    replace:4,5,6 unpaired
+
+A cover's own line comes after the others, and only once none of those names the cover, its document or the separator that ends it. Scan the cover and its whole document again, with a new cover if the old one was wrong. **First compare the line's sheets with the paper,** since the fit replaces just those:
+- If they run on into the next document, its cover or separator was missed. Scan that and the next document too.
+- If they stop at a separator inside the document, make a cover that counts only that far. Two forms always need a separator between them, so give each a cover of its own.
 
 ### Errors and limits
 src/rejection.stet explains most errors, and those change nothing. `restart` means that a page's pieces didn't add up to its checksum, so it has to be sent again from 0. `busy` means try later. After `down` or no reply, a write may or may not have happened, and it's safe to send again: it then succeeds, or gets `offset`, `fitted` or `stale` if it had been saved, or `released` if the packet has been released since. The connection closes after `syntax`, `denied`, `busy` and `down`, or ten minutes of silence.
@@ -117,9 +146,10 @@ A piece has at most 256 KiB, and at least 4 KiB unless it's a page's last. A pag
 
 ## How sure it is
 **Proved of pairing** (pairing.stet):
-- When the runs differ in length, or their labels show that they're out of step, a front gets a back only if they're an odd page and the next page of one form, and no other page in their runs has their labels. It's said to have an empty back only if each front of its stretch has one. All other runs are paired by position.
+- When the runs differ in length, or their labels show that they're out of step, two sides make a cover only if no other page in either run has their label. Those covers divide the runs into parts, and with none there's one part. All other runs are paired by position.
+- A part is paired by position if it has its cover's count of fronts and of backs, has no separator or cover label, and is in step. In any other, a front gets a back only if they're an odd page and the next page of one form, and no other page in that part of their runs has their labels. It's said to have an empty back only if each front of its stretch has one, and none is a cover label.
 - Each front and each back is kept once, in order, apart from those empty backs. So a flipped scan takes half a sheet of room for each side that was scanned.
-- That the certain pairs are found, and not just left for a rescan, is only tested.
+- That the covers and the certain pairs are found, and not just left for a rescan, is only tested. So is that covers which changed order between the runs aren't paired.
 
 **Proved of a fit** (stacks.stet): it keeps every sheet that it doesn't name, unchanged and in order, and puts exactly the scanned sheets at the named place, under new numbers. The stack refuses it only if that place isn't there or it would be over its limit of sheets, and is then unchanged.
 
@@ -128,6 +158,7 @@ A piece has at most 256 KiB, and at least 4 KiB unless it's a page's last. A pag
 **Proved of a release** (rescans.stet, documents.stet and `release_packet`):
 - An open packet can be released exactly when its rescan list is empty.
 - The list is empty only if the stack has each required page exactly once, no unpaired side, and a separator between any two forms. Assembly accepts every such stack, unless a sheet has two forms on it, or a form and a separator, and the list rules those out too.
+- A packet is released only if each cover's document has exactly as many sheets as the cover says, and no two covers have one name. Every sheet with a cover label is then a cover. No cover gets a line of its own if they're all right.
 - What's saved is assembled from the packet's own sheets. The required documents come first, in the order that was asked for, each with its printed pages in order.
 - Every page with content is in the release just as often as it's in the stack, whether or not it's labeled or required, and no other page is. Which document it goes in is only tested, unless it's a required page.
 
@@ -146,9 +177,10 @@ The proofs are about calls that return, and take the store's own code on trust. 
 **Only tested:**
 - That a whole packet's list is empty, and that its unlabeled pages and the forms that aren't required are released in the right place.
 - What a rescan list asks for, by examples, by a slow model of which sheets are faulty, and by a model branch with an unreliable scanner. Printed pages come out once and in order after any misfeeds. Unlabeled pages do too, each in its own document, after misfeeds other than those below. That includes any stretch with a required page that's fed twice in a row.
+- Which covers get a line, by the same slow model, and the names that they give in a manifest. With a right cover on each document, the model branch is asked only for what "Covers" says when it misses a side, and recovers from any one sheet that's left out or fed twice.
 - That a packet of 4,000 sheets has room for its rescans after one side is missed.
 - Who may do what, and that the replies to `PAGE`, `PIECE`, `RUN` and `FIT` are the same whatever another branch does.
-- That each command calls the right function, that each `FETCH` gives the bytes that were scanned for its page, whichever run they came from, and that confirmed writes survive races, crashes and power failures. test/largest.py runs the largest page, packet and rescan through the built server.
+- That each command calls the right function, that each `FETCH` gives the bytes that were scanned for its page, whichever run they came from, and that confirmed writes survive races, crashes and power failures. test/largest.py runs the largest page, packet and rescan, the most covers and the longest counted document through the built server.
 
 ### What can go unnoticed
 The server never looks at an image, so all of this is about the labels. An unlabeled page, or a page of a form that isn't required, can still be lost, doubled or filed in another document, if the misfeeds look like a clean scan or like a smaller fault:
@@ -159,3 +191,11 @@ The server never looks at an image, so all of this is about the labels. An unlab
 - No page of a form was seen. It's then asked for at the `end`, and any of its unlabeled sheets that were seen stay behind as another document, unless the branch takes them out and scans them with the form.
 
 A `DUPLEX` scan can't get out of step, so it's the safer way to scan unlabeled sheets, though it can still miss or repeat one.
+
+A cover catches any of those that changes how many sheets its document has. With covers, these can still go unnoticed, if no required page shows them:
+- One sheet is left out and another of the same document is fed twice, or sheets change places, within a document or between two.
+- Misfeeds within one document leave each run with the right count, as when the fronts miss one sheet and repeat another. That document is paired by position, even if the whole runs differ in length.
+- A cover is wrong by just as much as the scan is.
+- A cover is left out along with its whole document. If only the cover is, its document goes uncounted, and shows only if it runs on from another cover's.
+- A `miscount` is rescanned without the comparison that "Covers" describes. The next document is then lost if its cover was missed, and the sheets after a stray separator are doubled.
+- Sheets ahead of the first cover, or after a plain separator, aren't counted at all.
