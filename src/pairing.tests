@@ -1,4 +1,3 @@
-import arrays
 import ./forms { PageNumber }
 import ./pages { Position }
 import ./samples { run_of }
@@ -158,7 +157,7 @@ test "runs of two lengths are cut at every cover label that each has once, or el
     fronts.first_items(6).map(face => face.word()),
     backs.first_items(6).map(face => face.word()) + List.filled(7, Text("blank")),
   ]
-  sole = arrays.map(runs, run => run.filter(word => {
+  sole = runs.map(run => run.filter(word => {
     word.starts_with("cover=") and runs.all(each => each.count(other => other == word) == 1)
   }))
 
