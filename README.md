@@ -114,7 +114,7 @@ Go from the top. For each line, scan the sheets that it names and the pages that
 ### Covers
 A **cover** is a sheet with the same label on both sides, such as `cover=stubs:2`. Its **document** is the sheets after it, blank ones included, up to the next cover, separator or the end. The count is of those sheets, not of their pages, and leaves out the cover. A cover acts as a separator and isn't released. Its name has nothing to do with the required forms, but has to differ from the packet's other covers' names.
 
-Put one ahead of each document, in place of a separator. A sheet that's left out or fed twice then shows as a `miscount`, and a side that a flipped scan misses costs only its own document. If it's a cover's side, it costs at most that cover and the documents on either side. A packet may mix covers with plain separators, but a miss anywhere in the scan can then also cost the documents on both sides of each plain separator.
+Put one ahead of each document, in place of a separator. A sheet that's left out or fed twice then shows as a `miscount`, and a side that a flipped scan misses costs only its own document. If it's a cover's side, it costs at most that cover and the documents on either side. A document whose own labels look out of step is still asked for, as it is without covers. A packet may mix covers with plain separators, but a miss anywhere in the scan can then also cost the documents on both sides of each plain separator.
 
 Here the back of the first pay stub is missed, and the bank statement needs no rescan:
 
