@@ -1,17 +1,14 @@
 # Notes
 
 ## Open questions for the owner
-- **Should a right count outweigh labels that look out of step?** A clean document such as
-  `[a:2] a:1/blank blank/a:2` wouldn't agree as a scan of its own, so a flipped scan of it is asked
-  for again, with or without a miss elsewhere. That follows the rules for pairing, but it's an
-  exception to rule 13, as it already was to rule 4.
-- **Should the branch be told to scan more than the cover's document for a `miscount`?** If the next
-  cover was left out, the line names that document's sheets too, and scanning only the first would
-  lose them. The server can't tell, so README.md says to compare the line with the paper first.
+- **Should `BACKS` or `FRONTS` be refused if its run doesn't match the kept sides?** The ticket says
+  to join them, but joining runs of two lengths by position would break rule 1. So the fit succeeds,
+  and they're paired as a `FLIPPED` scan's runs are. Sides that are still in doubt stay unpaired, and
+  are asked for again. The old sides have given way by then, even if they were the good ones.
 
 ## What must always hold
 1. When my two runs disagree in length, no front gets a back by guesswork. It takes their labels,
-   or a cover whose count both runs match.
+   or a cover whose count both runs match. In a rescan of one side, the kept sides are one of the runs.
 2. A rescan replaces only the sheets that it names. All my other sheets stay, in their order.
 3. A packet is released only when each required document has every page exactly once.
 4. I'm asked to rescan only where something is wrong, and doing what I'm asked completes the packet.
@@ -29,6 +26,9 @@
 13. If each document has one right cover, with no plain separators, and an otherwise clean scan
     misses one side, I'm asked only for that side's document. If it's a cover's side, I'm asked at
     most for that cover and the documents on either side of it.
+14. When I rescan only the backs or only the fronts, a side that I keep is released with the image that
+    I first sent, and a side that gave way is never released.
+15. A refused fit changes nothing, so its run can still be fitted.
 
 ## Other rules that a user would notice
 - When the runs disagree, both are cut at each cover label that each has exactly once, and those two
@@ -43,17 +43,27 @@
   with none opposite it, and one of those is opposite content, or if any cover label isn't opposite
   the same label.
 - A clean scan whose labels look out of step isn't trusted, which is the one exception to rules 4
-  and 13. Scanning it `DUPLEX` is the way out.
+  and 13, even if its cover's count is right. Scanning it `DUPLEX` is the way out.
 - If sheets moved between the two runs, as many as can keep their order are paired by their labels.
   The others are rescanned.
 - When the runs disagree, a stretch that has an empty back for each front needs no rescan. Its fronts
   are kept, and none of them is given a back. A stretch with a cover label never counts as one.
-- An unpaired side has a number of its own, so a place can name up to 8,000. `FIT` takes them all.
+- `BACKS` and `FRONTS` pair the kept sides with the new run by all of those rules. Only a cover among
+  those sides counts, and not one ahead of the place.
+- Their place may be any unpaired sides that are next to each other, even part of a line, or sides
+  of which none is kept. A front that `SHEETS` lists by itself isn't an unpaired side.
+- Their refusals come in this order: `syntax`, `missing` or `released`, `count` or `fitted`, `stale`,
+  `apart`, `paired` and `full`.
+- A kept side gets a new number even if it stays unpaired.
+- An unpaired side has a number of its own, so a place can name up to 8,000. `FIT` takes them all,
+  however high their numbers have got.
 - When a packet has only half a sheet of room left, a line that asks for missing pages comes after the
   others, unless it names an odd number of unpaired sides. The covers' lines still come last.
 - A cover is checked only if no other line's place names it, a sheet of its document, or the separator
   that ends it. One that shares its name is a `duplicate`, even if its count is wrong too, or the
   other cover isn't checked.
+- A `miscount` line names the next document's sheets too if its cover was left out. The server can't
+  tell, so staff compare the line with the paper first.
 - A sheet that was scanned upside down, or out of order, needs no rescan, unless that makes the runs
   disagree. A required document is released in the order of its page numbers, even if a separator
   landed inside it.
