@@ -3,6 +3,7 @@
 import ./pages { Sides }
 import ./pairing
 import ./protocol { Command, Scan }
+import ./stacks { Place }
 import ./state { PacketKey, PageKey, State }
 import ./uploads { PieceHeader }
 
@@ -23,7 +24,7 @@ pub fn run(edit state: State, key: PacketKey, command: Command) -> Text {
     }
     :fit(place, scan) => {
       _ = state.unreleased_packet(key)
-      scanned = sheets_from(edit state, key, scan)
+      scanned = sheets_from(edit state, key, place, scan)
       numbers = state.fit(key, place, scanned)
       (["OK"] + numbers.map(number => "{number}")).join(" ")
     }
@@ -34,7 +35,7 @@ pub fn run(edit state: State, key: PacketKey, command: Command) -> Text {
   }
 }
 
-fn sheets_from(edit state: State, key: PacketKey, scan: Scan) -> List<Sides> {
+fn sheets_from(edit state: State, key: PacketKey, place: Place, scan: Scan) -> List<Sides> {
   match scan {
     :nothing => []
     :duplex(run) => pairing.pair_duplex(state.finish_run(key, run.name, run.page_count))
@@ -42,6 +43,10 @@ fn sheets_from(edit state: State, key: PacketKey, scan: Scan) -> List<Sides> {
       front_pages = state.finish_run(key, fronts.name, fronts.page_count)
       back_pages = state.finish_run(key, backs.name, backs.page_count)
       pairing.pair_flipped(front_pages, back_pages)
+    }
+    :backs(run) => {
+      back_pages = state.finish_run(key, run.name, run.page_count)
+      pairing.pair_new_backs(state.packet(key).stack.named_by(place), back_pages)
     }
   }
 }

@@ -542,6 +542,108 @@ test "a part with a plain separator is paired only by its labels" {
   })
 }
 
+// ## Rescans of one side
+
+const two_stubs: Text = "[app:1] a:1/a:2 [stubs:2] unlabeled/unlabeled unlabeled"
+
+// Leaves sheets 4 to 6 as two fronts and one back, and uploads both of their backs as the run `r`.
+fn with_missed_back(scenario: fn()) {
+  with_packet("a:2", () => {
+    expect fit_flipped(two_stubs, missed_back: 4) == "OK 1 2 3 4 5 6"
+    expect_sheets("[app:1] a:1/a:2 [stubs:2] unlabeled/? unlabeled/? ?/blank")
+    expect send("north", "RESCANS loan") == "OK 1\nreplace:4,5,6 unpaired"
+    scan("r", "blank unlabeled")
+    scenario()
+  })
+}
+
+// The lines of SHEETS, after that many sheets.
+fn sheets_after(count: Size) -> List<Text> {
+  send("north", "SHEETS loan").lines()[1 + count..].map(line => Text(line))
+}
+
+// Releases `loan`, whose form `a` is as the first scan had it, and whose stubs have these images.
+fn expect_stubs_released(first_back: Str, images: [Text]) {
+  expect send("north", "RESCANS loan") == "OK 0"
+  expect send("north", "RELEASE loan") == "OK"
+  sign_in("ann")
+  form: List<Filed> = [("1 1 a a:1", "f-2"), ("1 2 a a:2", first_back)]
+  expect_release(
+    1,
+    form + List.filled_by(images.size, at => ("2 {at + 1} *stubs unlabeled", images[at])),
+  )
+}
+
+test "new backs are joined to the fronts that were first sent" {
+  with_missed_back(() => {
+    expect send("north", "FIT loan replace:4,5,6 BACKS r:2") == "OK 7 8"
+    expect sheets_after(3) == ["7 unlabeled/unlabeled", "8 unlabeled/blank"]
+    expect_stubs_released(first_back: "b-3", ["f-4", "r-2", "f-5"])
+  })
+}
+
+test "a new back completes its sheet in place, and can be fitted only once" {
+  with_packet("a:6", () => {
+    expect fit_flipped("a:1/a:2 a:3/a:4 a:5/a:6", missed_back: 2) == "OK 1 2 3"
+    expect send("north", "RESCANS loan") == "OK 1\nreplace:2 unpaired a:4-4"
+    scan("r", "a:4")
+    expect send("north", "FIT loan replace:2 BACKS r:1") == "OK 4"
+    expect sheets_after(0) == ["1 a:1/a:2", "4 a:3/a:4", "3 a:5/a:6"]
+    expect send("north", "RESCANS loan") == "OK 0"
+    expect send("north", "FIT loan replace:2 BACKS r:1") == "ERR fitted"
+  })
+}
+
+test "a new back from another form makes its sheet stuck" {
+  with_packet("a:6", () => {
+    expect fit_flipped("a:1/a:2 a:3/a:4 a:5/a:6", missed_back: 2) == "OK 1 2 3"
+    scan("r", "b:2")
+    expect send("north", "FIT loan replace:2 BACKS r:1") == "OK 4"
+    expect sheets_after(0) == ["1 a:1/a:2", "4 a:3/b:2", "3 a:5/a:6"]
+    expect send("north", "RESCANS loan") == "OK 1\nreplace:4 stuck a:4-4"
+  })
+}
+
+test "a refused rescan of one side changes nothing, so its run can still be fitted" {
+  with_missed_back(() => {
+    before = sheets_after(0)
+    for (place, count, reason) in [
+      ("replace:3,4,5,6", 2, "paired"),
+      ("replace:4,6", 2, "apart"),
+      ("replace:9", 2, "stale"),
+      ("replace:3,5", 2, "apart"),
+      ("replace:3,9", 2, "stale"),
+      ("replace:3", 1, "count"),
+      ("replace:9", 3, "count"),
+    ] {
+      expect send("north", "FIT loan {place} BACKS r:{count}") == "ERR {reason}"
+      expect sheets_after(0) == before
+    }
+
+    expect send("north", "FIT loan replace:3 BACKS f:5") == "ERR fitted"
+    for place in ["end", "after:3", "before:4"] {
+      expect_last_reply("north", "FIT loan {place} BACKS r:2", "ERR syntax")
+      sign_in("north")
+      expect sheets_after(0) == before
+    }
+
+    expect send("north", "FIT loan replace:4,5,6 BACKS r:2") == "OK 7 8"
+    expect send("north", "RELEASE loan") == "OK"
+    expect send("north", "FIT loan replace:7 BACKS r:2") == "ERR released"
+  })
+}
+
+test "new backs that miss a side too are asked for again, and the ones that gave way aren't released" {
+  with_missed_back(() => {
+    scan("short", "unlabeled")
+    expect send("north", "FIT loan replace:4,5,6 BACKS short:1") == "OK 7 8 9"
+    expect sheets_after(3) == ["7 unlabeled/?", "8 unlabeled/?", "9 ?/unlabeled"]
+    expect send("north", "RESCANS loan") == "OK 1\nreplace:7,8,9 unpaired"
+    expect send("north", "FIT loan replace:7,8,9 BACKS r:2") == "OK 10 11"
+    expect_stubs_released(first_back: "b-3", ["f-4", "r-2", "f-5"])
+  })
+}
+
 // ## Releases
 
 test "a packet isn't released until its rescans are in, and can't change afterward" {

@@ -198,6 +198,14 @@ pub fn pair_flipped(fronts: [Page], flipped: [Page]) -> List<Sides> {
   }
 }
 
+// Pairs the fronts among these unpaired sides with a new run of the flipped stack. Either may have
+// missed a side, so they're trusted no more than any other two runs.
+pub fn pair_new_backs(named: [Sides], flipped: [Page]) -> List<Sides> {
+  if not named.all(sides => sides.is_unpaired()) { fail Rejection.paired }
+  fronts = named.filter_map(sides => if sides is :lone_front(front) { front } else { none })
+  pair_flipped(fronts, flipped)
+}
+
 fn pair_by_position(fronts: [Page], backs: [Page]) -> List<Sides> {
   require fronts.size == backs.size
 

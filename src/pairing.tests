@@ -1,6 +1,6 @@
 import ./forms { PageNumber }
 import ./pages { Position }
-import ./samples { run_of }
+import ./samples { run_of, sheets_of }
 
 fn paired(fronts: Str, flipped: Str) -> Text {
   pair_flipped(run_of("f", fronts), run_of("b", flipped)).map(sides => sides.word()).join(" ")
@@ -164,6 +164,27 @@ test "runs of two lengths are cut at every cover label that each has once, or el
   sheets = pair_flipped(run_of("f", runs[0].join(" ")), run_of("b", runs[1].join(" ")).reversed())
   expect sheets.filter_map(sides => sides.cover().map(cover => Label.cover(cover).word()))
     == if sole[0] == sole[1] { sole[0] } else { [] }
+}
+
+// ## Rescans of one side
+
+fn with_new_backs(named: Str, flipped: Str) -> Text {
+  pair_new_backs(sheets_of(named), run_of("r", flipped)).map(sides => sides.word()).join(" ")
+}
+
+test "new backs take the place of the named backs, wherever those are among the fronts" {
+  expect with_new_backs("a:1/? ?/blank unlabeled/? ?/a:4", "blank a:2") == "a:1/a:2 unlabeled/blank"
+  expect with_new_backs("?/a:4", "a:2") == "?/a:2"
+}
+
+test "new backs that disagree with the kept fronts are paired only by their labels" {
+  expect with_new_backs("a:1/? a:3/? unlabeled/?", "blank a:4") == "a:1/? a:3/a:4 unlabeled"
+  expect with_new_backs("unlabeled/?", "blank blank") == "unlabeled/? ?/blank ?/blank"
+  expect with_new_backs("unlabeled/? a:1/?", "unlabeled a:2") == "unlabeled/? a:1/a:2 ?/unlabeled"
+}
+
+test "only unpaired sides can get new backs" {
+  expect with_new_backs("a:1/? {each("a:3/a:4", "a:3", "[x:1]")}", "a:4 a:2") fails :paired
 }
 
 // ## Any misses

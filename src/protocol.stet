@@ -23,7 +23,11 @@ pub type Command =
 pub data CountedRun { name: Name, page_count: Position }
 
 // The runs that new sheets come from. With `nothing`, sheets are only taken out.
-pub type Scan = nothing | duplex(CountedRun) | flipped(fronts: CountedRun, backs: CountedRun)
+pub type Scan =
+  | nothing
+  | duplex(CountedRun)
+  | flipped(fronts: CountedRun, backs: CountedRun)
+  | backs(CountedRun)  // The fronts are kept from the sheets that it replaces.
 
 pub type Query = run(Name) | sheets | rescans
 
@@ -63,7 +67,7 @@ fn parse_branch_request(verb: Str, packet: Name, arguments: [Str]) -> Request {
 
       :piece(packet, parse_name(run), parse_position(position), piece)
     }
-    ("FIT", [place, ..]) => :command(packet, :fit(parse_place(place), parse_scan(arguments[1..])))
+    ("FIT", [place, ..]) => :command(packet, parse_fit(parse_place(place), arguments[1..]))
     ("RELEASE", []) => :command(packet, :release)
     ("SHEETS", []) => :query(packet, :sheets)
     ("RESCANS", []) => :query(packet, :rescans)
@@ -101,13 +105,16 @@ fn parse_place(word: Str) -> Place {
   }
 }
 
-fn parse_scan(words: [Str]) -> Scan {
-  match words {
+fn parse_fit(place: Place, words: [Str]) -> Command {
+  scan: Scan = match words {
     ["NOTHING"] => :nothing
     ["DUPLEX", run] => :duplex(parse_counted_run(run))
     ["FLIPPED", fronts, backs] => :flipped(parse_counted_run(fronts), parse_counted_run(backs))
+    ["BACKS", run] if place is :replace(_) => :backs(parse_counted_run(run))
     else => fail Rejection.syntax
   }
+
+  :fit(place, scan)
 }
 
 fn parse_counted_run(word: Str) -> CountedRun {

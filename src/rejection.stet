@@ -12,6 +12,7 @@ pub type Rejection =
   | odd         // A duplex run has a front without a back.
   | stale       // A named sheet isn't in the packet, perhaps because it has been replaced.
   | apart       // The sheets to replace aren't next to each other and in order.
+  | paired      // A rescan of one side names a sheet that isn't an unpaired side.
   | incomplete  // There are still sheets to rescan.
   | released    // The packet has been released, so it can't change.
   | full        // The packet is at one of its limits.

@@ -105,6 +105,12 @@ pub fn Stack.fit(edit self, place: Place, scanned: [Sides]) -> List<Int> {
   added.map(sheet => sheet.number)
 }
 
+// What's on the sheets that a fit at this place would replace.
+pub fn Stack.named_by(self, place: Place) -> List<Sides> {
+  (from, to) = span(@sheets, place)
+  @sheets[from..to].map(sheet => sheet.sides)
+}
+
 // How many more half sheets a stack of these could take. An unpaired side is one half.
 pub fn spare_halves(sheets: [Sheet]) -> Int {
   claim result == 2 * max_sheets - half_sheets(sheets.map(sheet => sheet.sides))
