@@ -48,6 +48,10 @@ fn sheets_from(edit state: State, key: PacketKey, place: Place, scan: Scan) -> L
       back_pages = state.finish_run(key, run.name, run.page_count)
       pairing.pair_new_backs(state.packet(key).stack.named_by(place), back_pages)
     }
+    :fronts(run) => {
+      front_pages = state.finish_run(key, run.name, run.page_count)
+      pairing.pair_new_fronts(state.packet(key).stack.named_by(place), front_pages)
+    }
   }
 }
 

@@ -582,6 +582,40 @@ test "new backs are joined to the fronts that were first sent" {
   })
 }
 
+test "new fronts are joined to the backs that were first sent, even after a restart" {
+  with_packet("a:2", () => {
+    expect fit_flipped(two_stubs, missed_front: 5) == "OK 1 2 3 4 5 6"
+    expect_sheets("[app:1] a:1/a:2 [stubs:2] unlabeled/? ?/unlabeled ?/blank")
+
+    power_loss()
+    close("north")
+    start([])
+    sign_in("north")
+    scan("r", "unlabeled unlabeled")
+    expect send("north", "FIT loan replace:4,5,6 FRONTS r:2") == "OK 7 8"
+    expect_stubs_released(first_back: "b-4", ["r-1", "b-2", "r-2"])
+  })
+}
+
+test "a cover whose front was missed is whole again after a rescan of the fronts" {
+  with_packet("a:2", () => {
+    paper = "[app:1] a:1/a:2 [x:1] unlabeled/unlabeled"
+    expect fit_flipped(paper, missed_front: 3) == "OK 1 2 3 4 5"
+    expect_sheets("[app:1] a:1/a:2 unlabeled/? ?/cover=x:1 ?/unlabeled")
+    scan("r", "cover=x:1 unlabeled")
+    expect send("north", "FIT loan replace:3,4,5 FRONTS r:2") == "OK 6 7"
+    expect send("north", "RELEASE loan") == "OK"
+
+    sign_in("ann")
+    expect_release(1, [
+      ("1 1 a a:1", "f-2"),
+      ("1 2 a a:2", "b-3"),
+      ("2 1 *x unlabeled", "r-2"),
+      ("2 2 *x unlabeled", "b-1"),
+    ])
+  })
+}
+
 test "a new back completes its sheet in place, and can be fitted only once" {
   with_packet("a:6", () => {
     expect fit_flipped("a:1/a:2 a:3/a:4 a:5/a:6", missed_back: 2) == "OK 1 2 3"
@@ -605,6 +639,7 @@ test "a new back from another form makes its sheet stuck" {
 }
 
 test "a refused rescan of one side changes nothing, so its run can still be fitted" {
+  side = each("BACKS", "FRONTS")
   with_missed_back(() => {
     before = sheets_after(0)
     for (place, count, reason) in [
@@ -616,20 +651,20 @@ test "a refused rescan of one side changes nothing, so its run can still be fitt
       ("replace:3", 1, "count"),
       ("replace:9", 3, "count"),
     ] {
-      expect send("north", "FIT loan {place} BACKS r:{count}") == "ERR {reason}"
+      expect send("north", "FIT loan {place} {side} r:{count}") == "ERR {reason}"
       expect sheets_after(0) == before
     }
 
-    expect send("north", "FIT loan replace:3 BACKS f:5") == "ERR fitted"
+    expect send("north", "FIT loan replace:3 {side} f:5") == "ERR fitted"
     for place in ["end", "after:3", "before:4"] {
-      expect_last_reply("north", "FIT loan {place} BACKS r:2", "ERR syntax")
+      expect_last_reply("north", "FIT loan {place} {side} r:2", "ERR syntax")
       sign_in("north")
       expect sheets_after(0) == before
     }
 
     expect send("north", "FIT loan replace:4,5,6 BACKS r:2") == "OK 7 8"
     expect send("north", "RELEASE loan") == "OK"
-    expect send("north", "FIT loan replace:7 BACKS r:2") == "ERR released"
+    expect send("north", "FIT loan replace:7 {side} r:2") == "ERR released"
   })
 }
 
@@ -641,6 +676,16 @@ test "new backs that miss a side too are asked for again, and the ones that gave
     expect send("north", "RESCANS loan") == "OK 1\nreplace:7,8,9 unpaired"
     expect send("north", "FIT loan replace:7,8,9 BACKS r:2") == "OK 10 11"
     expect_stubs_released(first_back: "b-3", ["f-4", "r-2", "f-5"])
+  })
+}
+
+test "a rescan of the side that was fine pairs nothing, and the other side then completes it" {
+  with_missed_back(() => {
+    scan("needless", "unlabeled unlabeled")
+    expect send("north", "FIT loan replace:4,5,6 FRONTS needless:2") == "OK 7 8 9"
+    expect send("north", "RESCANS loan") == "OK 1\nreplace:7,8,9 unpaired"
+    expect send("north", "FIT loan replace:7,8,9 BACKS r:2") == "OK 10 11"
+    expect_stubs_released(first_back: "b-3", ["needless-1", "r-2", "needless-2"])
   })
 }
 

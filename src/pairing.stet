@@ -206,6 +206,13 @@ pub fn pair_new_backs(named: [Sides], flipped: [Page]) -> List<Sides> {
   pair_flipped(fronts, flipped)
 }
 
+// The same for a new run of fronts, and the backs among these sides.
+pub fn pair_new_fronts(named: [Sides], fronts: [Page]) -> List<Sides> {
+  if not named.all(sides => sides.is_unpaired()) { fail Rejection.paired }
+  backs = named.filter_map(sides => if sides is :lone_back(back) { back } else { none })
+  pair_flipped(fronts, backs.reversed())
+}
+
 fn pair_by_position(fronts: [Page], backs: [Page]) -> List<Sides> {
   require fronts.size == backs.size
 

@@ -172,6 +172,10 @@ fn with_new_backs(named: Str, flipped: Str) -> Text {
   pair_new_backs(sheets_of(named), run_of("r", flipped)).map(sides => sides.word()).join(" ")
 }
 
+fn with_new_fronts(named: Str, fronts: Str) -> Text {
+  pair_new_fronts(sheets_of(named), run_of("r", fronts)).map(sides => sides.word()).join(" ")
+}
+
 test "new backs take the place of the named backs, wherever those are among the fronts" {
   expect with_new_backs("a:1/? ?/blank unlabeled/? ?/a:4", "blank a:2") == "a:1/a:2 unlabeled/blank"
   expect with_new_backs("?/a:4", "a:2") == "?/a:2"
@@ -183,8 +187,22 @@ test "new backs that disagree with the kept fronts are paired only by their labe
   expect with_new_backs("unlabeled/? a:1/?", "unlabeled a:2") == "unlabeled/? a:1/a:2 ?/unlabeled"
 }
 
-test "only unpaired sides can get new backs" {
-  expect with_new_backs("a:1/? {each("a:3/a:4", "a:3", "[x:1]")}", "a:4 a:2") fails :paired
+test "new fronts take the place of the named fronts, and are paired by the same rules" {
+  expect with_new_fronts("?/a:2 a:3/? ?/blank", "a:1 unlabeled") == "a:1/a:2 unlabeled/blank"
+  expect with_new_fronts("a:3/?", "a:1") == "a:1/?"
+  expect with_new_fronts("?/unlabeled ?/a:4", "a:3") == "?/unlabeled a:3/a:4"
+  expect with_new_fronts("?/a:2 ?/blank", "unlabeled a:1") == "unlabeled/? a:1/a:2 ?/blank"
+}
+
+test "a cover among the kept sides confines a new miss to its own document" {
+  expect with_new_fronts("?/unlabeled ?/cover=x:1 ?/unlabeled", "cover=x:1 unlabeled")
+    == "?/unlabeled cover=x:1/cover=x:1 unlabeled/unlabeled"
+}
+
+test "only unpaired sides can get new backs or new fronts" {
+  named = "a:1/? {each("a:3/a:4", "a:3", "[x:1]")}"
+  expect with_new_backs(named, "a:4 a:2") fails :paired
+  expect with_new_fronts(named, "a:1 a:3") fails :paired
 }
 
 // ## Any misses

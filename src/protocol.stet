@@ -27,7 +27,8 @@ pub type Scan =
   | nothing
   | duplex(CountedRun)
   | flipped(fronts: CountedRun, backs: CountedRun)
-  | backs(CountedRun)  // The fronts are kept from the sheets that it replaces.
+  | backs(CountedRun)   // The fronts are kept from the sheets that it replaces.
+  | fronts(CountedRun)  // The backs are.
 
 pub type Query = run(Name) | sheets | rescans
 
@@ -111,6 +112,7 @@ fn parse_fit(place: Place, words: [Str]) -> Command {
     ["DUPLEX", run] => :duplex(parse_counted_run(run))
     ["FLIPPED", fronts, backs] => :flipped(parse_counted_run(fronts), parse_counted_run(backs))
     ["BACKS", run] if place is :replace(_) => :backs(parse_counted_run(run))
+    ["FRONTS", run] if place is :replace(_) => :fronts(parse_counted_run(run))
     else => fail Rejection.syntax
   }
 
