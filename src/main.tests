@@ -250,7 +250,10 @@ test "a FIT with the longest place and the longest names is read to its end" {
     sign_in("north")
     name = "n".repeat(64)
     expect send("north", "OPEN {name} app:1") == "OK"
-    place = stacks.Place.replace(List.filled_by(2 * stacks.max_sheets, at => 20_000 - at))
+
+    // A rescan of one side can renumber a whole packet's sides for each of its 20,000 uploads.
+    sides = 2 * stacks.max_sheets
+    place = stacks.Place.replace(List.filled_by(sides, at => 20_000 * sides - at))
     expect send("north", "FIT {name} {place.word()} FLIPPED {name}:4000 {name}:4000") == "ERR count"
   })
 }

@@ -16,8 +16,9 @@ import ./uploads
 
 const max_login_size = 512
 
-// The longest place has 8,000 numbers. None has over five digits, since each takes an upload.
-const max_line_size = 64 << 10
+// The longest place has 8,000 numbers. None has over nine digits, since a fit gives out at most
+// 8,000 new ones, and takes at least one of the packet's 20,000 uploads to do it.
+const max_line_size = 80 << 10
 
 pub const options: listener.Options = listener.Options {
   idle_timeout: 10m,  // Long enough to clear a paper jam.
