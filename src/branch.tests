@@ -492,3 +492,66 @@ test "a separator can stand in for a cover that was left out between two forms" 
   application = print_application(plans).with_covers()
   expect released_after_rescans(application, lists: 1) == documents_in(application)
 }
+
+// ## Rescans of one side
+
+type Side = front | back
+
+fn Paper.page(self, side: Side) -> Page {
+  if side is :front { @front } else { @back }
+}
+
+// Scans one side of each line's paper again, as a run with this name. The first sheet of each line
+// is fed as told. `papers` keeps track of which image the analyst should get.
+fn rescan_side(
+  side: Side,
+  run: Name,
+  first: Feed,
+  edit application: Application,
+  edit stack: Stack,
+) {
+  for rescan in rescans.needed(application.required, stack.sheets) {
+    named = named_pages(rescan, stack)
+    var scanned = List<Page>(), is_first = true
+    for edit paper in application.papers {
+      if not (named.has(paper.front) or named.has(paper.back)) { continue }
+      if side is :front { paper.front.run = run } else { paper.back.run = run }
+      scanned.append(fed(paper.page(side), if is_first { first } else { :once }))
+      is_first = false
+    }
+
+    old_sides = stack.named_by(rescan.place)
+    _ = stack.fit(rescan.place, match side {
+      :front => pairing.pair_new_fronts(old_sides, scanned)
+      :back => pairing.pair_new_backs(old_sides, scanned.reversed())
+    })
+  }
+}
+
+// A page's run tells a kept image from a new one, and from one that gave way.
+test "when one run misses a side, rescans of just that side release the right image of each page" (
+  printings: List<Printing>,
+) {
+  set_time_limit(120s)
+  for clean_copy in print_application(clean(printings.first_items(10))).with_and_without_covers() {
+    for missed in 0..clean_copy.papers.size {
+      for side in Side.all {
+        for first in Feed.all { expect_one_side_will_do(clean_copy, missed, side, first) }
+      }
+    }
+  }
+}
+
+// The first rescan may go wrong too, and the second doesn't.
+fn expect_one_side_will_do(clean_copy: Application, missed: Size, side: Side, first: Feed) {
+  var application = copy clean_copy
+  application.papers[missed].mishap = match side {
+    :front => Mishap { front: :missed, back: :once }
+    :back => Mishap { front: :once, back: :missed }
+  }
+
+  var stack = first_scan(application.papers)
+  rescan_side(side, "r", first, edit application, edit stack)
+  if first is not :once { rescan_side(side, "s", :once, edit application, edit stack) }
+  expect released_from(stack, application, lists: 0) == documents_in(application)
+}
