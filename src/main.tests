@@ -692,6 +692,41 @@ test "a rescan of the side that was fine pairs nothing, and the other side then 
   })
 }
 
+test "when new backs race with new fronts, only one run is fitted, and the other isn't used up" {
+  with_missed_back(() => {
+    scan("s", "unlabeled unlabeled")
+    sign_in("north", "desk")
+    replies = simulate(
+      only: [],
+      () => tasks.all(
+        () => send("north", "FIT loan replace:4,5,6 BACKS r:2"),
+        () => send("desk", "FIT loan replace:4,5,6 FRONTS s:2"),
+      ),
+    )
+
+    if replies == ("OK 7 8", "ERR stale") {
+      expect send("desk", "FIT loan replace:7,8 FRONTS s:2") == "ERR paired"
+      expect_stubs_released(first_back: "b-3", ["f-4", "r-2", "f-5"])
+    } else {
+      expect replies == ("ERR stale", "OK 7 8 9")
+      expect send("north", "FIT loan replace:7,8,9 BACKS r:2") == "OK 10 11"
+      expect_stubs_released(first_back: "b-3", ["s-1", "r-2", "s-2"])
+    }
+  })
+}
+
+test "whatever fails, new backs that are sent again are fitted exactly once" {
+  with_missed_back(() => {
+    first = simulate(() => send("north", "FIT loan replace:4,5,6 BACKS r:2"))
+
+    close("north")
+    sign_in("north")
+    second = send("north", "FIT loan replace:4,5,6 BACKS r:2")
+    expect second == "ERR fitted" or (second == "OK 7 8" and first != "OK 7 8")
+    expect_stubs_released(first_back: "b-3", ["f-4", "r-2", "f-5"])
+  })
+}
+
 // ## Releases
 
 test "a packet isn't released until its rescans are in, and can't change afterward" {
@@ -898,6 +933,8 @@ test "analysts see only released packets, and other branches see none" {
       "RESCANS loan",
       "RELEASE loan",
       "FIT loan replace:1 NOTHING",
+      "FIT loan replace:1 BACKS d:2",
+      "FIT loan replace:1 FRONTS d:2",
       "PAGE loan e 1 blank 1 0",
       "PIECE loan d 1 0 1 0\n",
     ]
