@@ -150,6 +150,29 @@ def check_longest_rescan():
     ]
 
 
+def check_longest_one_sided_rescan():
+    fronts = ["a:1"] + ["unlabeled"] * 3999
+
+    branch = Client("north")
+    branch.send("OPEN sided a:1")
+    with timed("upload 4,000 sheets with one front missed, and each side again"):
+        upload_run("sided", "f", fronts[:-1])
+        upload_run("sided", "b", ["blank"] * 4000)
+        upload_run("sided", "b2", ["unlabeled"] * 4000)
+        upload_run("sided", "f2", fronts)
+    numbers = branch.send("FIT sided end FLIPPED f:3999 b:4000")
+    with timed("rescan the backs of 7,999 unpaired sides, which pairs none of them"):
+        numbers = branch.send(f"FIT sided replace:{','.join(numbers)} BACKS b2:4000")
+        assert numbers == [str(number) for number in range(8000, 15999)]
+    with timed("rescan their fronts, and release"):
+        assert len(branch.send(f"FIT sided replace:{','.join(numbers)} FRONTS f2:4000")) == 4000
+        assert branch.send("RELEASE sided") == []
+
+    analyst = Client("ann")
+    manifest = analyst.listing(f"MANIFEST {analyst.find_release('sided')}")
+    assert [line[3] for line in manifest] == ["a:1"] + ["unlabeled"] * 7999
+
+
 def check_most_covers():
     names = [f"{number:064}" for number in range(2000)]
     fronts = [label for name in names for label in [f"cover={name}:1", "unlabeled"]]
@@ -218,6 +241,7 @@ try:
 
     check_largest_packet()
     check_longest_rescan()
+    check_longest_one_sided_rescan()
     check_most_covers()
     check_longest_document()
     server.terminate()
