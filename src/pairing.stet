@@ -198,9 +198,54 @@ pub fn pair_flipped(fronts: [Page], flipped: [Page]) -> List<Sides> {
   }
 }
 
+spec fn lone_fronts(sheets: [Sides]) -> [Page] {
+  sheets.filter_map(sides => if sides is :lone_front(page) { page } else { none })
+}
+
+spec fn lone_backs(sheets: [Sides]) -> [Page] {
+  sheets.filter_map(sides => if sides is :lone_back(page) { page } else { none })
+}
+
+spec fn shows(sides: Sides, page: Page) -> Bool {
+  match sides {
+    :both(front, back) => front == page or back == page
+    :single(side) | :lone_front(side) | :lone_back(side) => side == page
+  }
+}
+
+// The sheets have just these fronts and backs, each once and in order. They're paired by position
+// if they're in step, and otherwise with no guesswork.
+spec fn are_joined(sheets: [Sides], fronts: [Page], backs: [Page]) -> Bool {
+  keeps_fronts(sheets, fronts)
+    and keeps_backs(sheets, backs)
+    and if are_in_step(fronts, backs) {
+      every sides in sheets { sides is :both(_, _) }
+    } else {
+      has_sole_covers(sheets, fronts, backs) and has_sound_parts(sheets, fronts, backs)
+    }
+}
+
 // Pairs the fronts among these unpaired sides with a new run of the flipped stack. Either may have
 // missed a side, so they're trusted no more than any other two runs.
 pub fn pair_new_backs(named: [Sides], flipped: [Page]) -> List<Sides> {
+  claim fails == any sides in named { sides is :both(_, _) | :single(_) }
+  claim if succeeds { are_joined(result, lone_fronts(named), flipped.reversed()) }
+
+  // **No old back stays,** and every named front does.
+  claim if succeeds {
+    every page: Page {
+      if result.any(sides => shows(sides, page)) {
+        named.has(:lone_front(page)) or flipped.has(page)
+      }
+    }
+  }
+
+  claim if succeeds {
+    every sides in named {
+      if sides is :lone_front(page) { result.any(joined => shows(joined, page)) }
+    }
+  }
+
   if not named.all(sides => sides.is_unpaired()) { fail Rejection.paired }
   fronts = named.filter_map(sides => if sides is :lone_front(front) { front } else { none })
   pair_flipped(fronts, flipped)
@@ -208,6 +253,24 @@ pub fn pair_new_backs(named: [Sides], flipped: [Page]) -> List<Sides> {
 
 // The same for a new run of fronts, and the backs among these sides.
 pub fn pair_new_fronts(named: [Sides], fronts: [Page]) -> List<Sides> {
+  claim fails == any sides in named { sides is :both(_, _) | :single(_) }
+  claim if succeeds { are_joined(result, fronts, lone_backs(named)) }
+
+  // **No old front stays,** and every named back with content does.
+  claim if succeeds {
+    every page: Page {
+      if result.any(sides => shows(sides, page)) { named.has(:lone_back(page)) or fronts.has(page) }
+    }
+  }
+
+  claim if succeeds {
+    every sides in named {
+      if sides is :lone_back(page) and page.label is :printed(_, _) | :unlabeled {
+        result.any(joined => shows(joined, page))
+      }
+    }
+  }
+
   if not named.all(sides => sides.is_unpaired()) { fail Rejection.paired }
   backs = named.filter_map(sides => if sides is :lone_back(back) { back } else { none })
   pair_flipped(fronts, backs.reversed())

@@ -107,6 +107,12 @@ pub fn Stack.fit(edit self, place: Place, scanned: [Sides]) -> List<Int> {
 
 // What's on the sheets that a fit at this place would replace.
 pub fn Stack.named_by(self, place: Place) -> List<Sides> {
+  claim succeeds == is_in(place, @sheets)
+  claim if succeeds {
+    start_of(place, @sheets) is some(start)
+      and result == @sheets[start..start + replaced(place).size].map(sheet => sheet.sides)
+  }
+
   (from, to) = span(@sheets, place)
   @sheets[from..to].map(sheet => sheet.sides)
 }
