@@ -90,7 +90,7 @@ A request is one line of words, and the first has to be `LOGIN token`. The reply
 
 - A **label** is `form:number`, `unlabeled` (content without both of those), `blank`, `separator` or `cover=name:count`, with a count from 1 to 3,999.
 - A **place** is `end`, `before:N`, `after:N` or `replace:N,M,…`. Sheets to replace have to be next to each other, and may give way to any number of new ones.
-- A **scan** is `FLIPPED fronts:count backs:count`, `DUPLEX run:count` (each front and then its back) or `NOTHING`, which only takes sheets out. Each count is the scanner's own count of that run's pages.
+- A **scan** is `FLIPPED fronts:count backs:count`, `DUPLEX run:count` (each front and then its back), `BACKS run:count` or `FRONTS run:count` (see "Rescanning one side"), or `NOTHING`, which only takes sheets out. Each count is the scanner's own count of that run's pages.
 
 | An analyst sends | To |
 |-|-|
@@ -139,6 +139,35 @@ A cover's own line comes after the others, and only once none of those names the
 - If they run on into the next document, its cover or separator was missed. Scan that and the next document too.
 - If they stop at a separator inside the document, make a cover that counts only that far. Two forms always need a separator between them, so give each a cover of its own.
 
+### Rescanning one side
+If a `replace` place names only unpaired sides, it's enough to scan the side that went wrong:
+- `BACKS run:count` keeps the named fronts, and the run takes the place of any named backs. As after a flip, it has the last sheet's back first.
+- `FRONTS run:count` keeps the named backs, and the run takes the place of any named fronts. It has the first sheet's front first.
+
+Scan that side of **all the paper at the place,** in the same order as before, and not just the side that was missed. In the example under "Covers", the paper has two pay stubs, and the line has two fronts but one back:
+
+    > RESCANS loan
+    OK 1
+    replace:4,5,6 unpaired
+    > PAGE loan again 1 blank 6 e32eaeaf
+    OK 0
+    > PIECE loan again 1 0 6 e32eaeaf
+    > white
+    OK 6
+    > PAGE loan again 2 blank 6 e32eaeaf
+    OK 0
+    > PIECE loan again 2 0 6 e32eaeaf
+    > white
+    OK 6
+    > FIT loan replace:4,5,6 BACKS again:2
+    OK 10 11
+    > RESCANS loan
+    OK 0
+
+Sheets 10 and 11 are `unlabeled/blank`, with the fronts that were first sent. The kept sides and the run are paired as the two runs of a `FLIPPED` scan are. So if they disagree, as when the run misses a side too, the sides that are in doubt come back `unpaired`, under new numbers.
+
+These scans get `ERR syntax` at `end`, `before` or `after`, and `ERR paired` if a named sheet isn't an unpaired side. An `unpaired` line can name such a sheet, if it's faulty and next to the unpaired ones. Scan both sides for that line.
+
 ### Errors and limits
 src/rejection.stet explains most errors, and those change nothing. `restart` means that a page's pieces didn't add up to its checksum, so it has to be sent again from 0. `busy` means try later. After `down` or no reply, a write may or may not have happened, and it's safe to send again: it then succeeds, or gets `offset`, `fitted` or `stale` if it had been saved, or `released` if the packet has been released since. The connection closes after `syntax`, `denied`, `busy` and `down`, or ten minutes of silence.
 
@@ -150,6 +179,8 @@ A piece has at most 256 KiB, and at least 4 KiB unless it's a page's last. A pag
 - A part is paired by position if it has its cover's count of fronts and of backs, has no separator or cover label, and is in step. In any other, a front gets a back only if they're an odd page and the next page of one form, and no other page in that part of their runs has their labels. It's said to have an empty back only if each front of its stretch has one, and none is a cover label.
 - Each front and each back is kept once, in order, apart from those empty backs. So a flipped scan takes half a sheet of room for each side that was scanned.
 - That the covers and the certain pairs are found, and not just left for a rescan, is only tested. So is that covers which changed order between the runs aren't paired.
+
+**Proved of a rescan of one side** (pairing.stet): joining is refused exactly when a named sheet isn't an unpaired side. Otherwise the new sheets have each kept side and each page of the run once, in the paper's order, apart from empty backs, and no side that gave way. They're paired by the rules above, with the kept sides as one of the runs. That `FIT` joins the sheets at its own place, and with the side that it was told, is only tested.
 
 **Proved of a fit** (stacks.stet): it keeps every sheet that it doesn't name, unchanged and in order, and puts exactly the scanned sheets at the named place, under new numbers. The stack refuses it only if that place isn't there or it would be over its limit of sheets, and is then unchanged.
 
@@ -178,9 +209,11 @@ The proofs are about calls that return, and take the store's own code on trust. 
 - That a whole packet's list is empty, and that its unlabeled pages and the forms that aren't required are released in the right place.
 - What a rescan list asks for, by examples, by a slow model of which sheets are faulty, and by a model branch with an unreliable scanner. Printed pages come out once and in order after any misfeeds. Unlabeled pages do too, each in its own document, after misfeeds other than those below. That includes any stretch with a required page that's fed twice in a row.
 - Which covers get a line, by the same slow model, and the names that they give in a manifest. With a right cover on each document, the model branch is asked only for what "Covers" says when it misses a side, and recovers from any one sheet that's left out or fed twice.
+- That after one missed side, rescans of just that side complete the packet, even if the first of them misses or repeats a side too, and that the analyst gets the kept images and the latest new ones.
+- That a refused fit leaves its run free to be fitted, and which error comes first.
 - That a packet of 4,000 sheets has room for its rescans after one side is missed.
 - Who may do what, and that the replies to `PAGE`, `PIECE`, `RUN` and `FIT` are the same whatever another branch does.
-- That each command calls the right function, that each `FETCH` gives the bytes that were scanned for its page, whichever run they came from, and that confirmed writes survive races, crashes and power failures. test/largest.py runs the largest page, packet and rescan, the most covers and the longest counted document through the built server.
+- That each command calls the right function, that each `FETCH` gives the bytes that were scanned for its page, whichever run they came from, and that confirmed writes survive races, crashes and power failures. test/largest.py runs the largest page, packet and rescan, of one side and of both, the most covers and the longest counted document through the built server.
 
 ### What can go unnoticed
 The server never looks at an image, so all of this is about the labels. An unlabeled page, or a page of a form that isn't required, can still be lost, doubled or filed in another document, if the misfeeds look like a clean scan or like a smaller fault:
@@ -188,6 +221,7 @@ The server never looks at an image, so all of this is about the labels. An unlab
 - Sheets were fed again, and none of them has a required page. A pay stub that's fed twice looks just like two pay stubs.
 - Sheets were fed again, but not straight after their first copies, or not with the same labels in the same order, as when one is turned over, misread or left out, or is listed once as `a:1` and once as `a:1/blank`. Only the sheets with required pages are then reported as duplicates.
 - Two misfeeds cancel out, and no sheet with two printed pages fed properly, and the right way up, between them. A separator will do instead, if all the separators have two sides and fed properly.
+- A rescan of one side has as many pages as there are kept sides, but they aren't the same sheets in the same order, and no label shows it. That happens if the kept run missed a side too and the new one is just as short, if the kept run missed one side and repeated another, or if the paper was moved in between. If in doubt, scan both sides.
 - No page of a form was seen. It's then asked for at the `end`, and any of its unlabeled sheets that were seen stay behind as another document, unless the branch takes them out and scans them with the form.
 
 A `DUPLEX` scan can't get out of step, so it's the safer way to scan unlabeled sheets, though it can still miss or repeat one.

@@ -619,6 +619,16 @@ test "a cover whose front was missed is whole again after a rescan of the fronts
   })
 }
 
+test "README.md's rescan of the backs completes its packet" {
+  with_packet("a:2", () => {
+    expect fit_flipped(mortgage, missed_back: 4) == "OK 1 2 3 4 5 6 7 8 9"
+    for position in 1..=2 { upload("again {position}", "blank", "white\n") }
+    expect send("north", "FIT loan replace:4,5,6 BACKS again:2") == "OK 10 11"
+    expect sheets_after(3)[..2] == ["10 unlabeled/blank", "11 unlabeled/blank"]
+    expect send("north", "RESCANS loan") == "OK 0"
+  })
+}
+
 test "a new back completes its sheet in place, and can be fitted only once" {
   with_packet("a:6", () => {
     expect fit_flipped("a:1/a:2 a:3/a:4 a:5/a:6", missed_back: 2) == "OK 1 2 3"
