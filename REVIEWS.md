@@ -36,3 +36,55 @@ Only tests rule these out:
 - A rescan list could name good sheets, or never be empty.
 - Assembly could drop, repeat or move unlabeled pages, and documents that aren't required.
 - `FETCH` could send another page's image.
+
+## 2027-01-07: review after covers and rescans of one side
+Through the built server, played a branch that follows each list, on 7,200 generated packets with one
+missed side, and compared every fetched image with the paper. They had covers, separators or both,
+upside-down sheets, statements with one form name, and rescans of one side or of both. Also tried the
+gaps that README.md names, strangers, odd numbers, racing fits and releases, a kill, data saved by two
+earlier versions, and the largest packet with the longest names. No required page came out wrong.
+
+Below, `u` is `unlabeled`, `[x:2]` is a cover, and a sheet with one label has a `blank` back. Each
+packet begins with one `FLIPPED` scan at `end`, and requires `a:2` unless it says otherwise.
+
+### Bugs, worst first
+1. **After one missed front, a statement is released with another statement's page.**
+   - Input: `a:1/a:2 separator s:1/s:2 s:3 separator s:1/s:2 s:3/s:4`, which has January's statement
+     and then February's. The last sheet's front is missed.
+   - Right: the runs differ in length and the labels fit either statement, so `s:3` and `s:4` aren't
+     paired, and February's second sheet is asked for. Each page is released once, in its own
+     statement (SPEC.md on guesswork, and rules 1, 4 and 11).
+   - Seen: sheet 9 is `s:3/s:4`, with January's front and February's back. The list is
+     `replace:2,3,4,5,6,7,8 unpaired` and `replace:10,11 unpaired`, so it never names sheet 9. I fitted
+     paper sheets 2 to 6 at the first place, by `DUPLEX` or by `FRONTS`, and `NOTHING` at the second.
+     The list was then empty, and the manifest looked right. But February's page 3 was January's image,
+     and its own was never asked for. With a cover on each statement, the list is right.
+2. **An upside-down sheet of a form that isn't required gets pages doubled or lost.** The earlier review
+   saw this pairing, but only as a needless rescan.
+   - Input: `a:1/a:2 separator s:1/u u/s:2`, with no misfeed.
+   - Right: the statement is released with its four pages, once each (rules 4 and 11).
+   - Seen: sheet 5 is `s:1/s:2`, and the list is `replace:2,3,4 unpaired` and `replace:6 unpaired`.
+     After `DUPLEX` rescans of paper sheets 2 and 3, and then 4, the statement was released with six
+     pages: `s:1 u s:1 s:2 u s:2`. `s:1 blank/s:2` likewise gives `s:1 s:1 s:2 s:2`.
+   - A cover doesn't always catch it. With `[app:1] a:1/a:2 [x:2] s:1/u u/s:2` and the last front
+     missed, the list is only `replace:4 unpaired`. After that sheet's rescan, the release has
+     `s:1 u s:1 s:2`, and the second note is lost.
+3. **A missed side costs another cover's document, if one form has two covers.**
+   - Input: `a:4` is required, the paper is `[x:2] a:1 a:2 [y:2] a:3 a:4`, and the front `a:3` is missed.
+   - Right: only `y`'s document is asked for (rule 13).
+   - Seen: `replace:3 missing a:3-3`, which is in `x`'s, and `replace:5,6,7 unpaired`. Doing that puts
+     `a:3` under the wrong cover, and both documents then come back whole, as `miscount`.
+
+### For the owner to decide
+Each of these gave the analyst a wrong packet with no warning. README.md names the first two.
+- **A rescan of the side that was fine.** With `a:1/a:2 u/u u/u` and the second front missed, the line
+  has one front and two backs. `BACKS` with only the last sheet's back is accepted, and the middle sheet
+  is gone, though the server had its back. With three such sheets, the two that were left both got
+  another's back. Should a run be refused if it's shorter than the sides that give way? That would
+  also refuse the right rescan of a run that repeated a side.
+- **A cover's count outweighs runs of two lengths.** If the fronts of `[x:2] u/u u/u` repeat the first
+  sheet and miss the second, the first front is released twice, even if a miss elsewhere has made the
+  runs differ. The ticket asked for this pairing.
+- **A misread form name makes an extra document.** If `a:1 a:2 a:3` is read as `a:1 q:2 a:3`, the lists
+  ask for `a:2` and for separators around `q:2`, but never for that sheet. The page is released in `a`,
+  and again as a document `q`.
