@@ -174,21 +174,27 @@ src/rejection.stet explains most errors, and those change nothing. `restart` mea
 A piece has at most 256 KiB, and at least 4 KiB unless it's a page's last. A page has at most 32 MiB, and a run 4,000 pages. A packet may require 100 forms of 1,000 pages, but holds at most 4,000 sheets (an unpaired side counts as half of one) and 20,000 uploaded pages.
 
 ## How sure it is
-**Proved of pairing** (pairing.stet):
-- When the runs differ in length, or their labels show that they're out of step, two sides make a cover only if no other page in either run has their label. Those covers divide the runs into parts, and with none there's one part. All other runs are paired by position.
-- A part is paired by position if it has its cover's count of fronts and of backs, has no separator or cover label, and is in step. In any other, a front gets a back only if they're an odd page and the next page of one form, and no other page in that part of their runs has their labels. It's said to have an empty back only if each front of its stretch has one, and none is a cover label.
-- Each front and each back is kept once, in order, apart from those empty backs. So a flipped scan takes half a sheet of room for each side that was scanned.
-- That the covers and the certain pairs are found, and not just left for a rescan, is only tested. So is that covers which changed order between the runs aren't paired.
+The proofs are about the labels and the sides that the server was given, and not about the paper. "What can go unnoticed" says where the two can differ.
 
-**Proved of a rescan of one side** (pairing.stet): joining is refused exactly when a named sheet isn't an unpaired side. Otherwise the new sheets have each kept side and each page of the run once, in the paper's order, apart from empty backs, and no side that gave way. They're paired by the rules above, with the kept sides as one of the runs. That `FIT` joins the sheets at its own place, and with the side that it was told, is only tested.
+**Proved of pairing** (pairing.stet):
+- Runs are paired by position if they *agree*: they have one length, and their labels don't show that they're out of step. NOTES.md says what shows that.
+- Runs that disagree are cut into parts at covers, or are one part if there are none. Two sides make a cover only if no other page in either run has their label.
+- A part is paired by position if both runs have just its cover's count of sides there, they agree there, and they have no separator or cover label there.
+- In any other part, a front gets a back only if they're an odd page and the next page of one form, and each label appears just once in that part of its run. That doesn't prove that they were one sheet.
+- Between those pairs, a front is said to have an empty back only if all the fronts there have one, and none has a cover label.
+- Each front and each back is kept once, in order, apart from those empty backs. So a flipped scan takes half a sheet of room for each side that was scanned.
+
+It's only tested that those covers and pairs are found, and not just left for a rescan, and that covers which changed order between the runs aren't paired.
+
+**Proved of a rescan of one side** (pairing.stet): the kept sides and the new run are paired by the rules above, as two runs. The new sheets have each of those sides once and in order, apart from empty backs, and no side that gave way. Pairing them is refused exactly when a named sheet isn't an unpaired side. It's only tested that `FIT` takes the kept sides from its own place, and keeps the fronts for `BACKS` and the backs for `FRONTS`.
 
 **Proved of a fit** (stacks.stet): it keeps every sheet that it doesn't name, unchanged and in order, and puts exactly the scanned sheets at the named place, under new numbers. The stack refuses it only if that place isn't there or it would be over its limit of sheets, and is then unchanged.
 
-**Proved of a piece** (uploads.stet): it's counted only if it has the right checksum and starts where its page has got to. The page never refuses such a piece if it's a fair size.
+**Proved of a piece** (uploads.stet): it's counted only if it has the right checksum and starts where its page has got to. Such a piece is never refused if its size is within the limits. It's only tested that a page gets `restart` only when its pieces don't add up to its checksum.
 
 **Proved of a release** (rescans.stet, documents.stet and `release_packet`):
 - An open packet can be released exactly when its rescan list is empty.
-- The list is empty only if the stack has each required page exactly once, no unpaired side, and a separator between any two forms. Assembly accepts every such stack, unless a sheet has two forms on it, or a form and a separator, and the list rules those out too.
+- The list is empty only if the stack has each required page exactly once, no unpaired side, a separator between any two forms, and no sheet with two forms on it, or with content and a separator. That a good packet's list does come out empty is only tested.
 - A packet is released only if each cover's document has exactly as many sheets as the cover says, and no two covers have one name. Every sheet with a cover label is then a cover. No cover gets a line of its own if they're all right.
 - What's saved is assembled from the packet's own sheets. The required documents come first, in the order that was asked for, each with its printed pages in order.
 - Every page with content is in the release just as often as it's in the stack, whether or not it's labeled or required, and no other page is. Which document it goes in is only tested, unless it's a required page.
@@ -206,9 +212,9 @@ The proofs are about calls that return, and take the store's own code on trust. 
 **Checked on every write,** which isn't saved otherwise: a fitted page's image never changes.
 
 **Only tested:**
-- That a whole packet's list is empty, and that its unlabeled pages and the forms that aren't required are released in the right place.
-- What a rescan list asks for, by examples, by a slow model of which sheets are faulty, and by a model branch with an unreliable scanner. Printed pages come out once and in order after any misfeeds. Unlabeled pages do too, each in its own document, after misfeeds other than those below. That includes any stretch with a required page that's fed twice in a row.
-- Which covers get a line, by the same slow model, and the names that they give in a manifest. With a right cover on each document, the model branch is asked only for what "Covers" says when it misses a side, and recovers from any one sheet that's left out or fed twice.
+- That unlabeled pages, and the forms that aren't required, are released in the right place.
+- What a rescan list asks for, by examples, by a slow model of which sheets are faulty, and by a model branch with an unreliable scanner. Required pages come out once and in order after any misfeeds. Unlabeled pages do too, each in its own document, after misfeeds other than those below. That includes any stretch with a required page that's fed twice in a row.
+- Which covers get a line, by the same slow model, and the names that they give in a manifest. With one right cover on each form or other document, the model branch is asked only for what "Covers" says when it misses a side, and recovers from any one sheet that's left out or fed twice.
 - That after one missed side, rescans of just that side complete the packet, even if the first of them misses or repeats a side too, and that the analyst gets the kept images and the latest new ones.
 - That a refused fit leaves its run free to be fitted, and which error comes first.
 - That a packet of 4,000 sheets has room for its rescans after one side is missed.
@@ -220,7 +226,8 @@ The server never looks at an image, so all of this is about the labels. An unlab
 - Both runs missed or stuck at the same sheet, and that sheet has no required page.
 - Sheets were fed again, and none of them has a required page. A pay stub that's fed twice looks just like two pay stubs.
 - Sheets were fed again, but not straight after their first copies, or not with the same labels in the same order, as when one is turned over, misread or left out, or is listed once as `a:1` and once as `a:1/blank`. Only the sheets with required pages are then reported as duplicates.
-- Two misfeeds cancel out, and no sheet with two printed pages fed properly, and the right way up, between them. A separator will do instead, if all the separators have two sides and fed properly.
+- Two misfeeds cancel out, and nothing between them shows it. A sheet shows it if it fed properly, the right way up, and has two printed pages whose labels no other sheet has. So does a separator, if all the separators have two sides and fed properly.
+- The runs disagree, and an odd page and the next page of a form that isn't required are paired, though they're from two sheets. One missed side is enough if two documents have one form name, as monthly statements do, and a cover on each prevents that. An upside-down sheet, as in `s:1/blank blank/s:2`, needs no misfeed, and a cover doesn't always catch it. REVIEWS.md has both as open bugs.
 - A rescan of one side has as many pages as there are kept sides, but they aren't the same sheets in the same order, and no label shows it. That happens if the kept run missed a side too and the new one is just as short, if the kept run missed one side and repeated another, or if the paper was moved in between. If in doubt, scan both sides.
 - No page of a form was seen. It's then asked for at the `end`, and any of its unlabeled sheets that were seen stay behind as another document, unless the branch takes them out and scans them with the form.
 
