@@ -88,3 +88,65 @@ Each of these gave the analyst a wrong packet with no warning. README.md names t
 - **A misread form name makes an extra document.** If `a:1 a:2 a:3` is read as `a:1 q:2 a:3`, the lists
   ask for `a:2` and for separators around `q:2`, but never for that sheet. The page is released in `a`,
   and again as a document `q`.
+
+## 2027-01-07: second review, of other misfeeds, storage and load
+The code is as the last review found it, so its three bugs are still open. This one used the built
+server too, and has the same notation. Each packet here begins with one `DUPLEX` scan at `end`, unless
+it says otherwise. Lines were followed from the top, scanning each piece of paper once, as README.md says.
+
+- **Misfeeds.** Played a branch on 10,667 generated flipped scans, with stuck, skipped or refed
+  stretches, two missed sides, a moved sheet or a misread label, and compared every fetched image with
+  the paper. They had no upside-down sheets or shared form names. All 6,114 in which just one run
+  missed or repeated sides came out right. Of the others, I read the shortest failures of most kinds.
+  Those were gaps that README.md names, or are like the cases below.
+- **Storage.** Tried a packet of 1.6 GB, failing writes, each stored file cut short, altered or removed,
+  a second server on the folder, and a link to it. No confirmed piece was lost without an error, and no
+  `FETCH` gave wrong bytes.
+- **Callers and load.** Tried 2,000 stalled strangers, a line that's cut off, a page replaced in the
+  middle of a piece, paging through 245 releases, 4,000 fits of one sheet, and the costliest stacks
+  that I could devise. Nothing failed, and no `FIT` of those stacks took a second.
+
+### Bugs, worst first
+1. **After one jam, a statement is released twice, though every document has a right cover.**
+   - Input: the paper is `[app:1] a:1/a:2 [x:1] s:1/s:2 [y:1] t:1/t:2`, and its last three sheets are
+     fed again. A `FLIPPED` scan with the repeat in both runs does the same.
+   - Right: `y`'s first copy has two sheets where its cover says one, so it's asked for with both, and
+     `s` is released once (rule 11, and README.md: "A cover catches any of those that changes how many
+     sheets its document has"). That does happen if `x`'s sheet is `u/u`.
+   - Seen: the list is `before:7 separator` and `replace:8,9 duplicate`. After adding the separator and
+     rescanning `y`, it's `replace:5,6 duplicate` and `replace:11,12 duplicate`. After a rescan and
+     `NOTHING`, it's empty. No line ever names sheet 7, and the release has `a`, `s`, `t` and `s` again.
+     If only `s:1/s:2` is fed again at the end, the list is just `before:7 separator`, with the same release.
+2. **One misread page number splits a one-page form from its attachments.**
+   - Input: `a:1` is required, the paper is `a:1 u/u`, and `a:1` is read as `a:7`.
+   - Right: the one line `replace:1 unexpected a:1-1`, as there is if the form has a second page, and
+     then a release with all three pages in `a` (rule 4). README.md's gap is for a form that wasn't seen.
+   - Seen: `end missing a:1-1` and then `replace:1 unexpected`, which are the same piece of paper. After
+     a separator and that sheet at `end`, and `NOTHING` at the second, `a` is released with one page,
+     and the attachment as a document `*`. There's no warning.
+3. **The lists go round in a circle if a form is also scanned ahead of its cover.**
+   - Input: `a:1/a:2 [app:1] a:1/a:2`, as when staff forget the cover and start again.
+   - Right: doing what's asked completes the packet (rule 4).
+   - Seen: `replace:1 duplicate` and `replace:3 duplicate`. Scanning the sheet at the first and
+     `NOTHING` at the second gives `replace:2 miscount`. Rescanning the cover and its document brings
+     back the two `duplicate` lines, and so on. Nothing tells staff to keep the second copy.
+
+### For the owner to decide
+The first two gave the analyst a wrong packet with no warning. The server may be unable to tell, but
+README.md's "What can go unnoticed" doesn't plainly name them.
+- **One skip across a cover can leave a right count.** If `[x:2] u/u u/u [y:1] u/u` loses its third and
+  fourth sheets, the list is empty. A sheet is lost, and `y`'s is released as `x`'s. If
+  `[app:1] a:1/a:2 [x:2] s:1/s:2 s:3/s:4` loses the same two, only a separator is asked for, and the
+  statement is released without its first sheet. Should a `separator` line inside a cover's document
+  ask for the paper on both sides?
+- **Backs in the wrong order are paired by position, if no label shows it.** With
+  `a:1 a:2 separator u/u u`, and a `FLIPPED` scan whose backs are in the order of the fronts, the list is
+  empty, and a pay stub's back is released in `a`. Two sheets that change places between the runs, as
+  in `a:1 a:2/u`, likewise swap backs. NOTES.md says that moved sheets are paired by labels or rescanned.
+- **Another image with the same size and CRC-32 is taken for the old one.** After `plumless` is sent,
+  `PAGE` for `buckeroo` at that position gets `OK 8`, so the old image stays. By chance, that's one in
+  four billion.
+- **A request has to arrive within 60 s,** which README.md doesn't say. A piece of 256 KiB sent at
+  3.5 KB a second was cut off with no reply. A client on such a link has to send smaller pieces.
+- **A page that's announced by mistake can't be withdrawn.** With two whole pages and a stray third,
+  `FIT` gets `ERR count` for either count, so the run has to be sent again under another name.
