@@ -737,6 +737,39 @@ test "whatever fails, new backs that are sent again are fitted exactly once" {
   })
 }
 
+// ## Forms that aren't required
+
+// Releases `loan`, which has nothing left to rescan, as just these pages.
+fn expect_completed(pages: [Filed]) {
+  expect send("north", "RESCANS loan") == "OK 0"
+  expect send("north", "RELEASE loan") == "OK"
+  sign_in("ann")
+  expect_release(1, pages)
+}
+
+test "after a missed front, two statements with one form name each get their own page 3" {
+  with_packet("a:2", () => {
+    statements = "separator s:1/s:2 s:3 separator s:1/s:2 s:3/s:4"
+    expect fit_flipped("a:1/a:2 {statements}", missed_front: 7).starts_with("OK")
+    fronts = "separator/? s:1/? s:3/? separator/? s:1/?"
+    expect_sheets("a:1/a:2 {fronts} ?/blank ?/s:2 ?/blank ?/blank ?/s:2 ?/s:4")
+    place = "replace:2,3,4,5,6,7,8,9,10,11,12"
+    expect send("north", "RESCANS loan") == "OK 1\n{place} unpaired"
+    expect fit_duplex(place, "r", statements) == "OK 13 14 15 16 17 18"
+    expect_completed([
+      ("1 1 a a:1", "f-1"),
+      ("1 2 a a:2", "b-7"),
+      ("2 1 s s:1", "r-3"),
+      ("2 2 s s:2", "r-4"),
+      ("2 3 s s:3", "r-5"),
+      ("3 1 s s:1", "r-9"),
+      ("3 2 s s:2", "r-10"),
+      ("3 3 s s:3", "r-11"),
+      ("3 4 s s:4", "r-12"),
+    ])
+  })
+}
+
 // ## Releases
 
 test "a packet isn't released until its rescans are in, and can't change afterward" {
