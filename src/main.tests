@@ -770,6 +770,41 @@ test "after a missed front, two statements with one form name each get their own
   })
 }
 
+const upside_down: Text = "s:1/unlabeled unlabeled/s:2"
+
+test "a statement with an upside-down sheet is released with each page once" {
+  with_packet("a:2", () => {
+    expect fit_flipped("a:1/a:2 separator {upside_down}").starts_with("OK")
+    expect_sheets("a:1/a:2 separator/? s:1/? unlabeled/? ?/blank ?/unlabeled ?/s:2")
+    expect send("north", "RESCANS loan") == "OK 1\nreplace:2,3,4,5,6,7 unpaired"
+    expect fit_duplex("replace:2,3,4,5,6,7", "r", "separator {upside_down}") == "OK 8 9 10"
+    expect_completed([
+      ("1 1 a a:1", "f-1"),
+      ("1 2 a a:2", "b-4"),
+      ("2 1 s s:1", "r-3"),
+      ("2 2 s unlabeled", "r-4"),
+      ("2 3 s unlabeled", "r-5"),
+      ("2 4 s s:2", "r-6"),
+    ])
+  })
+}
+
+test "a covered statement with an upside-down sheet loses no page when a front is missed" {
+  with_packet("a:2", () => {
+    expect fit_flipped("[app:1] a:1/a:2 [x:2] {upside_down}", missed_front: 5).starts_with("OK")
+    expect send("north", "RESCANS loan") == "OK 1\nreplace:4,5,6 unpaired"
+    expect fit_duplex("replace:4,5,6", "r", upside_down) == "OK 7 8"
+    expect_completed([
+      ("1 1 a a:1", "f-2"),
+      ("1 2 a a:2", "b-4"),
+      ("2 1 s s:1", "r-1"),
+      ("2 2 s unlabeled", "r-2"),
+      ("2 3 s unlabeled", "r-3"),
+      ("2 4 s s:2", "r-4"),
+    ])
+  })
+}
+
 // ## Releases
 
 test "a packet isn't released until its rescans are in, and can't change afterward" {
