@@ -139,7 +139,7 @@ const spare_separator = Sides.single(Page { run: "s", position: 1, label: :separ
 
 // Works through one list as README.md says to: each rescan has the named sheets and the missing
 // pages, and no sheet of paper is scanned twice. A named blank is a sheet to look for only if that
-// sheet's front was never seen.
+// sheet's other side was never seen.
 fn carry_out(list: [Rescan], papers: [Paper], edit stack: Stack) {
   var waiting = copy papers
   for rescan in list {
@@ -150,6 +150,7 @@ fn carry_out(list: [Rescan], papers: [Paper], edit stack: Stack) {
         or is_wanted(paper.front, rescan, named)
         or is_wanted(paper.back, rescan, named)
         or (named.has(paper.back) and not seen.has(paper.front))
+        or (named.has(paper.front) and not seen.has(paper.back))
     })
 
     waiting.retain(paper => not wanted.has(paper))
@@ -419,13 +420,17 @@ test "a sheet with an odd page and the next is never asked for if it fed properl
 
 // ## A cover ahead of each document
 
-// A required form's cover comes first. Separators are left out of the drawn documents.
-fn covered_application(drawn: [List<Printing>]) -> Application {
+// Each document has a separator ahead of it, and none inside. The first is a required form.
+fn separated_application(drawn: [List<Printing>]) -> Application {
   bodies = drawn.first_items(4).map(body => body.filter(each => not each.is_separator()))
   printings = ([[Printing.one_page]] + bodies)
     .filter(body => not body.is_empty())
     .flat_map(body => [Printing.two_sided_separator] + body.first_items(5))
-  print_application(clean(printings)).with_covers()
+  print_application(clean(printings))
+}
+
+fn covered_application(drawn: [List<Printing>]) -> Application {
+  separated_application(drawn).with_covers()
 }
 
 // The positions of the paper that a line asks for, or that its place is beside.
@@ -491,6 +496,58 @@ test "a separator can stand in for a cover that was left out between two forms" 
   plans = clean([:two_sided_separator, :annotated, :handwritten]) + [left_out] + clean([:annotated])
   application = print_application(plans).with_covers()
   expect released_after_rescans(application, lists: 1) == documents_in(application)
+}
+
+// ## Forms that aren't required
+
+// Only every third form stays required. The others all get one name, as monthly statements have.
+fn Application.with_statements(self) -> Application {
+  required = @required.chunks(3).map(forms => forms[0])
+  papers = @papers.map(paper => Paper {
+    ..paper,
+    front: as_statement(paper.front, required),
+    back: as_statement(paper.back, required),
+  })
+
+  Application { required, papers }
+}
+
+fn as_statement(page: Page, required: [Requirement]) -> Page {
+  :printed(form, number) = page.label else return page
+  if required.any(wanted => wanted.form == form) { return page }
+  Page { ..page, label: :printed("statement", number) }
+}
+
+// Turns over the chosen sheets, apart from separators and the sheets of required forms.
+fn Application.upside_down(self, chosen: [Bool]) -> Application {
+  var papers = copy @papers
+  for at, paper in @papers {
+    is_chosen = chosen.get(at) else false
+    if is_chosen and not (paper.front.label.is_separator() or @requires_any([paper.front])) {
+      papers[at].front.label = paper.back.label
+      papers[at].back.label = paper.front.label
+    }
+  }
+
+  Application { required: @required, papers }
+}
+
+test "statements keep their own pages, whichever way up they are and whichever side is missed" (
+  drawn: List<List<Printing>>,
+  turned: List<Bool>,
+) {
+  set_time_limit(120s)
+  printed = separated_application(drawn).with_statements().upside_down(turned)
+  for clean_copy in printed.with_and_without_covers() {
+    expect released_after_rescans(clean_copy, lists: 1) == documents_in(clean_copy)
+    for missed in 0..clean_copy.papers.size {
+      for (front, back) in [(Feed.missed, Feed.once), (Feed.once, Feed.missed)] {
+        var application = copy clean_copy
+        application.papers[missed].mishap = Mishap { front, back }
+        expect released_after_rescans(application, lists: 1) == documents_in(application)
+      }
+    }
+  }
 }
 
 // ## Rescans of one side
