@@ -7,8 +7,9 @@
   are asked for again. The old sides have given way by then, even if they were the good ones.
 
 ## What must always hold
-1. When my two runs disagree in length, no front gets a back by guesswork. It takes their labels,
-   or a cover whose count both runs match. In a rescan of one side, the kept sides are one of the runs.
+1. When my two runs disagree in length, no front gets a back by guesswork. It takes the page numbers
+   of a required form, or a cover whose count both runs match. In a rescan of one side, the kept sides
+   are one of the runs.
 2. A rescan replaces only the sheets that it names. All my other sheets stay, in their order.
 3. A packet is released only when each required document has every page exactly once.
 4. I'm asked to rescan only where something is wrong, and doing what I'm asked completes the packet.
@@ -29,6 +30,7 @@
 14. When I rescan only the backs or only the fronts, a side that I keep is released with the image that
     I first sent, and a side that gave way is never released.
 15. A refused fit changes nothing, so its run can still be fitted.
+16. When my runs disagree, page numbers never pair two sides of a form that isn't required.
 
 ## Other rules that a user would notice
 - When the runs disagree, both are cut at each cover label that each has exactly once, and those two
@@ -36,16 +38,16 @@
 - The part after a cut is paired by position if it has exactly that cover's count of fronts and of
   backs, has no separator or cover label, and would agree as a scan of its own.
 - In any other part, a front and a back are paired only if they're an odd page and the next page of
-  one form, and neither label appears twice in that part of its run. So a long single-sided stretch
-  that's short of one back is rescanned whole.
+  one required form, and neither label appears twice in that part of its run. So a statement, or a
+  long single-sided stretch, that's short of one back is rescanned whole.
 - Runs of one length are treated as disagreeing if a front's next page is among the backs but isn't
   opposite it, or the same goes for the page before a back. They are too if each run has a separator
   with none opposite it, and one of those is opposite content, or if any cover label isn't opposite
   the same label.
 - A clean scan whose labels look out of step isn't trusted, which is the one exception to rules 4
   and 13, even if its cover's count is right. Scanning it `DUPLEX` is the way out.
-- If sheets moved between the two runs, as many as can keep their order are paired by their labels.
-  The others are rescanned.
+- If sheets moved between the two runs, and a label shows it, as many of the required forms' sheets as
+  can keep their order are paired by their labels. The others are rescanned.
 - When the runs disagree, a stretch that has an empty back for each front needs no rescan. Its fronts
   are kept, and none of them is given a back. A stretch with a cover label never counts as one.
 - `BACKS` and `FRONTS` pair the kept sides with the new run by all of those rules. Only a cover among

@@ -95,11 +95,11 @@ fn misfed(printing: Printing, front: Feed, back: Feed) -> Plan {
 
 fn fed(page: Page, feed: Feed?) -> List<Page> { List.filled(feed?.copies else 1, page) }
 
-fn first_scan(papers: [Paper]) -> Stack {
+fn first_scan(required: [Requirement], papers: [Paper]) -> Stack {
   fronts = papers.flat_map(paper => fed(paper.front, paper.mishap?.front))
   flipped = papers.reversed().flat_map(paper => fed(paper.back, paper.mishap?.back))
   var stack = Stack.new()
-  _ = stack.fit(:end, pairing.pair_flipped(fronts, flipped))
+  _ = stack.fit(:end, pairing.pair_flipped(required, fronts, flipped))
   stack
 }
 
@@ -166,7 +166,7 @@ fn carry_out(list: [Rescan], papers: [Paper], edit stack: Stack) {
 }
 
 fn released_after_rescans(application: Application, lists: Int = 3) -> List<List<Page>> {
-  released_from(first_scan(application.papers), application, lists)
+  released_from(first_scan(application.required, application.papers), application, lists)
 }
 
 fn released_from(take stack: Stack, application: Application, lists: Int) -> List<List<Page>> {
@@ -305,8 +305,10 @@ test "nothing is lost or doubled when both runs hide or repeat a page of a form 
   plans = clean(before.first_items(6)) + middle + clean(after.first_items(6))
   application = print_application(plans)
   on_paper = printed_pages(pages_on(application.papers))
-  scanned =
-    printed_pages(first_scan(application.papers).sheets.flat_map(sheet => sheet.sides.pages()))
+  scanned = printed_pages(
+    first_scan(application.required, application.papers).sheets
+      .flat_map(sheet => sheet.sides.pages())
+  )
   is_every_form_seen = application.required.all(wanted => {
     scanned.any(page => page.label is :printed(form, _) and form == wanted.form)
   })
@@ -341,7 +343,8 @@ fn expect_jams_are_mended(application: Application) {
         var stack = Stack.new()
         _ = stack.fit(:end, match jammed {
           :duplex => pairing.pair_duplex(pages_on(refed))
-          :both_runs | :fronts | :backs => pairing.pair_flipped(fronts, backs.reversed())
+          :both_runs | :fronts | :backs =>
+            pairing.pair_flipped(application.required, fronts, backs.reversed())
         })
 
         expect released_from(stack, application, lists: 1) == documents_in(application)
@@ -354,7 +357,7 @@ fn expect_jams_are_mended(application: Application) {
 fn expect_room_for_rescans(required: [Requirement], papers: [Paper]) {
   var stack = Stack.new()
   _ = stack.fit(:end, List.filled(stacks.max_sheets - papers.size, spare_separator))
-  _ = stack.fit(:end, first_scan(papers).sheets.map(sheet => sheet.sides))
+  _ = stack.fit(:end, first_scan(required, papers).sheets.map(sheet => sheet.sides))
   released = released_from(stack, Application { required, papers }, lists: 1)
   expect released.flat_map(pages => pages).sorted_by(page => (page.position, page.run == "b"))
     == pages_on(papers.sorted_by(paper => paper.front.position))
@@ -394,7 +397,7 @@ test "a clean scan is released at once, with nothing left out but blanks and sep
   printings: List<Printing>,
 ) {
   Application { required, papers } = print_application(clean(printings.first_items(60)))
-  stack = first_scan(papers)
+  stack = first_scan(required, papers)
   expect rescans.needed(required, stack.sheets) == []
 
   released = documents.assemble(required, stack.sheets).flat_map(document => document.pages)
@@ -406,7 +409,7 @@ test "a sheet with an odd page and the next is never asked for if it fed properl
   plans: List<Plan>,
 ) {
   Application { required, papers } = print_application(plans.first_items(60))
-  stack = first_scan(papers)
+  stack = first_scan(required, papers)
   for rescan in rescans.needed(required, stack.sheets) {
     named = named_pages(rescan, stack)
     for paper in papers {
@@ -459,7 +462,7 @@ test "one missed side costs only its document, or a cover and the documents on e
     for (front, back) in [(Feed.missed, Feed.once), (Feed.once, Feed.missed)] {
       var application = copy clean_copy
       application.papers[missed].mishap = Mishap { front, back }
-      stack = first_scan(application.papers)
+      stack = first_scan(application.required, application.papers)
       for rescan in rescans.needed(required, stack.sheets) {
         for position in positions_asked(rescan, stack, papers) {
           expect (ahead else 0) < position < (behind else papers.size + 1)
@@ -514,7 +517,7 @@ fn Application.with_statements(self) -> Application {
 
 fn as_statement(page: Page, required: [Requirement]) -> Page {
   :printed(form, number) = page.label else return page
-  if required.any(wanted => wanted.form == form) { return page }
+  if forms.is_required(required, form) { return page }
   Page { ..page, label: :printed("statement", number) }
 }
 
@@ -579,8 +582,8 @@ fn rescan_side(
 
     old_sides = stack.named_by(rescan.place)
     _ = stack.fit(rescan.place, match side {
-      :front => pairing.pair_new_fronts(old_sides, scanned)
-      :back => pairing.pair_new_backs(old_sides, scanned.reversed())
+      :front => pairing.pair_new_fronts(application.required, old_sides, scanned)
+      :back => pairing.pair_new_backs(application.required, old_sides, scanned.reversed())
     })
   }
 }
@@ -607,7 +610,7 @@ fn expect_one_side_will_do(clean_copy: Application, missed: Size, side: Side, fi
     :back => Mishap { front: :once, back: :missed }
   }
 
-  var stack = first_scan(application.papers)
+  var stack = first_scan(application.required, application.papers)
   rescan_side(side, "r", first, edit application, edit stack)
   if first is not :once { rescan_side(side, "s", :once, edit application, edit stack) }
   expect released_from(stack, application, lists: 0) == documents_in(application)

@@ -1,5 +1,6 @@
 // What a branch can do to a packet. Each command edits a draft of the State, which is discarded if
 // the command is rejected.
+import ./forms { Requirement }
 import ./pages { Sides }
 import ./pairing
 import ./protocol { Command, Scan }
@@ -23,8 +24,8 @@ pub fn run(edit state: State, key: PacketKey, command: Command) -> Text {
       "OK {state.upload(page).received}"
     }
     :fit(place, scan) => {
-      _ = state.unreleased_packet(key)
-      scanned = sheets_from(edit state, key, place, scan)
+      required = state.unreleased_packet(key).required
+      scanned = sheets_from(edit state, key, required, place, scan)
       numbers = state.fit(key, place, scanned)
       (["OK"] + numbers.map(number => "{number}")).join(" ")
     }
@@ -35,22 +36,28 @@ pub fn run(edit state: State, key: PacketKey, command: Command) -> Text {
   }
 }
 
-fn sheets_from(edit state: State, key: PacketKey, place: Place, scan: Scan) -> List<Sides> {
+fn sheets_from(
+  edit state: State,
+  key: PacketKey,
+  required: [Requirement],
+  place: Place,
+  scan: Scan,
+) -> List<Sides> {
   match scan {
     :nothing => []
     :duplex(run) => pairing.pair_duplex(state.finish_run(key, run.name, run.page_count))
     :flipped(fronts, backs) => {
       front_pages = state.finish_run(key, fronts.name, fronts.page_count)
       back_pages = state.finish_run(key, backs.name, backs.page_count)
-      pairing.pair_flipped(front_pages, back_pages)
+      pairing.pair_flipped(required, front_pages, back_pages)
     }
     :backs(run) => {
       back_pages = state.finish_run(key, run.name, run.page_count)
-      pairing.pair_new_backs(state.packet(key).stack.named_by(place), back_pages)
+      pairing.pair_new_backs(required, state.packet(key).stack.named_by(place), back_pages)
     }
     :fronts(run) => {
       front_pages = state.finish_run(key, run.name, run.page_count)
-      pairing.pair_new_fronts(state.packet(key).stack.named_by(place), front_pages)
+      pairing.pair_new_fronts(required, state.packet(key).stack.named_by(place), front_pages)
     }
   }
 }

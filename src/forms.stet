@@ -14,3 +14,7 @@ fn is_checklist(required: [Requirement]) -> Bool {
   1 <= required.size <= max_required_forms
     and required.all(one => required.count(other => other.form == one.form) == 1)
 }
+
+pub fn is_required(required: [Requirement], form: Str) -> Bool {
+  required.any(wanted => wanted.form == form)
+}

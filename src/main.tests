@@ -805,6 +805,28 @@ test "a covered statement with an upside-down sheet loses no page when a front i
   })
 }
 
+const short_statement: Text = "a:1/a:2 separator s:1/s:2 s:3/s:4"
+
+test "new backs are joined to a statement's fronts only when the two agree" {
+  with_packet("a:2", () => {
+    expect fit_flipped(short_statement, missed_back: 4).starts_with("OK")
+    expect send("north", "RESCANS loan") == "OK 1\nreplace:2,3,4,5,6 unpaired"
+    scan("short", "s:2 blank")
+    expect send("north", "FIT loan replace:2,3,4,5,6 BACKS short:2") == "OK 7 8 9 10 11"
+    expect sheets_after(1) == ["7 separator/?", "8 s:1/?", "9 s:3/?", "10 ?/blank", "11 ?/s:2"]
+    scan("r", "s:4 s:2 blank")
+    expect send("north", "FIT loan replace:7,8,9,10,11 BACKS r:3") == "OK 12 13 14"
+    expect send("north", "RESCANS loan") == "OK 0"
+  })
+}
+
+test "a statement that's required is paired by its page numbers" {
+  with_packet("a:2 s:4", () => {
+    expect fit_flipped(short_statement, missed_back: 4).starts_with("OK")
+    expect send("north", "RESCANS loan") == "OK 1\nreplace:4 unpaired s:4-4"
+  })
+}
+
 // ## Releases
 
 test "a packet isn't released until its rescans are in, and can't change afterward" {

@@ -1,4 +1,5 @@
 // Turns scanner runs into sheets.
+import ./forms { Requirement }
 import ./pages { Cover, half_sheets, Label, Page, Sides }
 import ./rejection { Rejection }
 import ./wholeness
@@ -16,11 +17,18 @@ pub fn pair_duplex(run: [Page]) -> List<Sides> {
 }
 
 // The labels leave no doubt that these are one sheet: they're an odd page and the next page of one
-// form, and no other page in either run could be taken for them.
-spec fn is_certain(front: Page, back: Page, fronts: [Page], backs: [Page]) -> Bool {
+// required form, and no other page in either run could be taken for them.
+spec fn is_certain(
+  required: [Requirement],
+  front: Page,
+  back: Page,
+  fronts: [Page],
+  backs: [Page],
+) -> Bool {
   front.label is :printed(form, number)
     and back.label is :printed(back_form, back_number)
     and back_form == form
+    and required.any(wanted => wanted.form == form)
     and number % 2 == 1
     and back_number == number + 1
     and fronts.count(page => page.label == front.label) == 1
@@ -29,9 +37,14 @@ spec fn is_certain(front: Page, back: Page, fronts: [Page], backs: [Page]) -> Bo
 
 // A front gets a back only if the labels leave no doubt. It's said to have an empty back only if
 // the same goes for its whole stretch, from one certain sheet to the next.
-spec fn has_no_guess(sheets: [Sides], fronts: [Page], backs: [Page]) -> Bool {
+spec fn has_no_guess(
+  required: [Requirement],
+  sheets: [Sides],
+  fronts: [Page],
+  backs: [Page],
+) -> Bool {
   (every sides in sheets {
-    if sides is :both(front, back) { is_certain(front, back, fronts, backs) }
+    if sides is :both(front, back) { is_certain(required, front, back, fronts, backs) }
   }) and has_no_mixed_stretch(sheets)
 }
 
@@ -125,24 +138,36 @@ spec fn is_counted(cover: Cover?, fronts: [Page], backs: [Page]) -> Bool {
     and every page in backs { page.label is not :separator | :cover(_) }
 }
 
-spec fn is_sound_part(cover: Cover?, sheets: [Sides], fronts: [Page], backs: [Page]) -> Bool {
+spec fn is_sound_part(
+  required: [Requirement],
+  cover: Cover?,
+  sheets: [Sides],
+  fronts: [Page],
+  backs: [Page],
+) -> Bool {
   if is_counted(cover, fronts, backs) {
     every sides in sheets { sides is :both(_, _) }
   } else {
-    has_no_guess(sheets, fronts, backs)
+    has_no_guess(required, sheets, fronts, backs)
   }
 }
 
 // The covers among the sheets divide them and both runs into parts, and each part is sound.
-spec fn has_sound_parts(sheets: [Sides], fronts: [Page], backs: [Page]) -> Bool {
+spec fn has_sound_parts(
+  required: [Requirement],
+  sheets: [Sides],
+  fronts: [Page],
+  backs: [Page],
+) -> Bool {
   at = sheets.find_last_where(sides => is_cut(sides))
-    else return has_no_guess(sheets, fronts, backs)
+    else return has_no_guess(required, sheets, fronts, backs)
   front_at = sheets[..at].count(sides => sides is not :lone_back(_))
   back_at = sheets[..at].count(sides => sides is not :lone_front(_))
   front_at < fronts.size
     and back_at < backs.size
-    and has_sound_parts(sheets[..at], fronts[..front_at], backs[..back_at])
+    and has_sound_parts(required, sheets[..at], fronts[..front_at], backs[..back_at])
     and is_sound_part(
+      required,
       wholeness.cover_on(sheets[at]),
       sheets[at + 1..],
       fronts[front_at + 1..],
@@ -162,11 +187,11 @@ spec fn is_sole(label: Label, fronts: [Page], backs: [Page]) -> Bool {
 }
 
 // Pairs a run of fronts with a run of the flipped stack, which has the last sheet's back first.
-pub fn pair_flipped(fronts: [Page], flipped: [Page]) -> List<Sides> {
+pub fn pair_flipped(required: [Requirement], fronts: [Page], flipped: [Page]) -> List<Sides> {
   spec in_order = flipped.reversed()
 
-  spec is_sound =
-    has_sole_covers(result, fronts, in_order) and has_sound_parts(result, fronts, in_order)
+  spec is_sound = has_sole_covers(result, fronts, in_order)
+    and has_sound_parts(required, result, fronts, in_order)
 
   // **No guesswork.** Runs that disagree in length are paired by position only where a cover counts
   // them.
@@ -181,7 +206,7 @@ pub fn pair_flipped(fronts: [Page], flipped: [Page]) -> List<Sides> {
 
   // Without covers, that leaves only the labels.
   claim if not are_in_step(fronts, in_order) and not result.any(sides => is_cut(sides)) {
-    has_no_guess(result, fronts, in_order)
+    has_no_guess(required, result, fronts, in_order)
   }
 
   // **No side is lost,** repeated or moved.
@@ -194,7 +219,7 @@ pub fn pair_flipped(fronts: [Page], flipped: [Page]) -> List<Sides> {
   if runs_agree(fronts, backs) {
     pair_by_position(fronts, backs)
   } else {
-    pair_by_covers(fronts, backs)
+    pair_by_covers(required, fronts, backs)
   }
 }
 
@@ -215,21 +240,28 @@ spec fn shows(sides: Sides, page: Page) -> Bool {
 
 // The sheets have just these fronts and backs, each once and in order. They're paired by position
 // if they're in step, and otherwise with no guesswork.
-spec fn are_joined(sheets: [Sides], fronts: [Page], backs: [Page]) -> Bool {
+spec fn are_joined(
+  required: [Requirement],
+  sheets: [Sides],
+  fronts: [Page],
+  backs: [Page],
+) -> Bool {
   keeps_fronts(sheets, fronts)
     and keeps_backs(sheets, backs)
     and if are_in_step(fronts, backs) {
       every sides in sheets { sides is :both(_, _) }
     } else {
-      has_sole_covers(sheets, fronts, backs) and has_sound_parts(sheets, fronts, backs)
+      has_sole_covers(sheets, fronts, backs) and has_sound_parts(required, sheets, fronts, backs)
     }
 }
 
 // Pairs the fronts among these unpaired sides with a new run of the flipped stack. Either may have
 // missed a side, so they're trusted no more than any other two runs.
-pub fn pair_new_backs(named: [Sides], flipped: [Page]) -> List<Sides> {
+pub fn pair_new_backs(required: [Requirement], named: [Sides], flipped: [Page]) -> List<Sides> {
   claim fails == any sides in named { sides is :both(_, _) | :single(_) }
-  claim if succeeds { are_joined(result, lone_fronts(named), flipped.reversed()) }
+  claim if succeeds {
+    are_joined(required, result, lone_fronts(named), flipped.reversed())
+  }
 
   // **No old back stays,** and every named front does.
   claim if succeeds {
@@ -248,13 +280,13 @@ pub fn pair_new_backs(named: [Sides], flipped: [Page]) -> List<Sides> {
 
   if not named.all(sides => sides.is_unpaired()) { fail Rejection.paired }
   fronts = named.filter_map(sides => if sides is :lone_front(front) { front } else { none })
-  pair_flipped(fronts, flipped)
+  pair_flipped(required, fronts, flipped)
 }
 
 // The same for a new run of fronts, and the backs among these sides.
-pub fn pair_new_fronts(named: [Sides], fronts: [Page]) -> List<Sides> {
+pub fn pair_new_fronts(required: [Requirement], named: [Sides], fronts: [Page]) -> List<Sides> {
   claim fails == any sides in named { sides is :both(_, _) | :single(_) }
-  claim if succeeds { are_joined(result, fronts, lone_backs(named)) }
+  claim if succeeds { are_joined(required, result, fronts, lone_backs(named)) }
 
   // **No old front stays,** and every named back with content does.
   claim if succeeds {
@@ -273,7 +305,7 @@ pub fn pair_new_fronts(named: [Sides], fronts: [Page]) -> List<Sides> {
 
   if not named.all(sides => sides.is_unpaired()) { fail Rejection.paired }
   backs = named.filter_map(sides => if sides is :lone_back(back) { back } else { none })
-  pair_flipped(fronts, backs.reversed())
+  pair_flipped(required, fronts, backs.reversed())
 }
 
 fn pair_by_position(fronts: [Page], backs: [Page]) -> List<Sides> {
@@ -346,18 +378,20 @@ fn follows(back: Page, front: Page) -> Bool {
 data Cut { cover: Cover, front_at: Size, back_at: Size }
 
 // Cuts both runs at their covers, so that a misfeed spoils only the part that it's in.
-fn pair_by_covers(fronts: [Page], backs: [Page]) -> List<Sides> {
-  claim has_sole_covers(result, fronts, backs) and has_sound_parts(result, fronts, backs)
+fn pair_by_covers(required: [Requirement], fronts: [Page], backs: [Page]) -> List<Sides> {
+  claim has_sole_covers(result, fronts, backs) and has_sound_parts(required, result, fronts, backs)
   claim keeps_fronts(result, fronts) and keeps_backs(result, backs)
 
   var sheets = List<Sides>(), next_front = 0, next_back = 0, cover: Cover? = none
   for cut in find_cuts(fronts, backs) {
     invariant keeps_fronts(sheets, fronts[..next_front]) and keeps_backs(sheets, backs[..next_back])
     invariant has_sole_covers(sheets, fronts, backs)
-    invariant is_ready_for_part(cover, sheets, fronts[..next_front], backs[..next_back])
+    invariant is_ready_for_part(required, cover, sheets, fronts[..next_front], backs[..next_back])
 
-    part = pair_part(cover, fronts[next_front..cut.front_at], backs[next_back..cut.back_at])
+    part =
+      pair_part(required, cover, fronts[next_front..cut.front_at], backs[next_back..cut.back_at])
     proof part_follows(
+      required,
       cover,
       sheets,
       part,
@@ -373,19 +407,26 @@ fn pair_by_covers(fronts: [Page], backs: [Page]) -> List<Sides> {
     cover = cut.cover
   }
 
-  last_part = pair_part(cover, fronts[next_front..], backs[next_back..])
-  proof part_follows(cover, sheets, last_part, fronts, backs, next_front, next_back)
+  last_part = pair_part(required, cover, fronts[next_front..], backs[next_back..])
+  proof part_follows(required, cover, sheets, last_part, fronts, backs, next_front, next_back)
   sheets + last_part
 }
 
 // The sheets so far are none at all, or else sound parts and then this cover.
-spec fn is_ready_for_part(cover: Cover?, sheets: [Sides], fronts: [Page], backs: [Page]) -> Bool {
+spec fn is_ready_for_part(
+  required: [Requirement],
+  cover: Cover?,
+  sheets: [Sides],
+  fronts: [Page],
+  backs: [Page],
+) -> Bool {
   last = sheets.last() else return cover is none and fronts.size == 0 and backs.size == 0
   cover is not none
     and wholeness.cover_on(last) == cover
     and fronts.size > 0
     and backs.size > 0
     and has_sound_parts(
+      required,
       sheets[..sheets.size - 1],
       fronts[..fronts.size - 1],
       backs[..backs.size - 1],
@@ -393,6 +434,7 @@ spec fn is_ready_for_part(cover: Cover?, sheets: [Sides], fronts: [Page], backs:
 }
 
 proof fn part_follows(
+  required: [Requirement],
   cover: Cover?,
   sheets: [Sides],
   part: [Sides],
@@ -404,10 +446,10 @@ proof fn part_follows(
   require 0 <= front_at <= fronts.size and 0 <= back_at <= backs.size
   require sheets.count(sides => sides is not :lone_back(_)) == front_at
   require sheets.count(sides => sides is not :lone_front(_)) == back_at
-  require is_ready_for_part(cover, sheets, fronts[..front_at], backs[..back_at])
-  require is_sound_part(cover, part, fronts[front_at..], backs[back_at..])
+  require is_ready_for_part(required, cover, sheets, fronts[..front_at], backs[..back_at])
+  require is_sound_part(required, cover, part, fronts[front_at..], backs[back_at..])
   require not part.any(sides => is_cut(sides))
-  claim has_sound_parts(sheets + part, fronts, backs)
+  claim has_sound_parts(required, sheets + part, fronts, backs)
 }
 
 // Finds the cover labels that each run has exactly once. If they come in different orders, paper
@@ -433,8 +475,9 @@ fn find_cuts(fronts: [Page], backs: [Page]) -> List<Cut> {
 }
 
 // Pairs what lies between two cuts. `cover` is none ahead of the first.
-fn pair_part(cover: Cover?, fronts: [Page], backs: [Page]) -> List<Sides> {
-  claim is_sound_part(cover, result, fronts, backs) and not result.any(sides => is_cut(sides))
+fn pair_part(required: [Requirement], cover: Cover?, fronts: [Page], backs: [Page]) -> List<Sides> {
+  claim is_sound_part(required, cover, result, fronts, backs)
+    and not result.any(sides => is_cut(sides))
   claim keeps_fronts(result, fronts) and keeps_backs(result, backs)
 
   is_whole_document = cover is some(ahead)
@@ -442,17 +485,22 @@ fn pair_part(cover: Cover?, fronts: [Page], backs: [Page]) -> List<Sides> {
     and not fronts.any(page => page.label.is_separator())
     and not backs.any(page => page.label.is_separator())
     and runs_agree(fronts, backs)
-  if is_whole_document { pair_by_position(fronts, backs) } else { pair_by_labels(fronts, backs) }
+  if is_whole_document {
+    pair_by_position(fronts, backs)
+  } else {
+    pair_by_labels(required, fronts, backs)
+  }
 }
 
-// Returns the index of this front's back, if the labels leave no doubt.
-fn find_back(front: Page, fronts: [Page], backs: [Page]) -> Size? {
+// Returns the index of this front's back, if the labels leave no doubt. A packet has just one copy
+// of a required form, but any other form's name may be on several documents.
+fn find_back(required: [Requirement], front: Page, fronts: [Page], backs: [Page]) -> Size? {
   claim if result is some(at) {
-    at < backs.size and is_certain(front, backs[at], fronts, backs)
+    at < backs.size and is_certain(required, front, backs[at], fronts, backs)
   }
 
   :printed(form, number) = front.label else return none
-  if number % 2 == 0 { return none }
+  if number % 2 == 0 or not forms.is_required(required, form) { return none }
   find_sole_match(front, :printed(form, number + 1), fronts, backs)
 }
 
@@ -465,21 +513,21 @@ fn find_sole_match(front: Page, wanted: Label, fronts: [Page], backs: [Page]) ->
   if is_unique { at } else { none }
 }
 
-fn pair_by_labels(fronts: [Page], backs: [Page]) -> List<Sides> {
-  claim has_no_guess(result, fronts, backs)
+fn pair_by_labels(required: [Requirement], fronts: [Page], backs: [Page]) -> List<Sides> {
+  claim has_no_guess(required, result, fronts, backs)
   claim keeps_fronts(result, fronts) and keeps_backs(result, backs)
 
   // If sheets moved between the runs, not every certain pair can keep its place in both of them.
-  unmoved = longest_rising(fronts.filter_map(front => find_back(front, fronts, backs)))
+  unmoved = longest_rising(fronts.filter_map(front => find_back(required, front, fronts, backs)))
 
   var sheets = List<Sides>(), next_front = 0, next_back = 0
   for at, front in fronts {
     invariant next_front <= at and next_back <= backs.size
     invariant keeps_fronts(sheets, fronts[..next_front]) and keeps_backs(sheets, backs[..next_back])
-    invariant has_no_guess(sheets, fronts, backs)
+    invariant has_no_guess(required, sheets, fronts, backs)
     invariant sheets.last() is none | some(:both(_, _))
 
-    back_at = find_back(front, fronts, backs) else continue
+    back_at = find_back(required, front, fronts, backs) else continue
     if not unmoved.has(back_at) { continue }
     if back_at < next_back { panic("the unmoved backs are in the order of their fronts") }
     sheets.append(leave_unpaired(fronts[next_front..at], backs[next_back..back_at]))

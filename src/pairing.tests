@@ -2,8 +2,16 @@ import ./forms { PageNumber }
 import ./pages { Position }
 import ./samples { run_of, sheets_of }
 
+// The form `s` isn't required.
+const required_forms: List<Requirement> = [
+  Requirement { form: "a", page_count: 1_000 },
+  Requirement { form: "b", page_count: 4 },
+]
+
 fn paired(fronts: Str, flipped: Str) -> Text {
-  pair_flipped(run_of("f", fronts), run_of("b", flipped)).map(sides => sides.word()).join(" ")
+  pair_flipped(required_forms, run_of("f", fronts), run_of("b", flipped))
+    .map(sides => sides.word())
+    .join(" ")
 }
 
 test "a duplex run needs a back for every front" {
@@ -56,6 +64,10 @@ test "when a run is short, pages without labels or with repeated labels stay unp
   expect paired("a:1 a:2", "blank") == "a:1/? a:2/? ?/blank"
 }
 
+test "when a run is short, page numbers pair only a required form, even past its last page" {
+  expect paired("s:1 b:5 b:7", "b:6 s:2") == "s:1/? ?/s:2 b:5/b:6 b:7/?"
+}
+
 test "a stretch that has an empty back for each front isn't spoiled by a miss elsewhere" {
   expect paired("a:1 a:3 separator b:1 b:3", "b:2 separator blank a:2")
     == "a:1/a:2 a:3 separator b:1/b:2 b:3/?"
@@ -76,7 +88,7 @@ test "no more sheets are left unpaired than were moved between the runs" (moves:
   for done, (from, to) in moves.first_items(sheet_count) {
     moved = backs.remove(Int(from) % sheet_count)
     backs.insert(Int(to) % sheet_count, moved)
-    sheets = pair_flipped(fronts, backs.reversed())
+    sheets = pair_flipped(required_forms, fronts, backs.reversed())
     expect sheet_count - sheets.count(sides => sides is :both(_, _)) <= done + 1
   }
 }
@@ -134,8 +146,13 @@ test "a part is paired by position only if it has its cover's count, no separato
 }
 
 test "a label that's repeated only in another part leaves no doubt" {
+  expect paired_in_order("=x:2 a:1 a:3 =y:2 a:1 a:3", "=x:2 a:2 =y:2 a:2 a:4")
+    == "=x:2/=x:2 a:1/a:2 a:3/? =y:2/=y:2 a:1/a:2 a:3/a:4"
+}
+
+test "a form that isn't required is paired by its cover's count, and not by its page numbers" {
   expect paired_in_order("=x:2 s:1 s:3 =y:2 s:1 s:3", "=x:2 s:2 =y:2 s:2 s:4")
-    == "=x:2/=x:2 s:1/s:2 s:3/? =y:2/=y:2 s:1/s:2 s:3/s:4"
+    == "=x:2/=x:2 s:1/? s:3/? ?/s:2 =y:2/=y:2 s:1/s:2 s:3/s:4"
 }
 
 type Face = x | y | z | other_x | unlabeled | blank
@@ -161,7 +178,11 @@ test "runs of two lengths are cut at every cover label that each has once, or el
     word.starts_with("cover=") and runs.all(each => each.count(other => other == word) == 1)
   }))
 
-  sheets = pair_flipped(run_of("f", runs[0].join(" ")), run_of("b", runs[1].join(" ")).reversed())
+  sheets = pair_flipped(
+    required_forms,
+    run_of("f", runs[0].join(" ")),
+    run_of("b", runs[1].join(" ")).reversed(),
+  )
   expect sheets.filter_map(sides => sides.cover().map(cover => Label.cover(cover).word()))
     == if sole[0] == sole[1] { sole[0] } else { [] }
 }
@@ -169,11 +190,15 @@ test "runs of two lengths are cut at every cover label that each has once, or el
 // ## Rescans of one side
 
 fn with_new_backs(named: Str, flipped: Str) -> Text {
-  pair_new_backs(sheets_of(named), run_of("r", flipped)).map(sides => sides.word()).join(" ")
+  pair_new_backs(required_forms, sheets_of(named), run_of("r", flipped))
+    .map(sides => sides.word())
+    .join(" ")
 }
 
 fn with_new_fronts(named: Str, fronts: Str) -> Text {
-  pair_new_fronts(sheets_of(named), run_of("r", fronts)).map(sides => sides.word()).join(" ")
+  pair_new_fronts(required_forms, sheets_of(named), run_of("r", fronts))
+    .map(sides => sides.word())
+    .join(" ")
 }
 
 test "new backs take the place of the named backs, wherever those are among the fronts" {
@@ -192,6 +217,11 @@ test "new fronts take the place of the named fronts, and are paired by the same 
   expect with_new_fronts("a:3/?", "a:1") == "a:1/?"
   expect with_new_fronts("?/unlabeled ?/a:4", "a:3") == "?/unlabeled a:3/a:4"
   expect with_new_fronts("?/a:2 ?/blank", "unlabeled a:1") == "unlabeled/? a:1/a:2 ?/blank"
+}
+
+test "a new run that disagrees with the kept sides pairs no form that isn't required" {
+  expect with_new_backs("s:1/? s:3/?", "s:2") == "s:1/? s:3/? ?/s:2"
+  expect with_new_fronts("?/s:2 ?/s:4", "s:3") == "s:3/? ?/s:2 ?/s:4"
 }
 
 test "a cover among the kept sides confines a new miss to its own document" {
@@ -231,7 +261,7 @@ test "whatever the runs miss, no content is lost, and uneven runs never mix two 
     if paper.miss is :neither | :front { backs.push(Page { run: "b", position, label: back }) }
   }
 
-  sheets = pair_flipped(fronts, backs.reversed())
+  sheets = pair_flipped(required_forms, fronts, backs.reversed())
   kept = sheets.flat_map(sides => sides.pages())
   expect kept.filter(page => page.run == "f") == fronts
   expect kept.filter(page => page.run == "b" and page.label is not :blank)

@@ -144,7 +144,7 @@ fn mark_duplicates(required: [Requirement], sheets: [Sheet], edit faults: [Fault
       }
     }
 
-    if copies.size > 1 and required.any(wanted => wanted.form == form) {
+    if copies.size > 1 and forms.is_required(required, form) {
       for done, at in copies {
         invariant done == 0 or not is_clear(faults)
 

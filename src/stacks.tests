@@ -40,7 +40,8 @@ test "a long one-sided scan that's short of one back is fitted" {
   fronts = run_of("f", "unlabeled ".repeat(2_001))
   backs = run_of("b", "blank ".repeat(2_000))
   var stack = Stack.new()
-  expect stack.fit(:end, pairing.pair_flipped(fronts, backs)).size == 4_001
+  expect stack.fit(:end, pairing.pair_flipped(samples.checklist_of("a:1"), fronts, backs)).size
+    == 4_001
 }
 
 test "an unpaired side takes half the room of a sheet" {
