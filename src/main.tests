@@ -827,6 +827,33 @@ test "a statement that's required is paired by its page numbers" {
   })
 }
 
+// ## Two forms under one cover
+
+test "a statement that's fed again after a jam, behind another cover, is released once" {
+  with_packet("a:2", () => {
+    refed = "s:1/s:2 [y:1] t:1/t:2"
+    expect fit_duplex("end", "d", "[app:1] a:1/a:2 [x:1] {refed} {refed}").starts_with("OK")
+    expect send("north", "RESCANS loan") == "OK 2\nreplace:5,6,7 duplicate\nreplace:8,9 duplicate"
+    expect fit_duplex("replace:5,6,7", "r", "[y:1] t:1/t:2") == "OK 10 11"
+    expect send("north", "FIT loan replace:8,9 NOTHING") == "OK"
+    expect_completed([
+      ("1 1 a a:1", "d-3"),
+      ("1 2 a a:2", "d-4"),
+      ("2 1 s s:1", "d-7"),
+      ("2 2 s s:2", "d-8"),
+      ("3 1 t t:1", "r-3"),
+      ("3 2 t t:2", "r-4"),
+    ])
+  })
+}
+
+test "two forms in a cover's document get no line but the cover's" {
+  expect_rescans("a:2", "[app:1] a:1/a:2 s:3/s:4", ["replace:1,2,3 miscount"])
+  expect_rescans("a:2", "[app:3] a:1/a:2 unlabeled s:1/s:2", ["replace:1,2,3,4 separator"])
+  expect_rescans("a:2", "[app:3] a:1/a:2 s:1 t:1/t:3", ["replace:4 stuck"])
+  expect_rescans("a:2", "[app:1] a:1/a:2 separator s:1 t:1", ["before:5 separator"])
+}
+
 // ## Releases
 
 test "a packet isn't released until its rescans are in, and can't change afterward" {
