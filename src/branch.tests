@@ -117,15 +117,23 @@ fn is_wanted(page: Page, rescan: Rescan, named: [Page]) -> Bool {
   })
 }
 
-// A miscount asks for its cover's whole document. If its sheets run on into the next document, the
-// cover or the separator that was missed between them is scanned too.
+// A repeated stretch may begin with a cover too, but then it has that cover twice.
+fn is_for_cover(rescan: Rescan, named: [Page]) -> Bool {
+  rescan.fault is :duplicate | :separator | :miscount
+    and named.first()?.label is some(:cover(_))
+    and not named[2..].any(page => page.label.is_separator())
+}
+
+// A cover's line asks for its whole document. If its sheets run on into the next document, they're
+// scanned too, with the cover or the separator that was missed. Sheets of an earlier one are spare.
 fn is_recounted(paper: Paper, named: [Page], seen: [Page]) -> Bool {
-  :cover(cover) = named[0].label else panic("a miscount begins with its cover")
+  :cover(cover) = named[0].label else panic("a cover's line begins with its cover")
   behind_cover = paper.front.position - named[0].position
+  is_named = named.has(paper.front) or named.has(paper.back)
   is_missed_separator = paper.front.label.is_separator()
     and not (seen.has(paper.front) or seen.has(paper.back))
     and named.any(page => page.position > paper.front.position)
-  behind_cover >= 0 and (behind_cover <= cover.count or is_missed_separator)
+  behind_cover >= 0 and (behind_cover <= cover.count or is_named or is_missed_separator)
 }
 
 // Whether a printed page comes ahead of this sheet in its own document.
@@ -145,9 +153,10 @@ fn carry_out(list: [Rescan], papers: [Paper], edit stack: Stack) {
   for rescan in list {
     named = named_pages(rescan, stack)
     seen = stack.sheets.flat_map(sheet => sheet.sides.pages())
+    for_cover = is_for_cover(rescan, named)
     wanted = waiting.filter(paper => {
-      (rescan.fault is :miscount and is_recounted(paper, named, seen))
-        or is_wanted(paper.front, rescan, named)
+      if for_cover { return is_recounted(paper, named, seen) }
+      is_wanted(paper.front, rescan, named)
         or is_wanted(paper.back, rescan, named)
         or (named.has(paper.back) and not seen.has(paper.front))
         or (named.has(paper.front) and not seen.has(paper.back))
@@ -157,7 +166,7 @@ fn carry_out(list: [Rescan], papers: [Paper], edit stack: Stack) {
 
     var scanned = wanted.map(paper => Sides.both(paper.front, paper.back))
     if rescan.place is :end { scanned.insert(0, spare_separator) }
-    if rescan.fault is :separator {
+    if rescan.fault is :separator and not for_cover {
       scanned.insert(wanted.count(paper => follows_its_form(paper, papers)), spare_separator)
     }
 
@@ -337,20 +346,26 @@ fn expect_jams_are_mended(application: Application) {
     for from in 0..to {
       if not application.requires_any(pages_on(papers[from..to])) { continue }
       for jammed in Jammed.all {
-        refed = papers[..to] + papers[from..]
-        fronts = (if jammed is :backs { papers[..] } else { refed[..] }).map(paper => paper.front)
-        backs = (if jammed is :fronts { papers[..] } else { refed[..] }).map(paper => paper.back)
-        var stack = Stack.new()
-        _ = stack.fit(:end, match jammed {
-          :duplex => pairing.pair_duplex(pages_on(refed))
-          :both_runs | :fronts | :backs =>
-            pairing.pair_flipped(application.required, fronts, backs.reversed())
-        })
-
+        stack = jammed_scan(application, from, to, jammed)
         expect released_from(stack, application, lists: 1) == documents_in(application)
       }
     }
   }
+}
+
+// The papers in that range are fed twice in a row.
+fn jammed_scan(application: Application, from: Size, to: Size, jammed: Jammed) -> Stack {
+  Application { required, papers } = application
+  refed = papers[..to] + papers[from..]
+  fronts = (if jammed is :backs { papers[..] } else { refed[..] }).map(paper => paper.front)
+  backs = (if jammed is :fronts { papers[..] } else { refed[..] }).map(paper => paper.back)
+  var stack = Stack.new()
+  _ = stack.fit(:end, match jammed {
+    :duplex => pairing.pair_duplex(pages_on(refed))
+    :both_runs | :fronts | :backs => pairing.pair_flipped(required, fronts, backs.reversed())
+  })
+
+  stack
 }
 
 // The papers come after enough separators to make the most sheets that a packet may have.
@@ -487,6 +502,23 @@ test "with covers, any one sheet that's left out or fed twice is released once, 
   }
 }
 
+test "with covers, any stretch that's fed twice in a row is released once, in its documents" (
+  drawn: List<List<Printing>>,
+) {
+  set_time_limit(120s)
+  covered = covered_application(drawn.first_items(3).map(body => copy body.first_items(3)))
+  for application in [covered.with_extras(), covered.with_statements()] {
+    for to in 1..=application.papers.size {
+      for from in 0..to {
+        for jammed in Jammed.all {
+          stack = jammed_scan(application, from, to, jammed)
+          expect released_from(stack, application, lists: 2) == documents_in(application)
+        }
+      }
+    }
+  }
+}
+
 test "a document whose cover was left out is found by the count of the one before it" {
   left_out = misfed(:two_sided_separator, :missed, :missed)
   plans = clean([:two_sided_separator, :handwritten]) + [left_out] + clean([:handwritten])
@@ -503,9 +535,14 @@ test "a separator can stand in for a cover that was left out between two forms" 
 
 // ## Forms that aren't required
 
-// Only every third form stays required. The others all get one name, as monthly statements have.
+// Only every third form stays required.
+fn Application.with_extras(self) -> Application {
+  Application { required: @required.chunks(3).map(three => three[0]), papers: @papers }
+}
+
+// The same, but the others all get one name, as monthly statements have.
 fn Application.with_statements(self) -> Application {
-  required = @required.chunks(3).map(forms => forms[0])
+  required = @with_extras().required
   papers = @papers.map(paper => Paper {
     ..paper,
     front: as_statement(paper.front, required),
