@@ -31,6 +31,8 @@
     I first sent, and a side that gave way is never released.
 15. A refused fit changes nothing, so its run can still be fitted.
 16. When my runs disagree, page numbers never pair two sides of a form that isn't required.
+17. If each document has one right cover, and I feed any stretch twice in a row with no other misfeed,
+    doing what's asked releases each page once, in its own document.
 
 ## Other rules that a user would notice
 - When the runs disagree, both are cut at each cover label that each has exactly once, and those two
@@ -64,7 +66,9 @@
 - A cover is checked only if no other line's place names it, a sheet of its document, or the separator
   that ends it. One that shares its name is a `duplicate`, even if its count is wrong too, or the
   other cover isn't checked.
-- A `miscount` line names the next document's sheets too if its cover was left out. The server can't
+- Two forms in a cover's document get no line of their own. The cover's line is a `separator` only if
+  it's neither a `duplicate` nor a `miscount`.
+- A cover's line names the next document's sheets too if its cover was left out. The server can't
   tell, so staff compare the line with the paper first.
 - A sheet that was scanned upside down, or out of order, needs no rescan, unless that makes the runs
   disagree. A required document is released in the order of its page numbers, even if a separator

@@ -526,7 +526,7 @@ test "a document whose cover was left out is found by the count of the one befor
   expect released_after_rescans(application, lists: 1) == documents_in(application)
 }
 
-test "a separator can stand in for a cover that was left out between two forms" {
+test "a cover that was left out between two forms comes back with the line of the one before it" {
   left_out = misfed(:two_sided_separator, :missed, :missed)
   plans = clean([:two_sided_separator, :annotated, :handwritten]) + [left_out] + clean([:annotated])
   application = print_application(plans).with_covers()

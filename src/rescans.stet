@@ -3,11 +3,11 @@
 // are checked last.
 import ./forms { PageNumber, Requirement }
 import ./names { Name }
-import ./pages { Label, Page, Sides }
+import ./pages { Cover, Label, Page, Sides }
 import ./stacks { Place, Sheet }
 import ./wholeness {
   copies_in, copies_on, form_on, hides_nothing, is_separated, is_unmixed, is_whole_stack, separates,
-  covers_named, has_right_covers, is_no_half_cover, is_right_if_cover,
+  covers_named, has_one_form, has_right_covers, is_no_half_cover, is_right_if_cover,
 }
 
 // A stretch with several faults is reported as the one that comes first here.
@@ -40,7 +40,7 @@ pub fn needed(required: [Requirement], sheets: [Sheet]) -> List<Rescan> {
     }
   }
 
-  // Each cover then has its count of sheets, and a name of its own.
+  // Each cover then has its count of sheets, a name of its own, and at most one form.
   claim if result.is_empty() {
     has_right_covers(sheets) and every sheet in sheets { is_no_half_cover(sheet.sides) }
   }
@@ -55,7 +55,7 @@ pub fn needed(required: [Requirement], sheets: [Sheet]) -> List<Rescan> {
 
 // Insertions come first, since each is placed by a sheet that a later rescan may replace.
 fn page_rescans(required: [Requirement], sheets: [Sheet]) -> List<Rescan> {
-  claim if result.is_empty() { is_whole_stack(required, sheets) }
+  claim if result.is_empty() and has_right_covers(sheets) { is_whole_stack(required, sheets) }
   claim if result.is_empty() {
     every sheet in sheets {
       sheet.sides is :both(_, _) | :single(_)
@@ -342,16 +342,17 @@ fn insertion_for(gap: Gap, sheets: [Sheet], faults: [Fault?]) -> Rescan? {
 // ## Missing separators
 
 // Returns the insertions. If there are anonymous sheets between two forms, nothing says which form
-// they belong to, so they're marked instead.
+// they belong to, so they're marked instead. A cover's document is left to its cover's line, since
+// a separator there would cut stray sheets out of the cover's count.
 fn find_missing_separators(sheets: [Sheet], edit faults: [Fault?]) -> List<Rescan> {
-  spec are_unmixed = every sheet in sheets { is_unmixed(sheet.sides) }
+  spec is_ready = has_right_covers(sheets) and every sheet in sheets { is_unmixed(sheet.sides) }
   claim is_clear(old faults) or not is_clear(faults)
-  claim if are_unmixed and is_clear(faults) and result.is_empty() { is_separated(sheets) }
+  claim if is_ready and is_clear(faults) and result.is_empty() { is_separated(sheets) }
 
-  var insertions = List<Rescan>(), latest: (Name, Size)? = none
+  var insertions = List<Rescan>(), latest: (Name, Size)? = none, is_covered = false
   for at, sheet in sheets {
     invariant if latest is some((_, latest_at)) { latest_at < at }
-    invariant if are_unmixed and is_clear(faults) and insertions.is_empty() {
+    invariant if is_ready and is_clear(faults) and insertions.is_empty() {
       is_separated(sheets[..at]) and every earlier in 0..at {
         if form_on(sheets[earlier].sides) is some(form) {
           (latest is some((latest_form, _)) and latest_form == form)
@@ -360,8 +361,10 @@ fn find_missing_separators(sheets: [Sheet], edit faults: [Fault?]) -> List<Resca
       }
     }
 
+    if sheet.sides.is_separator() { is_covered = sheet.sides.cover() is not none }
+
     // A faulty sheet's rescan may bring the separator with it.
-    if sheet.sides.is_separator() or faults[at] is not none {
+    if is_covered or sheet.sides.is_separator() or faults[at] is not none {
       latest = none
       continue
     }
@@ -458,11 +461,19 @@ fn cover_rescans(sheets: [Sheet], named: Set<Int>) -> List<Rescan> {
     if sheets[at..].first_items(size + 2).any(each => named.has(each.number)) { continue }
 
     is_duplicate = covers_with.get(cover.name) != 1
-    if is_duplicate or size != cover.count {
-      place = Place.replace(sheets[at..=at + size].map(each => each.number))
-      found.push(Rescan { place, fault: if is_duplicate { :duplicate } else { :miscount } })
-    }
+    fault = cover_fault(cover, is_duplicate, rest[..size]) else continue
+    found.push(Rescan { place: :replace(sheets[at..=at + size].map(each => each.number)), fault })
   }
 
   found
+}
+
+fn cover_fault(cover: Cover, is_duplicate: Bool, document: [Sheet]) -> Fault? {
+  claim (result is none)
+    == (not is_duplicate and document.size == cover.count and has_one_form(document))
+
+  if is_duplicate { return :duplicate }
+  if document.size != cover.count { return :miscount }
+  found = document.filter_map(sheet => sheet.sides.printed().first()?.0)
+  if found.any(form => form != found[0]) { :separator } else { none }
 }

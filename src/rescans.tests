@@ -154,10 +154,24 @@ test "a cover's document has its blank sheets too, and ends at any separator" {
 test "a cover waits for any line that names it, its document or the separator that ends that" {
   expect asked("a:1", "a:1 [x:2] a:1 [x:2] unlabeled") == "replace:1,2,3,4 duplicate"
   expect asked("a:4", "[x:2] a:3/a:4") == "before:2 missing a:1-2"
-  expect asked("a:1", "[x:3] a:1 s:1") == "before:3 separator"
+  expect asked("a:1", "[x:3] a:1 s:1/s:3") == "replace:3 stuck"
   expect asked("a:1", "[x:2] a:1 ?/cover=y:1") == "replace:3 unpaired"
   expect asked("a:1", "?/blank [x:2] a:1 separator ?/blank")
     == "replace:1 unpaired; replace:5 unpaired; replace:2,3 miscount"
+}
+
+test "two forms under a cover get the cover's line, which is a separator only as a last resort" {
+  expect asked("a:1", "[x:2] a:1 s:1") == "replace:1,2,3 separator"
+  expect asked("a:1", "[x:3] a:1 s:1") == "replace:1,2,3 miscount"
+  expect asked("a:1", "[x:2] a:1 s:1 [x:1] blank")
+    == "replace:1,2,3 duplicate; replace:4,5 duplicate"
+  expect asked("a:1 b:1", "[x:2] a:1 s:1 separator s:1 t:1")
+    == "before:6 separator; replace:1,2,3 separator"
+}
+
+test "two forms need a separator ahead of the first cover, and after a sheet that's half a cover" {
+  expect asked("a:1", "a:1 s:1 [x:1] t:1") == "before:2 separator"
+  expect asked("a:1", "cover=x:2/blank a:1 s:1") == "before:3 separator; replace:1 stuck"
 }
 
 test "a name is a duplicate if another cover has it, whatever the counts are" {
@@ -304,9 +318,18 @@ fn Model.page_fault(self, at: Int) -> Fault? {
   if @may_hide_pages(at) { :missing } else { none }
 }
 
-// The sheets are of two forms, and neither they nor any between them has another fault.
+fn is_separator_word(word: Str) -> Bool { word.contains("separator") or word.contains("cover=") }
+
+fn Model.is_under_cover(self, at: Int) -> Bool {
+  @words[..at].last_where(word => is_separator_word(word)) is some(ahead)
+    and cover_on(ahead) is not none
+}
+
+// The sheets are of two forms and under no cover, and neither they nor any between them has another
+// fault.
 fn Model.needs_separator(self, one: Int, other: Int) -> Bool {
-  form_of(@words[one]) is some(form)
+  not @is_under_cover(other)
+    and form_of(@words[one]) is some(form)
     and form_of(@words[other]) is some(other_form)
     and form != other_form
     and List.filled_by(other + 1 - one, at => @page_fault(one + at)).all(fault => fault is none)
@@ -381,7 +404,7 @@ fn Model.is_in_a_place(self, at: Int) -> Bool {
 
 fn Model.cover_lines(self) -> List<(Place, Fault)> {
   all = List.filled_by(@words.size, at => at)
-  separators = all.filter(at => @words[at].contains("separator") or @words[at].contains("cover="))
+  separators = all.filter(at => is_separator_word(@words[at]))
   all.filter_map(at => {
     cover = try cover_on(@words[at])
     end = separators.first_where(other => other > at) else all.size
@@ -393,7 +416,9 @@ fn Model.cover_lines(self) -> List<(Place, Fault)> {
       return (place, Fault.duplicate)
     }
 
-    if number_in(cover) == end - at - 1 { none } else { (place, Fault.miscount) }
+    if number_in(cover) != end - at - 1 { return (place, Fault.miscount) }
+    forms_under = Set.of(@words[at..end].filter_map(word => form_of(word)))
+    if forms_under.size > 1 { (place, Fault.separator) } else { none }
   })
 }
 

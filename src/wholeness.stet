@@ -103,13 +103,26 @@ pub spec fn has_document_of(count: Int, start: Size, sheets: [Sheet]) -> Bool {
     and (end == sheets.size or separates(sheets[end].sides))
 }
 
+// No two of the sheets are of different forms.
+pub spec fn has_one_form(sheets: [Sheet]) -> Bool {
+  every sheet in sheets {
+    every other in sheets {
+      if form_on(sheet.sides) is some(one) and form_on(other.sides) is some(another) {
+        one == another
+      }
+    }
+  }
+}
+
 pub spec fn covers_named(name: Name, sheets: [Sheet]) -> Int {
   sheets.count(sheet => cover_on(sheet.sides) is some(cover) and cover.name == name)
 }
 
 pub spec fn is_right_if_cover(at: Size, sheets: [Sheet]) -> Bool {
   if at < sheets.size and cover_on(sheets[at].sides) is some(cover) {
-    has_document_of(cover.count, at + 1, sheets) and covers_named(cover.name, sheets) == 1
+    has_document_of(cover.count, at + 1, sheets)
+      and has_one_form(sheets[at + 1..at + 1 + cover.count])
+      and covers_named(cover.name, sheets) == 1
   }
 }
 
