@@ -854,6 +854,25 @@ test "two forms in a cover's document get no line but the cover's" {
   expect_rescans("a:2", "[app:1] a:1/a:2 separator s:1 t:1", ["before:5 separator"])
 }
 
+// ## Misread labels
+
+test "a one-page form whose page number is misread keeps its attachments" {
+  with_packet("a:1", () => {
+    expect fit_duplex("end", "d", "a:7 unlabeled/unlabeled") == "OK 1 2"
+    expect send("north", "RESCANS loan") == "OK 1\nreplace:1 unexpected"
+    expect fit_duplex("replace:1", "r", "a:1") == "OK 3"
+    expect_completed([("1 1 a a:1", "r-1"), ("1 2 a unlabeled", "d-3"), ("1 3 a unlabeled", "d-4")])
+  })
+}
+
+test "a form that wasn't seen waits for any sheet that's to be replaced, but not for an insertion" {
+  expect_rescans("a:1 b:1", "b:1 unlabeled/unlabeled separator b:1", [
+    "replace:1 duplicate",
+    "replace:4 duplicate",
+  ])
+  expect_rescans("a:4 b:1", "a:1/a:2", ["after:1 missing a:3-4", "end missing b:1-1"])
+}
+
 // ## Releases
 
 test "a packet isn't released until its rescans are in, and can't change afterward" {
