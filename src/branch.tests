@@ -109,6 +109,12 @@ fn named_pages(rescan: Rescan, stack: Stack) -> List<Page> {
   stack.sheets.filter(sheet => numbers.has(sheet.number)).flat_map(sheet => sheet.sides.pages())
 }
 
+// The page as it is on the paper, even if its label was misread.
+fn as_printed(page: Page, papers: [Paper]) -> Page {
+  pages_on(papers).first_where(real => real.run == page.run and real.position == page.position)
+    else page
+}
+
 fn is_wanted(page: Page, rescan: Rescan, named: [Page]) -> Bool {
   (page.label is not :blank and named.has(page)) or rescan.missing.any(range => {
     page.label is :printed(form, number)
@@ -151,7 +157,7 @@ const spare_separator = Sides.single(Page { run: "s", position: 1, label: :separ
 fn carry_out(list: [Rescan], papers: [Paper], edit stack: Stack) {
   var waiting = copy papers
   for rescan in list {
-    named = named_pages(rescan, stack)
+    named = named_pages(rescan, stack).map(page => as_printed(page, papers))
     seen = stack.sheets.flat_map(sheet => sheet.sides.pages())
     for_cover = is_for_cover(rescan, named)
     wanted = waiting.filter(paper => {
@@ -588,6 +594,50 @@ test "statements keep their own pages, whichever way up they are and whichever s
       }
     }
   }
+}
+
+// ## Misread labels
+
+// The first scan reads this page with that label, and any rescan reads it properly.
+fn expect_misread_is_mended(application: Application, misread: Page, label: Label) {
+  read = pages_on(application.papers)
+    .map(page => if page == misread { Page { ..page, label } } else { page })
+  sheets = read.chunks(2)
+  (fronts, backs) = (sheets.map(sides => sides[0]), sheets.map(sides => sides[1]))
+  flipped = pairing.pair_flipped(application.required, fronts, backs.reversed())
+  for scanned in [pairing.pair_duplex(read), flipped] {
+    var stack = Stack.new()
+    _ = stack.fit(:end, scanned)
+    expect released_from(stack, application, lists: 2) == documents_in(application)
+  }
+}
+
+// Tries each required page with each wrong label that `misreadings` gives for it.
+fn expect_misreads_are_mended(
+  drawn: [List<Printing>],
+  misreadings: fn(Requirement, PageNumber) -> List<Label>,
+) {
+  printed = separated_application(drawn.first_items(3))
+  for application in [printed, printed.with_extras()].flat_map(
+    each => each.with_and_without_covers()
+  ) {
+    for page in pages_on(application.papers) {
+      :printed(form, number) = page.label else continue
+      wanted = application.required.first_where(one => one.form == form) else continue
+      for label in misreadings(wanted, number) {
+        expect_misread_is_mended(application, page, label)
+      }
+    }
+  }
+}
+
+test "whichever required page's number is misread, each page is released once, in its document" (
+  drawn: List<List<Printing>>,
+) {
+  set_time_limit(120s)
+  expect_misreads_are_mended(drawn, (wanted, _) => {
+    List.filled_by(wanted.page_count + 2, at => Label.printed(wanted.form, PageNumber(at + 1)))
+  })
 }
 
 // ## Rescans of one side
