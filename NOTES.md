@@ -89,8 +89,7 @@
   a stretch with a required page.
 - Each copy of a required form needs a name of its own, such as `w2-ann` and `w2-bo`, or the second
   counts as a duplicate.
-- A required form that wasn't seen at all is asked for only once no sheet is stuck or unpaired, and no
-  cover has a line of its own.
+- A required form that wasn't seen at all is asked for only when the list has no `replace` line.
 - A branch may replace any sheet, such as a blurred one, even if it wasn't asked to.
 - A run can be fitted only once. One that's never fitted is left out, and doesn't hold up a release.
 - A packet's required forms can't be changed. If they're wrong, open another packet.

@@ -196,6 +196,10 @@ fn released_from(take stack: Stack, application: Application, lists: Int) -> Lis
 
 fn pages_on(papers: [Paper]) -> List<Page> { papers.flat_map(paper => [paper.front, paper.back]) }
 
+fn in_paper_order(pages: [Page]) -> List<Page> {
+  pages.sorted_by(page => (page.position, page.run == "b"))
+}
+
 fn printed_pages(pages: [Page]) -> List<Page> { pages.filter(page => page.label is :printed(_, _)) }
 
 fn Application.requires_any(self, pages: [Page]) -> Bool {
@@ -380,7 +384,7 @@ fn expect_room_for_rescans(required: [Requirement], papers: [Paper]) {
   _ = stack.fit(:end, List.filled(stacks.max_sheets - papers.size, spare_separator))
   _ = stack.fit(:end, first_scan(required, papers).sheets.map(sheet => sheet.sides))
   released = released_from(stack, Application { required, papers }, lists: 1)
-  expect released.flat_map(pages => pages).sorted_by(page => (page.position, page.run == "b"))
+  expect in_paper_order(released.flat_map(pages => pages))
     == pages_on(papers.sorted_by(paper => paper.front.position))
       .filter(page => page.label.is_content())
 }
@@ -605,10 +609,21 @@ fn expect_misread_is_mended(application: Application, misread: Page, label: Labe
   sheets = read.chunks(2)
   (fronts, backs) = (sheets.map(sides => sides[0]), sheets.map(sides => sides[1]))
   flipped = pairing.pair_flipped(application.required, fronts, backs.reversed())
-  for scanned in [pairing.pair_duplex(read), flipped] {
+
+  // Unpaired sides can hide the misread page's twin, and a sheet that's then in the stack twice
+  // takes one more list.
+  for (scanned, lists) in [(pairing.pair_duplex(read), 2), (flipped, 4)] {
     var stack = Stack.new()
     _ = stack.fit(:end, scanned)
-    expect released_from(stack, application, lists: 2) == documents_in(application)
+    released = released_from(stack, application, lists)
+
+    // A misread can make sides of two sheets look like an odd page and the next. The unlabeled
+    // sheets between them may then move within their document, as README.md says.
+    if scanned.any(sides => sides is :both(front, back) and front.position != back.position) {
+      expect released.map(pages => in_paper_order(pages)) == documents_in(application)
+    } else {
+      expect released == documents_in(application)
+    }
   }
 }
 

@@ -45,12 +45,16 @@ pub fn needed(required: [Requirement], sheets: [Sheet]) -> List<Rescan> {
     has_right_covers(sheets) and every sheet in sheets { is_no_half_cover(sheet.sides) }
   }
 
-  list = page_rescans(required, sheets)
-  for_covers = cover_rescans(sheets, sheets_in_places(list))
-  if for_covers.is_empty() { return list }
+  // Nothing is asked for at the end while any sheet is to be replaced.
+  claim not (result.any(rescan => rescan.place is :end)
+    and result.any(rescan => rescan.place is :replace(_)))
 
-  // A form that wasn't seen at all may be in one of those covers' documents, so it waits for them.
-  list.filter(rescan => rescan.place is not :end) + for_covers
+  for_pages = page_rescans(required, sheets)
+  list = for_pages + cover_rescans(sheets, sheets_in_places(for_pages))
+  if not list.any(rescan => rescan.place is :replace(_)) { return list }
+
+  // A form that wasn't seen at all may be on any sheet that's to be replaced, so it waits for them.
+  list.filter(rescan => rescan.place is not :end)
 }
 
 // Insertions come first, since each is placed by a sheet that a later rescan may replace.
@@ -330,9 +334,6 @@ fn insertion_for(gap: Gap, sheets: [Sheet], faults: [Fault?]) -> Rescan? {
   place: Place = match (gap.previous, gap.next) {
     (some(at), _) => :after(sheets[at].number)
     (none, some(at)) => :before(sheets[at].number)
-    // A form that wasn't seen at all could be among any sheets that went wrong, so it waits for
-    // them.
-    (none, none) if faults.any(fault => fault is some(:unpaired | :stuck)) => return none
     (none, none) => :end
   }
 

@@ -45,6 +45,9 @@ test "the document after one that's missing its last pages isn't asked for" {
 
 test "a form that wasn't seen is asked for once the sheets that could hide it are sorted out" {
   expect asked("a:2 b:1", "a:1/a:2 separator ?/blank") == "replace:3 unpaired"
+  expect asked("a:2 b:1", "a:1/blank") == "replace:1 missing a:2-2"
+  expect asked("a:2 b:1", "a:1/a:2 unlabeled s:1") == "replace:2 separator"
+  expect asked("a:2 b:1", "a:1/a:2 s:1") == "before:2 separator; end missing b:1-1"
 }
 
 test "every copy of a repeated page is asked for, and so is a page past its form's end" {
@@ -446,7 +449,7 @@ fn expect_model_agrees(stack: Str) {
   }
 
   // Each unseen page is asked for once, but a form that wasn't seen at all may have to wait.
-  is_waiting = lines.any(rescan => rescan.fault is :unpaired | :stuck) or not cover_lines.is_empty()
+  is_waiting = lines.any(rescan => rescan.place is :replace(_))
   seen = model.wanted.filter(label => not model.is_unseen(label))
   unseen = model.wanted.filter(label => {
     not seen.has(label) and (not is_waiting or seen.any(page => form_in(page) == form_in(label)))
