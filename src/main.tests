@@ -873,6 +873,21 @@ test "a form that wasn't seen waits for any sheet that's to be replaced, but not
   expect_rescans("a:4 b:1", "a:1/a:2", ["after:1 missing a:3-4", "end missing b:1-1"])
 }
 
+test "a page whose form name is misread is asked for, and makes no document of its own" {
+  with_packet("a:3", () => {
+    expect fit_duplex("end", "d", "a:1 q:2 a:3") == "OK 1 2 3"
+    expect send("north", "RESCANS loan") == "OK 1\nreplace:1,2 missing a:2-2"
+    expect fit_duplex("replace:1,2", "r", "a:1 a:2") == "OK 4 5"
+    expect_completed([("1 1 a a:1", "r-1"), ("1 2 a a:2", "r-3"), ("1 3 a a:3", "d-5")])
+  })
+}
+
+test "missing pages bring in the forms beside them that aren't required, up to a separator" {
+  expect_rescans("a:3", "q:1 unlabeled a:2 a:3", ["replace:1,2 missing a:1-1"])
+  expect_rescans("a:3", "a:1/a:2 unlabeled q:3 unlabeled", ["replace:2,3,4 missing a:3-3"])
+  expect_rescans("a:3", "a:1/a:2 separator q:3", ["after:1 missing a:3-3"])
+}
+
 // ## Releases
 
 test "a packet isn't released until its rescans are in, and can't change afterward" {
