@@ -655,6 +655,17 @@ test "whichever required page's number is misread, each page is released once, i
   })
 }
 
+// A one-page form leaves no page beside the gap, so README.md says that it can go unnoticed.
+test "whichever page's name is misread in a longer form, each page is released once, in its document" (
+  drawn: List<List<Printing>>,
+) {
+  set_time_limit(120s)
+  expect_misreads_are_mended(drawn, (wanted, number) => {
+    if wanted.page_count == 1 { return [] }
+    [Label.printed("misread", number), :printed("form-0", number), :printed("form-2", number)]
+  })
+}
+
 // ## Rescans of one side
 
 type Side = front | back
