@@ -73,9 +73,10 @@
 - A sheet that was scanned upside down, or out of order, needs no rescan, unless that makes the runs
   disagree. A required document is released in the order of its page numbers, even if a separator
   landed inside it.
-- A fault brings in the unlabeled sheets around it only if they border on missing pages, lie between
-  two forms with no separator, or are in a repeated stretch. A separator is never crossed, except by
-  a repeated stretch.
+- Missing pages bring in the sheets beside them that are unlabeled, or of forms that aren't required.
+  That stops at a separator, a cover, or a sheet with any required form's label.
+- Otherwise a fault brings in the unlabeled sheets around it only if they lie between two forms with
+  no separator, or are in a repeated stretch. A separator is never crossed, except by such a stretch.
 - If repeated stretches overlap, all of them count. A sheet in one that's unpaired, stuck or
   unexpected keeps that fault. A page past the end of its form isn't a required page.
 - A sheet can't have two forms on it, or a separator on one side and content on the other. That

@@ -76,7 +76,7 @@ fn page_rescans(required: [Requirement], sheets: [Sheet]) -> List<Rescan> {
   for gap in gaps {
     invariant faults.size == sheets.size and (has_no_fault or not is_clear(faults))
 
-    mark_around(gap, sheets, edit faults)
+    mark_around(required, gap, sheets, edit faults)
   }
 
   separators = find_missing_separators(sheets, edit faults)
@@ -236,9 +236,6 @@ fn matching_span(kinds: [Size], at: Size, ahead: Size) -> (Size, Size)? {
   (from, to)
 }
 
-// Whether a sheet has no page number and isn't a separator, so that it could belong to any form.
-fn is_anonymous(sides: Sides) -> Bool { sides.printed().is_empty() and not sides.is_separator() }
-
 // ## Missing pages
 
 // Pages that are on no sheet, with the indexes of the sheets that have the pages on either side.
@@ -288,14 +285,14 @@ fn find_gaps(required: [Requirement], sheets: [Sheet]) -> List<Gap> {
 // A gap should have the page before it on a back, and the page after it on a front. Any other side
 // that borders on it may really be one of the missing pages, or be from a sheet that stuck to them,
 // so its sheet is rescanned too.
-fn mark_around(gap: Gap, sheets: [Sheet], edit faults: [Fault?]) {
+fn mark_around(required: [Requirement], gap: Gap, sheets: [Sheet], edit faults: [Fault?]) {
   claim is_clear(old faults) or not is_clear(faults)
 
   if gap.previous is some(previous) {
     is_clean = sheets[previous].sides is :both(_, back) and has_number(back, gap.pages.first - 1)
     if not is_clean { mark(edit faults, previous, :missing) }
     for at in previous + 1..sheets.size {
-      if not is_anonymous(sheets[at].sides) { break }
+      if not may_be_misread(required, sheets[at].sides) { break }
       mark(edit faults, at, :missing)
     }
   }
@@ -304,10 +301,16 @@ fn mark_around(gap: Gap, sheets: [Sheet], edit faults: [Fault?]) {
     is_clean = has_number(sheets[next].sides.pages()[0], gap.pages.last + 1)
     if not is_clean { mark(edit faults, next, :missing) }
     for at in reverse 0..next {
-      if not is_anonymous(sheets[at].sides) { break }
+      if not may_be_misread(required, sheets[at].sides) { break }
       mark(edit faults, at, :missing)
     }
   }
+}
+
+// Whether the sheet could be part of a required form, with its label unread or its name misread.
+fn may_be_misread(required: [Requirement], sides: Sides) -> Bool {
+  not sides.is_separator()
+    and not sides.printed().any(((form, _)) => forms.is_required(required, form))
 }
 
 fn has_number(page: Page, number: Int) -> Bool { page.label is :printed(_, its) and its == number }
@@ -342,7 +345,7 @@ fn insertion_for(gap: Gap, sheets: [Sheet], faults: [Fault?]) -> Rescan? {
 
 // ## Missing separators
 
-// Returns the insertions. If there are anonymous sheets between two forms, nothing says which form
+// Returns the insertions. If there are unlabeled sheets between two forms, nothing says which form
 // they belong to, so they're marked instead. A cover's document is left to its cover's line, since
 // a separator there would cut stray sheets out of the cover's count.
 fn find_missing_separators(sheets: [Sheet], edit faults: [Fault?]) -> List<Rescan> {

@@ -39,6 +39,17 @@ test "a side that could have stuck to missing pages, or be one of them, is resca
   expect asked("a:2", "unlabeled separator unlabeled a:2") == "replace:3 missing a:1-1"
 }
 
+test "missing pages bring in other forms' sheets, up to a cover or any required form's label" {
+  for (stop, lines) in [
+    ("[x:1]", "replace:2,3 missing a:3-4"),
+    ("b:1", "before:5 separator; replace:2,3 missing a:3-4"),
+    ("b:2", "replace:2,3,4 unexpected a:3-4"),
+    ("s:1/b:1", "replace:2,3,4 stuck a:3-4"),
+  ] {
+    expect asked("a:4 b:1", "a:1/a:2 s:3 t:1/t:2 {stop} s:1") == lines
+  }
+}
+
 test "the document after one that's missing its last pages isn't asked for" {
   expect asked("a:4", "a:1/a:2 separator/blank unlabeled/blank") == "after:1 missing a:3-4"
 }
@@ -296,17 +307,22 @@ fn Model.edges(self, at: Int?, side: Int) -> List<Text> {
 
 fn has_landmark(word: Str) -> Bool { word.has(':') or word.contains("separator") }
 
-// The nearest sheets on each side that have a page number or are separators.
-fn Model.landmarks_around(self, at: Int) -> (Int?, Int?) {
+// The nearest such sheets on each side.
+fn Model.nearest(self, at: Int, is_such: fn(Str) -> Bool) -> (Int?, Int?) {
   (
-    @words[..at].find_last_where(word => has_landmark(word)).map(found => Int(found)),
-    @words[at + 1..].find_where(word => has_landmark(word)).map(found => at + 1 + found),
+    @words[..at].find_last_where(word => is_such(word)).map(found => Int(found)),
+    @words[at + 1..].find_where(word => is_such(word)).map(found => at + 1 + found),
   )
 }
 
+// Missing pages bring in the sheets beside them, up to one of these.
+fn Model.is_stop(self, word: Str) -> Bool {
+  is_separator_word(word) or labels_on(word).any(label => @is_of_required_form(label))
+}
+
 fn Model.may_hide_pages(self, at: Int) -> Bool {
-  if not has_landmark(@words[at]) {
-    (previous, next) = @landmarks_around(at)
+  if not @is_stop(@words[at]) {
+    (previous, next) = @nearest(at, word => @is_stop(word))
     return not @edges(previous, 1).is_empty() or not @edges(next, -1).is_empty()
   }
 
@@ -340,7 +356,7 @@ fn Model.needs_separator(self, one: Int, other: Int) -> Bool {
 
 fn Model.fault(self, at: Int) -> Fault? {
   if @page_fault(at) is some(fault) { return fault }
-  (some(previous), some(next)) = @landmarks_around(at) else return none
+  (some(previous), some(next)) = @nearest(at, word => has_landmark(word)) else return none
   if not has_landmark(@words[at]) and @needs_separator(previous, next) { :separator } else { none }
 }
 
