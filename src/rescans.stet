@@ -354,18 +354,31 @@ fn find_missing_separators(sheets: [Sheet], edit faults: [Fault?]) -> List<Resca
   claim if is_ready and is_clear(faults) and result.is_empty() { is_separated(sheets) }
 
   var insertions = List<Rescan>(), latest: (Name, Size)? = none, is_covered = false
+  spec var start = 0  // Just after the latest separator.
   for at, sheet in sheets {
+    invariant 0 <= start <= at
+      and every between in start..at { not separates(sheets[between].sides) }
+    invariant if is_covered {
+      start > 0 and wholeness.cover_on(sheets[start - 1].sides) is not none
+    }
+
     invariant if latest is some((_, latest_at)) { latest_at < at }
     invariant if is_ready and is_clear(faults) and insertions.is_empty() {
       is_separated(sheets[..at]) and every earlier in 0..at {
         if form_on(sheets[earlier].sides) is some(form) {
-          (latest is some((latest_form, _)) and latest_form == form)
+          is_covered
+            or (latest is some((latest_form, _)) and latest_form == form)
             or any between in earlier..at { separates(sheets[between].sides) }
         }
       }
     }
 
-    if sheet.sides.is_separator() { is_covered = sheet.sides.cover() is not none }
+    if sheet.sides.is_separator() {
+      is_covered = sheet.sides.cover() is not none
+      spec start = at + 1
+    } else if is_covered {
+      proof wholeness.covered_sheets_share_a_form(sheets, start, at)
+    }
 
     // A faulty sheet's rescan may bring the separator with it.
     if is_covered or sheet.sides.is_separator() or faults[at] is not none {
