@@ -376,8 +376,6 @@ fn find_missing_separators(sheets: [Sheet], edit faults: [Fault?]) -> List<Resca
     if sheet.sides.is_separator() {
       is_covered = sheet.sides.cover() is not none
       spec start = at + 1
-    } else if is_covered {
-      proof wholeness.covered_sheets_share_a_form(sheets, start, at)
     }
 
     // A faulty sheet's rescan may bring the separator with it.

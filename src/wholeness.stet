@@ -130,23 +130,6 @@ pub spec fn has_right_covers(sheets: [Sheet]) -> Bool {
   every at in 0..sheets.size { is_right_if_cover(at, sheets) }
 }
 
-// The sheet at `last` is in the document that begins at `start`, so it needs no separator.
-pub proof fn covered_sheets_share_a_form(sheets: [Sheet], start: Int, last: Int) {
-  require 0 < start <= last < sheets.size and cover_on(sheets[start - 1].sides) is not none
-  require every between in start..last + 1 { not separates(sheets[between].sides) }
-  claim if has_right_covers(sheets) {
-    every earlier in 0..last {
-      if form_on(sheets[earlier].sides) is some(one)
-          and form_on(sheets[last].sides) is some(other)
-          and one != other {
-        earlier < start - 1 and separates(sheets[start - 1].sides)
-      }
-    }
-  }
-
-  prove if has_right_covers(sheets) { is_right_if_cover(start - 1, sheets) }
-}
-
 pub spec fn are_distinct(required: [Requirement]) -> Bool {
   every later in 0..required.size {
     every earlier in 0..later { required[earlier].form != required[later].form }
