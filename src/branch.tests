@@ -706,7 +706,8 @@ test "when one run misses a side, rescans of just that side release the right im
   printings: List<Printing>,
 ) {
   set_time_limit(120s)
-  for clean_copy in print_application(clean(printings.first_items(10))).with_and_without_covers() {
+  printed = print_application(clean(printings.first_items(10)))
+  for clean_copy in printed.with_and_without_covers() + [printed.with_extras()] {
     for missed in 0..clean_copy.papers.size {
       for side in Side.all {
         for first in Feed.all { expect_one_side_will_do(clean_copy, missed, side, first) }

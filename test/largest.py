@@ -213,6 +213,32 @@ def check_longest_document():
         assert branch.send("RELEASE counted") == []
 
 
+def check_most_other_forms():
+    required = [f"{number:064}" for number in range(100)]
+    others = [f"{number:064}" for number in range(100, 4098)]
+    fronts = ["cover=x:3999", f"{required[0]}:1"] + [f"{form}:1" for form in others]
+    backs = ["cover=x:3999", f"{required[0]}:2"] + [f"{form}:2" for form in others]
+
+    branch = Client("north")
+    branch.send("OPEN mixed " + " ".join(f"{form}:3" for form in required))
+    with timed("upload 3,999 forms under one cover, and miss one back"):
+        upload_run("mixed", "f", fronts)
+        upload_run("mixed", "b", backs[::-1][1:])
+        upload_run("mixed", "b2", backs[2:][::-1])
+        upload_run("mixed", "r", [f"{required[0]}:3", "blank"], connections=1)
+    with timed("fit them, which pairs only the cover and the required form"):
+        unpaired = branch.send("FIT mixed end FLIPPED f:4000 b:3999")[2:]
+        assert len(unpaired) == 2 * 3998 - 1
+    with timed("rescan the backs"):
+        numbers = branch.send(f"FIT mixed replace:{','.join(unpaired)} BACKS b2:3998")
+    with timed("list a missing page that brings in all the other forms"):
+        line = ["replace:" + ",".join(numbers), "missing", f"{required[0]}:3-3"]
+        assert branch.listing("RESCANS mixed") == [line]
+    with timed("put that page in, and list the cover's line"):
+        numbers[:1] = branch.send(f"FIT mixed replace:{numbers[0]} DUPLEX r:2")
+        assert branch.listing("RESCANS mixed") == [["replace:1,2," + ",".join(numbers), "separator"]]
+
+
 server = start_server()
 try:
     image = random.Random(1).randbytes(32 << 20)
@@ -244,6 +270,7 @@ try:
     check_longest_one_sided_rescan()
     check_most_covers()
     check_longest_document()
+    check_most_other_forms()
     server.terminate()
     assert server.wait(20) == 0
 finally:
