@@ -827,6 +827,22 @@ test "a statement that's required is paired by its page numbers" {
   })
 }
 
+test "a rescan of one side that's still short is paired by a required form's page numbers" {
+  (fronts, backs, side, label, left) = each(
+    ("a:1 a:3", "blank", "BACKS", "a:2", "a:3/?"),
+    ("unlabeled", "a:4 a:2", "FRONTS", "a:1", "?/a:4"),
+  )
+  with_packet("a:4", () => {
+    scan("f", fronts)
+    scan("b", backs)
+    runs = "f:{fronts.words().count()} b:{backs.words().count()}"
+    expect send("north", "FIT loan end FLIPPED {runs}") == "OK 1 2 3"
+    scan("r", label)
+    expect send("north", "FIT loan replace:1,2,3 {side} r:1") == "OK 4 5"
+    expect sheets_after(0) == ["4 a:1/a:2", "5 {left}"]
+  })
+}
+
 // ## Two forms under one cover
 
 test "a statement that's fed again after a jam, behind another cover, is released once" {
