@@ -1,12 +1,14 @@
 # Notes
 
 ## Open questions for the owner
-- **Should `BACKS` or `FRONTS` be refused if its run doesn't match the kept sides?** The ticket says
-  to join them, but joining runs of two lengths by position would break rule 1. So the fit succeeds,
-  and they're paired as a `FLIPPED` scan's runs are. Sides that are still in doubt stay unpaired, and
-  are asked for again. The old sides have given way by then, even if they were the good ones.
+- **Should a misread label be allowed to move an unlabeled sheet within its document?** If a flipped
+  scan of `a:1 unlabeled a:2/a:3` reads `a:3` as `a:2`, then `a:1` is paired with that side, since `a`
+  is required. The lists mend the required pages, but the unlabeled sheet ends up last. For now
+  README.md gives this as a limit. Ruling it out would take longer rescans.
 
 ## What must always hold
+README.md gives the known exceptions, under "What can go unnoticed" and "Other known limits".
+
 1. When my two runs disagree in length, no front gets a back by guesswork. It takes the page numbers
    of a required form, or a cover whose count both runs match. In a rescan of one side, the kept sides
    are one of the runs.
@@ -46,14 +48,15 @@
   opposite it, or the same goes for the page before a back. They are too if each run has a separator
   with none opposite it, and one of those is opposite content, or if any cover label isn't opposite
   the same label.
-- A clean scan whose labels look out of step isn't trusted, which is the one exception to rules 4
-  and 13, even if its cover's count is right. Scanning it `DUPLEX` is the way out.
+- A clean scan whose labels look out of step isn't trusted, even if its cover's count is right.
 - If sheets moved between the two runs, and a label shows it, as many of the required forms' sheets as
   can keep their order are paired by their labels. The others are rescanned.
 - When the runs disagree, a stretch that has an empty back for each front needs no rescan. Its fronts
   are kept, and none of them is given a back. A stretch with a cover label never counts as one.
 - `BACKS` and `FRONTS` pair the kept sides with the new run by all of those rules. Only a cover among
   those sides counts, and not one ahead of the place.
+- Neither is refused for a run that doesn't match the kept sides. Sides that are still in doubt stay
+  unpaired, and the old sides have given way by then, even if they were the good ones.
 - Their place may be any unpaired sides that are next to each other, even part of a line, or sides
   of which none is kept. A front that `SHEETS` lists by itself isn't an unpaired side.
 - Their refusals come in this order: `syntax`, `missing` or `released`, `count` or `fitted`, `stale`,
@@ -66,8 +69,7 @@
 - A cover is checked only if no other line's place names it, a sheet of its document, or the separator
   that ends it. One that shares its name is a `duplicate`, even if its count is wrong too, or the
   other cover isn't checked.
-- Two forms in a cover's document get no line of their own. The cover's line is a `separator` only if
-  it's neither a `duplicate` nor a `miscount`.
+- Two forms in a cover's document get no line of their own, so they wait as the cover does.
 - A cover's line names the next document's sheets too if its cover was left out. The server can't
   tell, so staff compare the line with the paper first.
 - A sheet that was scanned upside down, or out of order, needs no rescan, unless that makes the runs
@@ -90,7 +92,6 @@
   a stretch with a required page.
 - Each copy of a required form needs a name of its own, such as `w2-ann` and `w2-bo`, or the second
   counts as a duplicate.
-- A required form that wasn't seen at all is asked for only when the list has no `replace` line.
 - A branch may replace any sheet, such as a blurred one, even if it wasn't asked to.
 - A run can be fitted only once. One that's never fitted is left out, and doesn't hold up a release.
 - A packet's required forms can't be changed. If they're wrong, open another packet.
@@ -98,5 +99,4 @@
   `PAGE` gets `full`, and the branch has to open another packet.
 - Every analyst can read every branch's released packets.
 - Paperwork is kept for ever, and nothing can be deleted.
-- A packet and a release are each stored as one row, so fetching all of the largest takes some tens
-  of seconds. That's fast enough.
+- Some tens of seconds to fetch all of the largest release is fast enough.

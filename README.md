@@ -99,16 +99,16 @@ A request is one line of words, and the first has to be `LOGIN token`. The reply
 | `FETCH release document page` | Get `OK size checksum`, and then the image. |
 
 ### Working through a rescan list
-Go from the top. For each line, scan the sheets that it names and the pages that it lists, and `FIT` them at the line's place. A sheet such as `?/blank` is the paper that lies between its neighbors. Scan each piece of paper only once, and leave out spare copies. Begin with a separator or a cover if the place is `end`. Then ask again, since one fault can hide another. If the same sheets come back `unpaired`, scan them `DUPLEX`: upside-down sheets, or two documents with one form name, can make good runs look out of step. If a line needs more than one run can hold, fit the first run at its place and the next `after` the last new sheet.
+Go from the top. For each line, scan the sheets that it names and the pages that it lists, and `FIT` them at the line's place. A sheet such as `?/blank` is the paper that lies between its neighbors. Scan each piece of paper only once, and leave out spare copies. **If one copy of a sheet is under a cover and another is under none, keep the one under the cover,** even if its line comes later: scan it there, and leave it out at the other line. Begin with a separator or a cover if the place is `end`. Then ask again, since one fault can hide another. If the same sheets come back `unpaired`, scan them `DUPLEX`: upside-down sheets, or two documents with one form name, can make good runs look out of step. If a line needs more than one run can hold, fit the first run at its place and the next `after` the last new sheet.
 
 | Fault | Meaning |
 |-|-|
-| `unpaired` | The runs disagreed, and the labels don't say which sides belong together. |
+| `unpaired` | The runs disagreed, and the labels don't say which sides belong together. Page numbers say so only for a required form. |
 | `stuck` | The front and the back are from different sheets, as they are if a cover label has anything else on its other side. |
 | `unexpected` | The page number is past the end of its form. |
 | `duplicate` | A required page is on more than one sheet. If a stretch with a required page is followed at once by one that `SHEETS` lists with the same labels, as after a jam, every sheet of both is named. Or two covers have one name, and each gets a line with its document. |
-| `missing` | Required pages belong here. |
-| `separator` | One form follows another, so a separator has to be added here. |
+| `missing` | Required pages belong here. The line also names the sheets beside them that may be those pages misread: unlabeled ones, and those of forms that aren't required. A form that wasn't seen at all is asked for at `end`, once the list has no `replace` line. |
+| `separator` | One form follows another, so a separator has to be added here. Under a cover, the line names the cover and its whole document instead (see "Covers"). |
 | `miscount` | A cover's document has more or fewer sheets than the cover says. |
 
 ### Covers
@@ -135,9 +135,11 @@ Here the back of the first pay stub is missed, and the bank statement needs no r
     OK 1
     replace:4,5,6 unpaired
 
-A cover's own line comes after the others, and only once none of those names the cover, its document or the separator that ends it. Scan the cover and its whole document again, with a new cover if the old one was wrong. **First compare the line's sheets with the paper,** since the fit replaces just those:
+A cover's own line comes after the others, and only once none of those names the cover, its document or the separator that ends it. It's a `duplicate` if another cover has its name, or else a `miscount` if its count is wrong, or else a `separator` if its document has two forms. Scan the cover and its whole document again, with a new cover if the old one was wrong. **First compare the line's sheets with the paper,** since the fit replaces just those:
 - If they run on into the next document, its cover or separator was missed. Scan that and the next document too.
-- If they stop at a separator inside the document, make a cover that counts only that far. Two forms always need a separator between them, so give each a cover of its own.
+- If some belong to an earlier document, they were fed again. Leave them out.
+- If they stop at a separator inside the document, make a cover that counts only that far.
+- If the paper really has two forms under one cover, give each a cover of its own.
 
 ### Rescanning one side
 If a `replace` place names only unpaired sides, it's enough to scan the side that went wrong:
@@ -180,11 +182,11 @@ The proofs are about the labels and the sides that the server was given, and not
 - Runs are paired by position if they *agree*: they have one length, and their labels don't show that they're out of step. NOTES.md says what shows that.
 - Runs that disagree are cut into parts at covers, or are one part if there are none. Two sides make a cover only if no other page in either run has their label.
 - A part is paired by position if both runs have just its cover's count of sides there, they agree there, and they have no separator or cover label there.
-- In any other part, a front gets a back only if they're an odd page and the next page of one form, and each label appears just once in that part of its run. That doesn't prove that they were one sheet.
+- In any other part, a front gets a back only if they're an odd page and the next page of one required form, and each label appears just once in that part of its run. So page numbers never pair a form that isn't required. That doesn't prove that they were one sheet.
 - Between those pairs, a front is said to have an empty back only if all the fronts there have one, and none has a cover label.
 - Each front and each back is kept once, in order, apart from those empty backs. So a flipped scan takes half a sheet of room for each side that was scanned.
 
-It's only tested that those covers and pairs are found, and not just left for a rescan, and that covers which changed order between the runs aren't paired.
+It's only tested that those covers and pairs are found, and not just left for a rescan, that covers which changed order between the runs aren't paired, and that `FIT` goes by its own packet's required forms.
 
 **Proved of a rescan of one side** (pairing.stet): the kept sides and the new run are paired by the rules above, as two runs. The new sheets have each of those sides once and in order, apart from empty backs, and no side that gave way. Pairing them is refused exactly when a named sheet isn't an unpaired side. It's only tested that `FIT` takes the kept sides from its own place, and keeps the fronts for `BACKS` and the backs for `FRONTS`.
 
@@ -195,7 +197,8 @@ It's only tested that those covers and pairs are found, and not just left for a 
 **Proved of a release** (rescans.stet, documents.stet and `release_packet`):
 - An open packet can be released exactly when its rescan list is empty.
 - The list is empty only if the stack has each required page exactly once, no unpaired side, a separator between any two forms, and no sheet with two forms on it, or with content and a separator. That a good packet's list does come out empty is only tested.
-- A packet is released only if each cover's document has exactly as many sheets as the cover says, and no two covers have one name. Every sheet with a cover label is then a cover. No cover gets a line of its own if they're all right.
+- A packet is released only if each cover's document has exactly as many sheets as the cover says and at most one form, and no two covers have one name. Every sheet with a cover label is then a cover. No cover gets a line of its own if all of that holds for all of them.
+- No list has both an `end` line and a `replace` line. It's only tested that an unseen form is asked for once there's no `replace` line.
 - What's saved is assembled from the packet's own sheets. The required documents come first, in the order that was asked for, each with its printed pages in order.
 - Every page with content is in the release just as often as it's in the stack, whether or not it's labeled or required, and no other page is. Which document it goes in is only tested, unless it's a required page.
 
@@ -214,29 +217,46 @@ The proofs are about calls that return, and take the store's own code on trust. 
 **Only tested:**
 - That unlabeled pages, and the forms that aren't required, are released in the right place.
 - What a rescan list asks for, by examples, by a slow model of which sheets are faulty, and by a model branch with an unreliable scanner. Required pages come out once and in order after any misfeeds. Unlabeled pages do too, each in its own document, after misfeeds other than those below. That includes any stretch with a required page that's fed twice in a row.
-- Which covers get a line, by the same slow model, and the names that they give in a manifest. With one right cover on each form or other document, the model branch is asked only for what "Covers" says when it misses a side, and recovers from any one sheet that's left out or fed twice.
+- Which covers get a line, by the same slow model, and the names that they give in a manifest. With one right cover on each form or other document, the model branch is asked only for what "Covers" says when it misses a side, and recovers from any one sheet that's left out, and from any stretch that's fed twice in a row.
+- That documents which aren't required keep their own pages after any one missed side, even if they share a form name or have upside-down sheets.
+- That each page is released once, in its document, after one required page's number is misread, or its name if the form has several pages.
 - That after one missed side, rescans of just that side complete the packet, even if the first of them misses or repeats a side too, and that the analyst gets the kept images and the latest new ones.
 - That a refused fit leaves its run free to be fitted, and which error comes first.
 - That a packet of 4,000 sheets has room for its rescans after one side is missed.
 - Who may do what, and that the replies to `PAGE`, `PIECE`, `RUN` and `FIT` are the same whatever another branch does.
-- That each command calls the right function, that each `FETCH` gives the bytes that were scanned for its page, whichever run they came from, and that confirmed writes survive races, crashes and power failures. test/largest.py runs the largest page, packet and rescan, of one side and of both, the most covers and the longest counted document through the built server.
+- That each command calls the right function, that each `FETCH` gives the bytes that were scanned for its page, whichever run they came from, and that confirmed writes survive races, crashes and power failures. test/largest.py runs the largest page, packet and rescan, of one side and of both, the most covers, the longest counted document and the most forms under one cover through the built server.
 
 ### What can go unnoticed
-The server never looks at an image, so all of this is about the labels. An unlabeled page, or a page of a form that isn't required, can still be lost, doubled or filed in another document, if the misfeeds look like a clean scan or like a smaller fault:
-- Both runs missed or stuck at the same sheet, and that sheet has no required page.
+The server never looks at an image, so all of this is about the labels. An unlabeled page, or a page of a form that isn't required, can still be lost, doubled or filed in another document, if the misfeeds look like a clean scan or like a smaller fault. Each of these is an exception to rule 11 of NOTES.md, that every page is released once, and to rule 10 where a page gets another's image:
+- Both runs missed or stuck at the same sheet, and that sheet has no required page. A statement that isn't required is released as `s:1 s:3`, though its labels show the gap.
 - Sheets were fed again, and none of them has a required page. A pay stub that's fed twice looks just like two pay stubs.
 - Sheets were fed again, but not straight after their first copies, or not with the same labels in the same order, as when one is turned over, misread or left out, or is listed once as `a:1` and once as `a:1/blank`. Only the sheets with required pages are then reported as duplicates.
 - Two misfeeds cancel out, and nothing between them shows it. A sheet shows it if it fed properly, the right way up, and has two printed pages whose labels no other sheet has. So does a separator, if all the separators have two sides and fed properly.
-- The runs disagree, and an odd page and the next page of a form that isn't required are paired, though they're from two sheets. One missed side is enough if two documents have one form name, as monthly statements do, and a cover on each prevents that. An upside-down sheet, as in `s:1/blank blank/s:2`, needs no misfeed, and a cover doesn't always catch it. REVIEWS.md has both as open bugs.
+- The backs are in the wrong order, because the stack wasn't reversed or sheets changed places between the runs, and no label shows it. They're paired by position, so a pay stub's back can be released in a form.
+- A required form has upside-down sheets in a flipped scan, as in `a:1/unlabeled unlabeled/a:2`. Its odd page and the next are paired though they're from two sheets, which is an exception to rule 1 if the runs differ in length. Each required page is still released once, but those sheets' unlabeled sides can be lost or doubled unnoticed.
+- A one-page form's name is misread. The form is asked for at the `end`, and the misread sheet is released too, with its attachments, as another document.
 - A rescan of one side has as many pages as there are kept sides, but they aren't the same sheets in the same order, and no label shows it. That happens if the kept run missed a side too and the new one is just as short, if the kept run missed one side and repeated another, or if the paper was moved in between. If in doubt, scan both sides.
+- `BACKS` or `FRONTS` isn't refused for a run that doesn't match the kept sides, or that's shorter than the sides that give way. Those are gone even if they were the good ones, so a short rescan of the side that was fine can lose a sheet that the server had seen.
 - No page of a form was seen. It's then asked for at the `end`, and any of its unlabeled sheets that were seen stay behind as another document, unless the branch takes them out and scans them with the form.
 
 A `DUPLEX` scan can't get out of step, so it's the safer way to scan unlabeled sheets, though it can still miss or repeat one.
 
 A cover catches any of those that changes how many sheets its document has. With covers, these can still go unnoticed, if no required page shows them:
 - One sheet is left out and another of the same document is fed twice, or sheets change places, within a document or between two.
-- Misfeeds within one document leave each run with the right count, as when the fronts miss one sheet and repeat another. That document is paired by position, even if the whole runs differ in length.
+- Misfeeds within one document leave each run with the right count, as when the fronts miss one sheet and repeat another. That document is paired by position, even if the whole runs differ in length. Rule 1 lets a cover's count do that.
+- One skip across a cover leaves a right count. If `[x:2] u u [y:1] u`, where `[x:2]` is a cover and `u` an unlabeled sheet, loses its third and fourth sheets, one sheet is lost and `y`'s is released as `x`'s.
 - A cover is wrong by just as much as the scan is.
 - A cover is left out along with its whole document. If only the cover is, its document goes uncounted, and shows only if it runs on from another cover's.
-- A `miscount` is rescanned without the comparison that "Covers" describes. The next document is then lost if its cover was missed, and the sheets after a stray separator are doubled.
+- A cover's line is rescanned without the comparison that "Covers" describes. The next document is then lost if its cover was missed, and the sheets after a stray separator are doubled.
 - Sheets ahead of the first cover, or after a plain separator, aren't counted at all.
+
+### Other known limits
+The rules are those of NOTES.md.
+- **A clean flipped scan is asked for again if its labels look out of step,** as with `a:4/a:3 a:2/a:1`, or two statements of 3 and 4 pages with one form name and no covers. That's an exception to rules 4 and 13. Scan it `DUPLEX`.
+- **If one form has two covers, a missed side can cost both documents.** With `[x:2] a:1 a:2 [y:2] a:3 a:4` and the front `a:3` missed, that page is asked for under `x`, and both documents then come back as `miscount`. That's an exception to rules 4 and 13. Give each form one cover.
+- **The lists go round in a circle if a form is also scanned ahead of its cover,** as in `a:1/a:2 [app:1] a:1/a:2`, and staff keep the first copy. That's an exception to rule 4. Keep the copy that's under the cover.
+- **In a flipped scan, a misread label can move an unlabeled sheet within its document,** if it makes sides of two sheets look like a required form's odd page and the next. The lists mend the required pages, but the sheets that were between those two can stay out of place.
+- **Another image with the same size and CRC-32, at the same position of a run, is taken for the old one,** which stays. By chance, that's one in four billion. It's an exception to rules 5 and 10.
+- **A request has to arrive within 60 s,** with its piece, or the connection closes with no reply. On a slow link, send smaller pieces.
+- **A page that's announced by mistake can't be withdrawn.** `FIT` then gets `ERR count`, so send the run again under another name.
+- **A packet and a release are each stored as one row,** so fetching all of the largest takes some tens of seconds. While those fetches are pipelined, a new connection can wait some seconds.

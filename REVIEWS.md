@@ -150,3 +150,8 @@ README.md's "What can go unnoticed" doesn't plainly name them.
   3.5 KB a second was cut off with no reply. A client on such a link has to send smaller pieces.
 - **A page that's announced by mistake can't be withdrawn.** With two whole pages and a stray third,
   `FIT` gets `ERR count` for either count, so the run has to be sent again under another name.
+
+## 2027-01-07: what became of the last two reviews
+Five findings are fixed: the statement with another's page, the upside-down sheet of a form that isn't
+required, the misread form name, the jam under right covers and the misread page number. The owner
+keeps the others as they are, and README.md gives each as a limit.
