@@ -1,10 +1,10 @@
 # Notes
 
 ## Open questions for the owner
-- **Should a misread label be allowed to move an unlabeled sheet within its document?** If a flipped
-  scan of `a:1 unlabeled a:2/a:3` reads `a:3` as `a:2`, then `a:1` is paired with that side, since `a`
-  is required. The lists mend the required pages, but the unlabeled sheet ends up last. For now
-  README.md gives this as a limit. Ruling it out would take longer rescans.
+- **Should a misread label in a flipped scan be allowed to move an unlabeled sheet?** If
+  `a:1 a:2 unlabeled separator b:1/b:2` has `b:2` read as `a:2`, then `a:1` is paired with that side,
+  since `a` is required. The lists mend the required pages, but the unlabeled sheet can end up in `b`.
+  For now README.md gives this as a limit. Ruling it out would take longer rescans.
 
 ## What must always hold
 README.md gives the known exceptions, under "What can go unnoticed" and "Other known limits".

@@ -618,13 +618,30 @@ fn expect_misread_is_mended(application: Application, misread: Page, label: Labe
     released = released_from(stack, application, lists)
 
     // A misread can make sides of two sheets look like an odd page and the next. The unlabeled
-    // sheets between them may then move within their document, as README.md says.
-    if scanned.any(sides => sides is :both(front, back) and front.position != back.position) {
-      expect released.map(pages => in_paper_order(pages)) == documents_in(application)
+    // sheets between them may then move, as README.md says, and past any separator that's there.
+    expected = documents_in(application)
+    mixed = scanned.flat_map(sides => papers_spanned(sides, application.papers))
+    if mixed.any(paper => paper.front.label.is_separator()) {
+      expect in_paper_order(released.flat_map(pages => pages))
+        == in_paper_order(expected.flat_map(pages => pages))
+      expect printed_documents(released) == printed_documents(expected)
+    } else if not mixed.is_empty() {
+      expect released.map(pages => in_paper_order(pages)) == expected
     } else {
-      expect released == documents_in(application)
+      expect released == expected
     }
   }
+}
+
+// If the sides are from two sheets of paper, returns those and all that lie between them.
+fn papers_spanned(sides: Sides, papers: [Paper]) -> List<Paper> {
+  :both(front, back) = sides else return []
+  if front.position == back.position { return [] }
+  copy papers[min(front.position, back.position) - 1..max(front.position, back.position)]
+}
+
+fn printed_documents(all: [List<Page>]) -> List<List<Page>> {
+  all.map(pages => printed_pages(pages)).filter(pages => not pages.is_empty())
 }
 
 // Tries each required page with each wrong label that `misreadings` gives for it.
@@ -664,6 +681,11 @@ test "whichever page's name is misread in a longer form, each page is released o
     if wanted.page_count == 1 { return [] }
     [Label.printed("misread", number), :printed("form-0", number), :printed("form-2", number)]
   })
+}
+
+test "a misread name that pairs sheets of two documents loses and doubles no page" {
+  application = separated_application([[:one_page, :one_page, :pay_stub], [:two_pages]])
+  expect_misread_is_mended(application, application.papers[7].back, :printed("form-1", 2))
 }
 
 // ## Rescans of one side
