@@ -216,12 +216,20 @@ fn documents_in(application: Application) -> List<List<Page>> {
     .sorted_by(pages => not application.requires_any(pages))
 }
 
+fn is_every_form_seen(required: [Requirement], stack: Stack) -> Bool {
+  seen = stack.sheets.flat_map(sheet => sheet.sides.printed())
+  required.all(wanted => seen.any(((form, _)) => form == wanted.form))
+}
+
 // A note that was paired with the wrong front brings its own sheet into that front's rescan. The
-// sheet is then in the stack twice, which takes one more list.
+// sheet is then in the stack twice, which takes one more list. So does a form that wasn't seen,
+// since it waits for all the sheets that are to be replaced.
 fn expect_printed_pages_in_order(plans: [Plan]) {
   lists = 3 + plans.count(plan => plan.printing is :annotated)
   for application in print_application(plans).with_and_without_covers() {
-    released = released_after_rescans(application, lists).flat_map(pages => pages)
+    stack = first_scan(application.required, application.papers)
+    for_unseen = if is_every_form_seen(application.required, stack) { 0 } else { 1 }
+    released = released_from(stack, application, lists + for_unseen).flat_map(pages => pages)
     expect printed_pages(released) == printed_pages(pages_on(application.papers))
   }
 }
@@ -240,6 +248,18 @@ test "rescans that each show up another duplicate come to an end" {
     misfed(:handwritten, :twice, :once),
     misfed(:annotated, :once, :twice),
   ])
+}
+
+test "a form that wasn't seen is asked for after rescans that each show up another miscount" {
+  expect_printed_pages_in_order(
+    clean([:two_sided_separator, :pay_stub]) + [
+      misfed(:two_sided_separator, :missed, :missed),
+      misfed(:pay_stub, :once, :missed),
+      misfed(:pay_stub, :missed, :missed),
+      Plan { printing: :separator, mishap: none },
+      misfed(:two_pages, :missed, :missed),
+    ]
+  )
 }
 
 // How many more fronts than backs the mishap gives.
@@ -324,15 +344,9 @@ test "nothing is lost or doubled when both runs hide or repeat a page of a form 
   plans = clean(before.first_items(6)) + middle + clean(after.first_items(6))
   application = print_application(plans)
   on_paper = printed_pages(pages_on(application.papers))
-  scanned = printed_pages(
-    first_scan(application.required, application.papers).sheets
-      .flat_map(sheet => sheet.sides.pages())
-  )
-  is_every_form_seen = application.required.all(wanted => {
-    scanned.any(page => page.label is :printed(form, _) and form == wanted.form)
-  })
-
-  if scanned != on_paper and is_every_form_seen {
+  stack = first_scan(application.required, application.papers)
+  scanned = printed_pages(stack.sheets.flat_map(sheet => sheet.sides.pages()))
+  if scanned != on_paper and is_every_form_seen(application.required, stack) {
     expect released_after_rescans(application) == documents_in(application)
   }
 }
