@@ -219,7 +219,7 @@ The proofs are about calls that return, and take the store's own code on trust. 
 - What a rescan list asks for, by examples, by a slow model of which sheets are faulty, and by a model branch with an unreliable scanner. Required pages come out once and in order after any misfeeds. Unlabeled pages do too, each in its own document, after misfeeds other than those below. That includes any stretch with a required page that's fed twice in a row.
 - Which covers get a line, by the same slow model, and the names that they give in a manifest. With one right cover on each form or other document, the model branch is asked only for what "Covers" says when it misses a side, and recovers from any one sheet that's left out, and from any stretch that's fed twice in a row.
 - That documents which aren't required keep their own pages after any one missed side, even if they share a form name or have upside-down sheets.
-- That each page is released once, in its document, after one required page's number is misread, or its name if the form has several pages. "Other known limits" has the one case in which an unlabeled page may move.
+- That each page is released once, in its document, after one required page's number is misread, or its name if the form has several pages. "Other known limits" has the two cases in which an unlabeled page may move.
 - That after one missed side, rescans of just that side complete the packet, even if the first of them misses or repeats a side too, and that the analyst gets the kept images and the latest new ones.
 - That a refused fit leaves its run free to be fitted, and which error comes first.
 - That a packet of 4,000 sheets has room for its rescans after one side is missed.
@@ -255,7 +255,7 @@ The rules are those of NOTES.md.
 - **A clean flipped scan is asked for again if its labels look out of step,** as with `a:4/a:3 a:2/a:1`, or two statements of 3 and 4 pages with one form name and no covers. That's an exception to rules 4 and 13. Scan it `DUPLEX`.
 - **If one form has two covers, a missed side can cost both documents.** With `[x:2] a:1 a:2 [y:2] a:3 a:4` and the front `a:3` missed, that page is asked for under `x`, and both documents then come back as `miscount`. That's an exception to rules 4 and 13. Give each form one cover.
 - **The lists go round in a circle if a form is also scanned ahead of its cover,** as in `a:1/a:2 [app:1] a:1/a:2`, and staff keep the first copy. That's an exception to rule 4. Keep the copy that's under the cover.
-- **In a flipped scan, a misread label can move an unlabeled sheet,** if it makes sides of two sheets look like a required form's odd page and the next. The lists mend the required pages, but the sheets that were between those two can stay out of place with no warning, even in another document if the two were of different forms. That's an exception to rule 4.
+- **A misread that puts a flipped scan's runs out of step can move an unlabeled sheet,** with no warning, though the lists mend the required pages. If it makes sides of two sheets look like a required form's odd page and the next, the sheets between those can stay out of order. If a page is read with another required form's name, they or the sheets after that page can end up in another document. Both are exceptions to rule 4, and neither happens in a `DUPLEX` scan.
 - **Another image with the same size and CRC-32, at the same position of a run, is taken for the old one,** which stays. By chance, that's one in four billion. It's an exception to rules 5 and 10.
 - **A request has to arrive within 60 s,** with its piece, or the connection closes with no reply. On a slow link, send smaller pieces.
 - **A page that's announced by mistake can't be withdrawn.** `FIT` then gets `ERR count`, so send the run again under another name.

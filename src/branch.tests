@@ -623,35 +623,35 @@ fn expect_misread_is_mended(application: Application, misread: Page, label: Labe
   sheets = read.chunks(2)
   (fronts, backs) = (sheets.map(sides => sides[0]), sheets.map(sides => sides[1]))
   flipped = pairing.pair_flipped(application.required, fronts, backs.reversed())
+  duplex = pairing.pair_duplex(read)
+  has_other_required_name = label is :printed(form, _)
+    and misread.label is :printed(own_form, _)
+    and form != own_form
+    and forms.is_required(application.required, form)
 
   // Unpaired sides can hide the misread page's twin, and a sheet that's then in the stack twice
   // takes one more list.
-  for (scanned, lists) in [(pairing.pair_duplex(read), 2), (flipped, 4)] {
+  for (scanned, lists) in [(duplex, 2), (flipped, 4)] {
     var stack = Stack.new()
     _ = stack.fit(:end, scanned)
     released = released_from(stack, application, lists)
 
-    // A misread can make sides of two sheets look like an odd page and the next. The unlabeled
-    // sheets between them may then move, as README.md says, and past any separator that's there.
+    // README.md names the two misreads after which an unlabeled sheet may move. It can change
+    // documents only if a page took another required form's name, and that put the runs out of
+    // step.
     expected = documents_in(application)
-    mixed = scanned.flat_map(sides => papers_spanned(sides, application.papers))
-    if mixed.any(paper => paper.front.label.is_separator()) {
+    if has_other_required_name and scanned != duplex {
       expect in_paper_order(released.flat_map(pages => pages))
         == in_paper_order(expected.flat_map(pages => pages))
       expect printed_documents(released) == printed_documents(expected)
-    } else if not mixed.is_empty() {
+    } else if scanned.any(
+      sides => sides is :both(front, back) and front.position != back.position
+    ) {
       expect released.map(pages => in_paper_order(pages)) == expected
     } else {
       expect released == expected
     }
   }
-}
-
-// If the sides are from two sheets of paper, returns those and all that lie between them.
-fn papers_spanned(sides: Sides, papers: [Paper]) -> List<Paper> {
-  :both(front, back) = sides else return []
-  if front.position == back.position { return [] }
-  copy papers[min(front.position, back.position) - 1..max(front.position, back.position)]
 }
 
 fn printed_documents(all: [List<Page>]) -> List<List<Page>> {
@@ -700,6 +700,12 @@ test "whichever page's name is misread in a longer form, each page is released o
 test "a misread name that pairs sheets of two documents loses and doubles no page" {
   application = separated_application([[:one_page, :one_page, :pay_stub], [:two_pages]])
   expect_misread_is_mended(application, application.papers[7].back, :printed("form-1", 2))
+}
+
+test "a misread name whose twin is unpaired loses and doubles no page" {
+  application =
+    separated_application([[:two_pages, :one_page, :pay_stub], [:two_pages, :two_pages]])
+  expect_misread_is_mended(application, application.papers[4].front, :printed("form-2", 3))
 }
 
 // ## Rescans of one side
