@@ -170,13 +170,63 @@ Sheets 10 and 11 are `unlabeled/blank`, with the fronts that were first sent. Th
 
 These scans get `ERR syntax` at `end`, `before` or `after`, and `ERR paired` if a named sheet isn't an unpaired side. An `unpaired` line can name such a sheet, if it's faulty and next to the unpaired ones. Scan both sides for that line.
 
-### Errors and limits
+### Errors
 src/rejection.stet explains most errors, and those change nothing. `restart` means that a page's pieces didn't add up to its checksum, so it has to be sent again from 0. `busy` means try later. After `down` or no reply, a write may or may not have happened, and it's safe to send again: it then succeeds, or gets `offset`, `fitted` or `stale` if it had been saved, or `released` if the packet has been released since. The connection closes after `syntax`, `denied`, `busy` and `down`, or ten minutes of silence.
 
-A piece has at most 256 KiB, and at least 4 KiB unless it's a page's last. A page has at most 32 MiB, and a run 4,000 pages. A packet may require 100 forms of 1,000 pages, but holds at most 4,000 sheets (an unpaired side counts as half of one) and 20,000 uploaded pages.
+## Known limits
+The server never looks at an image, so it can only find what the labels show. In the examples here, `a` is a required form and `s` is one that isn't, `a:1/a:2` is a sheet with its front and back, `u` is `unlabeled`, and `[x:2]` is a cover.
+
+### A page can be lost, doubled or misfiled with no warning
+This can happen to an unlabeled page, or to a page of a form that isn't required, if the misfeeds look like a clean scan or like a smaller fault. Each of these limits is an exception to the rule that every page is released once. Where a page gets another's image, it's also an exception to the rule that analysts get just what was scanned for that page.
+
+There are two ways to make this less likely. A `DUPLEX` scan can't get out of step, so it's the safer way to scan unlabeled sheets, though it can still miss or repeat one. A cover catches any misfeed that changes how many sheets its document has.
+
+**Sheets that are skipped or fed again**
+- A sheet with no required page is lost if both runs miss it or stick at it. A statement is released as `s:1 s:3`, though its labels show the gap.
+- Sheets that are fed again are doubled if none of them has a required page. A pay stub that's fed twice looks just like two pay stubs.
+- If sheets are fed again, but not straight after their first copies, only those with required pages are reported as duplicates. The same goes if the copies don't have the same labels in the same order, as when one is turned over, misread or left out, or is listed once as `a:1` and once as `a:1/blank`.
+- If no page of a form was seen, the form is asked for at the `end`. Any of its unlabeled sheets that were seen stay behind as another document, unless staff take them out and scan them with the form.
+
+**Fronts that get the wrong backs**
+- Two misfeeds can cancel out, if nothing between them shows it. A sheet shows it if it fed properly, the right way up, and has two printed pages whose labels no other sheet has. So does a separator, if all the separators have two sides and fed properly.
+- If the stack wasn't reversed, or sheets changed places between the runs, and no label shows it, the backs are paired by position. A pay stub's back can then be released in a form.
+- If a required form has upside-down sheets in a flipped scan, as in `a:1/u u/a:2`, its odd page and the next are paired though they're from two sheets. If the runs differ in length, that's an exception to the rule against pairing by guesswork. Each required page is still released once, but those sheets' unlabeled sides can be lost or doubled.
+- A rescan of one side can have as many pages as there are kept sides without being the same sheets in the same order, and no label may show it. That happens if the kept run missed a side too and the new one is just as short, if the kept run missed one side and repeated another, or if the paper was moved in between. If in doubt, scan both sides.
+- `BACKS` or `FRONTS` isn't refused for a run that doesn't match the kept sides, or that's shorter than the sides that give way. Those are gone even if they were the good ones, so a short rescan of the side that was fine can lose a sheet that the server had seen.
+
+**Misread labels**
+- If a one-page form's name is misread, the form is asked for at the `end`. The misread sheet is released too, with its attachments, as another document.
+- A misread label that puts a flipped scan's runs out of step can move an unlabeled sheet, though the lists mend the required pages. That's an exception to the rule that doing what's asked completes the packet, and it never happens in a `DUPLEX` scan. There are two cases:
+  - **The sheet can be out of order in its document** if the misread makes sides of two sheets look like a required form's odd page and the next, and it lies between them.
+  - **The sheet can end up in another document** if a page is read with another required form's name, and it lies between two such sides or comes after that page. If `a:1 a:2 u separator b:1/b:2` has `b:2` read as `a:2`, then `u` can be released in `b`.
+
+**What a cover doesn't catch,** unless a required page shows it
+- The count stays right if one sheet is left out and another of the same document is fed twice, or if sheets change places, within a document or between two.
+- Misfeeds within one document can leave each run with the right count, as when the fronts miss one sheet and repeat another. That document is paired by position even if the whole runs differ in length, since the rule against guesswork trusts a cover's count.
+- One skip across a cover can leave a right count. If `[x:2] u u [y:1] u` loses its third and fourth sheets, one sheet is lost and `y`'s is released as `x`'s.
+- A cover can be wrong by just as much as the scan is.
+- A cover can be left out along with its whole document. If only the cover is, its document goes uncounted, and shows only if it runs on from another cover's.
+- If staff rescan a cover's line without the comparison that "Covers" describes, the next document is lost if its cover was missed, and the sheets after a stray separator are doubled.
+- Sheets ahead of the first cover, or after a plain separator, aren't counted at all.
+
+### A list can ask for more than it should
+These are exceptions to the rule that staff are asked to rescan only where something is wrong, and that doing so completes the packet. The first two are also exceptions to the rule that with covers, a missed side costs only its own document.
+- A clean flipped scan is asked for again if its labels look out of step, as with `a:4/a:3 a:2/a:1`, or two statements of 3 and 4 pages with one form name and no covers. Scan it `DUPLEX`.
+- If one form has two covers, a missed side can cost both documents. With `[x:2] a:1 a:2 [y:2] a:3 a:4` and the front `a:3` missed, that page is asked for under `x`, and both documents then come back as `miscount`. Give each form one cover.
+- The lists go round in a circle if a form is also scanned ahead of its cover, as in `a:1/a:2 [app:1] a:1/a:2`, and staff keep the first copy. Keep the copy that's under the cover.
+
+### Uploading and fetching
+- Another image with the same size and CRC-32, at the same position of a run, is taken for the old one, which stays. By chance, that's one in four billion. It's an exception to the rule that analysts get just what was scanned for each page.
+- A page that's announced by mistake can't be withdrawn. `FIT` then gets `ERR count`, so send the run again under another name.
+- A packet's required forms can't be changed. If they're wrong, open another packet.
+- A piece has at most 256 KiB, and at least 4 KiB unless it's a page's last. A page has at most 32 MiB, and a run 4,000 pages.
+- A packet may require 100 forms of 1,000 pages, but holds at most 4,000 sheets, where an unpaired side counts as half of one.
+- A packet takes 20,000 uploaded pages, which is two and a half scans of the thickest. After that, `PAGE` gets `ERR full`, and the branch has to open another packet.
+- A request has to arrive within 60 s, with its piece, or the connection closes with no reply. On a slow link, send smaller pieces.
+- Fetching all of the largest release takes some tens of seconds, since a packet and a release are each stored as one row. While those fetches are pipelined, a new connection can wait some seconds.
 
 ## How sure it is
-The proofs are about the labels and the sides that the server was given, and not about the paper. "What can go unnoticed" says where the two can differ.
+The proofs are about the labels and the sides that the server was given, and not about the paper. "Known limits" says where the two can differ.
 
 **Proved of pairing** (pairing.stet):
 - Runs are paired by position if they *agree*: they have one length, and their labels don't show that they're out of step. NOTES.md says what shows that.
@@ -216,47 +266,12 @@ The proofs are about calls that return, and take the store's own code on trust. 
 
 **Only tested:**
 - That unlabeled pages, and the forms that aren't required, are released in the right place.
-- What a rescan list asks for, by examples, by a slow model of which sheets are faulty, and by a model branch with an unreliable scanner. Required pages come out once and in order after any misfeeds. Unlabeled pages do too, each in its own document, after misfeeds other than those below. That includes any stretch with a required page that's fed twice in a row.
+- What a rescan list asks for, by examples, by a slow model of which sheets are faulty, and by a model branch with an unreliable scanner. Required pages come out once and in order after any misfeeds. Unlabeled pages do too, each in its own document, after misfeeds other than those under "Known limits". That includes any stretch with a required page that's fed twice in a row.
 - Which covers get a line, by the same slow model, and the names that they give in a manifest. With one right cover on each form or other document, the model branch is asked only for what "Covers" says when it misses a side, and recovers from any one sheet that's left out, and from any stretch that's fed twice in a row.
 - That documents which aren't required keep their own pages after any one missed side, even if they share a form name or have upside-down sheets.
-- That each page is released once, in its document, after one required page's number is misread, or its name if the form has several pages. "Other known limits" has the two cases in which an unlabeled page may move.
+- That each page is released once, in its document, after one required page's number is misread, or its name if the form has several pages. "Known limits" has the two cases in which an unlabeled page may move.
 - That after one missed side, rescans of just that side complete the packet, even if the first of them misses or repeats a side too, and that the analyst gets the kept images and the latest new ones.
 - That a refused fit leaves its run free to be fitted, and which error comes first.
 - That a packet of 4,000 sheets has room for its rescans after one side is missed.
 - Who may do what, and that the replies to `PAGE`, `PIECE`, `RUN` and `FIT` are the same whatever another branch does.
 - That each command calls the right function, that each `FETCH` gives the bytes that were scanned for its page, whichever run they came from, and that confirmed writes survive races, crashes and power failures. test/largest.py runs the largest page, packet and rescan, of one side and of both, the most covers, the longest counted document and the most forms under one cover through the built server.
-
-### What can go unnoticed
-The server never looks at an image, so all of this is about the labels. An unlabeled page, or a page of a form that isn't required, can still be lost, doubled or filed in another document, if the misfeeds look like a clean scan or like a smaller fault. Each of these is an exception to rule 11 of NOTES.md, that every page is released once, and to rule 10 where a page gets another's image:
-- Both runs missed or stuck at the same sheet, and that sheet has no required page. A statement that isn't required is released as `s:1 s:3`, though its labels show the gap.
-- Sheets were fed again, and none of them has a required page. A pay stub that's fed twice looks just like two pay stubs.
-- Sheets were fed again, but not straight after their first copies, or not with the same labels in the same order, as when one is turned over, misread or left out, or is listed once as `a:1` and once as `a:1/blank`. Only the sheets with required pages are then reported as duplicates.
-- Two misfeeds cancel out, and nothing between them shows it. A sheet shows it if it fed properly, the right way up, and has two printed pages whose labels no other sheet has. So does a separator, if all the separators have two sides and fed properly.
-- The backs are in the wrong order, because the stack wasn't reversed or sheets changed places between the runs, and no label shows it. They're paired by position, so a pay stub's back can be released in a form.
-- A required form has upside-down sheets in a flipped scan, as in `a:1/unlabeled unlabeled/a:2`. Its odd page and the next are paired though they're from two sheets, which is an exception to rule 1 if the runs differ in length. Each required page is still released once, but those sheets' unlabeled sides can be lost or doubled unnoticed.
-- A one-page form's name is misread. The form is asked for at the `end`, and the misread sheet is released too, with its attachments, as another document.
-- A rescan of one side has as many pages as there are kept sides, but they aren't the same sheets in the same order, and no label shows it. That happens if the kept run missed a side too and the new one is just as short, if the kept run missed one side and repeated another, or if the paper was moved in between. If in doubt, scan both sides.
-- `BACKS` or `FRONTS` isn't refused for a run that doesn't match the kept sides, or that's shorter than the sides that give way. Those are gone even if they were the good ones, so a short rescan of the side that was fine can lose a sheet that the server had seen.
-- No page of a form was seen. It's then asked for at the `end`, and any of its unlabeled sheets that were seen stay behind as another document, unless the branch takes them out and scans them with the form.
-
-A `DUPLEX` scan can't get out of step, so it's the safer way to scan unlabeled sheets, though it can still miss or repeat one.
-
-A cover catches any of those that changes how many sheets its document has. With covers, these can still go unnoticed, if no required page shows them:
-- One sheet is left out and another of the same document is fed twice, or sheets change places, within a document or between two.
-- Misfeeds within one document leave each run with the right count, as when the fronts miss one sheet and repeat another. That document is paired by position, even if the whole runs differ in length. Rule 1 lets a cover's count do that.
-- One skip across a cover leaves a right count. If `[x:2] u u [y:1] u`, where `[x:2]` is a cover and `u` an unlabeled sheet, loses its third and fourth sheets, one sheet is lost and `y`'s is released as `x`'s.
-- A cover is wrong by just as much as the scan is.
-- A cover is left out along with its whole document. If only the cover is, its document goes uncounted, and shows only if it runs on from another cover's.
-- A cover's line is rescanned without the comparison that "Covers" describes. The next document is then lost if its cover was missed, and the sheets after a stray separator are doubled.
-- Sheets ahead of the first cover, or after a plain separator, aren't counted at all.
-
-### Other known limits
-The rules are those of NOTES.md.
-- **A clean flipped scan is asked for again if its labels look out of step,** as with `a:4/a:3 a:2/a:1`, or two statements of 3 and 4 pages with one form name and no covers. That's an exception to rules 4 and 13. Scan it `DUPLEX`.
-- **If one form has two covers, a missed side can cost both documents.** With `[x:2] a:1 a:2 [y:2] a:3 a:4` and the front `a:3` missed, that page is asked for under `x`, and both documents then come back as `miscount`. That's an exception to rules 4 and 13. Give each form one cover.
-- **The lists go round in a circle if a form is also scanned ahead of its cover,** as in `a:1/a:2 [app:1] a:1/a:2`, and staff keep the first copy. That's an exception to rule 4. Keep the copy that's under the cover.
-- **A misread that puts a flipped scan's runs out of step can move an unlabeled sheet,** with no warning, though the lists mend the required pages. If it makes sides of two sheets look like a required form's odd page and the next, the sheets between those can stay out of order. If a page is read with another required form's name, they or the sheets after that page can end up in another document. Both are exceptions to rule 4, and neither happens in a `DUPLEX` scan.
-- **Another image with the same size and CRC-32, at the same position of a run, is taken for the old one,** which stays. By chance, that's one in four billion. It's an exception to rules 5 and 10.
-- **A request has to arrive within 60 s,** with its piece, or the connection closes with no reply. On a slow link, send smaller pieces.
-- **A page that's announced by mistake can't be withdrawn.** `FIT` then gets `ERR count`, so send the run again under another name.
-- **A packet and a release are each stored as one row,** so fetching all of the largest takes some tens of seconds. While those fetches are pipelined, a new connection can wait some seconds.
