@@ -104,6 +104,41 @@ test "a malformed line closes the connection, and the lines after it aren't run"
   })
 }
 
+test "a packet's forms have to be in the same order to open it again, even once it's released" {
+  with_packet("a:2", () => {
+    expect send("north", "OPEN two a:2 b:1") == "OK"
+    expect send("north", "OPEN two b:1 a:2") == "ERR exists"
+
+    expect fit_duplex("end", "d", "a:1/a:2") == "OK 1"
+    expect send("north", "RELEASE loan") == "OK"
+    expect send("north", "OPEN loan a:2") == "OK"
+    expect send("north", "FIT loan replace:1 NOTHING") == "ERR released"
+  })
+}
+
+fn one_page_forms(count: Size) -> Text { List.filled_by(count, at => "form-{at}:1").join(" ") }
+
+test "a request may reach each limit, and is malformed just past it" {
+  with_packet("a:2", () => {
+    expect send("north", "PAGE loan r 4000 a:1000 33554432 0") == "OK 0"
+    expect send("north", "OPEN most {one_page_forms(100)}") == "OK"
+    expect send("north", "OPEN {"n".repeat(64)} a:2") == "OK"
+
+    too_large: List<Text> = [
+      "PAGE loan r 4001 a:1 1 0",
+      "PAGE loan r 1 a:1001 1 0",
+      "PAGE loan r 1 a:1 33554433 0",
+      "PIECE loan r 4000 0 262145 0",
+      "OPEN more {one_page_forms(101)}",
+      "OPEN {"n".repeat(65)} a:2",
+    ]
+    for request in too_large {
+      sign_in("north", "desk")
+      expect_last_reply("desk", request, "ERR syntax")
+    }
+  })
+}
+
 // ## Pages and pieces
 
 const first_piece: Text = "a".repeat(4096)
@@ -151,6 +186,17 @@ test "pieces of two images never make up one page" {
     expect announce("north", "loan f 1", "blank", "another") == "OK 0"
     expect send_piece("north", "loan f 1", 0, "another") == "OK 7"
     expect send("north", "RUN loan f") == "OK 1\n1 blank 7 7"
+  })
+}
+
+test "a corrected label keeps its page's image, and a checksum may be in capitals" {
+  with_packet("a:2", () => {
+    expect send("north", "PAGE loan d 1 a:7 4 F817A89F") == "OK 0"
+    expect send("north", "PIECE loan d 1 0 4 F817A89F\none") == "OK 4"
+    expect send("north", "PAGE loan d 1 a:1 4 f817a89f") == "OK 4"
+    upload("d 2", "a:2", "two\n")
+    expect send("north", "FIT loan end DUPLEX d:2") == "OK 1"
+    expect_completed([("1 1 a a:1", "one\n"), ("1 2 a a:2", "two\n")])
   })
 }
 
@@ -209,6 +255,14 @@ test "a flipped stack and a duplex batch are fitted, and a rescan replaces one s
     expect send("north", "FIT loan replace:2 DUPLEX r:2") == "OK 5"
     expect send("north", "FIT loan replace:4 NOTHING") == "OK"
     expect send("north", "SHEETS loan") == "OK 3\n1 app:1/app:2\n5 app:3/app:4\n3 separator/blank"
+  })
+}
+
+test "a run that was never sent is empty, and fitting nothing at the end adds nothing" {
+  with_packet("a:2 b:1", () => {
+    expect send("north", "RUN loan none") == "OK 0"
+    expect send("north", "FIT loan end NOTHING") == "OK"
+    expect send("north", "SHEETS loan") == "OK 0"
   })
 }
 
@@ -295,6 +349,17 @@ test "the branch is asked for the one sheet whose back was missed" {
 
     scan("r", "app:3 app:4")
     expect send("north", "FIT loan replace:2 DUPLEX r:2") == "OK 4"
+    expect send("north", "RESCANS loan") == "OK 0"
+  })
+}
+
+test "a line can be answered with two runs, the second after the first" {
+  with_packet("a:8", () => {
+    expect fit_duplex("end", "d", "a:1/a:2 a:3/a:6 a:7/a:8") == "OK 1 2 3"
+    expect send("north", "RESCANS loan") == "OK 1\nreplace:2 stuck a:4-5"
+    expect fit_duplex("replace:2", "r", "a:3/a:4") == "OK 4"
+    expect fit_duplex("after:4", "s", "a:5/a:6") == "OK 5"
+    expect sheets_after(0) == ["1 a:1/a:2", "4 a:3/a:4", "5 a:5/a:6", "3 a:7/a:8"]
     expect send("north", "RESCANS loan") == "OK 0"
   })
 }
@@ -483,6 +548,16 @@ test "covers with one name are each asked for, with their documents" {
   ])
 }
 
+test "a form that's also scanned ahead of its cover is completed by keeping the covered copy" {
+  with_packet("a:2", () => {
+    expect fit_duplex("end", "d", "a:1/a:2 [app:1] a:1/a:2") == "OK 1 2 3"
+    expect send("north", "RESCANS loan") == "OK 2\nreplace:1 duplicate\nreplace:3 duplicate"
+    expect send("north", "FIT loan replace:1 NOTHING") == "OK"
+    expect fit_duplex("replace:3", "r", "a:1/a:2") == "OK 4"
+    expect_completed([("1 1 a a:1", "r-1"), ("1 2 a a:2", "r-2")])
+  })
+}
+
 // Scans the sheets FLIPPED and fits them. The missed sides are given by their sheets, from 1.
 fn fit_flipped(sheets: Str, missed_front: Int? = none, missed_back: Int? = none) -> Text {
   var fronts = List<Text>(), backs = List<Text>()
@@ -638,6 +713,19 @@ test "a new back completes its sheet in place, and can be fitted only once" {
     expect sheets_after(0) == ["1 a:1/a:2", "4 a:3/a:4", "3 a:5/a:6"]
     expect send("north", "RESCANS loan") == "OK 0"
     expect send("north", "FIT loan replace:2 BACKS r:1") == "ERR fitted"
+  })
+}
+
+test "new backs can be fitted to just part of a line" {
+  with_packet("a:2", () => {
+    scan("f", "a:1 unlabeled unlabeled")
+    scan("b", "a:2")
+    expect send("north", "FIT loan end FLIPPED f:3 b:1") == "OK 1 2 3"
+    expect send("north", "RESCANS loan") == "OK 1\nreplace:2,3 unpaired"
+    scan("r", "unlabeled")
+    expect send("north", "FIT loan replace:2 BACKS r:1") == "OK 4"
+    expect sheets_after(0) == ["1 a:1/a:2", "4 unlabeled/unlabeled", "3 unlabeled/?"]
+    expect send("north", "RESCANS loan") == "OK 1\nreplace:3 unpaired"
   })
 }
 
@@ -980,6 +1068,29 @@ test "an analyst gets a released packet's pages in order, byte for byte, after a
     for page in ["1 0 1", "1 1 0", "1 1 3", "1 3 1", "2 1 1"] {
       expect send("ann", "FETCH {page}") == "ERR missing"
     }
+  })
+}
+
+test "releases are listed a hundred at a time" {
+  with_server(() => {
+    sign_in("north")
+    for number in 1..=101 {
+      packet = "p{number}"
+      expect send("north", "OPEN {packet} a:2") == "OK"
+      for page in 1..=2 {
+        expect announce("north", "{packet} d {page}", "a:{page}", "image") == "OK 0"
+        expect send_piece("north", "{packet} d {page}", 0, "image") == "OK 5"
+      }
+
+      expect send("north", "FIT {packet} end DUPLEX d:2") == "OK 1"
+      expect send("north", "RELEASE {packet}") == "OK"
+    }
+
+    sign_in("ann")
+    first_hundred = List.filled_by(100, at => "\n{at + 1} north p{at + 1}").join("")
+    expect send("ann", "RELEASES 0") == "OK 100{first_hundred}"
+    expect send("ann", "RELEASES 100") == "OK 1\n101 north p101"
+    expect send("ann", "RELEASES 101") == "OK 0"
   })
 }
 
