@@ -127,7 +127,7 @@ fn is_wanted(page: Page, rescan: Rescan, named: [Page]) -> Bool {
 fn is_for_cover(rescan: Rescan, named: [Page]) -> Bool {
   rescan.fault is :duplicate | :separator | :miscount
     and named.first()?.label is some(:cover(_))
-    and not named[2..].any(page => page.label.is_separator())
+    and not named[2..].any(page => page.label.is_divider())
 }
 
 // A cover's line asks for its whole document. If its sheets run on into the next document, they're
@@ -136,10 +136,10 @@ fn is_recounted(paper: Paper, named: [Page], seen: [Page]) -> Bool {
   :cover(cover) = named[0].label else panic("a cover's line begins with its cover")
   behind_cover = paper.front.position - named[0].position
   is_named = named.has(paper.front) or named.has(paper.back)
-  is_missed_separator = paper.front.label.is_separator()
+  is_missed_divider = paper.front.label.is_divider()
     and not (seen.has(paper.front) or seen.has(paper.back))
     and named.any(page => page.position > paper.front.position)
-  behind_cover >= 0 and (behind_cover <= cover.count or is_named or is_missed_separator)
+  behind_cover >= 0 and (behind_cover <= cover.count or is_named or is_missed_divider)
 }
 
 // Whether a printed page comes ahead of this sheet in its own document.
@@ -206,11 +206,11 @@ fn Application.requires_any(self, pages: [Page]) -> Bool {
   pages.any(page => page.label is :printed(form, _) and @required.any(one => one.form == form))
 }
 
-// What an analyst should get: all that's between each two separators, with the required forms
+// What an analyst should get: all that's between each two dividers, with the required forms
 // first.
 fn documents_in(application: Application) -> List<List<Page>> {
   application.papers
-    .split_where(paper => paper.front.label.is_separator())
+    .split_where(paper => paper.front.label.is_divider())
     .map(between => pages_on(between).filter(page => page.label is not :blank))
     .filter(pages => not pages.is_empty())
     .sorted_by(pages => not application.requires_any(pages))
@@ -582,12 +582,12 @@ fn as_statement(page: Page, required: [Requirement]) -> Page {
   Page { ..page, label: :printed("statement", number) }
 }
 
-// Turns over the chosen sheets, apart from separators and the sheets of required forms.
+// Turns over the chosen sheets, apart from dividers and the sheets of required forms.
 fn Application.upside_down(self, chosen: [Bool]) -> Application {
   var papers = copy @papers
   for at, paper in @papers {
     is_chosen = chosen.get(at) else false
-    if is_chosen and not (paper.front.label.is_separator() or @requires_any([paper.front])) {
+    if is_chosen and not (paper.front.label.is_divider() or @requires_any([paper.front])) {
       papers[at].front.label = paper.back.label
       papers[at].back.label = paper.front.label
     }

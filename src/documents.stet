@@ -49,7 +49,7 @@ spec fn times_released(documents: [Document], page: Page) -> Int {
   documents.sum(document => document.pages.count_of(page))
 }
 
-// The same for the pages with content on sheets that aren't separators.
+// The same for the pages with content on sheets that aren't dividers.
 spec fn times_scanned(sheets: [Sheet], page: Page) -> Int {
   sheets.sum(sheet => if separates(sheet.sides) { 0 } else { times_on(sheet.sides, page) })
 }
@@ -77,10 +77,10 @@ pub fn assemble(required: [Requirement], sheets: [Sheet]) -> List<Document> {
     every page: Page { times_released(result, page) == times_scanned(sheets, page) }
   }
 
-  // A stack that has each required page once, with separators between its forms, is accepted.
+  // A stack that has each required page once, with dividers between its forms, is accepted.
   claim if are_distinct(required) and is_whole_stack(required, sheets) { succeeds }
 
-  documents = arrange(required, split_at_separators(sheets))
+  documents = arrange(required, split_at_dividers(sheets))
   if not has_every_page_once(required, documents) { fail Rejection.incomplete }
   documents
 }
@@ -120,7 +120,7 @@ fn has_copies(pages: [Page], wanted: Requirement, expected: Int) -> Bool {
 data RankedPage { rank: Int, page: Page }
   where page.label is not :printed(_, _) or (page.label is :printed(_, number) and rank == number)
 
-// What's between two separators, without its blank pages.
+// What's between two dividers, without its blank pages.
 data Section { form: Name?, pages: List<RankedPage>, cover: Name? }
 
 spec fn ranked_copies(pages: [RankedPage], form: Str, number: Int) -> Int {
@@ -168,7 +168,7 @@ spec fn share_a_form(sheets: [Sheet]) -> Bool {
   }
 }
 
-fn split_at_separators(sheets: [Sheet]) -> List<Section> {
+fn split_at_dividers(sheets: [Sheet]) -> List<Section> {
   spec tidy = is_tidy(sheets)
   claim if tidy {
     every section in result { is_one_form(section) }
@@ -203,7 +203,7 @@ fn split_at_separators(sheets: [Sheet]) -> List<Section> {
       }
     }
 
-    if sheet.sides.is_separator() {
+    if sheet.sides.is_divider() {
       sections.push(section_of(sheets[from..at], cover))
       from = at + 1
       cover = sheet.sides.cover()?.name

@@ -36,7 +36,8 @@ pub fn Label.is_content(self) -> Bool { self is :printed(_, _) | :unlabeled }
 
 pub fn Label.is_cover(self) -> Bool { self is :cover(_) }
 
-pub fn Label.is_separator(self) -> Bool { self is :separator | :cover(_) }
+// A divider is what ends a document: a plain separator, or a cover.
+pub fn Label.is_divider(self) -> Bool { self is :separator | :cover(_) }
 
 // A page that has arrived whole. Its run and position say where its image is stored.
 pub data Page { run: Name, position: Position, label: Label }
@@ -74,7 +75,7 @@ pub fn Sides.word(self) -> Text {
 
 pub fn Sides.is_unpaired(self) -> Bool { self is :lone_front(_) | :lone_back(_) }
 
-pub fn Sides.is_separator(self) -> Bool { @pages().any(page => page.label.is_separator()) }
+pub fn Sides.is_divider(self) -> Bool { @pages().any(page => page.label.is_divider()) }
 
 // A sheet is a cover only if both of its sides have the same cover label.
 pub fn Sides.cover(self) -> Cover? {

@@ -129,7 +129,7 @@ spec fn has_separator_on_content(run: [Page], other: [Page]) -> Bool {
 
 spec fn is_cut(sides: Sides) -> Bool { wholeness.cover_on(sides) is not none }
 
-// Both runs have just the cover's count of sides, with no separator, and they're in step.
+// Both runs have just the cover's count of sides, with no divider, and they're in step.
 spec fn is_counted(cover: Cover?, fronts: [Page], backs: [Page]) -> Bool {
   cover is some(ahead)
     and fronts.size == ahead.count
@@ -482,8 +482,8 @@ fn pair_part(required: [Requirement], cover: Cover?, fronts: [Page], backs: [Pag
 
   is_whole_document = cover is some(ahead)
     and fronts.size == ahead.count
-    and not fronts.any(page => page.label.is_separator())
-    and not backs.any(page => page.label.is_separator())
+    and not fronts.any(page => page.label.is_divider())
+    and not backs.any(page => page.label.is_divider())
     and runs_agree(fronts, backs)
   if is_whole_document {
     pair_by_position(fronts, backs)

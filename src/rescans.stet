@@ -309,7 +309,7 @@ fn mark_around(required: [Requirement], gap: Gap, sheets: [Sheet], edit faults: 
 
 // Whether the sheet could be part of a required form, with its label unread or its name misread.
 fn may_be_misread(required: [Requirement], sides: Sides) -> Bool {
-  not sides.is_separator()
+  not sides.is_divider()
     and not sides.printed().any(((form, _)) => forms.is_required(required, form))
 }
 
@@ -373,13 +373,13 @@ fn find_missing_separators(sheets: [Sheet], edit faults: [Fault?]) -> List<Resca
       }
     }
 
-    if sheet.sides.is_separator() {
+    if sheet.sides.is_divider() {
       is_covered = sheet.sides.cover() is not none
       spec start = at + 1
     }
 
     // A faulty sheet's rescan may bring the separator with it.
-    if is_covered or sheet.sides.is_separator() or faults[at] is not none {
+    if is_covered or sheet.sides.is_divider() or faults[at] is not none {
       latest = none
       continue
     }
@@ -472,7 +472,7 @@ fn cover_rescans(sheets: [Sheet], named: Set<Int>) -> List<Rescan> {
 
     cover = sheet.sides.cover() else continue
     rest = sheets[at + 1..]
-    size = rest.find_where(later => later.sides.is_separator()) else rest.size
+    size = rest.find_where(later => later.sides.is_divider()) else rest.size
     if sheets[at..].first_items(size + 2).any(each => named.has(each.number)) { continue }
 
     is_duplicate = covers_with.get(cover.name) != 1

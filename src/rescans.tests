@@ -149,7 +149,7 @@ test "the duplicates are the copies of required pages, and the stretches that re
 
 // ## Covers
 
-test "a sheet with a cover label is a separator, and is stuck unless both sides have that label" {
+test "a sheet with a cover label is a divider, and is stuck unless both sides have that label" {
   expect asked("a:1 b:1", "[x:1] a:1 [y:1] b:1") == ""
   expect asked("a:4", "a:1/a:2 [x:1] unlabeled") == "after:1 missing a:3-4"
   other = each("blank", "separator", "unlabeled", "s:1", "cover=x:2", "cover=y:1")
@@ -317,7 +317,7 @@ fn Model.nearest(self, at: Int, is_such: fn(Str) -> Bool) -> (Int?, Int?) {
 
 // Missing pages bring in the sheets beside them, up to one of these.
 fn Model.is_stop(self, word: Str) -> Bool {
-  is_separator_word(word) or labels_on(word).any(label => @is_of_required_form(label))
+  is_divider_word(word) or labels_on(word).any(label => @is_of_required_form(label))
 }
 
 fn Model.may_hide_pages(self, at: Int) -> Bool {
@@ -337,10 +337,10 @@ fn Model.page_fault(self, at: Int) -> Fault? {
   if @may_hide_pages(at) { :missing } else { none }
 }
 
-fn is_separator_word(word: Str) -> Bool { word.contains("separator") or word.contains("cover=") }
+fn is_divider_word(word: Str) -> Bool { word.contains("separator") or word.contains("cover=") }
 
 fn Model.is_under_cover(self, at: Int) -> Bool {
-  @words[..at].last_where(word => is_separator_word(word)) is some(ahead)
+  @words[..at].last_where(word => is_divider_word(word)) is some(ahead)
     and cover_on(ahead) is not none
 }
 
@@ -423,10 +423,10 @@ fn Model.is_in_a_place(self, at: Int) -> Bool {
 
 fn Model.cover_lines(self) -> List<(Place, Fault)> {
   all = List.filled_by(@words.size, at => at)
-  separators = all.filter(at => is_separator_word(@words[at]))
+  dividers = all.filter(at => is_divider_word(@words[at]))
   all.filter_map(at => {
     cover = try cover_on(@words[at])
-    end = separators.first_where(other => other > at) else all.size
+    end = dividers.first_where(other => other > at) else all.size
     if all.any(other => at <= other <= end and @is_in_a_place(other)) { return none }
 
     place = Place.replace(all[at..end].map(other => number_at(other)))

@@ -135,7 +135,7 @@ pub fn State.release_packet(edit self, key: PacketKey) {
     @packets.row(key) is some(packet) and packet.release_number is not none
   }
 
-  // No packet is released with a miscounted document, or two covers of one name.
+  // In a released packet, each cover has its count of sheets, its own name, and at most one form.
   claim if succeeds and (old @packets).row(key) is some(packet) and packet.release_number is none {
     wholeness.has_right_covers(packet.stack.sheets)
   }

@@ -36,6 +36,7 @@ pub spec fn form_on(sides: Sides) -> Str? {
 
 spec fn divides(page: Page) -> Bool { page.label is :separator | :cover(_) }
 
+// The sheet is a divider, which is a plain separator or has a cover label.
 pub spec fn separates(sides: Sides) -> Bool {
   match sides {
     :both(front, back) => divides(front) or divides(back)
@@ -43,20 +44,20 @@ pub spec fn separates(sides: Sides) -> Bool {
   }
 }
 
-// The sheet doesn't have two forms on it, or a form and a separator.
+// The sheet doesn't have two forms on it, or a form and a divider.
 pub spec fn is_unmixed(sides: Sides) -> Bool {
   (not separates(sides) or form_on(sides) is none)
     and if sides is :both(_, back) and form_of(back) is some(form) { form_on(sides) == form }
 }
 
-// The sheet isn't a separator with content on its other side, which wouldn't be released.
+// The sheet isn't a divider with content on its other side, which wouldn't be released.
 pub spec fn hides_nothing(sides: Sides) -> Bool {
   if sides is :both(front, back) and separates(sides) {
     (divides(front) or front.label is :blank) and (divides(back) or back.label is :blank)
   }
 }
 
-// There's a separator between any two sheets of different forms.
+// There's a divider between any two sheets of different forms.
 pub spec fn is_separated(sheets: [Sheet]) -> Bool {
   every later in 0..sheets.size {
     every earlier in 0..later {
@@ -95,7 +96,7 @@ pub spec fn is_no_half_cover(sides: Sides) -> Bool {
   }
 }
 
-// There are just that many sheets from `start` up to the next separator, or to the end.
+// There are just that many sheets from `start` up to the next divider, or to the end.
 pub spec fn has_document_of(count: Int, start: Size, sheets: [Sheet]) -> Bool {
   end = start + count
   start <= end <= sheets.size
