@@ -5,8 +5,8 @@ import ./pages { Label, Page, Sides }
 import ./rejection { Rejection }
 import ./stacks { Sheet }
 import ./wholeness {
-  are_distinct, copies_in, copies_on, form_on, is_page, is_tidy, is_unmixed, is_whole_stack,
-  separates,
+  are_distinct, copies_in, copies_on, form_on, has_one_form, is_page, is_tidy, is_unmixed,
+  is_whole_stack, separates,
 }
 
 // `form` is none if no page has a form name. `cover` is the name on the cover ahead of it, which a
@@ -158,16 +158,6 @@ spec fn is_one_form(section: Section) -> Bool {
   }
 }
 
-spec fn share_a_form(sheets: [Sheet]) -> Bool {
-  every sheet in sheets {
-    is_unmixed(sheet.sides) and every other in sheets {
-      if form_on(sheet.sides) is some(one) and form_on(other.sides) is some(another) {
-        one == another
-      }
-    }
-  }
-}
-
 fn split_at_dividers(sheets: [Sheet]) -> List<Section> {
   spec tidy = is_tidy(sheets)
   claim if tidy {
@@ -229,7 +219,8 @@ fn without_empty(sections: [Section]) -> List<Section> {
 // A page that has no number goes with the other side of its sheet, or else with the sheet before.
 // Those at the start go just ahead of the section's lowest page, which needn't be its form's first.
 fn section_of(sheets: [Sheet], cover: Name?) -> Section {
-  claim if share_a_form(sheets) { is_one_form(result) }
+  spec is_ready = has_one_form(sheets) and every sheet in sheets { is_unmixed(sheet.sides) }
+  claim if is_ready { is_one_form(result) }
   claim if every sheet in sheets { not separates(sheet.sides) } {
     every page: Page {
       times_ranked(result.pages, page) == times_scanned(sheets, page)
@@ -244,7 +235,7 @@ fn section_of(sheets: [Sheet], cover: Name?) -> Section {
 
   var section = Section { form: none, pages: [], cover }, sheet_rank = lowest_number(sheets) else 0
   for sheet in sheets {
-    invariant if share_a_form(sheets) and section.form is some(form) {
+    invariant if is_ready and section.form is some(form) {
       any other in sheets { form_on(other.sides) == form[..] }
     }
 
@@ -385,7 +376,7 @@ fn arrange(required: [Requirement], sections: [Section]) -> List<Document> {
       }
     }
 
-    if required.any(wanted => section.form == wanted.form) { continue }
+    if section.form is some(form) and forms.is_required(required, form) { continue }
     pages = section.pages.map(each => each.page)
 
     documents.push(Document { form: section.form, pages, cover: section.cover })

@@ -15,6 +15,11 @@ fn is_checklist(required: [Requirement]) -> Bool {
     and required.all(one => required.count(other => other.form == one.form) == 1)
 }
 
+// Returns none if the form isn't required.
+pub fn page_count(required: [Requirement], form: Str) -> PageNumber? {
+  required.first_where(wanted => wanted.form == form)?.page_count
+}
+
 pub fn is_required(required: [Requirement], form: Str) -> Bool {
-  required.any(wanted => wanted.form == form)
+  page_count(required, form) is not none
 }

@@ -115,7 +115,7 @@ fn own_fault(required: [Requirement], sides: Sides) -> Fault? {
   }
 
   is_past_end = sides.printed().any(((form, number)) => {
-    required.any(wanted => wanted.form == form and number > wanted.page_count)
+    forms.page_count(required, form) is some(last) and number > last
   })
 
   if is_past_end { :unexpected } else { none }
@@ -217,7 +217,7 @@ fn mark_repeats(required: [Requirement], sheets: [Sheet], edit faults: [Fault?])
 
 fn has_required_page(required: [Requirement], sides: Sides) -> Bool {
   sides.printed().any(((form, number)) => {
-    required.any(wanted => wanted.form == form and number <= wanted.page_count)
+    forms.page_count(required, form) is some(last) and number <= last
   })
 }
 
