@@ -1,13 +1,13 @@
-// Works out which sheets the branch has to scan again. Faulty sheets are marked first, and each
-// stretch of them then becomes one rescan. What's missing elsewhere becomes an insertion. Covers
-// are checked last.
+// Works out which sheets the branch has to scan again. `examine` finds all that's wrong with the
+// stack, and `needed` decides which of it to ask for now, and in what order.
 import ./forms { PageNumber, Requirement }
 import ./names { Name }
 import ./pages { Cover, Label, Page, Sides }
 import ./stacks { Place, Sheet }
 import ./wholeness {
   copies_in, copies_on, form_on, hides_nothing, is_separated, is_unmixed, is_whole_stack, separates,
-  covers_named, has_one_form, has_right_covers, is_no_half_cover, is_right_if_cover,
+  covers_named, has_document_of, has_one_form, has_right_covers, is_no_half_cover,
+  is_right_if_cover,
 }
 
 // A stretch with several faults is reported as the one that comes first here.
@@ -49,23 +49,138 @@ pub fn needed(required: [Requirement], sheets: [Sheet]) -> List<Rescan> {
   claim not (result.any(rescan => rescan.place is :end)
     and result.any(rescan => rescan.place is :replace(_)))
 
-  for_pages = page_rescans(required, sheets)
-  list = for_pages + cover_rescans(sheets, sheets_in_places(for_pages))
-  if not list.any(rescan => rescan.place is :replace(_)) { return list }
+  found = examine(required, sheets)
+  separators = separators_for(found.form_changes, sheets)
+  replacements = replacements_for(found.faults, found.gaps, sheets)
+  unfilled = found.gaps.filter(gap => faulty_neighbor(gap, found.faults) is none)
+
+  // A cover waits while another line could still change its document, or where that ends.
+  places = separators.map(rescan => rescan.place)
+    + unfilled.map(gap => place_of(gap, sheets))
+    + replacements.map(rescan => rescan.place)
+  named = sheets_in_places(places)
+  covers = found.faulty_covers
+    .filter(cover => not cover.depends_on(named))
+    .map(cover => Rescan { place: :replace(cover.numbers), fault: cover.fault })
 
   // A form that wasn't seen at all may be on any sheet that's to be replaced, so it waits for them.
-  list.filter(rescan => rescan.place is not :end)
+  is_replacing = not (replacements.is_empty() and covers.is_empty())
+  insertions = unfilled
+    .filter(gap => not (is_replacing and gap.is_whole_form()))
+    .map(gap => Rescan { place: place_of(gap, sheets), fault: :missing, missing: [gap.pages] })
+
+  // Separators come first, so that pages which go before the same sheet land behind the separator.
+  // No line is placed by a sheet that another replaces, so the places stay good in any order.
+  var list = separators + insertions + replacements
+
+  // With half a sheet of room, a missed side can only come in where the rest of its sheet goes out.
+  // So the lines that could add a whole sheet move behind the others.
+  if stacks.spare_halves(sheets) == 1 {
+    unpaired = Set.of(sheets.filter(sheet => sheet.sides.is_unpaired()).map(sheet => sheet.number))
+    list.sort_by(rescan => could_add_a_sheet(rescan, unpaired))
+  }
+
+  list + covers
 }
 
-// Insertions come first, since each is placed by a sheet that a later rescan may replace.
-fn page_rescans(required: [Requirement], sheets: [Sheet]) -> List<Rescan> {
-  claim if result.is_empty() and has_right_covers(sheets) { is_whole_stack(required, sheets) }
-  claim if result.is_empty() {
+// Where unlabeled sheets lie between the two forms, those are replaced instead.
+fn separators_for(changes: [FormChange], sheets: [Sheet]) -> List<Rescan> {
+  changes
+    .filter(change => change.is_adjacent())
+    .map(change => Rescan { place: :before(sheets[change.next].number), fault: :separator })
+}
+
+// Each stretch of faulty sheets is one line, which also brings the pages of the gaps beside it.
+fn replacements_for(faults: [Fault?], gaps: [Gap], sheets: [Sheet]) -> List<Rescan> {
+  claim if result.is_empty() { is_clear(faults) }
+  claim every rescan in result { rescan.place is :replace(_) }
+
+  var missing_at = List.filled(sheets.size, List<PageRange>())
+  for gap in gaps {
+    if faulty_neighbor(gap, faults) is some(at) { missing_at[at].push(gap.pages) }
+  }
+
+  var found = List<Rescan>(), from = 0
+  stretches = faults.chunks_by(fault => fault is none)
+  for done, stretch in stretches {
+    invariant if found.is_empty() {
+      every earlier in stretches[..done] { is_clear(earlier) }
+    }
+
+    to = from + stretch.size
+    if stretch.filter_map(fault => fault).min_by(fault => Int(fault)) is some(fault) {
+      place = Place.replace(sheets[from..to].map(sheet => sheet.number))
+      found.push(Rescan { place, fault, missing: missing_at[from..to].flat_map(ranges => ranges) })
+    }
+
+    from = to
+  }
+
+  found
+}
+
+// Returns the index of a faulty sheet beside the gap, whose rescan will fill it.
+fn faulty_neighbor(gap: Gap, faults: [Fault?]) -> Int? {
+  var neighbors = List<Int>()
+  if gap.previous is some(at) { neighbors.extend([at, at + 1]) }
+  if gap.next is some(at) { neighbors.extend([at, at - 1]) }
+  neighbors.first_where(at => 0 <= at < faults.size and faults[at] is not none)
+}
+
+fn place_of(gap: Gap, sheets: [Sheet]) -> Place {
+  match (gap.previous, gap.next) {
+    (some(at), _) => :after(sheets[at].number)
+    (none, some(at)) => :before(sheets[at].number)
+    (none, none) => :end
+  }
+}
+
+// The numbers of the sheets that the places replace, or are beside.
+fn sheets_in_places(places: [Place]) -> Set<Int> {
+  claim if places.is_empty() { result.is_empty() }
+
+  var numbers = Set<Int>()
+  for place in places {
+    match place {
+      :end => {}
+      :before(number) | :after(number) => numbers.add(number)
+      :replace(replaced) => numbers.extend(replaced)
+    }
+  }
+
+  numbers
+}
+
+// A line with an odd number of unpaired sides takes out the rest of the sheet that it completes.
+fn could_add_a_sheet(rescan: Rescan, unpaired: Set<Int>) -> Bool {
+  is_odd = rescan.place is :replace(numbers) and numbers.count(n => unpaired.has(n)) % 2 == 1
+  not is_odd and not rescan.missing.is_empty()
+}
+
+// ## What's wrong
+
+data Findings {
+  faults: List<Fault?>,  // One for each sheet.
+  gaps: List<Gap>,
+  form_changes: List<FormChange>,
+  faulty_covers: List<FaultyCover>,
+}
+
+fn examine(required: [Requirement], sheets: [Sheet]) -> Findings {
+  claim result.faulty_covers.is_empty() == has_right_covers(sheets)
+  claim if is_clear(result.faults) {
     every sheet in sheets {
       sheet.sides is :both(_, _) | :single(_)
         and hides_nothing(sheet.sides)
         and is_no_half_cover(sheet.sides)
     }
+  }
+
+  claim if is_clear(result.faults)
+      and result.gaps.is_empty()
+      and not result.form_changes.any(change => change.is_adjacent())
+      and result.faulty_covers.is_empty() {
+    is_whole_stack(required, sheets)
   }
 
   var faults = sheets.map(sheet => own_fault(required, sheet.sides))
@@ -79,23 +194,21 @@ fn page_rescans(required: [Requirement], sheets: [Sheet]) -> List<Rescan> {
     mark_around(required, gap, sheets, edit faults)
   }
 
-  separators = find_missing_separators(sheets, edit faults)
+  // Two forms under a cover are the cover's fault, since a separator between them would cut stray
+  // sheets out of its count.
+  sections = find_sections(sheets)
+  form_changes = sections
+    .filter(section => section.cover is none)
+    .flat_map(section => find_form_changes(section, sheets, faults))
+  mark_between(form_changes, edit faults)
+  prove if is_clear(faults) and form_changes.size > 0 { form_changes[0].is_adjacent() }
+  prove if is_clear(faults) and form_changes.is_empty() and has_right_covers(sheets) {
+    is_separated(sheets)
+  } by {
+    sections_are_separated(sections, sheets)
+  }
 
-  insertions = gaps.filter_map(gap => insertion_for(gap, sheets, faults))
-  prove if is_clear(faults) and gaps.size > 0 { insertion_for(gaps[0], sheets, faults) is not none }
-  list = separators + insertions + replacements(sheets, faults, gaps)
-  if stacks.spare_halves(sheets) == 1 { defer_new_sheets(list, sheets) } else { list }
-}
-
-// With half a sheet of room, a missed side can only come in where the rest of its sheet goes out,
-// which is a line with an odd number of unpaired sides. So other lines that ask for pages go last.
-// Their places stay good, since missing pages are only inserted beside a sheet that has no fault.
-fn defer_new_sheets(list: [Rescan], sheets: [Sheet]) -> List<Rescan> {
-  unpaired = Set.of(sheets.filter(sheet => sheet.sides.is_unpaired()).map(sheet => sheet.number))
-  list.sorted_by(rescan => {
-    is_odd = rescan.place is :replace(numbers) and numbers.count(n => unpaired.has(n)) % 2 == 1
-    not is_odd and not rescan.missing.is_empty()
-  })
+  Findings { faults, gaps, form_changes, faulty_covers: find_faulty_covers(sections, sheets) }
 }
 
 // ## Faulty sheets
@@ -241,6 +354,8 @@ fn matching_span(kinds: [Size], at: Size, ahead: Size) -> (Size, Size)? {
 // Pages that are on no sheet, with the indexes of the sheets that have the pages on either side.
 data Gap { pages: PageRange, previous: Size?, next: Size? }
 
+fn Gap.is_whole_form(self) -> Bool { @previous is none and @next is none }
+
 fn find_gaps(required: [Requirement], sheets: [Sheet]) -> List<Gap> {
   claim if result.is_empty() {
     every wanted in required {
@@ -322,136 +437,147 @@ fn mark(edit faults: [Fault?], at: Size, fault: Fault) {
   faults[at] = faults[at] else fault
 }
 
-// Returns the index of a faulty sheet beside the gap, whose rescan will fill it.
-fn faulty_neighbor(gap: Gap, faults: [Fault?]) -> Int? {
-  var neighbors = List<Int>()
-  if gap.previous is some(at) { neighbors.extend([at, at + 1]) }
-  if gap.next is some(at) { neighbors.extend([at, at - 1]) }
-  neighbors.first_where(at => 0 <= at < faults.size and faults[at] is not none)
+// ## Sections
+
+// The range of sheets between two dividers, which may be empty. If the divider ahead of it is a
+// cover, it's that cover's document.
+data Section { from: Size, to: Size, cover: Cover? }
+
+spec fn is_section(section: Section, sheets: [Sheet]) -> Bool {
+  section.from <= section.to <= sheets.size
+    and has_document_of(section.to - section.from, section.from, sheets)
+    and if section.from == 0 {
+      section.cover is none
+    } else {
+      separates(sheets[section.from - 1].sides)
+        and section.cover == wholeness.cover_on(sheets[section.from - 1].sides)
+    }
 }
 
-fn insertion_for(gap: Gap, sheets: [Sheet], faults: [Fault?]) -> Rescan? {
-  claim if is_clear(faults) { result is not none }
+// These are all of the stack's sections.
+spec fn are_sections(sections: [Section], sheets: [Sheet]) -> Bool {
+  (every section in sections { is_section(section, sheets) }) and every at in 0..=sheets.size {
+    any section in sections { section.from <= at <= section.to }
+  }
+}
 
-  if faulty_neighbor(gap, faults) is not none { return none }
-  place: Place = match (gap.previous, gap.next) {
-    (some(at), _) => :after(sheets[at].number)
-    (none, some(at)) => :before(sheets[at].number)
-    (none, none) => :end
+fn find_sections(sheets: [Sheet]) -> List<Section> {
+  claim are_sections(result, sheets)
+
+  var sections = List<Section>(), from = 0, cover: Cover? = none
+  for at, sheet in sheets {
+    invariant every section in sections { is_section(section, sheets) }
+    invariant every earlier in 0..from {
+      any section in sections { section.from <= earlier <= section.to }
+    }
+
+    invariant 0 <= from <= at and every between in from..at { not separates(sheets[between].sides) }
+    invariant if from == 0 {
+      cover is none
+    } else {
+      separates(sheets[from - 1].sides) and cover == wholeness.cover_on(sheets[from - 1].sides)
+    }
+
+    if sheet.sides.is_divider() {
+      sections.push(Section { from, to: at, cover })
+      from = at + 1
+      cover = sheet.sides.cover()
+    }
   }
 
-  Rescan { place, fault: :missing, missing: [gap.pages] }
+  sections.push(Section { from, to: sheets.size, cover })
+  sections
+}
+
+proof fn sections_are_separated(sections: [Section], sheets: [Sheet]) {
+  require are_sections(sections, sheets) and has_right_covers(sheets)
+  require every sheet in sheets { is_unmixed(sheet.sides) }
+  require every section in sections {
+    if section.cover is none { has_one_form(sheets[section.from..section.to]) }
+  }
+
+  claim is_separated(sheets)
+
+  prove every section in sections { has_one_form(sheets[section.from..section.to]) } by {
+    prove if section.from > 0 { is_right_if_cover(section.from - 1, sheets) }
+  }
+
+  prove every earlier in 0..sheets.size {
+    any section in sections {
+      section.from <= earlier <= section.to
+        and is_section(section, sheets)
+        and has_one_form(sheets[section.from..section.to])
+    }
+  }
 }
 
 // ## Missing separators
 
-// Returns the insertions. If there are unlabeled sheets between two forms, nothing says which form
-// they belong to, so they're marked instead. A cover's document is left to its cover's line, since
-// a separator there would cut stray sheets out of the cover's count.
-fn find_missing_separators(sheets: [Sheet], edit faults: [Fault?]) -> List<Rescan> {
-  spec is_ready = has_right_covers(sheets) and every sheet in sheets { is_unmixed(sheet.sides) }
-  claim is_clear(old faults) or not is_clear(faults)
-  claim if is_ready and is_clear(faults) and result.is_empty() { is_separated(sheets) }
+// The indexes of two sheets of different forms, with only unlabeled or blank sheets between them.
+data FormChange { previous: Size, next: Size } where previous < next
 
-  var insertions = List<Rescan>(), latest: (Name, Size)? = none, is_covered = false
-  spec var start = 0  // Just after the latest separator.
-  for at, sheet in sheets {
-    invariant 0 <= start <= at
-      and every between in start..at { not separates(sheets[between].sides) }
-    invariant if is_covered {
-      start > 0 and wholeness.cover_on(sheets[start - 1].sides) is not none
-    }
+fn FormChange.is_adjacent(self) -> Bool { @previous + 1 == @next }
 
+fn find_form_changes(section: Section, sheets: [Sheet], faults: [Fault?]) -> List<FormChange> {
+  require section.from <= section.to <= sheets.size
+  claim if is_clear(faults) and result.is_empty() { has_one_form(sheets[section.from..section.to]) }
+
+  var changes = List<FormChange>(), latest: (Name, Size)? = none
+  for at in section.from..section.to {
     invariant if latest is some((_, latest_at)) { latest_at < at }
-    invariant if is_ready and is_clear(faults) and insertions.is_empty() {
-      is_separated(sheets[..at]) and every earlier in 0..at {
+    invariant if is_clear(faults) and changes.is_empty() {
+      every earlier in section.from..at {
         if form_on(sheets[earlier].sides) is some(form) {
-          is_covered
-            or (latest is some((latest_form, _)) and latest_form == form)
-            or any between in earlier..at { separates(sheets[between].sides) }
+          latest is some((latest_form, _)) and latest_form == form
         }
       }
     }
 
-    if sheet.sides.is_divider() {
-      is_covered = sheet.sides.cover() is not none
-      spec start = at + 1
-    }
-
     // A faulty sheet's rescan may bring the separator with it.
-    if is_covered or sheet.sides.is_divider() or faults[at] is not none {
+    if faults[at] is not none {
       latest = none
       continue
     }
 
-    (form, _) = sheet.sides.printed().first() else continue
+    (form, _) = sheets[at].sides.printed().first() else continue
     if latest is some((latest_form, latest_at)) and latest_form != form {
-      if latest_at + 1 == at {
-        insertions.push(Rescan { place: :before(sheet.number), fault: :separator })
-      }
-
-      for between in latest_at + 1..at {
-        invariant between == latest_at + 1 or not is_clear(faults)
-
-        mark(edit faults, between, :separator)
-      }
+      changes.push(FormChange { previous: latest_at, next: at })
     }
 
     latest = (form, at)
   }
 
-  insertions
+  changes
 }
 
-// ## Replacements
-
-fn replacements(sheets: [Sheet], faults: [Fault?], gaps: [Gap]) -> List<Rescan> {
-  claim if result.is_empty() { is_clear(faults) }
-
-  var missing_at = List.filled(sheets.size, List<PageRange>())
-  for gap in gaps {
-    if faulty_neighbor(gap, faults) is some(at) { missing_at[at].push(gap.pages) }
+// Nothing says which form the sheets between two belong to, so they're scanned with the separator.
+fn mark_between(changes: [FormChange], edit faults: [Fault?]) {
+  claim if is_clear(faults) {
+    is_clear(old faults) and every change in changes { change.is_adjacent() }
   }
 
-  var found = List<Rescan>(), from = 0
-  stretches = faults.chunks_by(fault => fault is none)
-  for done, stretch in stretches {
-    invariant if found.is_empty() {
-      every earlier in stretches[..done] { is_clear(earlier) }
-    }
+  for change in changes {
+    for at in change.previous + 1..change.next {
+      invariant at == change.previous + 1 or not is_clear(faults)
 
-    to = from + stretch.size
-    if stretch.filter_map(fault => fault).min_by(fault => Int(fault)) is some(fault) {
-      place = Place.replace(sheets[from..to].map(sheet => sheet.number))
-      found.push(Rescan { place, fault, missing: missing_at[from..to].flat_map(ranges => ranges) })
+      mark(edit faults, at, :separator)
     }
-
-    from = to
   }
-
-  found
 }
 
 // ## Covers
 
-// The numbers of the sheets that the lines replace, or go beside.
-fn sheets_in_places(list: [Rescan]) -> Set<Int> {
-  var numbers = Set<Int>()
-  for rescan in list {
-    match rescan.place {
-      :end => {}
-      :before(number) | :after(number) => numbers.add(number)
-      :replace(replaced) => numbers.extend(replaced)
-    }
-  }
+// `numbers` are those of the cover and its document's sheets, and `ended_by` is that of the divider
+// after them, if there is one.
+data FaultyCover { fault: Fault, numbers: List<Int>, ended_by: Int? }
 
-  numbers
+// Whether a change at any of these sheets could change the cover's document.
+fn FaultyCover.depends_on(self, sheets: Set<Int>) -> Bool {
+  @numbers.any(number => sheets.has(number)) or (@ended_by is some(number) and sheets.has(number))
 }
 
-// A cover waits while another line could still change its document, or where that ends.
-fn cover_rescans(sheets: [Sheet], named: Set<Int>) -> List<Rescan> {
-  claim if named.is_empty() and result.is_empty() { has_right_covers(sheets) }
-  claim if has_right_covers(sheets) { result.is_empty() }
+fn find_faulty_covers(sections: [Section], sheets: [Sheet]) -> List<FaultyCover> {
+  claim if are_sections(sections, sheets) { result.is_empty() == has_right_covers(sheets) }
 
   var covers_with = Map<Name, Int>()
   for at, sheet in sheets {
@@ -462,25 +588,47 @@ fn cover_rescans(sheets: [Sheet], named: Set<Int>) -> List<Rescan> {
     if sheet.sides.cover() is some(cover) { covers_with.increment(cover.name) }
   }
 
-  var found = List<Rescan>()
-  for at, sheet in sheets {
-    invariant if named.is_empty() and found.is_empty() {
-      every earlier in 0..at { is_right_if_cover(earlier, sheets) }
+  var found = List<FaultyCover>()
+  for done, section in sections {
+    invariant if are_sections(sections, sheets) and found.is_empty() {
+      every earlier in sections[..done] {
+        if earlier.from > 0 { is_right_if_cover(earlier.from - 1, sheets) }
+      }
     }
 
-    invariant if has_right_covers(sheets) { found.is_empty() }
+    invariant if are_sections(sections, sheets) and has_right_covers(sheets) { found.is_empty() }
 
-    cover = sheet.sides.cover() else continue
-    rest = sheets[at + 1..]
-    size = rest.find_where(later => later.sides.is_divider()) else rest.size
-    if sheets[at..].first_items(size + 2).any(each => named.has(each.number)) { continue }
-
+    cover = section.cover else continue
     is_duplicate = covers_with.get(cover.name) != 1
-    fault = cover_fault(cover, is_duplicate, rest[..size]) else continue
-    found.push(Rescan { place: :replace(sheets[at..=at + size].map(each => each.number)), fault })
+    fault = cover_fault(cover, is_duplicate, sheets[section.from..section.to]) else continue
+    numbers = sheets[section.from - 1..section.to].map(sheet => sheet.number)
+    found.push(FaultyCover { fault, numbers, ended_by: sheets.get(section.to)?.number })
+  }
+
+  prove if are_sections(sections, sheets) {
+    every at in 0..sheets.size {
+      if wholeness.cover_on(sheets[at].sides) is not none {
+        any section in sections { section.from == at + 1 }
+      }
+    }
+  } by {
+    covers_begin_sections(sections, sheets)
   }
 
   found
+}
+
+proof fn covers_begin_sections(sections: [Section], sheets: [Sheet]) {
+  require are_sections(sections, sheets)
+  claim every at in 0..sheets.size {
+    if wholeness.cover_on(sheets[at].sides) is not none {
+      any section in sections { section.from == at + 1 }
+    }
+  }
+
+  prove every at in 0..sheets.size {
+    any section in sections { section.from <= at + 1 <= section.to }
+  }
 }
 
 fn cover_fault(cover: Cover, is_duplicate: Bool, document: [Sheet]) -> Fault? {
