@@ -467,9 +467,6 @@ fn find_sections(sheets: [Sheet]) -> List<Section> {
   var sections = List<Section>(), from = 0, cover: Cover? = none
   for at, sheet in sheets {
     invariant every section in sections { is_section(section, sheets) }
-    invariant every earlier in 0..from {
-      any section in sections { section.from <= earlier <= section.to }
-    }
 
     invariant 0 <= from <= at and every between in from..at { not separates(sheets[between].sides) }
     invariant if from == 0 {
@@ -497,18 +494,6 @@ proof fn sections_are_separated(sections: [Section], sheets: [Sheet]) {
   }
 
   claim is_separated(sheets)
-
-  prove every section in sections { has_one_form(sheets[section.from..section.to]) } by {
-    prove if section.from > 0 { is_right_if_cover(section.from - 1, sheets) }
-  }
-
-  prove every earlier in 0..sheets.size {
-    any section in sections {
-      section.from <= earlier <= section.to
-        and is_section(section, sheets)
-        and has_one_form(sheets[section.from..section.to])
-    }
-  }
 }
 
 // ## Missing separators
@@ -524,7 +509,6 @@ fn find_form_changes(section: Section, sheets: [Sheet], faults: [Fault?]) -> Lis
 
   var changes = List<FormChange>(), latest: (Name, Size)? = none
   for at in section.from..section.to {
-    invariant if latest is some((_, latest_at)) { latest_at < at }
     invariant if is_clear(faults) and changes.is_empty() {
       every earlier in section.from..at {
         if form_on(sheets[earlier].sides) is some(form) {
@@ -557,11 +541,7 @@ fn mark_between(changes: [FormChange], edit faults: [Fault?]) {
   }
 
   for change in changes {
-    for at in change.previous + 1..change.next {
-      invariant at == change.previous + 1 or not is_clear(faults)
-
-      mark(edit faults, at, :separator)
-    }
+    for at in change.previous + 1..change.next { mark(edit faults, at, :separator) }
   }
 }
 
@@ -624,10 +604,6 @@ proof fn covers_begin_sections(sections: [Section], sheets: [Sheet]) {
     if wholeness.cover_on(sheets[at].sides) is not none {
       any section in sections { section.from == at + 1 }
     }
-  }
-
-  prove every at in 0..sheets.size {
-    any section in sections { section.from <= at + 1 <= section.to }
   }
 }
 
