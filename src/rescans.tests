@@ -1,3 +1,4 @@
+import ./names { Name }
 import ./samples { checklist_of, stack_of }
 
 fn asked(required: Str, stack: Str) -> Text {

@@ -1,5 +1,6 @@
-// What it means for a stack to be a whole packet. Only claims use this: rescans.stet proves that a
-// stack with nothing to rescan is whole, and documents.stet that a whole one is accepted.
+// What it means for a stack to be a whole packet. Only claims use this: findings.stet and
+// rescans.stet prove that a stack with nothing to rescan is whole, and documents.stet that a whole
+// one is accepted.
 import ./forms { Checklist, Requirement }
 import ./names { Name }
 import ./pages { Cover, Page, Sides }
