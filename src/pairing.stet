@@ -1,8 +1,14 @@
-// Turns scanner runs into sheets.
+// Turns scanner runs into sheets. soundness.stet defines the terms that the claims use.
 import ./forms { Requirement }
 import ./pages { Cover, half_sheets, Label, Page, Sides }
 import ./rejection { Rejection }
-import ./wholeness
+import ./soundness {
+  are_in_step, has_loose_separator, has_no_guess, has_separator_on_content, has_sole_covers,
+  has_sound_parts, is_certain, is_cut, is_ready_for_part, is_separator_split, is_sole,
+  is_sound_part, keeps_backs, keeps_fronts, lone_backs, lone_fronts, part_follows, shows,
+}
+
+// ## The kinds of scan
 
 // Pairs a run that has each sheet's front and then its back.
 pub fn pair_duplex(run: [Page]) -> List<Sides> {
@@ -14,176 +20,6 @@ pub fn pair_duplex(run: [Page]) -> List<Sides> {
 
   if run.size % 2 == 1 { fail Rejection.odd }
   List.filled_by(run.size / 2, at => Sides.both(run[2 * at], run[2 * at + 1]))
-}
-
-// The labels leave no doubt that these are one sheet: they're an odd page and the next page of one
-// required form, and no other page in either run could be taken for them.
-spec fn is_certain(
-  required: [Requirement],
-  front: Page,
-  back: Page,
-  fronts: [Page],
-  backs: [Page],
-) -> Bool {
-  front.label is :printed(form, number)
-    and back.label is :printed(back_form, back_number)
-    and back_form == form
-    and required.any(wanted => wanted.form == form)
-    and number % 2 == 1
-    and back_number == number + 1
-    and fronts.count(page => page.label == front.label) == 1
-    and backs.count(page => page.label == back.label) == 1
-}
-
-// A front gets a back only if the labels leave no doubt. It's said to have an empty back only if
-// the same goes for its whole stretch, from one certain sheet to the next.
-spec fn has_no_guess(
-  required: [Requirement],
-  sheets: [Sides],
-  fronts: [Page],
-  backs: [Page],
-) -> Bool {
-  (every sides in sheets {
-    if sides is :both(front, back) { is_certain(required, front, back, fronts, backs) }
-  }) and has_no_mixed_stretch(sheets)
-}
-
-spec fn has_no_mixed_stretch(sheets: [Sides]) -> Bool {
-  every at in 1..sheets.size {
-    sheets[at - 1] is :both(_, _)
-      or sheets[at] is :both(_, _)
-      or (sheets[at - 1] is :single(_)) == (sheets[at] is :single(_))
-  }
-}
-
-spec fn has_front(sides: Sides, page: Page) -> Bool {
-  match sides {
-    :both(front, _) | :single(front) | :lone_front(front) => front == page
-    :lone_back(_) => false
-  }
-}
-
-// A front that's said to have an empty back uses up a back that really was empty.
-spec fn has_back(sides: Sides, page: Page) -> Bool {
-  match sides {
-    :both(_, back) | :lone_back(back) => back == page
-    :single(front) => is_empty_back(front, page)
-    :lone_front(_) => false
-  }
-}
-
-spec fn is_empty_back(front: Page, back: Page) -> Bool {
-  front.label is not :cover(_)
-    and (back.label is :blank or (back.label is :separator and front.label is :separator))
-}
-
-// The sheets have each of the run's pages once, in its order, and no others.
-spec fn keeps_fronts(sheets: [Sides], fronts: [Page]) -> Bool {
-  holders = sheets.filter(sides => sides is not :lone_back(_))
-  holders.size == fronts.size and every at, front in fronts { has_front(holders[at], front) }
-}
-
-spec fn keeps_backs(sheets: [Sides], backs: [Page]) -> Bool {
-  holders = sheets.filter(sides => sides is not :lone_front(_))
-  holders.size == backs.size and every at, back in backs { has_back(holders[at], back) }
-}
-
-spec fn is_next_page(back: Page, front: Page) -> Bool {
-  front.label is :printed(form, number)
-    and back.label is :printed(back_form, back_number)
-    and back_form == form
-    and back_number == number + 1
-}
-
-// The runs have one length, and their labels don't show that they're out of step.
-spec fn are_in_step(fronts: [Page], backs: [Page]) -> Bool {
-  fronts.size == backs.size
-    and every at, front in fronts {
-      is_next_page(backs[at], front)
-        or not (backs.any(back => is_next_page(back, front))
-          or fronts.any(other => is_next_page(backs[at], other)))
-    }
-    and not is_separator_split(fronts, backs)
-    and every at, front in fronts {
-      if front.label is :cover(_) or backs[at].label is :cover(_) { front.label == backs[at].label }
-    }
-}
-
-spec fn is_separator_split(fronts: [Page], backs: [Page]) -> Bool {
-  has_loose_separator(fronts, backs)
-    and has_loose_separator(backs, fronts)
-    and (has_separator_on_content(fronts, backs) or has_separator_on_content(backs, fronts))
-}
-
-spec fn has_loose_separator(run: [Page], other: [Page]) -> Bool {
-  any at in 0..min(run.size, other.size) {
-    run[at].label is :separator and other[at].label is not :separator
-  }
-}
-
-spec fn has_separator_on_content(run: [Page], other: [Page]) -> Bool {
-  any at in 0..min(run.size, other.size) {
-    run[at].label is :separator and other[at].label is :printed(_, _) | :unlabeled
-  }
-}
-
-spec fn is_cut(sides: Sides) -> Bool { wholeness.cover_on(sides) is not none }
-
-// Both runs have just the cover's count of sides, with no divider, and they're in step.
-spec fn is_counted(cover: Cover?, fronts: [Page], backs: [Page]) -> Bool {
-  cover is some(ahead)
-    and fronts.size == ahead.count
-    and are_in_step(fronts, backs)
-    and (every page in fronts { page.label is not :separator | :cover(_) })
-    and every page in backs { page.label is not :separator | :cover(_) }
-}
-
-spec fn is_sound_part(
-  required: [Requirement],
-  cover: Cover?,
-  sheets: [Sides],
-  fronts: [Page],
-  backs: [Page],
-) -> Bool {
-  if is_counted(cover, fronts, backs) {
-    every sides in sheets { sides is :both(_, _) }
-  } else {
-    has_no_guess(required, sheets, fronts, backs)
-  }
-}
-
-// The covers among the sheets divide them and both runs into parts, and each part is sound.
-spec fn has_sound_parts(
-  required: [Requirement],
-  sheets: [Sides],
-  fronts: [Page],
-  backs: [Page],
-) -> Bool {
-  at = sheets.find_last_where(sides => is_cut(sides))
-    else return has_no_guess(required, sheets, fronts, backs)
-  front_at = sheets[..at].count(sides => sides is not :lone_back(_))
-  back_at = sheets[..at].count(sides => sides is not :lone_front(_))
-  front_at < fronts.size
-    and back_at < backs.size
-    and has_sound_parts(required, sheets[..at], fronts[..front_at], backs[..back_at])
-    and is_sound_part(
-      required,
-      wholeness.cover_on(sheets[at]),
-      sheets[at + 1..],
-      fronts[front_at + 1..],
-      backs[back_at + 1..],
-    )
-}
-
-// No other page in either run could be taken for a side of one of the covers.
-spec fn has_sole_covers(sheets: [Sides], fronts: [Page], backs: [Page]) -> Bool {
-  every sides in sheets {
-    if is_cut(sides) and sides is :both(front, _) { is_sole(front.label, fronts, backs) }
-  }
-}
-
-spec fn is_sole(label: Label, fronts: [Page], backs: [Page]) -> Bool {
-  fronts.count(page => page.label == label) == 1 and backs.count(page => page.label == label) == 1
 }
 
 // Pairs a run of fronts with a run of the flipped stack, which has the last sheet's back first.
@@ -220,21 +56,6 @@ pub fn pair_flipped(required: [Requirement], fronts: [Page], flipped: [Page]) ->
     pair_by_position(fronts, backs)
   } else {
     pair_by_covers(required, fronts, backs)
-  }
-}
-
-spec fn lone_fronts(sheets: [Sides]) -> [Page] {
-  sheets.filter_map(sides => if sides is :lone_front(page) { page } else { none })
-}
-
-spec fn lone_backs(sheets: [Sides]) -> [Page] {
-  sheets.filter_map(sides => if sides is :lone_back(page) { page } else { none })
-}
-
-spec fn shows(sides: Sides, page: Page) -> Bool {
-  match sides {
-    :both(front, back) => front == page or back == page
-    :single(side) | :lone_front(side) | :lone_back(side) => side == page
   }
 }
 
@@ -308,6 +129,8 @@ pub fn pair_new_fronts(required: [Requirement], named: [Sides], fronts: [Page]) 
   pair_flipped(required, fronts, backs.reversed())
 }
 
+// ## Pairing by position
+
 fn pair_by_position(fronts: [Page], backs: [Page]) -> List<Sides> {
   require fronts.size == backs.size
 
@@ -374,6 +197,8 @@ fn follows(back: Page, front: Page) -> Bool {
     and back_form == form
 }
 
+// ## Pairing by covers
+
 // Where each run has its side of one cover.
 data Cut { cover: Cover, front_at: Size, back_at: Size }
 
@@ -410,46 +235,6 @@ fn pair_by_covers(required: [Requirement], fronts: [Page], backs: [Page]) -> Lis
   last_part = pair_part(required, cover, fronts[next_front..], backs[next_back..])
   proof part_follows(required, cover, sheets, last_part, fronts, backs, next_front, next_back)
   sheets + last_part
-}
-
-// The sheets so far are none at all, or else sound parts and then this cover.
-spec fn is_ready_for_part(
-  required: [Requirement],
-  cover: Cover?,
-  sheets: [Sides],
-  fronts: [Page],
-  backs: [Page],
-) -> Bool {
-  last = sheets.last() else return cover is none and fronts.size == 0 and backs.size == 0
-  cover is not none
-    and wholeness.cover_on(last) == cover
-    and fronts.size > 0
-    and backs.size > 0
-    and has_sound_parts(
-      required,
-      sheets[..sheets.size - 1],
-      fronts[..fronts.size - 1],
-      backs[..backs.size - 1],
-    )
-}
-
-proof fn part_follows(
-  required: [Requirement],
-  cover: Cover?,
-  sheets: [Sides],
-  part: [Sides],
-  fronts: [Page],
-  backs: [Page],
-  front_at: Int,
-  back_at: Int,
-) {
-  require 0 <= front_at <= fronts.size and 0 <= back_at <= backs.size
-  require sheets.count(sides => sides is not :lone_back(_)) == front_at
-  require sheets.count(sides => sides is not :lone_front(_)) == back_at
-  require is_ready_for_part(required, cover, sheets, fronts[..front_at], backs[..back_at])
-  require is_sound_part(required, cover, part, fronts[front_at..], backs[back_at..])
-  require not part.any(sides => is_cut(sides))
-  claim has_sound_parts(required, sheets + part, fronts, backs)
 }
 
 // Finds the cover labels that each run has exactly once. If they come in different orders, paper
@@ -492,26 +277,7 @@ fn pair_part(required: [Requirement], cover: Cover?, fronts: [Page], backs: [Pag
   }
 }
 
-// Returns the index of this front's back, if the labels leave no doubt. A packet has just one copy
-// of a required form, but any other form's name may be on several documents.
-fn find_back(required: [Requirement], front: Page, fronts: [Page], backs: [Page]) -> Size? {
-  claim if result is some(at) {
-    at < backs.size and is_certain(required, front, backs[at], fronts, backs)
-  }
-
-  :printed(form, number) = front.label else return none
-  if number % 2 == 0 or not forms.is_required(required, form) { return none }
-  find_sole_match(front, :printed(form, number + 1), fronts, backs)
-}
-
-// Returns the index of the back with the wanted label, unless that label or the front's is
-// repeated.
-fn find_sole_match(front: Page, wanted: Label, fronts: [Page], backs: [Page]) -> Size? {
-  at = try backs.find_where(page => page.label == wanted)
-  is_unique = fronts.count(page => page.label == front.label) == 1
-    and backs.count(page => page.label == wanted) == 1
-  if is_unique { at } else { none }
-}
+// ## Pairing by labels
 
 fn pair_by_labels(required: [Requirement], fronts: [Page], backs: [Page]) -> List<Sides> {
   claim has_no_guess(required, result, fronts, backs)
@@ -537,6 +303,27 @@ fn pair_by_labels(required: [Requirement], fronts: [Page], backs: [Page]) -> Lis
   }
 
   sheets + leave_unpaired(fronts[next_front..], backs[next_back..])
+}
+
+// Returns the index of this front's back, if the labels leave no doubt. A packet has just one copy
+// of a required form, but any other form's name may be on several documents.
+fn find_back(required: [Requirement], front: Page, fronts: [Page], backs: [Page]) -> Size? {
+  claim if result is some(at) {
+    at < backs.size and is_certain(required, front, backs[at], fronts, backs)
+  }
+
+  :printed(form, number) = front.label else return none
+  if number % 2 == 0 or not forms.is_required(required, form) { return none }
+  find_sole_match(front, :printed(form, number + 1), fronts, backs)
+}
+
+// Returns the index of the back with the wanted label, unless that label or the front's is
+// repeated.
+fn find_sole_match(front: Page, wanted: Label, fronts: [Page], backs: [Page]) -> Size? {
+  at = try backs.find_where(page => page.label == wanted)
+  is_unique = fronts.count(page => page.label == front.label) == 1
+    and backs.count(page => page.label == wanted) == 1
+  if is_unique { at } else { none }
 }
 
 // Leaves out as few numbers as it takes for the rest to rise. In a tie, it keeps the earlier ones.
