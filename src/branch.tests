@@ -3,7 +3,7 @@
 import ./documents
 import ./forms { PageNumber, Requirement }
 import ./names { Name }
-import ./pages { Cover, Label, Page, Position, SheetCount, Sides }
+import ./pages { Cover, Label, Page, Position, SheetCount, Side, Sides }
 import ./pairing
 import ./rescans { Rescan }
 import ./stacks { Stack }
@@ -710,8 +710,6 @@ test "a misread name whose twin is unpaired loses and doubles no page" {
 
 // ## Rescans of one side
 
-type Side = front | back
-
 fn Paper.page(self, side: Side) -> Page {
   if side is :front { @front } else { @back }
 }
@@ -735,11 +733,10 @@ fn rescan_side(
       is_first = false
     }
 
+    if side is :back { scanned.reverse() }
     old_sides = stack.named_by(rescan.place)
-    _ = stack.fit(rescan.place, match side {
-      :front => pairing.pair_new_fronts(application.required, old_sides, scanned)
-      :back => pairing.pair_new_backs(application.required, old_sides, scanned.reversed())
-    })
+    paired = pairing.pair_new_side(application.required, old_sides, side, scanned)
+    _ = stack.fit(rescan.place, paired)
   }
 }
 

@@ -51,13 +51,9 @@ fn sheets_from(
       back_pages = state.finish_run(key, backs.name, backs.page_count)
       pairing.pair_flipped(required, front_pages, back_pages)
     }
-    :backs(run) => {
-      back_pages = state.finish_run(key, run.name, run.page_count)
-      pairing.pair_new_backs(required, state.packet(key).stack.named_by(place), back_pages)
-    }
-    :fronts(run) => {
-      front_pages = state.finish_run(key, run.name, run.page_count)
-      pairing.pair_new_fronts(required, state.packet(key).stack.named_by(place), front_pages)
+    :one_side(side, run) => {
+      new_pages = state.finish_run(key, run.name, run.page_count)
+      pairing.pair_new_side(required, state.packet(key).stack.named_by(place), side, new_pages)
     }
   }
 }

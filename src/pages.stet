@@ -42,6 +42,8 @@ pub fn Label.is_divider(self) -> Bool { self is :separator | :cover(_) }
 // A page that has arrived whole. Its run and position say where its image is stored.
 pub data Page { run: Name, position: Position, label: Label }
 
+pub type Side = front | back
+
 // What's known of one sheet of paper.
 pub type Sides =
   | both(front: Page, back: Page)

@@ -1,11 +1,34 @@
 // Turns scanner runs into sheets. soundness.stet defines the terms that the claims use.
 import ./forms { Requirement }
-import ./pages { Cover, half_sheets, Label, Page, Sides }
+import ./pages { Cover, half_sheets, Label, Page, Side, Sides }
 import ./rejection { Rejection }
 import ./soundness {
   are_in_step, has_loose_separator, has_no_guess, has_separator_on_content, has_sole_covers,
   has_sound_parts, is_certain, is_cut, is_ready_for_part, is_separator_split, is_sole,
   is_sound_part, keeps_backs, keeps_fronts, lone_backs, lone_fronts, part_follows, shows,
+}
+
+// What every pairing of a run of fronts with a run of backs guarantees. Both are in the order of
+// the paper here.
+spec fn are_paired(
+  required: [Requirement],
+  sheets: [Sides],
+  fronts: [Page],
+  backs: [Page],
+) -> Bool {
+  // **No guesswork.** If the runs disagree in length, or are out of step, only a cover's count or a
+  // required form's page numbers can pair two sides. All other runs are paired by position.
+  has_right_pairs = if fronts.size != backs.size or not are_in_step(fronts, backs) {
+    has_sole_covers(sheets, fronts, backs) and has_sound_parts(required, sheets, fronts, backs)
+  } else {
+    every sides in sheets { sides is :both(_, _) }
+  }
+
+  // **No side is lost,** repeated or moved.
+  keeps_sides = keeps_fronts(sheets, fronts) and keeps_backs(sheets, backs)
+
+  // However they're paired, the runs take no more room than their paper, and a missed side less.
+  has_right_pairs and keeps_sides and half_sheets(sheets) == fronts.size + backs.size
 }
 
 // ## The kinds of scan
@@ -24,109 +47,61 @@ pub fn pair_duplex(run: [Page]) -> List<Sides> {
 
 // Pairs a run of fronts with a run of the flipped stack, which has the last sheet's back first.
 pub fn pair_flipped(required: [Requirement], fronts: [Page], flipped: [Page]) -> List<Sides> {
-  spec in_order = flipped.reversed()
+  claim are_paired(required, result, fronts, flipped.reversed())
 
-  spec is_sound = has_sole_covers(result, fronts, in_order)
-    and has_sound_parts(required, result, fronts, in_order)
+  pair_runs(required, fronts, flipped.reversed())
+}
 
-  // **No guesswork.** Runs that disagree in length are paired by position only where a cover counts
-  // them.
-  claim if fronts.size != flipped.size { is_sound }
+// Pairs a new run of one side with the other sides among those that are named. Either may have
+// missed a side, so they're trusted no more than any other two runs. A run of backs is flipped.
+pub fn pair_new_side(
+  required: [Requirement],
+  named: [Sides],
+  side: Side,
+  run: [Page],
+) -> List<Sides> {
+  spec kept = if side is :front { lone_backs(named) } else { lone_fronts(named) }
+  claim fails == any sides in named { sides is :both(_, _) | :single(_) }
+  claim if succeeds and side is :front { are_paired(required, result, run, kept) }
+  claim if succeeds and side is :back { are_paired(required, result, kept, run.reversed()) }
 
-  // Nor are runs that are out of step, and all others are.
-  claim if are_in_step(fronts, in_order) {
-    every sides in result { sides is :both(_, _) }
-  } else {
-    is_sound
+  // **No side that gave way stays,** and every kept one does, unless it's a back with no content.
+  claim if succeeds {
+    every page: Page {
+      if result.any(sides => shows(sides, page)) { kept.has(page) or run.has(page) }
+    }
   }
 
-  // Without covers, that leaves only the labels.
-  claim if not are_in_step(fronts, in_order) and not result.any(sides => is_cut(sides)) {
-    has_no_guess(required, result, fronts, in_order)
+  claim if succeeds {
+    every page in kept {
+      if side is :back or page.label is :printed(_, _) | :unlabeled {
+        result.any(sides => shows(sides, page))
+      }
+    }
   }
 
-  // **No side is lost,** repeated or moved.
-  claim keeps_fronts(result, fronts) and keeps_backs(result, in_order)
+  if not named.all(sides => sides.is_unpaired()) { fail Rejection.paired }
+  match side {
+    :front => {
+      backs = named.filter_map(sides => if sides is :lone_back(back) { back } else { none })
+      pair_runs(required, run, backs)
+    }
+    :back => {
+      fronts = named.filter_map(sides => if sides is :lone_front(front) { front } else { none })
+      pair_flipped(required, fronts, run)
+    }
+  }
+}
 
-  // However they're paired, the runs take no more room than their paper, and a missed side less.
-  claim half_sheets(result) == fronts.size + flipped.size
+// From here on, the backs are in the order of the paper.
+fn pair_runs(required: [Requirement], fronts: [Page], backs: [Page]) -> List<Sides> {
+  claim are_paired(required, result, fronts, backs)
 
-  backs = flipped.reversed()
   if runs_agree(fronts, backs) {
     pair_by_position(fronts, backs)
   } else {
     pair_by_covers(required, fronts, backs)
   }
-}
-
-// The sheets have just these fronts and backs, each once and in order. They're paired by position
-// if they're in step, and otherwise with no guesswork.
-spec fn are_joined(
-  required: [Requirement],
-  sheets: [Sides],
-  fronts: [Page],
-  backs: [Page],
-) -> Bool {
-  keeps_fronts(sheets, fronts)
-    and keeps_backs(sheets, backs)
-    and if are_in_step(fronts, backs) {
-      every sides in sheets { sides is :both(_, _) }
-    } else {
-      has_sole_covers(sheets, fronts, backs) and has_sound_parts(required, sheets, fronts, backs)
-    }
-}
-
-// Pairs the fronts among these unpaired sides with a new run of the flipped stack. Either may have
-// missed a side, so they're trusted no more than any other two runs.
-pub fn pair_new_backs(required: [Requirement], named: [Sides], flipped: [Page]) -> List<Sides> {
-  claim fails == any sides in named { sides is :both(_, _) | :single(_) }
-  claim if succeeds {
-    are_joined(required, result, lone_fronts(named), flipped.reversed())
-  }
-
-  // **No old back stays,** and every named front does.
-  claim if succeeds {
-    every page: Page {
-      if result.any(sides => shows(sides, page)) {
-        named.has(:lone_front(page)) or flipped.has(page)
-      }
-    }
-  }
-
-  claim if succeeds {
-    every sides in named {
-      if sides is :lone_front(page) { result.any(joined => shows(joined, page)) }
-    }
-  }
-
-  if not named.all(sides => sides.is_unpaired()) { fail Rejection.paired }
-  fronts = named.filter_map(sides => if sides is :lone_front(front) { front } else { none })
-  pair_flipped(required, fronts, flipped)
-}
-
-// The same for a new run of fronts, and the backs among these sides.
-pub fn pair_new_fronts(required: [Requirement], named: [Sides], fronts: [Page]) -> List<Sides> {
-  claim fails == any sides in named { sides is :both(_, _) | :single(_) }
-  claim if succeeds { are_joined(required, result, fronts, lone_backs(named)) }
-
-  // **No old front stays,** and every named back with content does.
-  claim if succeeds {
-    every page: Page {
-      if result.any(sides => shows(sides, page)) { named.has(:lone_back(page)) or fronts.has(page) }
-    }
-  }
-
-  claim if succeeds {
-    every sides in named {
-      if sides is :lone_back(page) and page.label is :printed(_, _) | :unlabeled {
-        result.any(joined => shows(joined, page))
-      }
-    }
-  }
-
-  if not named.all(sides => sides.is_unpaired()) { fail Rejection.paired }
-  backs = named.filter_map(sides => if sides is :lone_back(back) { back } else { none })
-  pair_flipped(required, fronts, backs.reversed())
 }
 
 // ## Pairing by position

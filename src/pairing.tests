@@ -189,50 +189,45 @@ test "runs of two lengths are cut at every cover label that each has once, or el
 
 // ## Rescans of one side
 
-fn with_new_backs(named: Str, flipped: Str) -> Text {
-  pair_new_backs(required_forms, sheets_of(named), run_of("r", flipped))
-    .map(sides => sides.word())
-    .join(" ")
-}
-
-fn with_new_fronts(named: Str, fronts: Str) -> Text {
-  pair_new_fronts(required_forms, sheets_of(named), run_of("r", fronts))
+fn with_new(side: Side, named: Str, run: Str) -> Text {
+  pair_new_side(required_forms, sheets_of(named), side, run_of("r", run))
     .map(sides => sides.word())
     .join(" ")
 }
 
 test "new backs take the place of the named backs, wherever those are among the fronts" {
-  expect with_new_backs("a:1/? ?/blank unlabeled/? ?/a:4", "blank a:2") == "a:1/a:2 unlabeled/blank"
-  expect with_new_backs("?/a:4", "a:2") == "?/a:2"
+  expect with_new(:back, "a:1/? ?/blank unlabeled/? ?/a:4", "blank a:2")
+    == "a:1/a:2 unlabeled/blank"
+  expect with_new(:back, "?/a:4", "a:2") == "?/a:2"
 }
 
 test "new backs that disagree with the kept fronts are paired only by their labels" {
-  expect with_new_backs("a:1/? a:3/? unlabeled/?", "blank a:4") == "a:1/? a:3/a:4 unlabeled"
-  expect with_new_backs("unlabeled/?", "blank blank") == "unlabeled/? ?/blank ?/blank"
-  expect with_new_backs("unlabeled/? a:1/?", "unlabeled a:2") == "unlabeled/? a:1/a:2 ?/unlabeled"
+  expect with_new(:back, "a:1/? a:3/? unlabeled/?", "blank a:4") == "a:1/? a:3/a:4 unlabeled"
+  expect with_new(:back, "unlabeled/?", "blank blank") == "unlabeled/? ?/blank ?/blank"
+  expect with_new(:back, "unlabeled/? a:1/?", "unlabeled a:2") == "unlabeled/? a:1/a:2 ?/unlabeled"
 }
 
 test "new fronts take the place of the named fronts, and are paired by the same rules" {
-  expect with_new_fronts("?/a:2 a:3/? ?/blank", "a:1 unlabeled") == "a:1/a:2 unlabeled/blank"
-  expect with_new_fronts("a:3/?", "a:1") == "a:1/?"
-  expect with_new_fronts("?/unlabeled ?/a:4", "a:3") == "?/unlabeled a:3/a:4"
-  expect with_new_fronts("?/a:2 ?/blank", "unlabeled a:1") == "unlabeled/? a:1/a:2 ?/blank"
+  expect with_new(:front, "?/a:2 a:3/? ?/blank", "a:1 unlabeled") == "a:1/a:2 unlabeled/blank"
+  expect with_new(:front, "a:3/?", "a:1") == "a:1/?"
+  expect with_new(:front, "?/unlabeled ?/a:4", "a:3") == "?/unlabeled a:3/a:4"
+  expect with_new(:front, "?/a:2 ?/blank", "unlabeled a:1") == "unlabeled/? a:1/a:2 ?/blank"
 }
 
 test "a new run that disagrees with the kept sides pairs no form that isn't required" {
-  expect with_new_backs("s:1/? s:3/?", "s:2") == "s:1/? s:3/? ?/s:2"
-  expect with_new_fronts("?/s:2 ?/s:4", "s:3") == "s:3/? ?/s:2 ?/s:4"
+  expect with_new(:back, "s:1/? s:3/?", "s:2") == "s:1/? s:3/? ?/s:2"
+  expect with_new(:front, "?/s:2 ?/s:4", "s:3") == "s:3/? ?/s:2 ?/s:4"
 }
 
 test "a cover among the kept sides confines a new miss to its own document" {
-  expect with_new_fronts("?/unlabeled ?/cover=x:1 ?/unlabeled", "cover=x:1 unlabeled")
+  expect with_new(:front, "?/unlabeled ?/cover=x:1 ?/unlabeled", "cover=x:1 unlabeled")
     == "?/unlabeled cover=x:1/cover=x:1 unlabeled/unlabeled"
 }
 
 test "only unpaired sides can get new backs or new fronts" {
   named = "a:1/? {each("a:3/a:4", "a:3", "[x:1]")}"
-  expect with_new_backs(named, "a:4 a:2") fails :paired
-  expect with_new_fronts(named, "a:1 a:3") fails :paired
+  expect with_new(:back, named, "a:4 a:2") fails :paired
+  expect with_new(:front, named, "a:1 a:3") fails :paired
 }
 
 // ## Any misses

@@ -1,7 +1,7 @@
 // Parses a line into a request, and writes listings. README.md lists the commands.
 import ./forms { Checklist, PageNumber, Requirement }
 import ./names { Name }
-import ./pages { Cover, Label, Position, SheetCount }
+import ./pages { Cover, Label, Position, SheetCount, Side }
 import ./rejection { Rejection }
 import ./stacks { Place }
 import ./uploads { Header, PageSize, PieceHeader, PieceSize }
@@ -27,8 +27,7 @@ pub type Scan =
   | nothing
   | duplex(CountedRun)
   | flipped(fronts: CountedRun, backs: CountedRun)
-  | backs(CountedRun)   // The fronts are kept from the sheets that it replaces.
-  | fronts(CountedRun)  // The backs are.
+  | one_side(side: Side, run: CountedRun)  // The other is kept from the sheets that it replaces.
 
 pub type Query = run(Name) | sheets | rescans
 
@@ -111,8 +110,8 @@ fn parse_fit(place: Place, words: [Str]) -> Command {
     ["NOTHING"] => :nothing
     ["DUPLEX", run] => :duplex(parse_counted_run(run))
     ["FLIPPED", fronts, backs] => :flipped(parse_counted_run(fronts), parse_counted_run(backs))
-    ["BACKS", run] if place is :replace(_) => :backs(parse_counted_run(run))
-    ["FRONTS", run] if place is :replace(_) => :fronts(parse_counted_run(run))
+    ["BACKS", run] if place is :replace(_) => :one_side(:back, parse_counted_run(run))
+    ["FRONTS", run] if place is :replace(_) => :one_side(:front, parse_counted_run(run))
     else => fail Rejection.syntax
   }
 
