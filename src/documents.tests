@@ -4,19 +4,19 @@ import ./samples { checklist_of, stack_of }
 
 fn released(required: Str, stack: Str) -> Text {
   assemble(checklist_of(required), stack_of(stack).sheets)
-    .map(document => document.pages.map(page => page.label.word()).join(" "))
+    .map(document => samples.write_run(document.pages))
     .join(" | ")
 }
 
 test "documents are split at separators, with the required ones first and no blank pages" {
-  expect released("a:3 b:1", "unlabeled separator b:1/blank separator/blank a:1/a:2 a:3/blank")
-    == "a:1 a:2 a:3 | b:1 | unlabeled"
+  expect released("a:3 b:1", "u separator b:1/blank separator/blank a:1/a:2 a:3/blank")
+    == "a:1 a:2 a:3 | b:1 | u"
   expect released("a:1", "separator c:2 c:1 separator blank separator a:1 separator")
     == "a:1 | c:2 c:1"
 }
 
 test "a cover splits documents as a separator does, and isn't released" {
-  expect released("a:1", "[x:1] unlabeled [y:1] a:1 [z:1] blank") == "a:1 | unlabeled"
+  expect released("a:1", "[x:1] u [y:1] a:1 [z:1] blank") == "a:1 | u"
 }
 
 fn form_words(required: Str, stack: Str) -> Text {
@@ -24,21 +24,20 @@ fn form_words(required: Str, stack: Str) -> Text {
 }
 
 test "a cover names only its own document, and only if that has no printed page" {
-  expect form_words("a:1", "unlabeled [x:1] unlabeled separator unlabeled [y:1] a:1") == "a * *x *"
-  expect form_words("a:1", "[x:2] unlabeled s:1 [y:1] blank [z:1] unlabeled separator a:1")
-    == "a s *z"
-  expect form_words("a:1 b:1", "[a:1] unlabeled [c:1] b:1 [b:1] a:1") == "a b *a"
+  expect form_words("a:1", "u [x:1] u separator u [y:1] a:1") == "a * *x *"
+  expect form_words("a:1", "[x:2] u s:1 [y:1] blank [z:1] u separator a:1") == "a s *z"
+  expect form_words("a:1 b:1", "[a:1] u [c:1] b:1 [b:1] a:1") == "a b *a"
 }
 
 test "a required document is put in order, and unlabeled pages stay with their neighbors" {
-  expect released("a:4", "a:4/a:3 unlabeled a:1/a:2") == "a:1 a:2 a:3 a:4 unlabeled"
-  expect released("a:2", "unlabeled a:2 a:1/unlabeled") == "unlabeled a:1 unlabeled a:2"
-  expect released("a:2", "unlabeled/a:2 a:1") == "a:1 unlabeled a:2"
+  expect released("a:4", "a:4/a:3 u a:1/a:2") == "a:1 a:2 a:3 a:4 u"
+  expect released("a:2", "u a:2 a:1/u") == "u a:1 u a:2"
+  expect released("a:2", "u/a:2 a:1") == "a:1 u a:2"
   expect released("a:2 b:1", "a:2 separator b:1 separator a:1") == "a:1 a:2 | b:1"
 }
 
 test "an unlabeled page after a stray separator keeps its place in its form" {
-  expect released("a:4", "a:1/a:2 separator unlabeled a:3/a:4") == "a:1 a:2 unlabeled a:3 a:4"
+  expect released("a:4", "a:1/a:2 separator u a:3/a:4") == "a:1 a:2 u a:3 a:4"
 }
 
 test "a page that's missing, repeated or in another document stops the release" {
@@ -57,7 +56,7 @@ fn Paper.word(self, form: Str, printed: Int) -> Text {
     :next_page => next
     :next_two_pages => "{next}/{after_next}"
     :upside_down => "{after_next}/{next}"
-    :annotated => "{next}/unlabeled"
+    :annotated => "{next}/u"
     :unlabeled | :blank | :separator => @name
   }
 }

@@ -241,7 +241,9 @@ fn upload(place: Str, label: Str, image: Str) {
 
 // Uploads a run to `loan`. Each page's image is its run and position, such as "f-1".
 fn scan(run: Str, labels: Str) {
-  for at, label in labels.words().list() { upload("{run} {at + 1}", label, "{run}-{at + 1}") }
+  for at, label in samples.in_full(labels).words().list() {
+    upload("{run} {at + 1}", label, "{run}-{at + 1}")
+  }
 }
 
 test "a flipped stack and a duplex batch are fitted, and a rescan replaces one sheet" {
@@ -366,15 +368,12 @@ test "a line can be answered with two runs, the second after the first" {
 
 test "a pay stub isn't lost when each run misses a sheet, with a separator between the two" {
   with_packet("a:2", () => {
-    scan("f", "separator unlabeled separator a:1 a:2")
+    scan("f", "separator u separator a:1 a:2")
     scan("b", "blank separator blank blank separator")
     expect send("north", "FIT loan end FLIPPED f:5 b:5") == "OK 1 2 3 4 5 6 7 8 9 10"
     expect send("north", "RESCANS loan") == "OK 1\nreplace:1,2,3,4,5,6,7,8,9,10 unpaired"
 
-    scan(
-      "r",
-      "separator separator unlabeled blank unlabeled blank separator separator a:1 blank a:2 blank",
-    )
+    scan("r", "separator separator u blank u blank separator separator a:1 blank a:2 blank")
     expect send("north", "FIT loan replace:1,2,3,4,5,6,7,8,9,10 DUPLEX r:12")
       == "OK 11 12 13 14 15 16"
     expect send("north", "RELEASE loan") == "OK"
@@ -391,17 +390,9 @@ test "a pay stub isn't lost when each run misses a sheet, with a separator betwe
 
 // ## Sheets that are fed again
 
-// The label of each front and then its back. A sheet with one label has a blank back.
-fn labels_of(sheets: Str) -> List<Text> {
-  sheets.words().map(sheet => samples.in_full(sheet)).flat_map(sheet => {
-    (front, back) = sheet.cut('/')
-    [Text(front), Text(back else "blank")]
-  })
-}
-
 // Scans the sheets as one DUPLEX run, and fits it.
 fn fit_duplex(place: Str, run: Str, sheets: Str) -> Text {
-  labels = labels_of(sheets)
+  labels = samples.labels_of(sheets)
   scan(run, labels.join(" "))
   send("north", "FIT loan {place} DUPLEX {run}:{labels.size}")
 }
@@ -429,8 +420,8 @@ fn expect_release(release: Int, pages: [Filed]) {
 
 test "a pay stub that's fed again after a jam is released once" {
   with_packet("a:4", () => {
-    refed = "a:3/a:4 separator unlabeled"
-    expect fit_duplex("end", "d", "a:1/a:2 {refed} {refed} unlabeled") == "OK 1 2 3 4 5 6 7 8"
+    refed = "a:3/a:4 separator/blank u/blank"
+    expect fit_duplex("end", "d", "a:1/a:2 {refed} {refed} u/blank") == "OK 1 2 3 4 5 6 7 8"
     expect send("north", "RESCANS loan") == "OK 1\nreplace:2,3,4,5,6,7 duplicate"
     expect fit_duplex("replace:2,3,4,5,6,7", "r", refed) == "OK 9 10 11"
     expect send("north", "RELEASE loan") == "OK"
@@ -448,24 +439,26 @@ test "a pay stub that's fed again after a jam is released once" {
 }
 
 test "all of a repeated stretch is asked for, and nothing around it" {
-  expect_rescans("a:2", "a:1/a:2 unlabeled a:1/a:2 unlabeled", ["replace:1,2,3,4 duplicate"])
-  expect_rescans("a:2", "unlabeled a:1/a:2 a:1/a:2 unlabeled", ["replace:2,3 duplicate"])
+  expect_rescans("a:2", "a:1/a:2 u/blank a:1/a:2 u/blank", ["replace:1,2,3,4 duplicate"])
+  expect_rescans("a:2", "u/blank a:1/a:2 a:1/a:2 u/blank", ["replace:2,3 duplicate"])
 }
 
 test "repeated stretches that overlap all count" {
-  expect_rescans(
-    "a:4",
-    "unlabeled a:1/a:2 unlabeled unlabeled a:1/a:2 unlabeled unlabeled a:3/a:4",
-    ["replace:1,2,3,4,5,6,7 duplicate"],
-  )
+  expect_rescans("a:4", "u/blank a:1/a:2 u/blank u/blank a:1/a:2 u/blank u/blank a:3/a:4", [
+    "replace:1,2,3,4,5,6,7 duplicate",
+  ])
 }
 
 test "a repeat brings in no other sheets if it doesn't follow at once, or has no required page" {
-  expect_rescans("a:4", "a:1/a:2 unlabeled a:3/a:4 a:1/a:2 unlabeled", [
+  expect_rescans("a:4", "a:1/a:2 u/blank a:3/a:4 a:1/a:2 u/blank", [
     "replace:1 duplicate",
     "replace:4 duplicate",
   ])
-  expect_rescans("a:2", "a:1/a:2 separator unlabeled unlabeled separator s:1 s:1 s:3", [])
+  expect_rescans(
+    "a:2",
+    "a:1/a:2 separator/blank u/blank u/blank separator/blank s:1/blank s:1/blank s:3/blank",
+    [],
+  )
 }
 
 // ## Covers
@@ -487,8 +480,8 @@ test "a cover label needs a name and a count, and a form may still be named cove
 
 test "a cover names its document in the release, even after a restart" {
   with_packet("a:2", () => {
-    stubs = "[stubs:2] unlabeled unlabeled/unlabeled"
-    expect fit_duplex("end", "d", "[app:1] a:1/a:2 {stubs} separator unlabeled")
+    stubs = "[stubs:2] u/blank u/u"
+    expect fit_duplex("end", "d", "[app:1] a:1/a:2 {stubs} separator/blank u/blank")
       == "OK 1 2 3 4 5 6 7"
     expect send("north", "RESCANS loan") == "OK 0"
     expect send("north", "SHEETS loan").starts_with("OK 7\n1 cover=app:1/cover=app:1\n")
@@ -513,20 +506,18 @@ test "a cover names its document in the release, even after a restart" {
 }
 
 test "a cover label whose other side is different is stuck" {
-  expect_rescans("a:2", "[app:1] a:1/a:2 [x:2] unlabeled unlabeled/cover=y:1 unlabeled", [
-    "replace:5 stuck",
-  ])
-  expect_rescans("a:2", "[app:1] a:1/a:2 cover=x:1/blank unlabeled", ["replace:3 stuck"])
+  expect_rescans("a:2", "[app:1] a:1/a:2 [x:2] u/blank u/cover=y:1 u/blank", ["replace:5 stuck"])
+  expect_rescans("a:2", "[app:1] a:1/a:2 cover=x:1/blank u/blank", ["replace:3 stuck"])
 }
 
 test "documents with too few or too many sheets hold up the release until they're scanned again" {
   with_packet("a:2", () => {
-    three = "unlabeled/unlabeled ".repeat(3)
-    expect fit_duplex("end", "d", "[app:1] a:1/a:2 [stubs:2] unlabeled [bank:2] {three}")
+    three = "u/u ".repeat(3)
+    expect fit_duplex("end", "d", "[app:1] a:1/a:2 [stubs:2] u/blank [bank:2] {three}")
       == "OK 1 2 3 4 5 6 7 8"
     expect send("north", "RESCANS loan") == "OK 2\nreplace:3,4 miscount\nreplace:5,6,7,8 miscount"
     expect send("north", "RELEASE loan") == "ERR incomplete"
-    expect fit_duplex("replace:3,4", "r", "[stubs:2] unlabeled unlabeled") == "OK 9 10 11"
+    expect fit_duplex("replace:3,4", "r", "[stubs:2] u/blank u/blank") == "OK 9 10 11"
     expect send("north", "RELEASE loan") == "ERR incomplete"
     expect fit_duplex("replace:5,6,7,8", "s", "[bank:3] {three}") == "OK 12 13 14 15"
     expect send("north", "RELEASE loan") == "OK"
@@ -534,7 +525,7 @@ test "documents with too few or too many sheets hold up the release until they'r
 }
 
 test "a miscount comes after the other lines, and a form that wasn't seen waits for it" {
-  expect_rescans("a:4", "[app:2] a:1/a:2 [stubs:2] unlabeled", [
+  expect_rescans("a:4", "[app:2] a:1/a:2 [stubs:2] u/blank", [
     "after:2 missing a:3-4",
     "replace:3,4 miscount",
   ])
@@ -542,7 +533,7 @@ test "a miscount comes after the other lines, and a form that wasn't seen waits 
 }
 
 test "covers with one name are each asked for, with their documents" {
-  expect_rescans("a:2", "[app:1] a:1/a:2 " + "[x:2] unlabeled unlabeled ".repeat(2), [
+  expect_rescans("a:2", "[app:1] a:1/a:2 " + "[x:2] u/blank u/blank ".repeat(2), [
     "replace:3,4,5 duplicate",
     "replace:6,7,8 duplicate",
   ])
@@ -561,7 +552,7 @@ test "a form that's also scanned ahead of its cover is completed by keeping the 
 // Scans the sheets FLIPPED and fits them. The missed sides are given by their sheets, from 1.
 fn fit_flipped(sheets: Str, missed_front: Int? = none, missed_back: Int? = none) -> Text {
   var fronts = List<Text>(), backs = List<Text>()
-  for at, sides in labels_of(sheets).chunks(2) {
+  for at, sides in samples.labels_of(sheets).chunks(2) {
     if missed_front != at + 1 { fronts.push(sides[0]) }
     if missed_back != at + 1 { backs.push(sides[1]) }
   }
@@ -572,20 +563,20 @@ fn fit_flipped(sheets: Str, missed_front: Int? = none, missed_back: Int? = none)
 }
 
 fn expect_sheets(sheets: Str) {
-  words = sheets.words().list()
+  words = samples.in_full(sheets).words().list()
   expect send("north", "SHEETS loan")
-    == protocol.listing(List.filled_by(words.size, at => "{at + 1} {samples.in_full(words[at])}"))
+    == protocol.listing(List.filled_by(words.size, at => "{at + 1} {words[at]}"))
 }
 
-const bank: Text = "[bank:2] unlabeled/unlabeled unlabeled/unlabeled"
-const mortgage: Text = "[app:1] a:1/a:2 [stubs:2] unlabeled unlabeled {bank}"
+const bank: Text = "[bank:2] u/u u/u"
+const mortgage: Text = "[app:1] a:1/a:2 [stubs:2] u/blank u/blank {bank}"
 
 test "a missed side costs only a rescan of its own document" {
   with_packet("a:2", () => {
     expect fit_flipped(mortgage, missed_back: 4) == "OK 1 2 3 4 5 6 7 8 9"
-    expect_sheets("[app:1] a:1/a:2 [stubs:2] unlabeled/? unlabeled/? ?/blank {bank}")
+    expect_sheets("[app:1] a:1/a:2 [stubs:2] u/? u/? ?/blank {bank}")
     expect send("north", "RESCANS loan") == "OK 1\nreplace:4,5,6 unpaired"
-    expect fit_duplex("replace:4,5,6", "r", "unlabeled unlabeled") == "OK 10 11"
+    expect fit_duplex("replace:4,5,6", "r", "u/blank u/blank") == "OK 10 11"
     expect send("north", "RELEASE loan") == "OK"
 
     sign_in("ann")
@@ -613,24 +604,24 @@ test "a cover's missed side costs the documents on either side, even if the runs
 
 test "a part with a plain separator is paired only by its labels" {
   with_packet("a:2", () => {
-    paper = "[app:1] a:1/a:2 separator unlabeled/unlabeled [x:1] unlabeled/unlabeled"
+    paper = "[app:1] a:1/a:2 separator/blank u/u [x:1] u/u"
     expect fit_flipped(paper, missed_back: 6) == "OK 1 2 3 4 5 6 7 8"
-    expect_sheets("[app:1] a:1/a:2 separator/? unlabeled/? ?/blank ?/unlabeled [x:1] unlabeled/?")
+    expect_sheets("[app:1] a:1/a:2 separator/? u/? ?/blank ?/u [x:1] u/?")
     expect send("north", "RESCANS loan") == "OK 2\nreplace:3,4,5,6 unpaired\nreplace:8 unpaired"
   })
 }
 
 // ## Rescans of one side
 
-const two_stubs: Text = "[app:1] a:1/a:2 [stubs:2] unlabeled/unlabeled unlabeled"
+const two_stubs: Text = "[app:1] a:1/a:2 [stubs:2] u/u u/blank"
 
 // Leaves sheets 4 to 6 as two fronts and one back, and uploads both of their backs as the run `r`.
 fn with_missed_back(scenario: fn()) {
   with_packet("a:2", () => {
     expect fit_flipped(two_stubs, missed_back: 4) == "OK 1 2 3 4 5 6"
-    expect_sheets("[app:1] a:1/a:2 [stubs:2] unlabeled/? unlabeled/? ?/blank")
+    expect_sheets("[app:1] a:1/a:2 [stubs:2] u/? u/? ?/blank")
     expect send("north", "RESCANS loan") == "OK 1\nreplace:4,5,6 unpaired"
-    scan("r", "blank unlabeled")
+    scan("r", "blank u")
     scenario()
   })
 }
@@ -663,13 +654,13 @@ test "new backs are joined to the fronts that were first sent" {
 test "new fronts are joined to the backs that were first sent, even after a restart" {
   with_packet("a:2", () => {
     expect fit_flipped(two_stubs, missed_front: 5) == "OK 1 2 3 4 5 6"
-    expect_sheets("[app:1] a:1/a:2 [stubs:2] unlabeled/? ?/unlabeled ?/blank")
+    expect_sheets("[app:1] a:1/a:2 [stubs:2] u/? ?/u ?/blank")
 
     power_loss()
     close("north")
     start([])
     sign_in("north")
-    scan("r", "unlabeled unlabeled")
+    scan("r", "u u")
     expect send("north", "FIT loan replace:4,5,6 FRONTS r:2") == "OK 7 8"
     expect_stubs_released(first_back: "b-4", ["r-1", "b-2", "r-2"])
   })
@@ -677,10 +668,10 @@ test "new fronts are joined to the backs that were first sent, even after a rest
 
 test "a cover whose front was missed is whole again after a rescan of the fronts" {
   with_packet("a:2", () => {
-    paper = "[app:1] a:1/a:2 [x:1] unlabeled/unlabeled"
+    paper = "[app:1] a:1/a:2 [x:1] u/u"
     expect fit_flipped(paper, missed_front: 3) == "OK 1 2 3 4 5"
-    expect_sheets("[app:1] a:1/a:2 unlabeled/? ?/cover=x:1 ?/unlabeled")
-    scan("r", "cover=x:1 unlabeled")
+    expect_sheets("[app:1] a:1/a:2 u/? ?/cover=x:1 ?/u")
+    scan("r", "cover=x:1 u")
     expect send("north", "FIT loan replace:3,4,5 FRONTS r:2") == "OK 6 7"
     expect send("north", "RELEASE loan") == "OK"
 
@@ -718,11 +709,11 @@ test "a new back completes its sheet in place, and can be fitted only once" {
 
 test "new backs can be fitted to just part of a line" {
   with_packet("a:2", () => {
-    scan("f", "a:1 unlabeled unlabeled")
+    scan("f", "a:1 u u")
     scan("b", "a:2")
     expect send("north", "FIT loan end FLIPPED f:3 b:1") == "OK 1 2 3"
     expect send("north", "RESCANS loan") == "OK 1\nreplace:2,3 unpaired"
-    scan("r", "unlabeled")
+    scan("r", "u")
     expect send("north", "FIT loan replace:2 BACKS r:1") == "OK 4"
     expect sheets_after(0) == ["1 a:1/a:2", "4 unlabeled/unlabeled", "3 unlabeled/?"]
     expect send("north", "RESCANS loan") == "OK 1\nreplace:3 unpaired"
@@ -771,7 +762,7 @@ test "a refused rescan of one side changes nothing, so its run can still be fitt
 
 test "new backs that miss a side too are asked for again, and the ones that gave way aren't released" {
   with_missed_back(() => {
-    scan("short", "unlabeled")
+    scan("short", "u")
     expect send("north", "FIT loan replace:4,5,6 BACKS short:1") == "OK 7 8 9"
     expect sheets_after(3) == ["7 unlabeled/?", "8 unlabeled/?", "9 ?/unlabeled"]
     expect send("north", "RESCANS loan") == "OK 1\nreplace:7,8,9 unpaired"
@@ -782,7 +773,7 @@ test "new backs that miss a side too are asked for again, and the ones that gave
 
 test "a rescan of the side that was fine pairs nothing, and the other side then completes it" {
   with_missed_back(() => {
-    scan("needless", "unlabeled unlabeled")
+    scan("needless", "u u")
     expect send("north", "FIT loan replace:4,5,6 FRONTS needless:2") == "OK 7 8 9"
     expect send("north", "RESCANS loan") == "OK 1\nreplace:7,8,9 unpaired"
     expect send("north", "FIT loan replace:7,8,9 BACKS r:2") == "OK 10 11"
@@ -792,7 +783,7 @@ test "a rescan of the side that was fine pairs nothing, and the other side then 
 
 test "when new backs race with new fronts, only one run is fitted, and the other isn't used up" {
   with_missed_back(() => {
-    scan("s", "unlabeled unlabeled")
+    scan("s", "u u")
     sign_in("north", "desk")
     replies = simulate(
       only: [],
@@ -837,7 +828,7 @@ fn expect_completed(pages: [Filed]) {
 
 test "after a missed front, two statements with one form name each get their own page 3" {
   with_packet("a:2", () => {
-    statements = "separator s:1/s:2 s:3 separator s:1/s:2 s:3/s:4"
+    statements = "separator/blank s:1/s:2 s:3/blank separator/blank s:1/s:2 s:3/s:4"
     expect fit_flipped("a:1/a:2 {statements}", missed_front: 7).starts_with("OK")
     fronts = "separator/? s:1/? s:3/? separator/? s:1/?"
     expect_sheets("a:1/a:2 {fronts} ?/blank ?/s:2 ?/blank ?/blank ?/s:2 ?/s:4")
@@ -858,14 +849,14 @@ test "after a missed front, two statements with one form name each get their own
   })
 }
 
-const upside_down: Text = "s:1/unlabeled unlabeled/s:2"
+const upside_down: Text = "s:1/u u/s:2"
 
 test "a statement with an upside-down sheet is released with each page once" {
   with_packet("a:2", () => {
-    expect fit_flipped("a:1/a:2 separator {upside_down}").starts_with("OK")
-    expect_sheets("a:1/a:2 separator/? s:1/? unlabeled/? ?/blank ?/unlabeled ?/s:2")
+    expect fit_flipped("a:1/a:2 separator/blank {upside_down}").starts_with("OK")
+    expect_sheets("a:1/a:2 separator/? s:1/? u/? ?/blank ?/u ?/s:2")
     expect send("north", "RESCANS loan") == "OK 1\nreplace:2,3,4,5,6,7 unpaired"
-    expect fit_duplex("replace:2,3,4,5,6,7", "r", "separator {upside_down}") == "OK 8 9 10"
+    expect fit_duplex("replace:2,3,4,5,6,7", "r", "separator/blank {upside_down}") == "OK 8 9 10"
     expect_completed([
       ("1 1 a a:1", "f-1"),
       ("1 2 a a:2", "b-4"),
@@ -893,7 +884,7 @@ test "a covered statement with an upside-down sheet loses no page when a front i
   })
 }
 
-const short_statement: Text = "a:1/a:2 separator s:1/s:2 s:3/s:4"
+const short_statement: Text = "a:1/a:2 separator/blank s:1/s:2 s:3/s:4"
 
 test "new backs are joined to a statement's fronts only when the two agree" {
   with_packet("a:2", () => {
@@ -916,10 +907,8 @@ test "a statement that's required is paired by its page numbers" {
 }
 
 test "a rescan of one side that's still short is paired by a required form's page numbers" {
-  (fronts, backs, side, label, left) = each(
-    ("a:1 a:3", "blank", "BACKS", "a:2", "a:3/?"),
-    ("unlabeled", "a:4 a:2", "FRONTS", "a:1", "?/a:4"),
-  )
+  (fronts, backs, side, label, left) =
+    each(("a:1 a:3", "blank", "BACKS", "a:2", "a:3/?"), ("u", "a:4 a:2", "FRONTS", "a:1", "?/a:4"))
   with_packet("a:4", () => {
     scan("f", fronts)
     scan("b", backs)
@@ -953,24 +942,26 @@ test "a statement that's fed again after a jam, behind another cover, is release
 
 test "two forms in a cover's document get no line but the cover's" {
   expect_rescans("a:2", "[app:1] a:1/a:2 s:3/s:4", ["replace:1,2,3 miscount"])
-  expect_rescans("a:2", "[app:3] a:1/a:2 unlabeled s:1/s:2", ["replace:1,2,3,4 separator"])
-  expect_rescans("a:2", "[app:3] a:1/a:2 s:1 t:1/t:3", ["replace:4 stuck"])
-  expect_rescans("a:2", "[app:1] a:1/a:2 separator s:1 t:1", ["before:5 separator"])
+  expect_rescans("a:2", "[app:3] a:1/a:2 u/blank s:1/s:2", ["replace:1,2,3,4 separator"])
+  expect_rescans("a:2", "[app:3] a:1/a:2 s:1/blank t:1/t:3", ["replace:4 stuck"])
+  expect_rescans("a:2", "[app:1] a:1/a:2 separator/blank s:1/blank t:1/blank", [
+    "before:5 separator",
+  ])
 }
 
 // ## Misread labels
 
 test "a one-page form whose page number is misread keeps its attachments" {
   with_packet("a:1", () => {
-    expect fit_duplex("end", "d", "a:7 unlabeled/unlabeled") == "OK 1 2"
+    expect fit_duplex("end", "d", "a:7/blank u/u") == "OK 1 2"
     expect send("north", "RESCANS loan") == "OK 1\nreplace:1 unexpected"
-    expect fit_duplex("replace:1", "r", "a:1") == "OK 3"
+    expect fit_duplex("replace:1", "r", "a:1/blank") == "OK 3"
     expect_completed([("1 1 a a:1", "r-1"), ("1 2 a unlabeled", "d-3"), ("1 3 a unlabeled", "d-4")])
   })
 }
 
 test "a form that wasn't seen waits for any sheet that's to be replaced, but not for an insertion" {
-  expect_rescans("a:1 b:1", "b:1 unlabeled/unlabeled separator b:1", [
+  expect_rescans("a:1 b:1", "b:1/blank u/u separator/blank b:1/blank", [
     "replace:1 duplicate",
     "replace:4 duplicate",
   ])
@@ -979,17 +970,17 @@ test "a form that wasn't seen waits for any sheet that's to be replaced, but not
 
 test "a page whose form name is misread is asked for, and makes no document of its own" {
   with_packet("a:3", () => {
-    expect fit_duplex("end", "d", "a:1 q:2 a:3") == "OK 1 2 3"
+    expect fit_duplex("end", "d", "a:1/blank q:2/blank a:3/blank") == "OK 1 2 3"
     expect send("north", "RESCANS loan") == "OK 1\nreplace:1,2 missing a:2-2"
-    expect fit_duplex("replace:1,2", "r", "a:1 a:2") == "OK 4 5"
+    expect fit_duplex("replace:1,2", "r", "a:1/blank a:2/blank") == "OK 4 5"
     expect_completed([("1 1 a a:1", "r-1"), ("1 2 a a:2", "r-3"), ("1 3 a a:3", "d-5")])
   })
 }
 
 test "missing pages bring in the forms beside them that aren't required, up to a separator" {
-  expect_rescans("a:3", "q:1 unlabeled a:2 a:3", ["replace:1,2 missing a:1-1"])
-  expect_rescans("a:3", "a:1/a:2 unlabeled q:3 unlabeled", ["replace:2,3,4 missing a:3-3"])
-  expect_rescans("a:3", "a:1/a:2 separator q:3", ["after:1 missing a:3-3"])
+  expect_rescans("a:3", "q:1/blank u/blank a:2/blank a:3/blank", ["replace:1,2 missing a:1-1"])
+  expect_rescans("a:3", "a:1/a:2 u/blank q:3/blank u/blank", ["replace:2,3,4 missing a:3-3"])
+  expect_rescans("a:3", "a:1/a:2 separator/blank q:3/blank", ["after:1 missing a:3-3"])
 }
 
 // ## Releases
@@ -997,12 +988,12 @@ test "missing pages bring in the forms beside them that aren't required, up to a
 test "a packet isn't released until its rescans are in, and can't change afterward" {
   with_packet("app:2", () => {
     expect send("north", "RELEASE loan") == "ERR incomplete"
-    scan("f", "app:1 unlabeled")
+    scan("f", "app:1 u")
     scan("b", "app:2")
     expect send("north", "FIT loan end FLIPPED f:2 b:1") == "OK 1 2"
     expect send("north", "RELEASE loan") == "ERR incomplete"
 
-    scan("r", "unlabeled blank")
+    scan("r", "u blank")
     expect send("north", "FIT loan replace:2 DUPLEX r:2") == "OK 3"
     for _ in 0..2 { expect send("north", "RELEASE loan") == "OK" }
     expect send("north", "FIT loan replace:3 NOTHING") == "ERR released"
@@ -1046,7 +1037,7 @@ test "an analyst gets a released packet's pages in order, byte for byte, after a
     expect send_piece("north", "loan long 1", 0, first_piece) == "OK 4096"
     expect send_piece("north", "loan long 1", 4096, last_piece) == "OK 4104"
     scan("b", "app:2")
-    scan("d", "unlabeled blank separator blank")
+    scan("d", "u blank separator blank")
     expect send("north", "FIT loan end DUPLEX d:4") == "OK 1 2"
     expect send("north", "FIT loan end FLIPPED long:1 b:1") == "OK 3"
     expect send("north", "RELEASE loan") == "OK"
@@ -1116,7 +1107,7 @@ test "after README.md's example, each page has its own image" {
 
 test "two statements with one form name are both released" {
   with_packet("a:2", () => {
-    statement = "separator s:1/s:2 s:3/s:4"
+    statement = "separator/blank s:1/s:2 s:3/s:4"
     expect fit_duplex("end", "d", "a:1/a:2 {statement} {statement}") == "OK 1 2 3 4 5 6 7"
     expect send("north", "RESCANS loan") == "OK 0"
     expect send("north", "RELEASE loan") == "OK"
@@ -1131,9 +1122,9 @@ test "two statements with one form name are both released" {
   })
 }
 
-type Feed = duplex | flipped
+type ScanKind = duplex | flipped
 type PieceCount = Int where 1 <= it <= 3
-data Paper { feed: Feed, rescan: Feed?, pieces: PieceCount }
+data Paper { kind: ScanKind, rescan: ScanKind?, pieces: PieceCount }
 type Papers = List<Paper> where it.size <= 3
 
 data Side { label: Text, image: Text }
@@ -1144,14 +1135,14 @@ fn image_named(name: Str, pieces: PieceCount) -> Text {
 }
 
 // Scans the sheets' sides, which are in the order of the paper, and fits them.
-fn fit_sides(place: Str, batch: Str, feed: Feed, sides: [Side]) {
+fn fit_sides(place: Str, batch: Str, kind: ScanKind, sides: [Side]) {
   sheets = sides.chunks(2)
-  runs: List<List<Side>> = match feed {
+  runs: List<List<Side>> = match kind {
     :duplex => [sides]
     :flipped => [sheets.map(sheet => sheet[0]), sheets.map(sheet => sheet[1]).reversed()]
   }
 
-  var request = "FIT loan {place} {feed.name.upper_ascii()}"
+  var request = "FIT loan {place} {kind.name.upper_ascii()}"
   for number, run in runs {
     for at, side in run { upload("{batch}-{number} {at + 1}", side.label, side.image) }
     request.add(" {batch}-{number}:{run.size}")
@@ -1166,7 +1157,7 @@ test "each FETCH gives the image that was last scanned for its page, whichever r
   statement: Papers,
   pay_stubs: Papers,
 ) {
-  plain = Paper { feed: :flipped, rescan: none, pieces: 1 }
+  plain = Paper { kind: :flipped, rescan: none, pieces: 1 }
   with_packet("a:{2 * application.size + 2}", () => {
     var sheet_count = 0, expected = List<Filed>()
     for (document, form, drawn) in [
@@ -1181,25 +1172,25 @@ test "each FETCH gives the image that was last scanned for its page, whichever r
       })
 
       var done = 0
-      for batch in papers.chunks_by(paper => paper.feed) {
-        fit_sides("end", "d{document}-{done}", batch[0].feed, sides[2 * done..][..2 * batch.size])
+      for batch in papers.chunks_by(paper => paper.kind) {
+        fit_sides("end", "d{document}-{done}", batch[0].kind, sides[2 * done..][..2 * batch.size])
         done += batch.size
       }
 
       first_number = sheet_count + 1
       sheet_count += papers.size
       for at, paper in papers {
-        feed = paper.rescan else continue
+        kind = paper.rescan else continue
         for side in 2 * at..2 * at + 2 {
           sides[side].image = image_named("again {document} {side}", paper.pieces)
         }
 
-        fit_sides("replace:{first_number + at}", "r{document}-{at}", feed, sides[2 * at..][..2])
+        fit_sides("replace:{first_number + at}", "r{document}-{at}", kind, sides[2 * at..][..2])
         sheet_count += 1
       }
 
       sheet_count += 1
-      expect fit_duplex("end", "s{document}", "separator") == "OK {sheet_count}"
+      expect fit_duplex("end", "s{document}", "separator/blank") == "OK {sheet_count}"
       for at, side in sides {
         expected.push(("{document} {at + 1} {form} {side.label}", side.image))
       }

@@ -1,6 +1,6 @@
 import ./forms { PageNumber }
 import ./pages { Position }
-import ./samples { run_of, sheets_of }
+import ./samples { run_of, sheets_of, write_sheets }
 
 // The form `s` isn't required.
 const required_forms: List<Requirement> = [
@@ -9,20 +9,16 @@ const required_forms: List<Requirement> = [
 ]
 
 fn paired(fronts: Str, flipped: Str) -> Text {
-  pair_flipped(required_forms, run_of("f", fronts), run_of("b", flipped))
-    .map(sides => sides.word())
-    .join(" ")
+  write_sheets(pair_flipped(required_forms, run_of("f", fronts), run_of("b", flipped)))
 }
 
 test "a duplex run needs a back for every front" {
-  expect pair_duplex(run_of("d", "a:1 a:2 a:3 blank")).map(sides => sides.word())
-    == ["a:1/a:2", "a:3/blank"]
+  expect write_sheets(pair_duplex(run_of("d", "a:1 a:2 a:3 blank"))) == "a:1/a:2 a:3/blank"
   expect pair_duplex(run_of("d", "a:1 a:2 a:3")) fails :odd
 }
 
 test "runs that agree are paired by position, with the backs reversed" {
-  expect paired("a:1 separator unlabeled", "unlabeled blank a:2")
-    == "a:1/a:2 separator/blank unlabeled/unlabeled"
+  expect paired("a:1 separator u", "u blank a:2") == "a:1/a:2 separator/blank u/u"
 }
 
 test "when a run is short, the labels find the sheet that it missed" {
@@ -34,16 +30,15 @@ test "runs of one length aren't paired by position if the labels show that they'
   expect paired("a:1 a:5 a:7", "a:6 a:4 a:2") == "a:1/a:2 ?/a:4 a:5/a:6 a:7/?"
   expect paired("a:2 a:4", "a:3 blank") == "a:2/? a:4/? ?/blank ?/a:3"
   expect paired("a:1 a:1", "blank a:2") == "a:1/? a:1/? ?/a:2 ?/blank"
-  expect paired("a:1 unlabeled", "a:2 a:2") == "a:1/? unlabeled/? ?/a:2 ?/a:2"
+  expect paired("a:1 u", "a:2 a:2") == "a:1/? u/? ?/a:2 ?/a:2"
 }
 
 test "runs of one length aren't paired by position if a separator's two sides have come apart" {
-  expect paired("unlabeled separator a:1", "separator blank blank")
-    == "unlabeled/? separator/? a:1/? ?/blank ?/blank ?/separator"
-  expect paired("a:1 separator unlabeled", "blank blank separator")
-    == "a:1/? separator/? unlabeled/? ?/separator ?/blank ?/blank"
-  expect paired("separator blank", "separator unlabeled")
-    == "separator/? blank/? ?/unlabeled ?/separator"
+  expect paired("u separator a:1", "separator blank blank")
+    == "u/? separator/? a:1/? ?/blank ?/blank ?/separator"
+  expect paired("a:1 separator u", "blank blank separator")
+    == "a:1/? separator/? u/? ?/separator ?/blank ?/blank"
+  expect paired("separator blank", "separator u") == "separator/? blank/? ?/u ?/separator"
 }
 
 test "a separator that's upside down or stuck to a sheet doesn't put the runs out of step" {
@@ -51,12 +46,12 @@ test "a separator that's upside down or stuck to a sheet doesn't put the runs ou
     == "separator/blank a:1/blank blank/separator"
   expect paired("separator a:1 b:1", "blank separator separator")
     == "separator/separator a:1/separator b:1/blank"
-  expect paired("separator a:1 separator", "unlabeled blank blank")
-    == "separator/blank a:1/blank separator/unlabeled"
+  expect paired("separator a:1 separator", "u blank blank")
+    == "separator/blank a:1/blank separator/u"
 }
 
 test "when a run is short, pages without labels or with repeated labels stay unpaired" {
-  expect paired("unlabeled unlabeled", "unlabeled") == "unlabeled/? unlabeled/? ?/unlabeled"
+  expect paired("u u", "u") == "u/? u/? ?/u"
   expect paired("a:1 a:1", "a:2") == "a:1/? a:1/? ?/a:2"
   expect paired("a:1", "a:2 a:2") == "a:1/? ?/a:2 ?/a:2"
   expect paired("a:2 a:4", "a:3") == "a:2/? a:4/? ?/a:3"
@@ -95,64 +90,57 @@ test "no more sheets are left unpaired than were moved between the runs" (moves:
 
 // ## Covers
 
-// Takes the backs in the paper's order. `u` stands for "unlabeled", and "=x:1" for "cover=x:1".
-fn paired_in_order(fronts: Str, backs: Str) -> Text {
-  runs = [fronts.words().list(), backs.words().list().reversed()].map(run => {
-    run.map(word => if word == "u" { "unlabeled" } else { word.replace("=", "cover=") }).join(" ")
-  })
-
-  paired(runs[0], runs[1]).replace("unlabeled", "u").replace("cover=", "=")
-}
-
 test "runs that agree are paired by position, whatever their covers say" {
-  expect paired_in_order("=x:5 u =x:5 u", "=x:5 blank =x:5 u") == "=x:5/=x:5 u/blank =x:5/=x:5 u/u"
+  expect paired("cover=x:5 u cover=x:5 u", "u cover=x:5 blank cover=x:5")
+    == "[x:5] u/blank [x:5] u/u"
 }
 
 test "runs of one length disagree if a cover label isn't opposite the same label" {
-  expect paired_in_order("=x:1 u", "=x:2 u") == "=x:1/? u/? ?/=x:2 ?/u"
-  expect paired_in_order("u u", "=x:1 u") == "u/? u/? ?/=x:1 ?/u"
-  expect paired_in_order("u =x:1 u", "=x:1 u u") == "u/? =x:1/=x:1 u/? ?/u ?/u"
+  expect paired("cover=x:1 u", "u cover=x:2") == "cover=x:1/? u/? ?/cover=x:2 ?/u"
+  expect paired("u u", "u cover=x:1") == "u/? u/? ?/cover=x:1 ?/u"
+  expect paired("u cover=x:1 u", "u u cover=x:1") == "u/? [x:1] u/? ?/u ?/u"
 }
 
 test "a stretch with a cover label never counts as having only empty backs" {
-  expect paired_in_order("=x:1 u", "blank blank") == "=x:1/? u/? ?/blank ?/blank"
+  expect paired("cover=x:1 u", "blank blank") == "cover=x:1/? u/? ?/blank ?/blank"
 }
 
 test "there's no cut at a label that's repeated, and none at all if the covers changed order" {
-  expect paired_in_order("=x:1 =x:1 u =y:1 u", "=x:1 u =y:1 u")
-    == "=x:1/? =x:1/? u/? ?/=x:1 ?/u =y:1/=y:1 u/u"
-  expect paired_in_order("=x:1 u", "=x:1 =x:1 u") == "=x:1/? u/? ?/=x:1 ?/=x:1 ?/u"
-  expect paired_in_order("=w:1 a:1 =x:1 =y:1", "=w:1 a:2 =y:1 =x:1")
-    == "=w:1/? ?/=w:1 a:1/a:2 =x:1/? =y:1/? ?/=y:1 ?/=x:1"
+  expect paired("cover=x:1 cover=x:1 u cover=y:1 u", "u cover=y:1 u cover=x:1")
+    == "cover=x:1/? cover=x:1/? u/? ?/cover=x:1 ?/u [y:1] u/u"
+  expect paired("cover=x:1 u", "u cover=x:1 cover=x:1")
+    == "cover=x:1/? u/? ?/cover=x:1 ?/cover=x:1 ?/u"
+  expect paired("cover=w:1 a:1 cover=x:1 cover=y:1", "cover=x:1 cover=y:1 a:2 cover=w:1")
+    == "cover=w:1/? ?/cover=w:1 a:1/a:2 cover=x:1/? cover=y:1/? ?/cover=y:1 ?/cover=x:1"
 }
 
 test "a part is paired by position only if it has its cover's count, no separator, and is in step" {
-  for (fronts, backs, sheets) in [
-    ("u u", "u blank", "u/u u/blank"),
+  for (fronts, flipped, sheets) in [
+    ("u u", "blank u", "u/u u/blank"),
     ("u", "u", "u/? ?/u"),
     ("u u u", "u u u", "u/? u/? u/? ?/u ?/u ?/u"),
     ("u u", "u", "u/? u/? ?/u"),
     ("u", "u u", "u/? ?/u ?/u"),
-    ("u separator", "u blank", "u/? separator/? ?/u ?/blank"),
-    ("u blank", "u separator", "u/? blank/? ?/u ?/separator"),
-    ("u a:1", "a:2 u", "u/? a:1/a:2 ?/u"),
+    ("u separator", "blank u", "u/? separator/? ?/u ?/blank"),
+    ("u blank", "separator u", "u/? blank/? ?/u ?/separator"),
+    ("u a:1", "u a:2", "u/? a:1/a:2 ?/u"),
     ("u u u", "blank blank blank", "u u u"),
   ] {
-    expect paired_in_order("u =x:2 {fronts}", "=x:2 {backs}") == "u/? =x:2/=x:2 {sheets}"
+    expect paired("u cover=x:2 {fronts}", "{flipped} cover=x:2") == "u/? [x:2] {sheets}"
   }
 
-  expect paired_in_order("u =x:2 =y:1 =y:1", "=x:2 =y:1 =y:1")
-    == "u/? =x:2/=x:2 =y:1/? =y:1/? ?/=y:1 ?/=y:1"
+  expect paired("u cover=x:2 cover=y:1 cover=y:1", "cover=y:1 cover=y:1 cover=x:2")
+    == "u/? [x:2] cover=y:1/? cover=y:1/? ?/cover=y:1 ?/cover=y:1"
 }
 
 test "a label that's repeated only in another part leaves no doubt" {
-  expect paired_in_order("=x:2 a:1 a:3 =y:2 a:1 a:3", "=x:2 a:2 =y:2 a:2 a:4")
-    == "=x:2/=x:2 a:1/a:2 a:3/? =y:2/=y:2 a:1/a:2 a:3/a:4"
+  expect paired("cover=x:2 a:1 a:3 cover=y:2 a:1 a:3", "a:4 a:2 cover=y:2 a:2 cover=x:2")
+    == "[x:2] a:1/a:2 a:3/? [y:2] a:1/a:2 a:3/a:4"
 }
 
 test "a form that isn't required is paired by its cover's count, and not by its page numbers" {
-  expect paired_in_order("=x:2 s:1 s:3 =y:2 s:1 s:3", "=x:2 s:2 =y:2 s:2 s:4")
-    == "=x:2/=x:2 s:1/? s:3/? ?/s:2 =y:2/=y:2 s:1/s:2 s:3/s:4"
+  expect paired("cover=x:2 s:1 s:3 cover=y:2 s:1 s:3", "s:4 s:2 cover=y:2 s:2 cover=x:2")
+    == "[x:2] s:1/? s:3/? ?/s:2 [y:2] s:1/s:2 s:3/s:4"
 }
 
 type Face = x | y | z | other_x | unlabeled | blank
@@ -190,28 +178,25 @@ test "runs of two lengths are cut at every cover label that each has once, or el
 // ## Rescans of one side
 
 fn with_new(side: Side, named: Str, run: Str) -> Text {
-  pair_new_side(required_forms, sheets_of(named), side, run_of("r", run))
-    .map(sides => sides.word())
-    .join(" ")
+  write_sheets(pair_new_side(required_forms, sheets_of(named), side, run_of("r", run)))
 }
 
 test "new backs take the place of the named backs, wherever those are among the fronts" {
-  expect with_new(:back, "a:1/? ?/blank unlabeled/? ?/a:4", "blank a:2")
-    == "a:1/a:2 unlabeled/blank"
+  expect with_new(:back, "a:1/? ?/blank u/? ?/a:4", "blank a:2") == "a:1/a:2 u/blank"
   expect with_new(:back, "?/a:4", "a:2") == "?/a:2"
 }
 
 test "new backs that disagree with the kept fronts are paired only by their labels" {
-  expect with_new(:back, "a:1/? a:3/? unlabeled/?", "blank a:4") == "a:1/? a:3/a:4 unlabeled"
-  expect with_new(:back, "unlabeled/?", "blank blank") == "unlabeled/? ?/blank ?/blank"
-  expect with_new(:back, "unlabeled/? a:1/?", "unlabeled a:2") == "unlabeled/? a:1/a:2 ?/unlabeled"
+  expect with_new(:back, "a:1/? a:3/? u/?", "blank a:4") == "a:1/? a:3/a:4 u"
+  expect with_new(:back, "u/?", "blank blank") == "u/? ?/blank ?/blank"
+  expect with_new(:back, "u/? a:1/?", "u a:2") == "u/? a:1/a:2 ?/u"
 }
 
 test "new fronts take the place of the named fronts, and are paired by the same rules" {
-  expect with_new(:front, "?/a:2 a:3/? ?/blank", "a:1 unlabeled") == "a:1/a:2 unlabeled/blank"
+  expect with_new(:front, "?/a:2 a:3/? ?/blank", "a:1 u") == "a:1/a:2 u/blank"
   expect with_new(:front, "a:3/?", "a:1") == "a:1/?"
-  expect with_new(:front, "?/unlabeled ?/a:4", "a:3") == "?/unlabeled a:3/a:4"
-  expect with_new(:front, "?/a:2 ?/blank", "unlabeled a:1") == "unlabeled/? a:1/a:2 ?/blank"
+  expect with_new(:front, "?/u ?/a:4", "a:3") == "?/u a:3/a:4"
+  expect with_new(:front, "?/a:2 ?/blank", "u a:1") == "u/? a:1/a:2 ?/blank"
 }
 
 test "a new run that disagrees with the kept sides pairs no form that isn't required" {
@@ -220,8 +205,7 @@ test "a new run that disagrees with the kept sides pairs no form that isn't requ
 }
 
 test "a cover among the kept sides confines a new miss to its own document" {
-  expect with_new(:front, "?/unlabeled ?/cover=x:1 ?/unlabeled", "cover=x:1 unlabeled")
-    == "?/unlabeled cover=x:1/cover=x:1 unlabeled/unlabeled"
+  expect with_new(:front, "?/u ?/cover=x:1 ?/u", "cover=x:1 u") == "?/u [x:1] u/u"
 }
 
 test "only unpaired sides can get new backs or new fronts" {

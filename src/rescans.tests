@@ -7,21 +7,21 @@ fn asked(required: Str, stack: Str) -> Text {
 
 test "nothing is asked of a whole packet, even if it's shuffled or has extras" {
   expect asked("a:3 b:1", "a:1/a:2 a:3/blank separator/separator b:1") == ""
-  expect asked("a:4", "separator a:4/a:3 unlabeled blank a:1/a:2 separator") == ""
-  expect asked("a:2", "a:1 separator c:7 c:7 separator unlabeled separator a:2") == ""
+  expect asked("a:4", "separator a:4/a:3 u blank a:1/a:2 separator") == ""
+  expect asked("a:2", "a:1 separator c:7 c:7 separator u separator a:2") == ""
 }
 
 test "sheets that stuck together are found by their two sides" {
   expect asked("a:8", "a:1/a:2 a:3/a:6 a:7/a:8") == "replace:2 stuck a:4-5"
   expect asked("a:2 b:2", "a:1/a:2 separator/b:2") == "replace:2 stuck b:1-1"
   expect asked("a:2 b:2", "a:1/b:2") == "replace:1 stuck a:2-2 b:1-1"
-  expect asked("a:1", "a:1 separator/unlabeled") == "replace:2 stuck"
+  expect asked("a:1", "a:1 separator/u") == "replace:2 stuck"
 }
 
 test "a stretch of unpaired sides is one rescan" {
   expect asked("a:6", "a:1/a:2 a:3/? a:5/a:6") == "replace:2 unpaired a:4-4"
   expect asked("a:3", "a:1/a:2 separator/? ?/blank ?/blank") == "replace:2,3,4 unpaired a:3-3"
-  expect asked("a:2", "unlabeled/? a:1/a:2 ?/blank") == "replace:1 unpaired; replace:3 unpaired"
+  expect asked("a:2", "u/? a:1/a:2 ?/blank") == "replace:1 unpaired; replace:3 unpaired"
 }
 
 test "whole sheets that were left out are inserted, and their neighbors aren't rescanned" {
@@ -35,9 +35,9 @@ test "a side that could have stuck to missing pages, or be one of them, is resca
   expect asked("a:4", "a:1 a:4/a:3") == "replace:1,2 missing a:2-2"
   expect asked("a:5", "a:1/a:2 a:3/blank") == "replace:2 missing a:4-5"
   expect asked("a:4", "a:1 a:2 a:4") == "replace:2 missing a:3-3"
-  expect asked("a:2", "unlabeled/a:2") == "replace:1 missing a:1-1"
-  expect asked("a:6", "a:1/a:2 unlabeled/unlabeled a:5/a:6") == "replace:2 missing a:3-4"
-  expect asked("a:2", "unlabeled separator unlabeled a:2") == "replace:3 missing a:1-1"
+  expect asked("a:2", "u/a:2") == "replace:1 missing a:1-1"
+  expect asked("a:6", "a:1/a:2 u/u a:5/a:6") == "replace:2 missing a:3-4"
+  expect asked("a:2", "u separator u a:2") == "replace:3 missing a:1-1"
 }
 
 test "missing pages bring in other forms' sheets, up to a cover or any required form's label" {
@@ -52,13 +52,13 @@ test "missing pages bring in other forms' sheets, up to a cover or any required 
 }
 
 test "the document after one that's missing its last pages isn't asked for" {
-  expect asked("a:4", "a:1/a:2 separator/blank unlabeled/blank") == "after:1 missing a:3-4"
+  expect asked("a:4", "a:1/a:2 separator/blank u/blank") == "after:1 missing a:3-4"
 }
 
 test "a form that wasn't seen is asked for once the sheets that could hide it are sorted out" {
   expect asked("a:2 b:1", "a:1/a:2 separator ?/blank") == "replace:3 unpaired"
   expect asked("a:2 b:1", "a:1/blank") == "replace:1 missing a:2-2"
-  expect asked("a:2 b:1", "a:1/a:2 unlabeled s:1") == "replace:2 separator"
+  expect asked("a:2 b:1", "a:1/a:2 u s:1") == "replace:2 separator"
   expect asked("a:2 b:1", "a:1/a:2 s:1") == "before:2 separator; end missing b:1-1"
 }
 
@@ -78,28 +78,27 @@ test "with half a sheet of room, the lines that could add a sheet come last" {
 
 test "two forms need a separator between them" {
   expect asked("a:1 b:1", "a:1 b:1") == "before:2 separator"
-  expect asked("a:1 b:1", "a:1 unlabeled b:1") == "replace:2 separator"
+  expect asked("a:1 b:1", "a:1 u b:1") == "replace:2 separator"
   expect asked("a:2 b:4", "a:1/a:2 b:3/b:4") == "before:2 separator; before:2 missing b:1-2"
 }
 
 // ## Sheets that are fed again
 
 test "a repeat keeps its other faults, and the other copies of its pages" {
-  expect asked("a:4", "a:1/a:4 unlabeled a:1/a:4 unlabeled") == "replace:1,2,3,4 stuck a:2-3"
+  expect asked("a:4", "a:1/a:4 u a:1/a:4 u") == "replace:1,2,3,4 stuck a:2-3"
   expect asked("a:1", "a:1 a:2 separator a:1 a:2 separator") == "replace:1,2,3,4,5,6 unexpected"
-  expect asked("a:1 b:1", "a:1 unlabeled b:1 a:1 unlabeled b:1") == "replace:1,2,3,4,5,6 duplicate"
+  expect asked("a:1 b:1", "a:1 u b:1 a:1 u b:1") == "replace:1,2,3,4,5,6 duplicate"
   expect asked("a:1", "a:1 a:1 separator a:1") == "replace:1,2 duplicate; replace:4 duplicate"
 }
 
 test "a repeat needs a page within its required form, and the same labels on both sides" {
-  expect asked("a:1", "a:1 a:2 unlabeled a:2 unlabeled")
-    == "replace:2 unexpected; replace:4 unexpected"
-  back = each("unlabeled/unlabeled", "unlabeled/blank", "blank/unlabeled")
-  expect asked("a:1", "a:1 unlabeled a:1 {back}") == "replace:1 duplicate; replace:3 duplicate"
+  expect asked("a:1", "a:1 a:2 u a:2 u") == "replace:2 unexpected; replace:4 unexpected"
+  back = each("u/u", "u/blank", "blank/u")
+  expect asked("a:1", "a:1 u a:1 {back}") == "replace:1 duplicate; replace:3 duplicate"
 }
 
 test "a repeat is found however long it is" {
-  half = "a:1 " + "unlabeled ".repeat(1_999)
+  half = "a:1 " + "u ".repeat(1_999)
   expect named_by(needed(checklist_of("a:1"), stack_of(half + half).sheets)).size == 4_000
 }
 
@@ -136,7 +135,7 @@ fn stacks_from(sheets: [Str], max_size: Int) -> List<Text> {
 
 test "the duplicates are the copies of required pages, and the stretches that repeat with one" {
   form = "a:1/a:2"
-  for stack in stacks_from([form, "unlabeled", "separator"], 8) {
+  for stack in stacks_from([form, "u", "separator"], 8) {
     words = stack.words().list()
     expected = List.filled_by(words.size, at => at).filter(at => {
       (words[at] == form and words.count(word => word == form) > 1)
@@ -152,22 +151,22 @@ test "the duplicates are the copies of required pages, and the stretches that re
 
 test "a sheet with a cover label is a divider, and is stuck unless both sides have that label" {
   expect asked("a:1 b:1", "[x:1] a:1 [y:1] b:1") == ""
-  expect asked("a:4", "a:1/a:2 [x:1] unlabeled") == "after:1 missing a:3-4"
-  other = each("blank", "separator", "unlabeled", "s:1", "cover=x:2", "cover=y:1")
+  expect asked("a:4", "a:1/a:2 [x:1] u") == "after:1 missing a:3-4"
+  other = each("blank", "separator", "u", "s:1", "cover=x:2", "cover=y:1")
   for sheet in ["cover=x:1/{other}", "{other}/cover=x:1", "cover=x:1"] {
-    expect asked("a:1", "a:1 {sheet} unlabeled") == "replace:2 stuck"
+    expect asked("a:1", "a:1 {sheet} u") == "replace:2 stuck"
   }
 }
 
 test "a cover's document has its blank sheets too, and ends at any separator" {
-  expect asked("a:1", "[x:3] blank a:1 blank/blank separator unlabeled [y:1] blank") == ""
+  expect asked("a:1", "[x:3] blank a:1 blank/blank separator u [y:1] blank") == ""
   expect asked("a:1", "[x:1] a:1 blank") == "replace:1,2,3 miscount"
   expect asked("a:2", "[x:2] a:1 separator a:2") == "replace:1,2 miscount"
   expect asked("a:1", "[x:1] [y:1] a:1") == "replace:1 miscount"
 }
 
 test "a cover waits for any line that names it, its document or the separator that ends that" {
-  expect asked("a:1", "a:1 [x:2] a:1 [x:2] unlabeled") == "replace:1,2,3,4 duplicate"
+  expect asked("a:1", "a:1 [x:2] a:1 [x:2] u") == "replace:1,2,3,4 duplicate"
   expect asked("a:4", "[x:2] a:3/a:4") == "before:2 missing a:1-2"
   expect asked("a:1", "[x:3] a:1 s:1/s:3") == "replace:3 stuck"
   expect asked("a:1", "[x:2] a:1 ?/cover=y:1") == "replace:3 unpaired"
@@ -196,7 +195,7 @@ test "a name is a duplicate if another cover has it, whatever the counts are" {
 }
 
 test "the covers' lines come last even with half a sheet of room" {
-  stack = "[x:2] unlabeled separator a:1/a:2 separator ?/blank " + "separator ".repeat(3_994)
+  stack = "[x:2] u separator a:1/a:2 separator ?/blank " + "separator ".repeat(3_994)
   expect asked("a:4", stack) == "replace:6 unpaired; after:4 missing a:3-4; replace:1,2 miscount"
 }
 
@@ -204,8 +203,8 @@ test "the covers' lines come last even with half a sheet of room" {
 
 // Sheets of the required forms `a:4` and `b:1`, and of one that isn't required.
 const odd_sheets: List<Text> = """
-  a:1/a:2 a:3/a:4 a:4/a:3 a:1/a:4 a:2/blank a:3 unlabeled/a:2 a:5 a:1/? ?/blank
-  b:1/blank s:1/s:2 unlabeled/blank blank separator/unlabeled separator/blank
+  a:1/a:2 a:3/a:4 a:4/a:3 a:1/a:4 a:2/blank a:3 u/a:2 a:5 a:1/? ?/blank
+  b:1/blank s:1/s:2 u/blank blank separator/u separator/blank
   """.words()
   .map(word => "{word}")
 
@@ -216,9 +215,8 @@ fn drawn_sheets(picks: [u8]) -> List<Text> {
 test "whatever is wrong with one document, the good ones around it aren't asked for" (
   picks: List<u8>,
 ) {
-  good = ["unlabeled blank", "unlabeled/unlabeled t:1 t:3 unlabeled"]
-  (before, after) =
-    each((good[0], "unlabeled c:1/c:2"), ("c:1/c:2 unlabeled", good[1]), (good[1], "c:2 c:1"))
+  good = ["u blank", "u/u t:1 t:3 u"]
+  (before, after) = each((good[0], "u c:1/c:2"), ("c:1/c:2 u", good[1]), (good[1], "c:2 c:1"))
   bad = drawn_sheets(picks.first_items(6)).filter(word => not word.contains("separator"))
   stack = stack_of("{before} separator {bad.join(" ")} separator {after}")
   first = before.words().count() + 2
@@ -445,7 +443,7 @@ fn Model.cover_lines(self) -> List<(Place, Fault)> {
 fn expect_model_agrees(stack: Str) {
   model = Model {
     wanted: ["a:1", "a:2", "a:3", "a:4", "b:1"],
-    words: stack.words().map(word => samples.in_full(word)),
+    words: samples.in_full(stack).words().map(word => "{word}"),
   }
 
   scanned = samples.sheets_of(stack)
@@ -494,8 +492,8 @@ type Slip = lose(u8) | add(at: u8, sheet: u8) | feed_again(from: u8, count: u8)
 
 test "a packet with a few slips is asked for just what's wrong with it" (slips: List<Slip>) {
   packet = """
-    unlabeled separator blank unlabeled a:1/a:2 unlabeled unlabeled/blank a:3/a:4 unlabeled blank
-    separator/separator unlabeled b:1 unlabeled separator unlabeled s:1 s:1 unlabeled separator s:3
+    u separator blank u a:1/a:2 u u/blank a:3/a:4 u blank
+    separator/separator u b:1 u separator u s:1 s:1 u separator s:3
     """
   expect_model_agrees_after(slips, packet, odd_sheets)
 }
@@ -504,8 +502,8 @@ test "a packet with covers and a few slips is asked for just what's wrong with i
   slips: List<Slip>,
 ) {
   packet = """
-    unlabeled [w:2] blank unlabeled [a:3] a:1/a:2 unlabeled a:3/a:4 [x:2] unlabeled unlabeled
-    separator unlabeled [y:1] b:1 [z:3] s:1 s:1 unlabeled
+    u [w:2] blank u [a:3] a:1/a:2 u a:3/a:4 [x:2] u u
+    separator u [y:1] b:1 [z:3] s:1 s:1 u
     """
   expect_model_agrees_after(slips, packet, cover_sheets + odd_sheets)
 }

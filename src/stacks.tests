@@ -37,7 +37,7 @@ test "a full stack takes replacements but no more sheets" {
 }
 
 test "a long one-sided scan that's short of one back is fitted" {
-  fronts = run_of("f", "unlabeled ".repeat(2_001))
+  fronts = run_of("f", "u ".repeat(2_001))
   backs = run_of("b", "blank ".repeat(2_000))
   var stack = Stack.new()
   expect stack.fit(:end, pairing.pair_flipped(samples.checklist_of("a:1"), fronts, backs)).size
