@@ -1,64 +1,14 @@
 // These tests run the real main on a simulated network, disk and clock.
-import crc
 import tasks
-import server/scenarios { checkpoint, close, power_loss, send_sigterm, start, write_bytes }
-import ./protocol
-import ./samples
+import server/scenarios { checkpoint, close, power_loss, send_sigterm, start }
+import ./scenes/client {
+  announce, checksum, expect_completed, expect_last_reply, expect_release, expect_rescans,
+  expect_sheets, Filed, first_piece, fit, last_piece, long_image, Runs, scan, send, send_piece,
+  sheets_after, sign_in, upload, with_packet, with_server,
+}
 import ./stacks
 
 with scenarios
-
-fn with_server(scenario: fn()) {
-  scenarios.run(
-    main,
-    settings: [
-      "--listen",
-      "127.0.0.1:8090",
-      "BRANCH_TOKENS=north:token-of-north-0123456789,south:token-of-south-0123456789",
-      "ANALYST_TOKENS=ann:token-of-ann-0123456789",
-    ],
-    scenario,
-  )
-}
-
-// Sends a request on the named connection, which stays open. Returns the reply, which is empty if
-// there wasn't one.
-fn send(connection: Str, request: Str) -> Text {
-  write_bytes(connection, "{request}\n", 10s).bytes().utf8_lossy().trim_end()
-}
-
-// Signs in on a connection that has the account's name, unless another is given.
-fn sign_in(account: Str, connection: Str? = none) {
-  expect send(connection else account, "LOGIN token-of-{account}-0123456789") == "OK"
-}
-
-fn expect_last_reply(connection: Str, request: Str, expected: Str) {
-  reply = write_bytes(connection, "{request}\n", 10s)
-  expect reply.bytes().utf8_lossy() == "{expected}\n"
-  expect reply.is_closed()
-  close(connection)
-}
-
-fn checksum(image: Str) -> Text { Int(crc.crc32(0, image)).hex(8) }
-
-// These two take a page as "packet run position".
-fn announce(connection: Str, page: Str, label: Str, image: Str) -> Text {
-  send(connection, "PAGE {page} {label} {image.size} {checksum(image)}")
-}
-
-fn send_piece(connection: Str, page: Str, offset: Int, piece: Str) -> Text {
-  request = "PIECE {page} {offset} {piece.size} {checksum(piece)}\n{piece}"
-  write_bytes(connection, request, 10s).bytes().utf8_lossy().trim_end()
-}
-
-// Starts the server, with the packet `loan` open and its branch signed in as "north".
-fn with_packet(required: Str, scenario: fn()) {
-  with_server(() => {
-    sign_in("north")
-    expect send("north", "OPEN loan {required}") == "OK"
-    scenario()
-  })
-}
 
 // ## Signing in and opening a packet
 
@@ -109,7 +59,7 @@ test "a packet's forms have to be in the same order to open it again, even once 
     expect send("north", "OPEN two a:2 b:1") == "OK"
     expect send("north", "OPEN two b:1 a:2") == "ERR exists"
 
-    expect fit_duplex("end", "d", "a:1/a:2") == "OK 1"
+    expect fit("end", :duplex("d"), "a:1/a:2") == "OK 1"
     expect send("north", "RELEASE loan") == "OK"
     expect send("north", "OPEN loan a:2") == "OK"
     expect send("north", "FIT loan replace:1 NOTHING") == "ERR released"
@@ -140,10 +90,6 @@ test "a request may reach each limit, and is malformed just past it" {
 }
 
 // ## Pages and pieces
-
-const first_piece: Text = "a".repeat(4096)
-const last_piece = "the end\n"
-const long_image: Text = first_piece + last_piece
 
 test "a run that's cut off in the middle of a piece resumes after the last whole one" {
   with_packet("app:1", () => {
@@ -229,22 +175,6 @@ test "whatever fails, a confirmed piece is kept" {
 }
 
 // ## Fitting runs into the stack
-
-// Uploads a page to `loan`, at "run position", in the smallest pieces.
-fn upload(place: Str, label: Str, image: Str) {
-  expect announce("north", "loan {place}", label, image) == "OK 0"
-  for offset in 0..image.size by 4096 {
-    piece = image[offset..].first_bytes(4096)
-    expect send_piece("north", "loan {place}", offset, piece) == "OK {offset + piece.size}"
-  }
-}
-
-// Uploads a run to `loan`. Each page's image is its run and position, such as "f-1".
-fn scan(run: Str, labels: Str) {
-  for at, label in samples.in_full(labels).words().list() {
-    upload("{run} {at + 1}", label, "{run}-{at + 1}")
-  }
-}
 
 test "a flipped stack and a duplex batch are fitted, and a rescan replaces one sheet" {
   with_packet("app:4 w2:1", () => {
@@ -357,10 +287,10 @@ test "the branch is asked for the one sheet whose back was missed" {
 
 test "a line can be answered with two runs, the second after the first" {
   with_packet("a:8", () => {
-    expect fit_duplex("end", "d", "a:1/a:2 a:3/a:6 a:7/a:8") == "OK 1 2 3"
+    expect fit("end", :duplex("d"), "a:1/a:2 a:3/a:6 a:7/a:8") == "OK 1 2 3"
     expect send("north", "RESCANS loan") == "OK 1\nreplace:2 stuck a:4-5"
-    expect fit_duplex("replace:2", "r", "a:3/a:4") == "OK 4"
-    expect fit_duplex("after:4", "s", "a:5/a:6") == "OK 5"
+    expect fit("replace:2", :duplex("r"), "a:3/a:4") == "OK 4"
+    expect fit("after:4", :duplex("s"), "a:5/a:6") == "OK 5"
     expect sheets_after(0) == ["1 a:1/a:2", "4 a:3/a:4", "5 a:5/a:6", "3 a:7/a:8"]
     expect send("north", "RESCANS loan") == "OK 0"
   })
@@ -376,58 +306,24 @@ test "a pay stub isn't lost when each run misses a sheet, with a separator betwe
     scan("r", "separator separator u blank u blank separator separator a:1 blank a:2 blank")
     expect send("north", "FIT loan replace:1,2,3,4,5,6,7,8,9,10 DUPLEX r:12")
       == "OK 11 12 13 14 15 16"
-    expect send("north", "RELEASE loan") == "OK"
-    sign_in("ann")
-    expect send("ann", "MANIFEST 1").lines() == [
-      "OK 4",
-      "1 1 a a:1 3 {checksum("r-9")}",
-      "1 2 a a:2 4 {checksum("r-11")}",
-      "2 1 * unlabeled 3 {checksum("r-3")}",
-      "2 2 * unlabeled 3 {checksum("r-5")}",
-    ]
+    expect_completed([
+      ("1 1 a a:1", "r-9"),
+      ("1 2 a a:2", "r-11"),
+      ("2 1 * unlabeled", "r-3"),
+      ("2 2 * unlabeled", "r-5"),
+    ])
   })
 }
 
 // ## Sheets that are fed again
 
-// Scans the sheets as one DUPLEX run, and fits it.
-fn fit_duplex(place: Str, run: Str, sheets: Str) -> Text {
-  labels = samples.labels_of(sheets)
-  scan(run, labels.join(" "))
-  send("north", "FIT loan {place} DUPLEX {run}:{labels.size}")
-}
-
-fn expect_rescans(required: Str, sheets: Str, lines: [Text]) {
-  with_packet(required, () => {
-    expect fit_duplex("end", "d", sheets).starts_with("OK")
-    expect send("north", "RESCANS loan") == protocol.listing(lines)
-  })
-}
-
-// A page as its manifest line begins, such as "1 2 app app:2", and its image.
-type Filed = (Text, Text)
-
-// The release has just these pages, and both MANIFEST and FETCH give each one's own image.
-fn expect_release(release: Int, pages: [Filed]) {
-  expect send("ann", "MANIFEST {release}")
-    == protocol.listing(pages.map(((page, image)) => "{page} {image.size} {checksum(image)}"))
-  for (page, image) in pages {
-    numbers = page.words().list()[..2].join(" ")
-    expect write_bytes("ann", "FETCH {release} {numbers}\n", 10s).bytes().utf8_lossy()
-      == "OK {image.size} {checksum(image)}\n{image}"
-  }
-}
-
 test "a pay stub that's fed again after a jam is released once" {
   with_packet("a:4", () => {
     refed = "a:3/a:4 separator/blank u/blank"
-    expect fit_duplex("end", "d", "a:1/a:2 {refed} {refed} u/blank") == "OK 1 2 3 4 5 6 7 8"
+    expect fit("end", :duplex("d"), "a:1/a:2 {refed} {refed} u/blank") == "OK 1 2 3 4 5 6 7 8"
     expect send("north", "RESCANS loan") == "OK 1\nreplace:2,3,4,5,6,7 duplicate"
-    expect fit_duplex("replace:2,3,4,5,6,7", "r", refed) == "OK 9 10 11"
-    expect send("north", "RELEASE loan") == "OK"
-
-    sign_in("ann")
-    expect_release(1, [
+    expect fit("replace:2,3,4,5,6,7", :duplex("r"), refed) == "OK 9 10 11"
+    expect_completed([
       ("1 1 a a:1", "d-1"),
       ("1 2 a a:2", "d-2"),
       ("1 3 a a:3", "r-1"),
@@ -472,7 +368,7 @@ test "a cover label needs a name and a count, and a form may still be named cove
 
     expect announce("north", "loan long 1", "cover=x:3999", "image") == "OK 0"
     expect send("north", "RUN loan long") == "OK 1\n1 cover=x:3999 0 5"
-    expect fit_duplex("end", "d", "[app:1] cover:1/cover:2") == "OK 1 2"
+    expect fit("end", :duplex("d"), "[app:1] cover:1/cover:2") == "OK 1 2"
     expect send("north", "SHEETS loan") == "OK 2\n1 cover=app:1/cover=app:1\n2 cover:1/cover:2"
     expect send("north", "RESCANS loan") == "OK 0"
   })
@@ -481,7 +377,7 @@ test "a cover label needs a name and a count, and a form may still be named cove
 test "a cover names its document in the release, even after a restart" {
   with_packet("a:2", () => {
     stubs = "[stubs:2] u/blank u/u"
-    expect fit_duplex("end", "d", "[app:1] a:1/a:2 {stubs} separator/blank u/blank")
+    expect fit("end", :duplex("d"), "[app:1] a:1/a:2 {stubs} separator/blank u/blank")
       == "OK 1 2 3 4 5 6 7"
     expect send("north", "RESCANS loan") == "OK 0"
     expect send("north", "SHEETS loan").starts_with("OK 7\n1 cover=app:1/cover=app:1\n")
@@ -489,7 +385,7 @@ test "a cover names its document in the release, even after a restart" {
 
     for _ in 0..2 {
       sign_in("ann")
-      expect_release(1, [
+      expect_release([
         ("1 1 a a:1", "d-3"),
         ("1 2 a a:2", "d-4"),
         ("2 1 *stubs unlabeled", "d-7"),
@@ -513,13 +409,13 @@ test "a cover label whose other side is different is stuck" {
 test "documents with too few or too many sheets hold up the release until they're scanned again" {
   with_packet("a:2", () => {
     three = "u/u ".repeat(3)
-    expect fit_duplex("end", "d", "[app:1] a:1/a:2 [stubs:2] u/blank [bank:2] {three}")
+    expect fit("end", :duplex("d"), "[app:1] a:1/a:2 [stubs:2] u/blank [bank:2] {three}")
       == "OK 1 2 3 4 5 6 7 8"
     expect send("north", "RESCANS loan") == "OK 2\nreplace:3,4 miscount\nreplace:5,6,7,8 miscount"
     expect send("north", "RELEASE loan") == "ERR incomplete"
-    expect fit_duplex("replace:3,4", "r", "[stubs:2] u/blank u/blank") == "OK 9 10 11"
+    expect fit("replace:3,4", :duplex("r"), "[stubs:2] u/blank u/blank") == "OK 9 10 11"
     expect send("north", "RELEASE loan") == "ERR incomplete"
-    expect fit_duplex("replace:5,6,7,8", "s", "[bank:3] {three}") == "OK 12 13 14 15"
+    expect fit("replace:5,6,7,8", :duplex("s"), "[bank:3] {three}") == "OK 12 13 14 15"
     expect send("north", "RELEASE loan") == "OK"
   })
 }
@@ -541,31 +437,12 @@ test "covers with one name are each asked for, with their documents" {
 
 test "a form that's also scanned ahead of its cover is completed by keeping the covered copy" {
   with_packet("a:2", () => {
-    expect fit_duplex("end", "d", "a:1/a:2 [app:1] a:1/a:2") == "OK 1 2 3"
+    expect fit("end", :duplex("d"), "a:1/a:2 [app:1] a:1/a:2") == "OK 1 2 3"
     expect send("north", "RESCANS loan") == "OK 2\nreplace:1 duplicate\nreplace:3 duplicate"
     expect send("north", "FIT loan replace:1 NOTHING") == "OK"
-    expect fit_duplex("replace:3", "r", "a:1/a:2") == "OK 4"
+    expect fit("replace:3", :duplex("r"), "a:1/a:2") == "OK 4"
     expect_completed([("1 1 a a:1", "r-1"), ("1 2 a a:2", "r-2")])
   })
-}
-
-// Scans the sheets FLIPPED and fits them. The missed sides are given by their sheets, from 1.
-fn fit_flipped(sheets: Str, missed_front: Int? = none, missed_back: Int? = none) -> Text {
-  var fronts = List<Text>(), backs = List<Text>()
-  for at, sides in samples.labels_of(sheets).chunks(2) {
-    if missed_front != at + 1 { fronts.push(sides[0]) }
-    if missed_back != at + 1 { backs.push(sides[1]) }
-  }
-
-  scan("f", fronts.join(" "))
-  scan("b", backs.reversed().join(" "))
-  send("north", "FIT loan end FLIPPED f:{fronts.size} b:{backs.size}")
-}
-
-fn expect_sheets(sheets: Str) {
-  words = samples.in_full(sheets).words().list()
-  expect send("north", "SHEETS loan")
-    == protocol.listing(List.filled_by(words.size, at => "{at + 1} {words[at]}"))
 }
 
 const bank: Text = "[bank:2] u/u u/u"
@@ -573,14 +450,11 @@ const mortgage: Text = "[app:1] a:1/a:2 [stubs:2] u/blank u/blank {bank}"
 
 test "a missed side costs only a rescan of its own document" {
   with_packet("a:2", () => {
-    expect fit_flipped(mortgage, missed_back: 4) == "OK 1 2 3 4 5 6 7 8 9"
+    expect fit("end", :flipped("f", "b"), mortgage, missed_back: 4) == "OK 1 2 3 4 5 6 7 8 9"
     expect_sheets("[app:1] a:1/a:2 [stubs:2] u/? u/? ?/blank {bank}")
     expect send("north", "RESCANS loan") == "OK 1\nreplace:4,5,6 unpaired"
-    expect fit_duplex("replace:4,5,6", "r", "u/blank u/blank") == "OK 10 11"
-    expect send("north", "RELEASE loan") == "OK"
-
-    sign_in("ann")
-    expect_release(1, [
+    expect fit("replace:4,5,6", :duplex("r"), "u/blank u/blank") == "OK 10 11"
+    expect_completed([
       ("1 1 a a:1", "f-2"),
       ("1 2 a a:2", "b-6"),
       ("2 1 *stubs unlabeled", "r-1"),
@@ -597,7 +471,7 @@ test "a cover's missed side costs the documents on either side, even if the runs
   (missed_back, line): (Int?, Str) =
     each((none, "replace:4,5,6,7,8,9,10,11,12 unpaired"), (4, "replace:4,5,6,7,8,9,10,11 unpaired"))
   with_packet("a:2", () => {
-    expect fit_flipped(mortgage, missed_front: 6, missed_back).starts_with("OK")
+    expect fit("end", :flipped("f", "b"), mortgage, missed_front: 6, missed_back).starts_with("OK")
     expect send("north", "RESCANS loan") == "OK 1\n{line}"
   })
 }
@@ -605,7 +479,7 @@ test "a cover's missed side costs the documents on either side, even if the runs
 test "a part with a plain separator is paired only by its labels" {
   with_packet("a:2", () => {
     paper = "[app:1] a:1/a:2 separator/blank u/u [x:1] u/u"
-    expect fit_flipped(paper, missed_back: 6) == "OK 1 2 3 4 5 6 7 8"
+    expect fit("end", :flipped("f", "b"), paper, missed_back: 6) == "OK 1 2 3 4 5 6 7 8"
     expect_sheets("[app:1] a:1/a:2 separator/? u/? ?/blank ?/u [x:1] u/?")
     expect send("north", "RESCANS loan") == "OK 2\nreplace:3,4,5,6 unpaired\nreplace:8 unpaired"
   })
@@ -618,7 +492,7 @@ const two_stubs: Text = "[app:1] a:1/a:2 [stubs:2] u/u u/blank"
 // Leaves sheets 4 to 6 as two fronts and one back, and uploads both of their backs as the run `r`.
 fn with_missed_back(scenario: fn()) {
   with_packet("a:2", () => {
-    expect fit_flipped(two_stubs, missed_back: 4) == "OK 1 2 3 4 5 6"
+    expect fit("end", :flipped("f", "b"), two_stubs, missed_back: 4) == "OK 1 2 3 4 5 6"
     expect_sheets("[app:1] a:1/a:2 [stubs:2] u/? u/? ?/blank")
     expect send("north", "RESCANS loan") == "OK 1\nreplace:4,5,6 unpaired"
     scan("r", "blank u")
@@ -626,34 +500,24 @@ fn with_missed_back(scenario: fn()) {
   })
 }
 
-// The lines of SHEETS, after that many sheets.
-fn sheets_after(count: Size) -> List<Text> {
-  send("north", "SHEETS loan").lines()[1 + count..].map(line => Text(line))
-}
-
-// Releases `loan`, whose form `a` is as the first scan had it, and whose stubs have these images.
-fn expect_stubs_released(first_back: Str, images: [Text]) {
-  expect send("north", "RESCANS loan") == "OK 0"
-  expect send("north", "RELEASE loan") == "OK"
-  sign_in("ann")
+// The release of `two_stubs`, whose form is as the first scan had it, and whose stubs have these
+// images.
+fn stub_pages(first_back: Str, images: [Text]) -> List<Filed> {
   form: List<Filed> = [("1 1 a a:1", "f-2"), ("1 2 a a:2", first_back)]
-  expect_release(
-    1,
-    form + List.filled_by(images.size, at => ("2 {at + 1} *stubs unlabeled", images[at])),
-  )
+  form + List.filled_by(images.size, at => ("2 {at + 1} *stubs unlabeled", images[at]))
 }
 
 test "new backs are joined to the fronts that were first sent" {
   with_missed_back(() => {
     expect send("north", "FIT loan replace:4,5,6 BACKS r:2") == "OK 7 8"
     expect sheets_after(3) == ["7 unlabeled/unlabeled", "8 unlabeled/blank"]
-    expect_stubs_released(first_back: "b-3", ["f-4", "r-2", "f-5"])
+    expect_completed(stub_pages(first_back: "b-3", ["f-4", "r-2", "f-5"]))
   })
 }
 
 test "new fronts are joined to the backs that were first sent, even after a restart" {
   with_packet("a:2", () => {
-    expect fit_flipped(two_stubs, missed_front: 5) == "OK 1 2 3 4 5 6"
+    expect fit("end", :flipped("f", "b"), two_stubs, missed_front: 5) == "OK 1 2 3 4 5 6"
     expect_sheets("[app:1] a:1/a:2 [stubs:2] u/? ?/u ?/blank")
 
     power_loss()
@@ -662,21 +526,18 @@ test "new fronts are joined to the backs that were first sent, even after a rest
     sign_in("north")
     scan("r", "u u")
     expect send("north", "FIT loan replace:4,5,6 FRONTS r:2") == "OK 7 8"
-    expect_stubs_released(first_back: "b-4", ["r-1", "b-2", "r-2"])
+    expect_completed(stub_pages(first_back: "b-4", ["r-1", "b-2", "r-2"]))
   })
 }
 
 test "a cover whose front was missed is whole again after a rescan of the fronts" {
   with_packet("a:2", () => {
     paper = "[app:1] a:1/a:2 [x:1] u/u"
-    expect fit_flipped(paper, missed_front: 3) == "OK 1 2 3 4 5"
+    expect fit("end", :flipped("f", "b"), paper, missed_front: 3) == "OK 1 2 3 4 5"
     expect_sheets("[app:1] a:1/a:2 u/? ?/cover=x:1 ?/u")
     scan("r", "cover=x:1 u")
     expect send("north", "FIT loan replace:3,4,5 FRONTS r:2") == "OK 6 7"
-    expect send("north", "RELEASE loan") == "OK"
-
-    sign_in("ann")
-    expect_release(1, [
+    expect_completed([
       ("1 1 a a:1", "f-2"),
       ("1 2 a a:2", "b-3"),
       ("2 1 *x unlabeled", "r-2"),
@@ -687,7 +548,7 @@ test "a cover whose front was missed is whole again after a rescan of the fronts
 
 test "README.md's rescan of the backs completes its packet" {
   with_packet("a:2", () => {
-    expect fit_flipped(mortgage, missed_back: 4) == "OK 1 2 3 4 5 6 7 8 9"
+    expect fit("end", :flipped("f", "b"), mortgage, missed_back: 4) == "OK 1 2 3 4 5 6 7 8 9"
     for position in 1..=2 { upload("again {position}", "blank", "white\n") }
     expect send("north", "FIT loan replace:4,5,6 BACKS again:2") == "OK 10 11"
     expect sheets_after(3)[..2] == ["10 unlabeled/blank", "11 unlabeled/blank"]
@@ -697,7 +558,7 @@ test "README.md's rescan of the backs completes its packet" {
 
 test "a new back completes its sheet in place, and can be fitted only once" {
   with_packet("a:6", () => {
-    expect fit_flipped("a:1/a:2 a:3/a:4 a:5/a:6", missed_back: 2) == "OK 1 2 3"
+    expect fit("end", :flipped("f", "b"), "a:1/a:2 a:3/a:4 a:5/a:6", missed_back: 2) == "OK 1 2 3"
     expect send("north", "RESCANS loan") == "OK 1\nreplace:2 unpaired a:4-4"
     scan("r", "a:4")
     expect send("north", "FIT loan replace:2 BACKS r:1") == "OK 4"
@@ -722,7 +583,7 @@ test "new backs can be fitted to just part of a line" {
 
 test "a new back from another form makes its sheet stuck" {
   with_packet("a:6", () => {
-    expect fit_flipped("a:1/a:2 a:3/a:4 a:5/a:6", missed_back: 2) == "OK 1 2 3"
+    expect fit("end", :flipped("f", "b"), "a:1/a:2 a:3/a:4 a:5/a:6", missed_back: 2) == "OK 1 2 3"
     scan("r", "b:2")
     expect send("north", "FIT loan replace:2 BACKS r:1") == "OK 4"
     expect sheets_after(0) == ["1 a:1/a:2", "4 a:3/b:2", "3 a:5/a:6"]
@@ -767,7 +628,7 @@ test "new backs that miss a side too are asked for again, and the ones that gave
     expect sheets_after(3) == ["7 unlabeled/?", "8 unlabeled/?", "9 ?/unlabeled"]
     expect send("north", "RESCANS loan") == "OK 1\nreplace:7,8,9 unpaired"
     expect send("north", "FIT loan replace:7,8,9 BACKS r:2") == "OK 10 11"
-    expect_stubs_released(first_back: "b-3", ["f-4", "r-2", "f-5"])
+    expect_completed(stub_pages(first_back: "b-3", ["f-4", "r-2", "f-5"]))
   })
 }
 
@@ -777,7 +638,7 @@ test "a rescan of the side that was fine pairs nothing, and the other side then 
     expect send("north", "FIT loan replace:4,5,6 FRONTS needless:2") == "OK 7 8 9"
     expect send("north", "RESCANS loan") == "OK 1\nreplace:7,8,9 unpaired"
     expect send("north", "FIT loan replace:7,8,9 BACKS r:2") == "OK 10 11"
-    expect_stubs_released(first_back: "b-3", ["needless-1", "r-2", "needless-2"])
+    expect_completed(stub_pages(first_back: "b-3", ["needless-1", "r-2", "needless-2"]))
   })
 }
 
@@ -795,11 +656,11 @@ test "when new backs race with new fronts, only one run is fitted, and the other
 
     if replies == ("OK 7 8", "ERR stale") {
       expect send("desk", "FIT loan replace:7,8 FRONTS s:2") == "ERR paired"
-      expect_stubs_released(first_back: "b-3", ["f-4", "r-2", "f-5"])
+      expect_completed(stub_pages(first_back: "b-3", ["f-4", "r-2", "f-5"]))
     } else {
       expect replies == ("ERR stale", "OK 7 8 9")
       expect send("north", "FIT loan replace:7,8,9 BACKS r:2") == "OK 10 11"
-      expect_stubs_released(first_back: "b-3", ["s-1", "r-2", "s-2"])
+      expect_completed(stub_pages(first_back: "b-3", ["s-1", "r-2", "s-2"]))
     }
   })
 }
@@ -812,29 +673,21 @@ test "whatever fails, new backs that are sent again are fitted exactly once" {
     sign_in("north")
     second = send("north", "FIT loan replace:4,5,6 BACKS r:2")
     expect second == "ERR fitted" or (second == "OK 7 8" and first != "OK 7 8")
-    expect_stubs_released(first_back: "b-3", ["f-4", "r-2", "f-5"])
+    expect_completed(stub_pages(first_back: "b-3", ["f-4", "r-2", "f-5"]))
   })
 }
 
 // ## Forms that aren't required
 
-// Releases `loan`, which has nothing left to rescan, as just these pages.
-fn expect_completed(pages: [Filed]) {
-  expect send("north", "RESCANS loan") == "OK 0"
-  expect send("north", "RELEASE loan") == "OK"
-  sign_in("ann")
-  expect_release(1, pages)
-}
-
 test "after a missed front, two statements with one form name each get their own page 3" {
   with_packet("a:2", () => {
     statements = "separator/blank s:1/s:2 s:3/blank separator/blank s:1/s:2 s:3/s:4"
-    expect fit_flipped("a:1/a:2 {statements}", missed_front: 7).starts_with("OK")
+    expect fit("end", :flipped("f", "b"), "a:1/a:2 {statements}", missed_front: 7).starts_with("OK")
     fronts = "separator/? s:1/? s:3/? separator/? s:1/?"
     expect_sheets("a:1/a:2 {fronts} ?/blank ?/s:2 ?/blank ?/blank ?/s:2 ?/s:4")
     place = "replace:2,3,4,5,6,7,8,9,10,11,12"
     expect send("north", "RESCANS loan") == "OK 1\n{place} unpaired"
-    expect fit_duplex(place, "r", statements) == "OK 13 14 15 16 17 18"
+    expect fit(place, :duplex("r"), statements) == "OK 13 14 15 16 17 18"
     expect_completed([
       ("1 1 a a:1", "f-1"),
       ("1 2 a a:2", "b-7"),
@@ -853,10 +706,10 @@ const upside_down: Text = "s:1/u u/s:2"
 
 test "a statement with an upside-down sheet is released with each page once" {
   with_packet("a:2", () => {
-    expect fit_flipped("a:1/a:2 separator/blank {upside_down}").starts_with("OK")
+    expect fit("end", :flipped("f", "b"), "a:1/a:2 separator/blank {upside_down}").starts_with("OK")
     expect_sheets("a:1/a:2 separator/? s:1/? u/? ?/blank ?/u ?/s:2")
     expect send("north", "RESCANS loan") == "OK 1\nreplace:2,3,4,5,6,7 unpaired"
-    expect fit_duplex("replace:2,3,4,5,6,7", "r", "separator/blank {upside_down}") == "OK 8 9 10"
+    expect fit("replace:2,3,4,5,6,7", :duplex("r"), "separator/blank {upside_down}") == "OK 8 9 10"
     expect_completed([
       ("1 1 a a:1", "f-1"),
       ("1 2 a a:2", "b-4"),
@@ -870,9 +723,10 @@ test "a statement with an upside-down sheet is released with each page once" {
 
 test "a covered statement with an upside-down sheet loses no page when a front is missed" {
   with_packet("a:2", () => {
-    expect fit_flipped("[app:1] a:1/a:2 [x:2] {upside_down}", missed_front: 5).starts_with("OK")
+    expect fit("end", :flipped("f", "b"), "[app:1] a:1/a:2 [x:2] {upside_down}", missed_front: 5)
+      .starts_with("OK")
     expect send("north", "RESCANS loan") == "OK 1\nreplace:4,5,6 unpaired"
-    expect fit_duplex("replace:4,5,6", "r", upside_down) == "OK 7 8"
+    expect fit("replace:4,5,6", :duplex("r"), upside_down) == "OK 7 8"
     expect_completed([
       ("1 1 a a:1", "f-2"),
       ("1 2 a a:2", "b-4"),
@@ -888,7 +742,7 @@ const short_statement: Text = "a:1/a:2 separator/blank s:1/s:2 s:3/s:4"
 
 test "new backs are joined to a statement's fronts only when the two agree" {
   with_packet("a:2", () => {
-    expect fit_flipped(short_statement, missed_back: 4).starts_with("OK")
+    expect fit("end", :flipped("f", "b"), short_statement, missed_back: 4).starts_with("OK")
     expect send("north", "RESCANS loan") == "OK 1\nreplace:2,3,4,5,6 unpaired"
     scan("short", "s:2 blank")
     expect send("north", "FIT loan replace:2,3,4,5,6 BACKS short:2") == "OK 7 8 9 10 11"
@@ -901,7 +755,7 @@ test "new backs are joined to a statement's fronts only when the two agree" {
 
 test "a statement that's required is paired by its page numbers" {
   with_packet("a:2 s:4", () => {
-    expect fit_flipped(short_statement, missed_back: 4).starts_with("OK")
+    expect fit("end", :flipped("f", "b"), short_statement, missed_back: 4).starts_with("OK")
     expect send("north", "RESCANS loan") == "OK 1\nreplace:4 unpaired s:4-4"
   })
 }
@@ -925,9 +779,9 @@ test "a rescan of one side that's still short is paired by a required form's pag
 test "a statement that's fed again after a jam, behind another cover, is released once" {
   with_packet("a:2", () => {
     refed = "s:1/s:2 [y:1] t:1/t:2"
-    expect fit_duplex("end", "d", "[app:1] a:1/a:2 [x:1] {refed} {refed}").starts_with("OK")
+    expect fit("end", :duplex("d"), "[app:1] a:1/a:2 [x:1] {refed} {refed}").starts_with("OK")
     expect send("north", "RESCANS loan") == "OK 2\nreplace:5,6,7 duplicate\nreplace:8,9 duplicate"
-    expect fit_duplex("replace:5,6,7", "r", "[y:1] t:1/t:2") == "OK 10 11"
+    expect fit("replace:5,6,7", :duplex("r"), "[y:1] t:1/t:2") == "OK 10 11"
     expect send("north", "FIT loan replace:8,9 NOTHING") == "OK"
     expect_completed([
       ("1 1 a a:1", "d-3"),
@@ -953,9 +807,9 @@ test "two forms in a cover's document get no line but the cover's" {
 
 test "a one-page form whose page number is misread keeps its attachments" {
   with_packet("a:1", () => {
-    expect fit_duplex("end", "d", "a:7/blank u/u") == "OK 1 2"
+    expect fit("end", :duplex("d"), "a:7/blank u/u") == "OK 1 2"
     expect send("north", "RESCANS loan") == "OK 1\nreplace:1 unexpected"
-    expect fit_duplex("replace:1", "r", "a:1/blank") == "OK 3"
+    expect fit("replace:1", :duplex("r"), "a:1/blank") == "OK 3"
     expect_completed([("1 1 a a:1", "r-1"), ("1 2 a unlabeled", "d-3"), ("1 3 a unlabeled", "d-4")])
   })
 }
@@ -970,9 +824,9 @@ test "a form that wasn't seen waits for any sheet that's to be replaced, but not
 
 test "a page whose form name is misread is asked for, and makes no document of its own" {
   with_packet("a:3", () => {
-    expect fit_duplex("end", "d", "a:1/blank q:2/blank a:3/blank") == "OK 1 2 3"
+    expect fit("end", :duplex("d"), "a:1/blank q:2/blank a:3/blank") == "OK 1 2 3"
     expect send("north", "RESCANS loan") == "OK 1\nreplace:1,2 missing a:2-2"
-    expect fit_duplex("replace:1,2", "r", "a:1/blank a:2/blank") == "OK 4 5"
+    expect fit("replace:1,2", :duplex("r"), "a:1/blank a:2/blank") == "OK 4 5"
     expect_completed([("1 1 a a:1", "r-1"), ("1 2 a a:2", "r-3"), ("1 3 a a:3", "d-5")])
   })
 }
@@ -1047,15 +901,11 @@ test "an analyst gets a released packet's pages in order, byte for byte, after a
     sign_in("ann")
     expect send("ann", "RELEASES 0") == "OK 1\n1 north loan"
     expect send("ann", "RELEASES 1") == "OK 0"
-    expect send("ann", "MANIFEST 1").lines() == [
-      "OK 3",
-      "1 1 app app:1 4104 {checksum(long_image)}",
-      "1 2 app app:2 3 {checksum("b-1")}",
-      "2 1 * unlabeled 3 {checksum("d-1")}",
-    ]
-    expect write_bytes("ann", "FETCH 1 1 1\n", 10s).bytes().utf8_lossy()
-      == "OK 4104 {checksum(long_image)}\n{long_image}"
-    expect send("ann", "FETCH 1 2 1") == "OK 3 {checksum("d-1")}\nd-1"
+    expect_release([
+      ("1 1 app app:1", long_image),
+      ("1 2 app app:2", "b-1"),
+      ("2 1 * unlabeled", "d-1"),
+    ])
     for page in ["1 0 1", "1 1 0", "1 1 3", "1 3 1", "2 1 1"] {
       expect send("ann", "FETCH {page}") == "ERR missing"
     }
@@ -1094,10 +944,7 @@ test "after README.md's example, each page has its own image" {
     upload("again 1", "app:3", "three\n")
     upload("again 2", "blank", "white\n")
     expect send("north", "FIT loan replace:2 DUPLEX again:2") == "OK 3"
-    expect send("north", "RELEASE loan") == "OK"
-
-    sign_in("ann")
-    expect_release(1, [
+    expect_completed([
       ("1 1 app app:1", "one\n"),
       ("1 2 app app:2", "two\n"),
       ("1 3 app app:3", "three\n"),
@@ -1108,16 +955,11 @@ test "after README.md's example, each page has its own image" {
 test "two statements with one form name are both released" {
   with_packet("a:2", () => {
     statement = "separator/blank s:1/s:2 s:3/s:4"
-    expect fit_duplex("end", "d", "a:1/a:2 {statement} {statement}") == "OK 1 2 3 4 5 6 7"
-    expect send("north", "RESCANS loan") == "OK 0"
-    expect send("north", "RELEASE loan") == "OK"
-
-    sign_in("ann")
-    expect_release(
-      1,
+    expect fit("end", :duplex("d"), "a:1/a:2 {statement} {statement}") == "OK 1 2 3 4 5 6 7"
+    expect_completed(
       [1, 2].map(page => ("1 {page} a a:{page}", "d-{page}"))
         + [1, 2, 3, 4].map(page => ("2 {page} s s:{page}", "d-{4 + page}"))
-        + [1, 2, 3, 4].map(page => ("3 {page} s s:{page}", "d-{10 + page}")),
+        + [1, 2, 3, 4].map(page => ("3 {page} s s:{page}", "d-{10 + page}"))
     )
   })
 }
@@ -1127,28 +969,13 @@ type PieceCount = Int where 1 <= it <= 3
 data Paper { kind: ScanKind, rescan: ScanKind?, pieces: PieceCount }
 type Papers = List<Paper> where it.size <= 3
 
-data Side { label: Text, image: Text }
-
 // Each piece of each image is different, though many have one size.
 fn image_named(name: Str, pieces: PieceCount) -> Text {
   List.filled_by(pieces - 1, at => "{name} {at}".pad_end(4096)).join("") + name
 }
 
-// Scans the sheets' sides, which are in the order of the paper, and fits them.
-fn fit_sides(place: Str, batch: Str, kind: ScanKind, sides: [Side]) {
-  sheets = sides.chunks(2)
-  runs: List<List<Side>> = match kind {
-    :duplex => [sides]
-    :flipped => [sheets.map(sheet => sheet[0]), sheets.map(sheet => sheet[1]).reversed()]
-  }
-
-  var request = "FIT loan {place} {kind.name.upper_ascii()}"
-  for number, run in runs {
-    for at, side in run { upload("{batch}-{number} {at + 1}", side.label, side.image) }
-    request.add(" {batch}-{number}:{run.size}")
-  }
-
-  expect send("north", request).starts_with("OK ")
+fn ScanKind.runs(self, batch: Str) -> Runs {
+  if self is :duplex { :duplex(batch) } else { :flipped("{batch}-f", "{batch}-b") }
 }
 
 // The required form is scanned last, and released first.
@@ -1166,39 +993,47 @@ test "each FETCH gives the image that was last scanned for its page, whichever r
       (1, "a", application),
     ] {
       papers = drawn + [plain]
-      var sides = List.filled_by(2 * papers.size, at => Side {
-        label: if form == "*" { "unlabeled" } else { "{form}:{at + 1}" },
-        image: image_named("first {document} {at}", papers[at / 2].pieces),
+      labels = List.filled_by(2 * papers.size, at => if form == "*" {
+        "unlabeled"
+      } else {
+        "{form}:{at + 1}"
       })
+
+      sheets = labels.chunks(2).map(sides => sides.join("/"))
+      var images = List.filled_by(
+        labels.size,
+        at => image_named("first {document} {at}", papers[at / 2].pieces),
+      )
 
       var done = 0
       for batch in papers.chunks_by(paper => paper.kind) {
-        fit_sides("end", "d{document}-{done}", batch[0].kind, sides[2 * done..][..2 * batch.size])
+        runs = batch[0].kind.runs("d{document}-{done}")
+        paper = sheets[done..][..batch.size].join(" ")
+        expect fit("end", runs, paper, images: images[2 * done..]).starts_with("OK ")
         done += batch.size
       }
 
       first_number = sheet_count + 1
       sheet_count += papers.size
       for at, paper in papers {
-        kind = paper.rescan else continue
+        runs = paper.rescan?.runs("r{document}-{at}") else continue
         for side in 2 * at..2 * at + 2 {
-          sides[side].image = image_named("again {document} {side}", paper.pieces)
+          images[side] = image_named("again {document} {side}", paper.pieces)
         }
 
-        fit_sides("replace:{first_number + at}", "r{document}-{at}", kind, sides[2 * at..][..2])
+        place = "replace:{first_number + at}"
+        expect fit(place, runs, sheets[at], images: images[2 * at..]).starts_with("OK ")
         sheet_count += 1
       }
 
       sheet_count += 1
-      expect fit_duplex("end", "s{document}", "separator/blank") == "OK {sheet_count}"
-      for at, side in sides {
-        expected.push(("{document} {at + 1} {form} {side.label}", side.image))
+      expect fit("end", :duplex("s{document}"), "separator/blank") == "OK {sheet_count}"
+      for at, label in labels {
+        expected.push(("{document} {at + 1} {form} {label}", images[at]))
       }
     }
 
-    expect send("north", "RELEASE loan") == "OK"
-    sign_in("ann")
-    expect_release(1, expected.sorted())
+    expect_completed(expected.sorted())
   })
 }
 
