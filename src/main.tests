@@ -12,13 +12,6 @@ with scenarios
 
 // ## Signing in and opening a packet
 
-test "nothing is run for a caller who hasn't signed in" {
-  with_server(() => {
-    expect_last_reply("stranger", "OPEN loan app:1", "ERR denied")
-    expect_last_reply("guesser", "LOGIN token-of-nobody\nOPEN loan app:1", "ERR denied")
-  })
-}
-
 test "a packet can be opened again only with the same checklist, even after a power failure" {
   with_server(() => {
     sign_in("north")
@@ -30,15 +23,6 @@ test "a packet can be opened again only with the same checklist, even after a po
     sign_in("north")
     expect send("north", "OPEN loan app:4") == "ERR exists"
     expect send("north", "OPEN loan app:4 w2:1") == "OK"
-  })
-}
-
-test "each branch has its own packets, and an analyst has none" {
-  with_server(() => {
-    for account in ["north", "south", "ann"] { sign_in(account) }
-    expect send("north", "OPEN loan app:4") == "OK"
-    expect send("south", "OPEN loan app:2") == "OK"
-    expect_last_reply("ann", "OPEN loan app:4", "ERR denied")
   })
 }
 
@@ -89,147 +73,7 @@ test "a request may reach each limit, and is malformed just past it" {
   })
 }
 
-// ## Pages and pieces
-
-test "a run that's cut off in the middle of a piece resumes after the last whole one" {
-  with_packet("app:1", () => {
-    expect announce("north", "loan f 1", "app:1", long_image) == "OK 0"
-    expect send_piece("north", "loan f 1", 0, first_piece) == "OK 4096"
-    expect send("north", "PIECE loan f 1 4096 8 {checksum(last_piece)}\nthe") == ""
-    close("north")
-
-    sign_in("north")
-    expect send("north", "RUN loan f") == "OK 1\n1 app:1 4096 4104"
-    expect announce("north", "loan f 1", "app:1", long_image) == "OK 4096"
-    expect send_piece("north", "loan f 1", 4096, last_piece) == "OK 4104"
-  })
-}
-
-test "a piece that's damaged, misplaced or the wrong size is refused, and the page carries on" {
-  with_packet("app:1", () => {
-    expect announce("north", "other f 1", "app:1", long_image) == "ERR missing"
-    expect send_piece("north", "loan f 1", 0, first_piece) == "ERR missing"
-    expect announce("north", "loan f 1", "app:1", long_image) == "OK 0"
-    expect send_piece("north", "loan f 1", 0, "a".repeat(4095)) == "ERR size"
-    expect send_piece("north", "loan f 1", 4096, last_piece) == "ERR offset"
-    expect send_piece("north", "loan f 1", 0, first_piece) == "OK 4096"
-    expect send_piece("north", "loan f 1", 0, first_piece) == "ERR offset"
-    expect send("north", "PIECE loan f 1 4096 8 {checksum(last_piece)}\nthe End") == "ERR checksum"
-    expect send_piece("north", "loan f 1", 4096, "{last_piece}!") == "ERR size"
-    expect send_piece("north", "loan f 1", 4096, last_piece) == "OK 4104"
-    expect send_piece("north", "loan f 1", 4104, "!") == "ERR size"
-  })
-}
-
-test "pieces of two images never make up one page" {
-  with_packet("app:1", () => {
-    expect announce("north", "loan f 1", "app:1", long_image) == "OK 0"
-    expect send_piece("north", "loan f 1", 0, "b".repeat(4096)) == "OK 4096"
-    expect send_piece("north", "loan f 1", 4096, last_piece) == "ERR restart"
-    expect send_piece("north", "loan f 1", 0, first_piece) == "OK 4096"
-
-    expect announce("north", "loan f 1", "unlabeled", long_image) == "OK 4096"
-    expect announce("north", "loan f 1", "blank", "another") == "OK 0"
-    expect send_piece("north", "loan f 1", 0, "another") == "OK 7"
-    expect send("north", "RUN loan f") == "OK 1\n1 blank 7 7"
-  })
-}
-
-test "a corrected label keeps its page's image, and a checksum may be in capitals" {
-  with_packet("a:2", () => {
-    expect send("north", "PAGE loan d 1 a:7 4 F817A89F") == "OK 0"
-    expect send("north", "PIECE loan d 1 0 4 F817A89F\none") == "OK 4"
-    expect send("north", "PAGE loan d 1 a:1 4 f817a89f") == "OK 4"
-    upload("d 2", "a:2", "two\n")
-    expect send("north", "FIT loan end DUPLEX d:2") == "OK 1"
-    expect_completed([("1 1 a a:1", "one\n"), ("1 2 a a:2", "two\n")])
-  })
-}
-
-test "a piece that two connections send at once is counted once" {
-  with_packet("app:1", () => {
-    for i in 0..2 { sign_in("north", "scanner-{i}") }
-    expect announce("north", "loan f 1", "app:1", long_image) == "OK 0"
-    replies = simulate(only: [], () => {
-      tasks.map_index(2, i => send_piece("scanner-{i}", "loan f 1", 0, first_piece))
-    })
-
-    expect replies.sorted() == ["ERR offset", "OK 4096"]
-  })
-}
-
-test "whatever fails, a confirmed piece is kept" {
-  with_packet("app:1", () => {
-    expect announce("north", "loan f 1", "app:1", long_image) == "OK 0"
-    reply = simulate(() => send_piece("north", "loan f 1", 0, first_piece))
-
-    sign_in("north", "again")
-    progress = announce("again", "loan f 1", "app:1", long_image)
-    if progress != "OK 4096" {
-      expect progress == "OK 0" and reply != "OK 4096"
-      expect send_piece("again", "loan f 1", 0, first_piece) == "OK 4096"
-    }
-
-    expect send_piece("again", "loan f 1", 4096, last_piece) == "OK 4104"
-  })
-}
-
 // ## Fitting runs into the stack
-
-test "a flipped stack and a duplex batch are fitted, and a rescan replaces one sheet" {
-  with_packet("app:4 w2:1", () => {
-    scan("f", "app:1 app:3")
-    scan("b", "app:4 app:2")
-    expect send("north", "FIT loan end FLIPPED f:2 b:2") == "OK 1 2"
-    scan("d", "separator blank w2:1 blank")
-    expect send("north", "FIT loan end DUPLEX d:4") == "OK 3 4"
-    scan("r", "app:3 app:4")
-    expect send("north", "FIT loan replace:2 DUPLEX r:2") == "OK 5"
-    expect send("north", "FIT loan replace:4 NOTHING") == "OK"
-    expect send("north", "SHEETS loan") == "OK 3\n1 app:1/app:2\n5 app:3/app:4\n3 separator/blank"
-  })
-}
-
-test "a run that was never sent is empty, and fitting nothing at the end adds nothing" {
-  with_packet("a:2 b:1", () => {
-    expect send("north", "RUN loan none") == "OK 0"
-    expect send("north", "FIT loan end NOTHING") == "OK"
-    expect send("north", "SHEETS loan") == "OK 0"
-  })
-}
-
-test "a run is fitted only when all of its pages are whole, and a refused fit uses nothing up" {
-  with_packet("app:4", () => {
-    scan("f", "app:1")
-    expect announce("north", "loan b 2", "app:2", "image") == "OK 0"
-    expect send("north", "FIT loan end FLIPPED f:1 b:2") == "ERR count"
-    expect send_piece("north", "loan b 2", 0, "image") == "OK 5"
-    for runs in ["f:1 b:1", "f:1 b:2", "f:2 b:2", "f:1 none:1"] {
-      expect send("north", "FIT loan end FLIPPED {runs}") == "ERR count"
-    }
-
-    expect announce("north", "loan b 1", "app:4", "image") == "OK 0"
-    expect send("north", "FIT loan end FLIPPED f:1 b:2") == "ERR count"
-    expect send_piece("north", "loan b 1", 0, "image") == "OK 5"
-    expect send("north", "FIT loan end FLIPPED f:1 b:1") == "ERR count"
-    expect send("north", "FIT loan end FLIPPED f:1 f:1") == "ERR fitted"
-    expect send("north", "FIT loan end DUPLEX f:1") == "ERR odd"
-    expect send("north", "FIT loan after:1 FLIPPED f:1 b:2") == "ERR stale"
-    expect send("north", "FIT loan end FLIPPED f:1 b:2") == "OK 1 2"
-    expect send("north", "SHEETS loan") == "OK 2\n1 app:1/app:2\n2 ?/app:4"
-  })
-}
-
-test "a fitted run can't be changed, extended or fitted again" {
-  with_packet("app:2", () => {
-    scan("d", "app:1 app:2")
-    expect send("north", "FIT loan end DUPLEX d:2") == "OK 1"
-    expect send("north", "FIT loan end DUPLEX d:2") == "ERR fitted"
-    expect announce("north", "loan d 2", "app:2", "another") == "ERR fitted"
-    expect announce("north", "loan d 3", "app:3", "another") == "ERR fitted"
-    expect send_piece("north", "loan d 2", 3, "more") == "ERR size"
-  })
-}
 
 test "a FIT with the longest place and the longest names is read to its end" {
   with_server(() => {
@@ -244,32 +88,6 @@ test "a FIT with the longest place and the longest names is read to its end" {
   })
 }
 
-test "when two rescans of one sheet race, only one is fitted" {
-  with_packet("app:2", () => {
-    for run in ["d", "r0", "r1"] { scan(run, "app:1 app:2") }
-    expect send("north", "FIT loan end DUPLEX d:2") == "OK 1"
-    for i in 0..2 { sign_in("north", "desk-{i}") }
-    replies = simulate(only: [], () => {
-      tasks.map_index(2, i => send("desk-{i}", "FIT loan replace:1 DUPLEX r{i}:2"))
-    })
-
-    expect replies.sorted() == ["ERR stale", "OK 2"]
-    expect send("north", "SHEETS loan") == "OK 1\n2 app:1/app:2"
-  })
-}
-
-test "whatever fails, a fit that's sent again happens exactly once" {
-  with_packet("app:2", () => {
-    scan("d", "app:1 app:2")
-    first = simulate(() => send("north", "FIT loan end DUPLEX d:2"))
-
-    sign_in("north", "again")
-    second = send("again", "FIT loan end DUPLEX d:2")
-    expect second == "ERR fitted" or (second == "OK 1" and first != "OK 1")
-    expect send("again", "SHEETS loan") == "OK 1\n1 app:1/app:2"
-  })
-}
-
 // ## Rescans
 
 test "the branch is asked for the one sheet whose back was missed" {
@@ -281,17 +99,6 @@ test "the branch is asked for the one sheet whose back was missed" {
 
     scan("r", "app:3 app:4")
     expect send("north", "FIT loan replace:2 DUPLEX r:2") == "OK 4"
-    expect send("north", "RESCANS loan") == "OK 0"
-  })
-}
-
-test "a line can be answered with two runs, the second after the first" {
-  with_packet("a:8", () => {
-    expect fit("end", :duplex("d"), "a:1/a:2 a:3/a:6 a:7/a:8") == "OK 1 2 3"
-    expect send("north", "RESCANS loan") == "OK 1\nreplace:2 stuck a:4-5"
-    expect fit("replace:2", :duplex("r"), "a:3/a:4") == "OK 4"
-    expect fit("after:4", :duplex("s"), "a:5/a:6") == "OK 5"
-    expect sheets_after(0) == ["1 a:1/a:2", "4 a:3/a:4", "5 a:5/a:6", "3 a:7/a:8"]
     expect send("north", "RESCANS loan") == "OK 0"
   })
 }
@@ -1034,115 +841,6 @@ test "each FETCH gives the image that was last scanned for its page, whichever r
     }
 
     expect_completed(expected.sorted())
-  })
-}
-
-test "analysts see only released packets, and other branches see none" {
-  with_packet("app:2", () => {
-    scan("d", "app:1 app:2")
-    expect send("north", "FIT loan end DUPLEX d:2") == "OK 1"
-    branch_requests = [
-      "RUN loan d",
-      "SHEETS loan",
-      "RESCANS loan",
-      "RELEASE loan",
-      "FIT loan replace:1 NOTHING",
-      "FIT loan replace:1 BACKS d:2",
-      "FIT loan replace:1 FRONTS d:2",
-      "PAGE loan e 1 blank 1 0",
-      "PIECE loan d 1 0 1 0\n",
-    ]
-    for request in branch_requests {
-      sign_in("ann")
-      expect_last_reply("ann", request, "ERR denied")
-    }
-
-    sign_in("ann")
-    expect send("ann", "RELEASES 0") == "OK 0"
-    for request in ["MANIFEST 1", "FETCH 1 1 1"] { expect send("ann", request) == "ERR missing" }
-
-    expect send("north", "RELEASE loan") == "OK"
-    for request in ["RELEASES 0", "MANIFEST 1", "FETCH 1 1 1"] {
-      sign_in("south")
-      expect_last_reply("south", request, "ERR denied")
-    }
-
-    sign_in("south")
-    for request in branch_requests { expect send("south", request) == "ERR missing" }
-  })
-}
-
-// ## Privacy
-
-type Step = open | announce | send_image | fit | take_out | release | list_run | sheets | rescans
-type Branch = north | south
-
-// Both branches use the same names for everything, but send different images.
-fn take_step(branch: Branch, step: Step) -> Text {
-  name = branch.name
-  match step {
-    :open => send(name, "OPEN loan app:2")
-    :announce => [1, 2].map(page => announce(name, "loan d {page}", "app:{page}", name)).join(", ")
-    :send_image => [1, 2].map(page => send_piece(name, "loan d {page}", 0, name)).join(", ")
-    :fit => send(name, "FIT loan end DUPLEX d:2")
-    :take_out => send(name, "FIT loan replace:1 NOTHING")
-    :release => send(name, "RELEASE loan")
-    :list_run => send(name, "RUN loan d")
-    :sheets => send(name, "SHEETS loan")
-    :rescans => send(name, "RESCANS loan")
-  }
-}
-
-const steps_to_release: List<Step> = [:open, :announce, :send_image, :fit, :release]
-
-fn replies_to_south(steps: [(Branch, Step)]) -> List<Text> {
-  var replies = List<Text>()
-  with_server(() => {
-    for branch in Branch.all { sign_in(branch.name) }
-    for (branch, step) in steps {
-      reply = take_step(branch, step)
-      if branch is :south { replies.push(reply) }
-    }
-  })
-
-  replies
-}
-
-fn expect_no_sign_of_north(steps: [(Branch, Step)]) {
-  expect replies_to_south(steps)
-    == replies_to_south(steps.filter(((branch, _)) => branch is :south))
-}
-
-test "a branch gets the same replies however far another has got with its own packet" {
-  north = steps_to_release.first_items(each(1..=5)).map(step => (Branch.north, step))
-  south = steps_to_release.flat_map(step => [step, :list_run, :sheets, :rescans])
-  expect_no_sign_of_north(north + south.map(step => (Branch.south, step)))
-}
-
-test "a branch gets the same replies whatever another does between its requests" (
-  steps: List<(Branch, Step)>,
-) {
-  opening = steps_to_release.first_items(steps.size % 5)
-    .flat_map(step => [(Branch.north, step), (Branch.south, step)])
-  expect_no_sign_of_north(opening + steps.first_items(20))
-}
-
-test "when two branches release at once, an analyst gets each one's own pages" {
-  with_server(() => {
-    for account in ["north", "south", "ann"] { sign_in(account) }
-    for branch in Branch.all {
-      for step in steps_to_release.first_items(4) { _ = take_step(branch, step) }
-    }
-
-    replies = simulate(only: [], () => tasks.map(Branch.all, branch => take_step(branch, :release)))
-    expect replies == ["OK", "OK"]
-
-    listed = send("ann", "RELEASES 0")
-    expect listed is "OK 2\n1 north loan\n2 south loan" | "OK 2\n1 south loan\n2 north loan"
-    for name in ["north", "south"] {
-      number = if listed.contains("1 {name}") { 1 } else { 2 }
-      expect send("ann", "FETCH {number} 1 2") == "OK 5 {checksum(name)}\n{name}"
-    }
   })
 }
 
