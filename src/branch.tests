@@ -6,6 +6,7 @@ import ./names { Name }
 import ./pages { Cover, Label, Page, Position, SheetCount, Side, Sides }
 import ./pairing
 import ./rescans { Rescan }
+import ./samples { ScanKind }
 import ./stacks { Stack }
 
 type Printing =
@@ -19,25 +20,20 @@ type Printing =
 
 fn Printing.is_separator(self) -> Bool { self is :separator | :two_sided_separator }
 
-table Feed | copies: Int {
-  once     | 1
-  missed   | 0
-  twice    | 2
+data Paper { front: Page, back: Page }
+
+fn Paper.page(self, side: Side) -> Page {
+  if side is :front { @front } else { @back }
 }
 
-// Sheets that stick together are one whose back is missed, and then one whose front is.
-data Mishap { front: Feed, back: Feed }
-data Plan { printing: Printing, mishap: Mishap? }
-
-data Paper { front: Page, back: Page, mishap: Mishap? }
 data Application { required: List<Requirement> = [], papers: List<Paper> = [] }
 
-fn print_application(plans: [Plan]) -> Application {
+fn print_application(printings: [Printing]) -> Application {
   var application = Application {}, printed = 0
-  for at, plan in plans {
+  for at, printing in printings {
     form = Name("form-{application.required.size}")
     next = Label.printed(form, PageNumber(printed + 1))
-    (front, back): (Label, Label) = match plan.printing {
+    (front, back): (Label, Label) = match printing {
       :two_pages => (next, :printed(form, PageNumber(printed + 2)))
       :one_page => (next, :blank)
       :annotated => (next, :unlabeled)
@@ -51,11 +47,10 @@ fn print_application(plans: [Plan]) -> Application {
     application.papers.push(Paper {
       front: Page { run: "f", position, label: front },
       back: Page { run: "b", position, label: back },
-      mishap: plan.mishap,
     })
 
     printed += [front, back].count(label => label is :printed(_, _))
-    if printed > 0 and (plan.printing.is_separator() or at == plans.size - 1) {
+    if printed > 0 and (printing.is_separator() or at == printings.size - 1) {
       application.required.push(Requirement { form, page_count: PageNumber(printed) })
       printed = 0
     }
@@ -85,21 +80,54 @@ fn Application.with_and_without_covers(self) -> List<Application> {
   if covered == self { [covered] } else { [self, covered] }
 }
 
-fn clean(printings: [Printing]) -> List<Plan> {
-  printings.map(printing => Plan { printing, mishap: none })
+type Slip =
+  | missed
+  | fed_again(from: Size)  // After this sheet, the stretch from that one to it is fed again.
+  | misread(Label)
+
+// What goes wrong with one side of one sheet. Sheets are given by their indexes.
+data Misfeed { side: Side, at: Size, slip: Slip }
+
+fn on_both_sides(at: Size, slip: Slip) -> List<Misfeed> {
+  Side.all.map(side => Misfeed { side, at, slip })
 }
 
-fn misfed(printing: Printing, front: Feed, back: Feed) -> Plan {
-  Plan { printing, mishap: Mishap { front, back } }
+// Each way to miss just one side.
+fn Application.missed_sides(self) -> List<Misfeed> {
+  List.filled_by(@papers.size, at => on_both_sides(at, :missed)).flat_map(both => both)
 }
 
-fn fed(page: Page, feed: Feed?) -> List<Page> { List.filled(feed?.copies else 1, page) }
+// Returns what the scanner sees of that side, in the order of the paper.
+fn scan_side(papers: [Paper], side: Side, misfeeds: [Misfeed]) -> List<Page> {
+  printed = papers.map(paper => paper.page(side))
+  var seen: List<List<Page>> = printed.map(page => [page])
+  for Misfeed { at, slip, .. } in misfeeds.filter(misfeed => misfeed.side == side) {
+    match slip {
+      :missed => seen[at].clear()
+      :fed_again(from) => seen[at].extend(printed[from..=at])
+      :misread(label) => seen[at][0].label = label
+    }
+  }
 
-fn first_scan(required: [Requirement], papers: [Paper]) -> Stack {
-  fronts = papers.flat_map(paper => fed(paper.front, paper.mishap?.front))
-  flipped = papers.reversed().flat_map(paper => fed(paper.back, paper.mishap?.back))
+  seen.flat_map(run => run)
+}
+
+// In a duplex scan, a sheet that's missed or fed again has to be so on both sides.
+fn first_scan(application: Application, misfeeds: [Misfeed], kind: ScanKind = :flipped) -> Stack {
+  fronts = scan_side(application.papers, :front, misfeeds)
+  backs = scan_side(application.papers, :back, misfeeds)
   var stack = Stack.new()
-  _ = stack.fit(:end, pairing.pair_flipped(required, fronts, flipped))
+  _ = stack.fit(:end, match kind {
+    :flipped => pairing.pair_flipped(application.required, fronts, backs.reversed())
+    :duplex => {
+      expect fronts.size == backs.size
+      pairing.pair_duplex(pages_on(List.filled_by(fronts.size, at => Paper {
+        front: fronts[at],
+        back: backs[at],
+      })))
+    }
+  })
+
   stack
 }
 
@@ -180,10 +208,6 @@ fn carry_out(list: [Rescan], papers: [Paper], edit stack: Stack) {
   }
 }
 
-fn released_after_rescans(application: Application, lists: Int = 3) -> List<List<Page>> {
-  released_from(first_scan(application.required, application.papers), application, lists)
-}
-
 fn released_from(take stack: Stack, application: Application, lists: Int) -> List<List<Page>> {
   Application { required, papers } = application
   for _ in 0..lists {
@@ -216,6 +240,56 @@ fn documents_in(application: Application) -> List<List<Page>> {
     .sorted_by(pages => not application.requires_any(pages))
 }
 
+// After this scan and that many lists, each page is released once, in its place in its document.
+fn expect_mended(
+  application: Application,
+  misfeeds: [Misfeed],
+  lists: Int,
+  kind: ScanKind = :flipped,
+) {
+  stack = first_scan(application, misfeeds, kind)
+  expect released_from(stack, application, lists) == documents_in(application)
+}
+
+table Feed | copies: Int {
+  once     | 1
+  missed   | 0
+  twice    | 2
+}
+
+fn Feed.misfeeds(self, side: Side, at: Size) -> List<Misfeed> {
+  match self {
+    :once => []
+    :missed => [Misfeed { side, at, slip: :missed }]
+    :twice => [Misfeed { side, at, slip: :fed_again(at) }]
+  }
+}
+
+// Sheets that stick together are one whose back is missed, and then one whose front is.
+data Mishap { front: Feed, back: Feed }
+
+// A sheet along with how it feeds, so that the two can be generated together.
+data Plan { printing: Printing, mishap: Mishap? }
+
+fn clean(printings: [Printing]) -> List<Plan> {
+  printings.map(printing => Plan { printing, mishap: none })
+}
+
+fn misfed(printing: Printing, front: Feed, back: Feed) -> Plan {
+  Plan { printing, mishap: Mishap { front, back } }
+}
+
+// Returns the paper, and the misfeeds of its first scan.
+fn planned(plans: [Plan]) -> (Application, List<Misfeed>) {
+  var misfeeds = List<Misfeed>()
+  for at, plan in plans {
+    mishap = plan.mishap else continue
+    misfeeds.append(mishap.front.misfeeds(:front, at) + mishap.back.misfeeds(:back, at))
+  }
+
+  (print_application(plans.map(plan => plan.printing)), misfeeds)
+}
+
 fn is_every_form_seen(required: [Requirement], stack: Stack) -> Bool {
   seen = stack.sheets.flat_map(sheet => sheet.sides.printed())
   required.all(wanted => seen.any(((form, _)) => form == wanted.form))
@@ -226,8 +300,9 @@ fn is_every_form_seen(required: [Requirement], stack: Stack) -> Bool {
 // since it waits for all the sheets that are to be replaced.
 fn expect_printed_pages_in_order(plans: [Plan]) {
   lists = 3 + plans.count(plan => plan.printing is :annotated)
-  for application in print_application(plans).with_and_without_covers() {
-    stack = first_scan(application.required, application.papers)
+  (printed, misfeeds) = planned(plans)
+  for application in printed.with_and_without_covers() {
+    stack = first_scan(application, misfeeds)
     for_unseen = if is_every_form_seen(application.required, stack) { 0 } else { 1 }
     released = released_from(stack, application, lists + for_unseen).flat_map(pages => pages)
     expect printed_pages(released) == printed_pages(pages_on(application.papers))
@@ -295,9 +370,9 @@ fn without_offsetting_mishaps(plans: [Plan]) -> List<Plan> {
 test "after misfeeds that put the runs out of step, every page is released once, in its document" (
   plans: List<Plan>,
 ) {
-  printed = print_application(without_offsetting_mishaps(plans.first_items(60)))
+  (printed, misfeeds) = planned(without_offsetting_mishaps(plans.first_items(60)))
   for application in printed.with_and_without_covers() {
-    expect released_after_rescans(application) == documents_in(application)
+    expect_mended(application, misfeeds, lists: 3)
   }
 }
 
@@ -315,15 +390,15 @@ test "nothing is lost or doubled when each run has one misfeed, with a landmark 
     + clean(between.filter(other => other is not :separator))
     + [misfed(printing, second, first)]
 
-  application = print_application(plans)
-  expect released_after_rescans(application) == documents_in(application)
+  (application, misfeeds) = planned(plans)
+  expect_mended(application, misfeeds, lists: 3)
 }
 
 test "nothing is doubled when one run repeats a side of a two-page sheet, and the other a note" {
   (first, second) = each((Feed.once, Feed.twice), (Feed.twice, Feed.once))
-  application =
-    print_application([misfed(:two_pages, first, second), misfed(:handwritten, second, first)])
-  expect released_after_rescans(application) == documents_in(application)
+  (application, misfeeds) =
+    planned([misfed(:two_pages, first, second), misfed(:handwritten, second, first)])
+  expect_mended(application, misfeeds, lists: 3)
 }
 
 type Accident = stuck_to_the_next | left_out | fed_twice
@@ -342,101 +417,81 @@ test "nothing is lost or doubled when both runs hide or repeat a page of a form 
   }
 
   plans = clean(before.first_items(6)) + middle + clean(after.first_items(6))
-  application = print_application(plans)
+  (application, misfeeds) = planned(plans)
   on_paper = printed_pages(pages_on(application.papers))
-  stack = first_scan(application.required, application.papers)
+  stack = first_scan(application, misfeeds)
   scanned = printed_pages(stack.sheets.flat_map(sheet => sheet.sides.pages()))
   if scanned != on_paper and is_every_form_seen(application.required, stack) {
-    expect released_after_rescans(application) == documents_in(application)
+    expect_mended(application, misfeeds, lists: 3)
   }
 }
-
-type Jammed = duplex | both_runs | fronts | backs
 
 // Every second form isn't required.
 test "after a stretch is fed twice in a row, one list gets each page released once, in its document" (
   printings: List<Printing>,
 ) {
   set_time_limit(120s)
-  var application = print_application(clean(printings.first_items(10)))
+  var application = print_application(printings.first_items(10))
   application.required = application.required.chunks(2).map(pair => pair[0])
-  for variant in application.with_and_without_covers() { expect_jams_are_mended(variant) }
-}
-
-// Tries every stretch that has a required page.
-fn expect_jams_are_mended(application: Application) {
-  papers = application.papers
-  for to in 1..=papers.size {
-    for from in 0..to {
-      if not application.requires_any(pages_on(papers[from..to])) { continue }
-      for jammed in Jammed.all {
-        stack = jammed_scan(application, from, to, jammed)
-        expect released_from(stack, application, lists: 1) == documents_in(application)
+  for variant in application.with_and_without_covers() {
+    for last in 0..variant.papers.size {
+      for first in 0..=last {
+        if variant.requires_any(pages_on(variant.papers[first..=last])) {
+          expect_jam_is_mended(variant, first, last, lists: 1)
+        }
       }
     }
   }
 }
 
-// The papers in that range are fed twice in a row.
-fn jammed_scan(application: Application, from: Size, to: Size, jammed: Jammed) -> Stack {
-  Application { required, papers } = application
-  refed = papers[..to] + papers[from..]
-  fronts = (if jammed is :backs { papers[..] } else { refed[..] }).map(paper => paper.front)
-  backs = (if jammed is :fronts { papers[..] } else { refed[..] }).map(paper => paper.back)
-  var stack = Stack.new()
-  _ = stack.fit(:end, match jammed {
-    :duplex => pairing.pair_duplex(pages_on(refed))
-    :both_runs | :fronts | :backs => pairing.pair_flipped(required, fronts, backs.reversed())
-  })
-
-  stack
+// That stretch is fed twice in a row in a duplex scan, in both runs of a flipped one, and in each.
+fn expect_jam_is_mended(application: Application, first: Size, last: Size, lists: Int) {
+  jam = on_both_sides(last, :fed_again(first))
+  for kind in ScanKind.all { expect_mended(application, jam, lists, kind) }
+  for in_one_run in jam { expect_mended(application, [in_one_run], lists) }
 }
 
 // The papers come after enough separators to make the most sheets that a packet may have.
-fn expect_room_for_rescans(required: [Requirement], papers: [Paper]) {
+fn expect_room_for_rescans(application: Application, missed: Misfeed) {
+  papers = application.papers
   var stack = Stack.new()
   _ = stack.fit(:end, List.filled(stacks.max_sheets - papers.size, spare_separator))
-  _ = stack.fit(:end, first_scan(required, papers).sheets.map(sheet => sheet.sides))
-  released = released_from(stack, Application { required, papers }, lists: 1)
+  _ = stack.fit(:end, first_scan(application, [missed]).sheets.map(sheet => sheet.sides))
+  released = released_from(stack, application, lists: 1)
   expect in_paper_order(released.flat_map(pages => pages))
     == pages_on(papers.sorted_by(paper => paper.front.position))
       .filter(page => page.label.is_content())
 }
 
 test "the thickest packet has room for its rescan when a sheet that's out of order loses its front" {
-  Application { required, papers } =
-    print_application(clean([:two_pages]) + [misfed(:one_page, :missed, :once)])
-  expect_room_for_rescans(required, papers.reversed())
+  var application = print_application([:two_pages, :one_page])
+  application.papers.reverse()
+  expect_room_for_rescans(application, Misfeed { side: :front, at: 0, slip: :missed })
 }
 
 // Each document's sheets are in any order.
 test "the thickest packet has room for its rescans, whichever one side is missed" (
   sheets: List<(Printing, u8)>,
   missed: u8,
-  is_front: Bool,
+  side: Side,
 ) {
   set_time_limit(120s)
   drawn = sheets.first_items(8) + [(Printing.two_pages, missed)]
-  Application { required, papers } = print_application(clean(drawn.map(sheet => sheet.0)))
-  var shuffled = papers
+  Application { required, papers } = print_application(drawn.map(sheet => sheet.0))
+  shuffled = papers
     .chunks_by(paper => paper.front.label is :separator)
     .flat_map(document => document.sorted_by(paper => drawn[paper.front.position - 1].1))
-  shuffled[Int(missed) % papers.size].mishap = if is_front {
-    Mishap { front: :missed, back: :once }
-  } else {
-    Mishap { front: :once, back: :missed }
-  }
-
   for variant in Application { required, papers: shuffled }.with_and_without_covers() {
-    expect_room_for_rescans(required, variant.papers)
+    expect_room_for_rescans(variant, Misfeed { side, at: Int(missed) % papers.size, slip: :missed })
   }
 }
 
 test "a clean scan is released at once, with nothing left out but blanks and separators" (
   printings: List<Printing>,
 ) {
-  Application { required, papers } = print_application(clean(printings.first_items(60)))
-  stack = first_scan(required, papers)
+  application = print_application(printings.first_items(60))
+  Application { required, papers } = application
+  stack = first_scan(application, [])
   expect rescans.needed(required, stack.sheets) == []
 
   released = documents.assemble(required, stack.sheets).flat_map(document => document.pages)
@@ -447,12 +502,13 @@ test "a clean scan is released at once, with nothing left out but blanks and sep
 test "a sheet with an odd page and the next is never asked for if it fed properly" (
   plans: List<Plan>,
 ) {
-  Application { required, papers } = print_application(plans.first_items(60))
-  stack = first_scan(required, papers)
-  for rescan in rescans.needed(required, stack.sheets) {
+  (application, misfeeds) = planned(plans.first_items(60))
+  stack = first_scan(application, misfeeds)
+  for rescan in rescans.needed(application.required, stack.sheets) {
     named = named_pages(rescan, stack)
-    for paper in papers {
-      if paper.mishap is none and paper.back.label is :printed(_, number) and number % 2 == 0 {
+    for at, paper in application.papers {
+      if misfeeds.any(misfeed => misfeed.at == at) { continue }
+      if paper.back.label is :printed(_, number) and number % 2 == 0 {
         expect not is_wanted(paper.front, rescan, named)
           and not is_wanted(paper.back, rescan, named)
       }
@@ -468,7 +524,7 @@ fn separated_application(drawn: [List<Printing>]) -> Application {
   printings = ([[Printing.one_page]] + bodies)
     .filter(body => not body.is_empty())
     .flat_map(body => [Printing.two_sided_separator] + body.first_items(5))
-  print_application(clean(printings))
+  print_application(printings)
 }
 
 fn covered_application(drawn: [List<Printing>]) -> Application {
@@ -492,36 +548,31 @@ fn positions_asked(rescan: Rescan, stack: Stack, papers: [Paper]) -> List<Positi
 test "one missed side costs only its document, or a cover and the documents on either side" (
   drawn: List<List<Printing>>,
 ) {
-  clean_copy = covered_application(drawn)
-  Application { required, papers } = clean_copy
-  for missed in 0..papers.size {
+  application = covered_application(drawn)
+  Application { required, papers } = application
+  for missed in application.missed_sides() {
     // The covers around the missed side, by their positions, which count from 1.
-    ahead = papers[..missed].last_where(paper => paper.front.label.is_cover())?.front.position
-    behind = papers[missed + 1..].first_where(paper => paper.front.label.is_cover())?.front.position
-    for (front, back) in [(Feed.missed, Feed.once), (Feed.once, Feed.missed)] {
-      var application = copy clean_copy
-      application.papers[missed].mishap = Mishap { front, back }
-      stack = first_scan(application.required, application.papers)
-      for rescan in rescans.needed(required, stack.sheets) {
-        for position in positions_asked(rescan, stack, papers) {
-          expect (ahead else 0) < position < (behind else papers.size + 1)
-        }
+    ahead = papers[..missed.at].last_where(paper => paper.front.label.is_cover())?.front.position
+    behind =
+      papers[missed.at + 1..].first_where(paper => paper.front.label.is_cover())?.front.position
+    stack = first_scan(application, [missed])
+    for rescan in rescans.needed(required, stack.sheets) {
+      for position in positions_asked(rescan, stack, papers) {
+        expect (ahead else 0) < position < (behind else papers.size + 1)
       }
-
-      expect released_after_rescans(application, lists: 1) == documents_in(application)
     }
+
+    expect_mended(application, [missed], lists: 1)
   }
 }
 
 test "with covers, any one sheet that's left out or fed twice is released once, in its document" (
   drawn: List<List<Printing>>,
 ) {
-  clean_copy = covered_application(drawn)
-  for at in 0..clean_copy.papers.size {
-    for feed in [Feed.missed, Feed.twice] {
-      var application = copy clean_copy
-      application.papers[at].mishap = Mishap { front: feed, back: feed }
-      expect released_after_rescans(application) == documents_in(application)
+  application = covered_application(drawn)
+  for at in 0..application.papers.size {
+    for slip in [Slip.missed, :fed_again(at)] {
+      expect_mended(application, on_both_sides(at, slip), lists: 3)
     }
   }
 }
@@ -532,13 +583,8 @@ test "with covers, any stretch that's fed twice in a row is released once, in it
   set_time_limit(120s)
   covered = covered_application(drawn.first_items(3).map(body => copy body.first_items(3)))
   for application in [covered.with_extras(), covered.with_statements()] {
-    for to in 1..=application.papers.size {
-      for from in 0..to {
-        for jammed in Jammed.all {
-          stack = jammed_scan(application, from, to, jammed)
-          expect released_from(stack, application, lists: 2) == documents_in(application)
-        }
-      }
+    for last in 0..application.papers.size {
+      for first in 0..=last { expect_jam_is_mended(application, first, last, lists: 2) }
     }
   }
 }
@@ -546,15 +592,15 @@ test "with covers, any stretch that's fed twice in a row is released once, in it
 test "a document whose cover was left out is found by the count of the one before it" {
   left_out = misfed(:two_sided_separator, :missed, :missed)
   plans = clean([:two_sided_separator, :handwritten]) + [left_out] + clean([:handwritten])
-  application = print_application(plans).with_covers()
-  expect released_after_rescans(application, lists: 1) == documents_in(application)
+  (application, misfeeds) = planned(plans)
+  expect_mended(application.with_covers(), misfeeds, lists: 1)
 }
 
 test "a cover that was left out between two forms comes back with the line of the one before it" {
   left_out = misfed(:two_sided_separator, :missed, :missed)
   plans = clean([:two_sided_separator, :annotated, :handwritten]) + [left_out] + clean([:annotated])
-  application = print_application(plans).with_covers()
-  expect released_after_rescans(application, lists: 1) == documents_in(application)
+  (application, misfeeds) = planned(plans)
+  expect_mended(application.with_covers(), misfeeds, lists: 1)
 }
 
 // ## Forms that aren't required
@@ -602,50 +648,39 @@ test "statements keep their own pages, whichever way up they are and whichever s
 ) {
   set_time_limit(120s)
   printed = separated_application(drawn).with_statements().upside_down(turned)
-  for clean_copy in printed.with_and_without_covers() {
-    expect released_after_rescans(clean_copy, lists: 1) == documents_in(clean_copy)
-    for missed in 0..clean_copy.papers.size {
-      for (front, back) in [(Feed.missed, Feed.once), (Feed.once, Feed.missed)] {
-        var application = copy clean_copy
-        application.papers[missed].mishap = Mishap { front, back }
-        expect released_after_rescans(application, lists: 1) == documents_in(application)
-      }
-    }
+  for application in printed.with_and_without_covers() {
+    expect_mended(application, [], lists: 1)
+    for missed in application.missed_sides() { expect_mended(application, [missed], lists: 1) }
   }
 }
 
 // ## Misread labels
 
-// The first scan reads this page with that label, and any rescan reads it properly.
-fn expect_misread_is_mended(application: Application, misread: Page, label: Label) {
-  read = pages_on(application.papers)
-    .map(page => if page == misread { Page { ..page, label } } else { page })
-  sheets = read.chunks(2)
-  (fronts, backs) = (sheets.map(sides => sides[0]), sheets.map(sides => sides[1]))
-  flipped = pairing.pair_flipped(application.required, fronts, backs.reversed())
-  duplex = pairing.pair_duplex(read)
+// The first scan reads this side with that label, and any rescan reads it properly.
+fn expect_misread_is_mended(application: Application, side: Side, at: Size, label: Label) {
+  misread = Misfeed { side, at, slip: :misread(label) }
+  duplex = first_scan(application, [misread], :duplex)
+  flipped = first_scan(application, [misread])
   has_other_required_name = label is :printed(form, _)
-    and misread.label is :printed(own_form, _)
+    and application.papers[at].page(side).label is :printed(own_form, _)
     and form != own_form
     and forms.is_required(application.required, form)
 
   // Unpaired sides can hide the misread page's twin, and a sheet that's then in the stack twice
   // takes one more list.
-  for (scanned, lists) in [(duplex, 2), (flipped, 4)] {
-    var stack = Stack.new()
-    _ = stack.fit(:end, scanned)
+  for (stack, lists) in [(duplex, 2), (flipped, 4)] {
     released = released_from(stack, application, lists)
 
     // README.md names the two misreads after which an unlabeled sheet may move. It can change
     // documents only if a page took another required form's name, and that put the runs out of
     // step.
     expected = documents_in(application)
-    if has_other_required_name and scanned != duplex {
+    if has_other_required_name and stack.sheets != duplex.sheets {
       expect in_paper_order(released.flat_map(pages => pages))
         == in_paper_order(expected.flat_map(pages => pages))
       expect printed_documents(released) == printed_documents(expected)
-    } else if scanned.any(
-      sides => sides is :both(front, back) and front.position != back.position
+    } else if stack.sheets.any(
+      sheet => sheet.sides is :both(front, back) and front.position != back.position
     ) {
       expect released.map(pages => in_paper_order(pages)) == expected
     } else {
@@ -667,11 +702,13 @@ fn expect_misreads_are_mended(
   for application in [printed, printed.with_extras()].flat_map(
     each => each.with_and_without_covers()
   ) {
-    for page in pages_on(application.papers) {
-      :printed(form, number) = page.label else continue
-      wanted = application.required.first_where(one => one.form == form) else continue
-      for label in misreadings(wanted, number) {
-        expect_misread_is_mended(application, page, label)
+    for at, paper in application.papers {
+      for side in Side.all {
+        :printed(form, number) = paper.page(side).label else continue
+        wanted = application.required.first_where(one => one.form == form) else continue
+        for label in misreadings(wanted, number) {
+          expect_misread_is_mended(application, side, at, label)
+        }
       }
     }
   }
@@ -699,40 +736,37 @@ test "whichever page's name is misread in a longer form, each page is released o
 
 test "a misread name that pairs sheets of two documents loses and doubles no page" {
   application = separated_application([[:one_page, :one_page, :pay_stub], [:two_pages]])
-  expect_misread_is_mended(application, application.papers[7].back, :printed("form-1", 2))
+  expect_misread_is_mended(application, :back, at: 7, :printed("form-1", 2))
 }
 
 test "a misread name whose twin is unpaired loses and doubles no page" {
   application =
     separated_application([[:two_pages, :one_page, :pay_stub], [:two_pages, :two_pages]])
-  expect_misread_is_mended(application, application.papers[4].front, :printed("form-2", 3))
+  expect_misread_is_mended(application, :front, at: 4, :printed("form-2", 3))
 }
 
 // ## Rescans of one side
 
-fn Paper.page(self, side: Side) -> Page {
-  if side is :front { @front } else { @back }
-}
-
-// Scans one side of each line's paper again, as a run with this name. The first sheet of each line
-// is fed as told. `papers` keeps track of which image the analyst should get.
+// Scans one side of each line's paper again, as a run with this name and with these misfeeds, which
+// count from the line's first sheet. `application` keeps track of which image the analyst should
+// get.
 fn rescan_side(
   side: Side,
   run: Name,
-  first: Feed,
+  misfeeds: [Misfeed],
   edit application: Application,
   edit stack: Stack,
 ) {
   for rescan in rescans.needed(application.required, stack.sheets) {
     named = named_pages(rescan, stack)
-    var scanned = List<Page>(), is_first = true
+    var wanted = List<Paper>()
     for edit paper in application.papers {
       if not (named.has(paper.front) or named.has(paper.back)) { continue }
       if side is :front { paper.front.run = run } else { paper.back.run = run }
-      scanned.append(fed(paper.page(side), if is_first { first } else { :once }))
-      is_first = false
+      wanted.push(paper)
     }
 
+    var scanned = scan_side(wanted, side, misfeeds)
     if side is :back { scanned.reverse() }
     old_sides = stack.named_by(rescan.place)
     paired = pairing.pair_new_side(application.required, old_sides, side, scanned)
@@ -745,26 +779,19 @@ test "when one run misses a side, rescans of just that side release the right im
   printings: List<Printing>,
 ) {
   set_time_limit(120s)
-  printed = print_application(clean(printings.first_items(10)))
-  for clean_copy in printed.with_and_without_covers() + [printed.with_extras()] {
-    for missed in 0..clean_copy.papers.size {
-      for side in Side.all {
-        for first in Feed.all { expect_one_side_will_do(clean_copy, missed, side, first) }
-      }
+  printed = print_application(printings.first_items(10))
+  for application in printed.with_and_without_covers() + [printed.with_extras()] {
+    for missed in application.missed_sides() {
+      for first in Feed.all { expect_one_side_will_do(application, missed, first) }
     }
   }
 }
 
-// The first rescan may go wrong too, and the second doesn't.
-fn expect_one_side_will_do(clean_copy: Application, missed: Size, side: Side, first: Feed) {
-  var application = copy clean_copy
-  application.papers[missed].mishap = match side {
-    :front => Mishap { front: :missed, back: :once }
-    :back => Mishap { front: :once, back: :missed }
-  }
-
-  var stack = first_scan(application.required, application.papers)
-  rescan_side(side, "r", first, edit application, edit stack)
-  if first is not :once { rescan_side(side, "s", :once, edit application, edit stack) }
+// The first rescan feeds its first sheet as told. If that goes wrong too, the second doesn't.
+fn expect_one_side_will_do(take application: Application, missed: Misfeed, first: Feed) {
+  side = missed.side
+  var stack = first_scan(application, [missed])
+  rescan_side(side, "r", first.misfeeds(side, at: 0), edit application, edit stack)
+  if first is not :once { rescan_side(side, "s", [], edit application, edit stack) }
   expect released_from(stack, application, lists: 0) == documents_in(application)
 }

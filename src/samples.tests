@@ -12,6 +12,8 @@ import ./pages { Page, Position, Sides }
 import ./protocol
 import ./stacks { Stack }
 
+pub type ScanKind = duplex | flipped
+
 // The run or the sheets as the protocol writes them.
 pub fn in_full(paper: Str) -> Text {
   paper.words()

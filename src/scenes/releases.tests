@@ -5,6 +5,7 @@ import ./client {
   announce, expect_completed, expect_release, Filed, first_piece, fit, last_piece, long_image, Runs,
   scan, send, send_piece, sign_in, upload, with_packet, with_server,
 }
+import ../samples { ScanKind }
 
 with scenarios
 
@@ -164,7 +165,6 @@ test "a cover names its document in the release, even after a restart" {
 
 // ## Images from any run
 
-type ScanKind = duplex | flipped
 type PieceCount = Int where 1 <= it <= 3
 data Paper { kind: ScanKind, rescan: ScanKind?, pieces: PieceCount }
 type Papers = List<Paper> where it.size <= 3
