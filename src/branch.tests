@@ -208,12 +208,19 @@ fn carry_out(list: [Rescan], papers: [Paper], edit stack: Stack) {
   }
 }
 
-fn released_from(take stack: Stack, application: Application, lists: Int) -> List<List<Page>> {
+// Returns each released document's pages. One list has to be enough, unless a test says why its
+// faults can hide others.
+fn released_from(take stack: Stack, application: Application, lists: Int = 1) -> List<List<Page>> {
   Application { required, papers } = application
   for _ in 0..lists {
     carry_out(rescans.needed(required, stack.sheets), papers, edit stack)
   }
 
+  release(stack, required)
+}
+
+// The stack has to have nothing left to rescan.
+fn release(stack: Stack, required: [Requirement]) -> List<List<Page>> {
   expect rescans.needed(required, stack.sheets) == []
   documents.assemble(required, stack.sheets).map(document => document.pages)
 }
@@ -240,15 +247,10 @@ fn documents_in(application: Application) -> List<List<Page>> {
     .sorted_by(pages => not application.requires_any(pages))
 }
 
-// After this scan and that many lists, each page is released once, in its place in its document.
-fn expect_mended(
-  application: Application,
-  misfeeds: [Misfeed],
-  lists: Int,
-  kind: ScanKind = :flipped,
-) {
+// After this scan and one list, each page is released once, in its place in its document.
+fn expect_mended(application: Application, misfeeds: [Misfeed], kind: ScanKind = :flipped) {
   stack = first_scan(application, misfeeds, kind)
-  expect released_from(stack, application, lists) == documents_in(application)
+  expect released_from(stack, application) == documents_in(application)
 }
 
 table Feed | copies: Int {
@@ -295,9 +297,10 @@ fn is_every_form_seen(required: [Requirement], stack: Stack) -> Bool {
   required.all(wanted => seen.any(((form, _)) => form == wanted.form))
 }
 
-// A note that was paired with the wrong front brings its own sheet into that front's rescan. The
-// sheet is then in the stack twice, which takes one more list. So does a form that wasn't seen,
-// since it waits for all the sheets that are to be replaced.
+// Many misfeeds can take three lists: unpaired sides, then a miscount, and then the miscount of a
+// cover that its rescan brought in. A note that was paired with the wrong front brings its own
+// sheet into that front's rescan. The sheet is then in the stack twice, which takes one more list.
+// So does a form that wasn't seen, since it waits for all the sheets that are to be replaced.
 fn expect_printed_pages_in_order(plans: [Plan]) {
   lists = 3 + plans.count(plan => plan.printing is :annotated)
   (printed, misfeeds) = planned(plans)
@@ -371,9 +374,7 @@ test "after misfeeds that put the runs out of step, every page is released once,
   plans: List<Plan>,
 ) {
   (printed, misfeeds) = planned(without_offsetting_mishaps(plans.first_items(60)))
-  for application in printed.with_and_without_covers() {
-    expect_mended(application, misfeeds, lists: 3)
-  }
+  for application in printed.with_and_without_covers() { expect_mended(application, misfeeds) }
 }
 
 // Generated misfeeds seldom leave the runs with one length, so this builds such runs.
@@ -391,14 +392,14 @@ test "nothing is lost or doubled when each run has one misfeed, with a landmark 
     + [misfed(printing, second, first)]
 
   (application, misfeeds) = planned(plans)
-  expect_mended(application, misfeeds, lists: 3)
+  expect_mended(application, misfeeds)
 }
 
 test "nothing is doubled when one run repeats a side of a two-page sheet, and the other a note" {
   (first, second) = each((Feed.once, Feed.twice), (Feed.twice, Feed.once))
   (application, misfeeds) =
     planned([misfed(:two_pages, first, second), misfed(:handwritten, second, first)])
-  expect_mended(application, misfeeds, lists: 3)
+  expect_mended(application, misfeeds)
 }
 
 type Accident = stuck_to_the_next | left_out | fed_twice
@@ -422,22 +423,20 @@ test "nothing is lost or doubled when both runs hide or repeat a page of a form 
   stack = first_scan(application, misfeeds)
   scanned = printed_pages(stack.sheets.flat_map(sheet => sheet.sides.pages()))
   if scanned != on_paper and is_every_form_seen(application.required, stack) {
-    expect_mended(application, misfeeds, lists: 3)
+    expect_mended(application, misfeeds)
   }
 }
 
-// Every second form isn't required.
 test "after a stretch is fed twice in a row, one list gets each page released once, in its document" (
   printings: List<Printing>,
 ) {
   set_time_limit(120s)
-  var application = print_application(printings.first_items(10))
-  application.required = application.required.chunks(2).map(pair => pair[0])
+  application = print_application(printings.first_items(10)).requiring_one_form_in(2)
   for variant in application.with_and_without_covers() {
     for last in 0..variant.papers.size {
       for first in 0..=last {
         if variant.requires_any(pages_on(variant.papers[first..=last])) {
-          expect_jam_is_mended(variant, first, last, lists: 1)
+          expect_jam_is_mended(variant, first, last)
         }
       }
     }
@@ -445,10 +444,10 @@ test "after a stretch is fed twice in a row, one list gets each page released on
 }
 
 // That stretch is fed twice in a row in a duplex scan, in both runs of a flipped one, and in each.
-fn expect_jam_is_mended(application: Application, first: Size, last: Size, lists: Int) {
+fn expect_jam_is_mended(application: Application, first: Size, last: Size) {
   jam = on_both_sides(last, :fed_again(first))
-  for kind in ScanKind.all { expect_mended(application, jam, lists, kind) }
-  for in_one_run in jam { expect_mended(application, [in_one_run], lists) }
+  for kind in ScanKind.all { expect_mended(application, jam, kind) }
+  for in_one_run in jam { expect_mended(application, [in_one_run]) }
 }
 
 // The papers come after enough separators to make the most sheets that a packet may have.
@@ -457,7 +456,7 @@ fn expect_room_for_rescans(application: Application, missed: Misfeed) {
   var stack = Stack.new()
   _ = stack.fit(:end, List.filled(stacks.max_sheets - papers.size, spare_separator))
   _ = stack.fit(:end, first_scan(application, [missed]).sheets.map(sheet => sheet.sides))
-  released = released_from(stack, application, lists: 1)
+  released = released_from(stack, application)
   expect in_paper_order(released.flat_map(pages => pages))
     == pages_on(papers.sorted_by(paper => paper.front.position))
       .filter(page => page.label.is_content())
@@ -492,9 +491,7 @@ test "a clean scan is released at once, with nothing left out but blanks and sep
   application = print_application(printings.first_items(60))
   Application { required, papers } = application
   stack = first_scan(application, [])
-  expect rescans.needed(required, stack.sheets) == []
-
-  released = documents.assemble(required, stack.sheets).flat_map(document => document.pages)
+  released = release(stack, required).flat_map(pages => pages)
   content = pages_on(papers).filter(page => page.label is not :blank | :separator)
   expect released.sorted_by(page => page.position) == content
 }
@@ -562,7 +559,7 @@ test "one missed side costs only its document, or a cover and the documents on e
       }
     }
 
-    expect_mended(application, [missed], lists: 1)
+    expect_mended(application, [missed])
   }
 }
 
@@ -572,7 +569,7 @@ test "with covers, any one sheet that's left out or fed twice is released once, 
   application = covered_application(drawn)
   for at in 0..application.papers.size {
     for slip in [Slip.missed, :fed_again(at)] {
-      expect_mended(application, on_both_sides(at, slip), lists: 3)
+      expect_mended(application, on_both_sides(at, slip))
     }
   }
 }
@@ -582,9 +579,10 @@ test "with covers, any stretch that's fed twice in a row is released once, in it
 ) {
   set_time_limit(120s)
   covered = covered_application(drawn.first_items(3).map(body => copy body.first_items(3)))
-  for application in [covered.with_extras(), covered.with_statements()] {
+    .requiring_one_form_in(3)
+  for application in [covered, covered.with_statements()] {
     for last in 0..application.papers.size {
-      for first in 0..=last { expect_jam_is_mended(application, first, last, lists: 2) }
+      for first in 0..=last { expect_jam_is_mended(application, first, last) }
     }
   }
 }
@@ -593,33 +591,32 @@ test "a document whose cover was left out is found by the count of the one befor
   left_out = misfed(:two_sided_separator, :missed, :missed)
   plans = clean([:two_sided_separator, :handwritten]) + [left_out] + clean([:handwritten])
   (application, misfeeds) = planned(plans)
-  expect_mended(application.with_covers(), misfeeds, lists: 1)
+  expect_mended(application.with_covers(), misfeeds)
 }
 
 test "a cover that was left out between two forms comes back with the line of the one before it" {
   left_out = misfed(:two_sided_separator, :missed, :missed)
   plans = clean([:two_sided_separator, :annotated, :handwritten]) + [left_out] + clean([:annotated])
   (application, misfeeds) = planned(plans)
-  expect_mended(application.with_covers(), misfeeds, lists: 1)
+  expect_mended(application.with_covers(), misfeeds)
 }
 
 // ## Forms that aren't required
 
-// Only every third form stays required.
-fn Application.with_extras(self) -> Application {
-  Application { required: @required.chunks(3).map(three => three[0]), papers: @papers }
+// Drops requirements: of each that many forms, only the first stays required. The paper is the
+// same.
+fn Application.requiring_one_form_in(self, count: Size) -> Application {
+  Application { required: @required.chunks(count).map(group => group[0]), papers: @papers }
 }
 
-// The same, but the others all get one name, as monthly statements have.
+// Gives one name to all the forms that aren't required, as monthly statements have.
 fn Application.with_statements(self) -> Application {
-  required = @with_extras().required
   papers = @papers.map(paper => Paper {
-    ..paper,
-    front: as_statement(paper.front, required),
-    back: as_statement(paper.back, required),
+    front: as_statement(paper.front, @required),
+    back: as_statement(paper.back, @required),
   })
 
-  Application { required, papers }
+  Application { required: @required, papers }
 }
 
 fn as_statement(page: Page, required: [Requirement]) -> Page {
@@ -647,44 +644,50 @@ test "statements keep their own pages, whichever way up they are and whichever s
   turned: List<Bool>,
 ) {
   set_time_limit(120s)
-  printed = separated_application(drawn).with_statements().upside_down(turned)
+  printed =
+    separated_application(drawn).requiring_one_form_in(3).with_statements().upside_down(turned)
   for application in printed.with_and_without_covers() {
-    expect_mended(application, [], lists: 1)
-    for missed in application.missed_sides() { expect_mended(application, [missed], lists: 1) }
+    expect_mended(application, [])
+    for missed in application.missed_sides() { expect_mended(application, [missed]) }
   }
 }
 
 // ## Misread labels
 
+// Where an unlabeled sheet may be after a misread. The last two are the two cases that README.md
+// gives under "Misread labels".
+type Leeway = in_place | out_of_order_in_its_document | in_another_document
+
+fn leeway_after(application: Application, misread: Misfeed) -> Leeway {
+  flipped = first_scan(application, [misread]).sheets
+  is_out_of_step = flipped != first_scan(application, [misread], :duplex).sheets
+  has_another_required_name = misread.slip is :misread(:printed(form, _))
+    and application.papers[misread.at].page(misread.side).label is :printed(own_form, _)
+    and form != own_form
+    and forms.is_required(application.required, form)
+  pairs_two_sheets =
+    flipped.any(sheet => sheet.sides is :both(front, back) and front.position != back.position)
+
+  if is_out_of_step and has_another_required_name { return :in_another_document }
+  if pairs_two_sheets { :out_of_order_in_its_document } else { :in_place }
+}
+
 // The first scan reads this side with that label, and any rescan reads it properly.
 fn expect_misread_is_mended(application: Application, side: Side, at: Size, label: Label) {
   misread = Misfeed { side, at, slip: :misread(label) }
-  duplex = first_scan(application, [misread], :duplex)
-  flipped = first_scan(application, [misread])
-  has_other_required_name = label is :printed(form, _)
-    and application.papers[at].page(side).label is :printed(own_form, _)
-    and form != own_form
-    and forms.is_required(application.required, form)
+  expect_mended(application, [misread], :duplex)
 
-  // Unpaired sides can hide the misread page's twin, and a sheet that's then in the stack twice
-  // takes one more list.
-  for (stack, lists) in [(duplex, 2), (flipped, 4)] {
-    released = released_from(stack, application, lists)
-
-    // README.md names the two misreads after which an unlabeled sheet may move. It can change
-    // documents only if a page took another required form's name, and that put the runs out of
-    // step.
-    expected = documents_in(application)
-    if has_other_required_name and stack.sheets != duplex.sheets {
+  // A flipped scan can take four lists: unpaired sides, then the misread page's twin that they hid,
+  // then a sheet that its rescan doubled, and then a separator that was put in the wrong place.
+  released = released_from(first_scan(application, [misread]), application, lists: 4)
+  expected = documents_in(application)
+  match leeway_after(application, misread) {
+    :in_place => expect released == expected
+    :out_of_order_in_its_document => expect released.map(pages => in_paper_order(pages)) == expected
+    :in_another_document => {
       expect in_paper_order(released.flat_map(pages => pages))
         == in_paper_order(expected.flat_map(pages => pages))
       expect printed_documents(released) == printed_documents(expected)
-    } else if stack.sheets.any(
-      sheet => sheet.sides is :both(front, back) and front.position != back.position
-    ) {
-      expect released.map(pages => in_paper_order(pages)) == expected
-    } else {
-      expect released == expected
     }
   }
 }
@@ -699,7 +702,7 @@ fn expect_misreads_are_mended(
   misreadings: fn(Requirement, PageNumber) -> List<Label>,
 ) {
   printed = separated_application(drawn.first_items(3))
-  for application in [printed, printed.with_extras()].flat_map(
+  for application in [printed, printed.requiring_one_form_in(3)].flat_map(
     each => each.with_and_without_covers()
   ) {
     for at, paper in application.papers {
@@ -780,7 +783,7 @@ test "when one run misses a side, rescans of just that side release the right im
 ) {
   set_time_limit(120s)
   printed = print_application(printings.first_items(10))
-  for application in printed.with_and_without_covers() + [printed.with_extras()] {
+  for application in printed.with_and_without_covers() + [printed.requiring_one_form_in(3)] {
     for missed in application.missed_sides() {
       for first in Feed.all { expect_one_side_will_do(application, missed, first) }
     }
@@ -793,5 +796,5 @@ fn expect_one_side_will_do(take application: Application, missed: Misfeed, first
   var stack = first_scan(application, [missed])
   rescan_side(side, "r", first.misfeeds(side, at: 0), edit application, edit stack)
   if first is not :once { rescan_side(side, "s", [], edit application, edit stack) }
-  expect released_from(stack, application, lists: 0) == documents_in(application)
+  expect release(stack, application.required) == documents_in(application)
 }
