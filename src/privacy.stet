@@ -20,7 +20,7 @@ pub spec fn State.differs_only_in(self, before: State, key: PacketKey) -> Bool {
 }
 
 // The requests about a packet as a whole. Those about pages walk a table, which a proof can't
-// compare between two states, so main.tests covers them.
+// compare between two states, so scenes/access.tests covers them.
 pub type PacketRequest = open(Checklist) | release | sheets | rescans
 
 fn reply_to(edit state: State, key: PacketKey, request: PacketRequest) -> Text fails nothing {
