@@ -1,8 +1,13 @@
 # Scanned loan packet assembly
 
-A TCP server that assembles loan paperwork from interrupted scanner runs. It pairs fronts with reversed backs, splits documents at separator and cover sheets, tells the branch which sheets to rescan, and releases the ordered packet to the bank's analysts.
+This is a TCP server that turns a bank branch's scans of a loan application into one ordered packet for the bank's analysts.
+
+Staff often scan a thick application by feeding all the fronts, flipping the stack and feeding the backs, and scanners miss, repeat and jam sheets. The scanner sends the server each page with a label, such as its printed form name and page number. The server pairs the fronts with the backs, splits the documents at separator and cover sheets, and tells the branch which sheets to scan again. It releases the packet once every required page is there exactly once.
+
+Some misfeeds leave no trace in the labels. Read "Known limits" to learn what can go wrong with your paper.
 
 ## Running it
+Build the server, and start it with one branch and one analyst:
 
     stet build
     BRANCH_TOKENS=north:north-demo-token-1234 ANALYST_TOKENS=ann:ann-demo-token-123456 \
@@ -11,7 +16,9 @@ A TCP server that assembles loan paperwork from interrupted scanner runs. It pai
 Each variable is a comma-separated list of `name:token`. Make real tokens from 16 random bytes. The server doesn't encrypt, so put a TLS tunnel in front of it if branches reach it over a network.
 
 ## An example
-Connect to port 7070, as with `nc`, and send the lines marked `>`. Each image here is one line of text, with its newline. The back of the second sheet gets missed.
+A branch scans a three-page form named `app`, which is on two sheets. The scanner misses the back of the second sheet, so the server asks for that sheet again.
+
+Connect with `nc 127.0.0.1 7070`, and send the lines that are marked `>`, without that mark. Each image here is one line of text, with its newline.
 
     > LOGIN north-demo-token-1234
     OK
@@ -58,7 +65,7 @@ Connect to port 7070, as with `nc`, and send the lines marked `>`. Each image he
     > RELEASE loan
     OK
 
-Then, on another connection:
+An analyst then reads the packet, on another connection:
 
     > LOGIN ann-demo-token-123456
     OK
@@ -116,7 +123,7 @@ A **cover** is a sheet with the same label on both sides, such as `cover=stubs:2
 
 Put one ahead of each document, in place of a separator. A sheet that's left out or fed twice then shows as a `miscount`, and a side that a flipped scan misses costs only its own document. If it's a cover's side, it costs at most that cover and the documents on either side. A document whose own labels look out of step is still asked for, as it is without covers. A packet may mix covers with plain separators, but a miss anywhere in the scan can then also cost the documents on both sides of each plain separator.
 
-Here the back of the first pay stub is missed, and the bank statement needs no rescan:
+In this example, a new packet requires `app:2`. The back of the first pay stub is missed, and the bank statement needs no rescan. The example leaves out the `OPEN` and the uploads of both runs, so it doesn't run by itself:
 
     > FIT loan end FLIPPED fronts:8 backs:7
     OK 1 2 3 4 5 6 7 8 9
@@ -146,7 +153,7 @@ If a `replace` place names only unpaired sides, it's enough to scan the side tha
 - `BACKS run:count` keeps the named fronts, and the run takes the place of any named backs. As after a flip, it has the last sheet's back first.
 - `FRONTS run:count` keeps the named backs, and the run takes the place of any named fronts. It has the first sheet's front first.
 
-Scan that side of **all the paper at the place,** in the same order as before, and not just the side that was missed. In the example under "Covers", the paper has two pay stubs, and the line has two fronts but one back:
+Scan that side of **all the paper at the place,** in the same order as before, and not just the side that was missed. In the example under "Covers", the paper has two pay stubs, and the line has two fronts but one back. This carries on from there, so it too leaves out the uploads of the first scan:
 
     > RESCANS loan
     OK 1
@@ -225,53 +232,29 @@ These are exceptions to the rule that staff are asked to rescan only where somet
 - A request has to arrive within 60 s, with its piece, or the connection closes with no reply. On a slow link, send smaller pieces.
 - Fetching all of the largest release takes some tens of seconds, since a packet and a release are each stored as one row. While those fetches are pipelined, a new connection can wait some seconds.
 
-## How sure it is
-The proofs are about the labels and the sides that the server was given, and not about the paper. "Known limits" says where the two can differ.
+## What's proved and what's tested
+The proofs are about the labels that the server was given, and not about the paper. They cover the calls that return, and take the storage library on trust. They stop short of reading a request and writing its reply.
 
-**Proved of pairing** (pairing.stet):
-- Runs are paired by position if they *agree*: they have one length, and their labels don't show that they're out of step. NOTES.md says what shows that.
-- Runs that disagree are cut into parts at covers, or are one part if there are none. Two sides make a cover only if no other page in either run has their label.
-- A part is paired by position if both runs have just its cover's count of sides there, they agree there, and they have no separator or cover label there.
-- In any other part, a front gets a back only if they're an odd page and the next page of one required form, and each label appears just once in that part of its run. So page numbers never pair a form that isn't required. That doesn't prove that they were one sheet.
-- Between those pairs, a front is said to have an empty back only if all the fronts there have one, and none has a cover label.
-- Each front and each back is kept once, in order, apart from those empty backs. So a flipped scan takes half a sheet of room for each side that was scanned.
+**These are proved:**
+- **Sides aren't paired by guesswork.** If two runs disagree in length, or their labels show that they're out of step, a front gets a back in only three cases. They're the two sides of a cover, or both runs match their cover's count, or they're an odd page and the next of a required form. Runs that agree are paired by position.
+- **Pairing loses, repeats and moves no side,** apart from dropping empty backs. Both of these points hold for a rescan of one side too, and no side that gave way stays.
+- **A fit replaces only the sheets that it names,** and puts the new ones at just that place.
+- **A piece counts only if it has the right checksum** and starts where its page has got to. Such a piece is accepted if its size is within the limits.
+- **A packet can be released exactly when its rescan list is empty.** It then has each required page exactly once, no unpaired side, and a separator or a cover between any two forms. Each cover has its count of sheets, a name of its own and at most one form.
+- **A release has each page with content just as often as the stack does.** The required documents come first, each with its printed pages in order.
+- **A released packet never changes,** and a command changes no packet but its own.
+- **Other packets make no difference to the reply** to `OPEN`, `RELEASE`, `SHEETS` or `RESCANS`. That doesn't cover `ERR busy`, `ERR down` or timing.
 
-It's only tested that those covers and pairs are found, and not just left for a rescan, that covers which changed order between the runs aren't paired, and that `FIT` goes by its own packet's required forms.
+Every write also checks that a fitted page's image hasn't changed, and isn't saved otherwise.
 
-**Proved of a rescan of one side** (pairing.stet): the kept sides and the new run are paired by the rules above, as two runs. The new sheets have each of those sides once and in order, apart from empty backs, and no side that gave way. Pairing them is refused exactly when a named sheet isn't an unpaired side. It's only tested that `FIT` takes the kept sides from its own place, and keeps the fronts for `BACKS` and the backs for `FRONTS`.
+**These are only tested,** by examples, by a slow model of the rescan list, and by a model branch with an unreliable scanner:
+- The server finds the pairs that covers and labels allow, and goes by the packet's own required forms and the named place when it does.
+- The list asks for the right sheets, and is empty for a good packet.
+- Doing what the lists ask completes the packet after sides are missed, sheets are fed again or a label is misread, apart from the known limits. Even the thickest packet has room for its rescans after one missed side.
+- Unlabeled pages, and forms that aren't required, are released in the right document and the right place.
+- Each `FETCH` gives the bytes that were scanned for its page, and confirmed writes survive races, crashes and power failures.
+- A refused request gets the right error, and a refused fit leaves its run free to be fitted.
+- Branches and analysts can do only what they may, and the replies to `PAGE`, `PIECE`, `RUN` and `FIT` show nothing of another branch.
+- The largest page, packet and rescan go through the built server.
 
-**Proved of a fit** (stacks.stet): it keeps every sheet that it doesn't name, unchanged and in order, and puts exactly the scanned sheets at the named place, under new numbers. The stack refuses it only if that place isn't there or it would be over its limit of sheets, and is then unchanged.
-
-**Proved of a piece** (uploads.stet): it's counted only if it has the right checksum and starts where its page has got to. Such a piece is never refused if its size is within the limits. It's only tested that a page gets `restart` only when its pieces don't add up to its checksum.
-
-**Proved of a release** (rescans.stet, documents.stet and `release_packet`):
-- An open packet can be released exactly when its rescan list is empty.
-- The list is empty only if the stack has each required page exactly once, no unpaired side, a separator between any two forms, and no sheet with two forms on it, or with content and a separator. That a good packet's list does come out empty is only tested.
-- A packet is released only if each cover's document has exactly as many sheets as the cover says and at most one form, and no two covers have one name. Every sheet with a cover label is then a cover. No cover gets a line of its own if all of that holds for all of them.
-- No list has both an `end` line and a `replace` line. It's only tested that an unseen form is asked for once there's no `replace` line.
-- What's saved is assembled from the packet's own sheets. The required documents come first, in the order that was asked for, each with its printed pages in order.
-- Every page with content is in the release just as often as it's in the stack, whether or not it's labeled or required, and no other page is. Which document it goes in is only tested, unless it's a required page.
-
-**Proved of branches** (commands.stet and privacy.stet). That a request is run for the branch that signed in is only tested.
-- A command or a piece changes no other packet, nor its pages or their images. Once its own packet is released, it changes nothing at all.
-- The reply to `OPEN`, `RELEASE`, `SHEETS` or `RESCANS`, even a refusal, depends on no other packet. `ERR busy`, `ERR down` and timing aren't covered.
-
-**Proved of all that's saved,** for every command (state.stet), and checked on every write too.
-- A released packet's sheets and documents never change, and nor do any packet's required forms.
-- In a saved release, each required document has each of its pages exactly once, and no other document has any of them. This holds because each release is checked first, by a check that's proved to be exact.
-
-The proofs are about calls that return, and take the store's own code on trust. They stop short of parsing a request and writing its reply.
-
-**Checked on every write,** which isn't saved otherwise: a fitted page's image never changes.
-
-**Only tested:**
-- That unlabeled pages, and the forms that aren't required, are released in the right place.
-- What a rescan list asks for, by examples, by a slow model of which sheets are faulty, and by a model branch with an unreliable scanner. Required pages come out once and in order after any misfeeds. Unlabeled pages do too, each in its own document, after misfeeds other than those under "Known limits". That includes any stretch with a required page that's fed twice in a row.
-- Which covers get a line, by the same slow model, and the names that they give in a manifest. With one right cover on each form or other document, the model branch is asked only for what "Covers" says when it misses a side, and recovers from any one sheet that's left out, and from any stretch that's fed twice in a row.
-- That documents which aren't required keep their own pages after any one missed side, even if they share a form name or have upside-down sheets.
-- That each page is released once, in its document, after one required page's number is misread, or its name if the form has several pages. "Known limits" has the two cases in which an unlabeled page may move.
-- That after one missed side, rescans of just that side complete the packet, even if the first of them misses or repeats a side too, and that the analyst gets the kept images and the latest new ones.
-- That a refused fit leaves its run free to be fitted, and which error comes first.
-- That a packet of 4,000 sheets has room for its rescans after one side is missed.
-- Who may do what, and that the replies to `PAGE`, `PIECE`, `RUN` and `FIT` are the same whatever another branch does.
-- That each command calls the right function, that each `FETCH` gives the bytes that were scanned for its page, whichever run they came from, and that confirmed writes survive races, crashes and power failures. test/largest.py runs the largest page, packet and rescan, of one side and of both, the most covers, the longest counted document and the most forms under one cover through the built server.
+`stet prove --thorough` checks the proofs, and `stet test --thorough --scripts` runs the tests.
